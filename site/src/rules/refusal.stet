@@ -1,0 +1,9 @@
+// Why a move can't be made. A move that's refused changes nothing.
+pub table Refusal | reason: Str {
+  already_dug | "That layer has been dug already."
+  covered | "The layer above it has to come off first."
+  no_sample | "No sample was kept from that layer."
+  not_invented | "That method hasn't been invented yet."
+  already_read | "That sample has been read that way already."
+  not_frozen | "DNA survives only in samples that were frozen fresh."
+}
