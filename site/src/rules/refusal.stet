@@ -6,4 +6,6 @@ pub table Refusal | reason: Str {
   not_invented | "That method hasn't been invented yet."
   already_read | "That sample has been read that way already."
   not_frozen | "DNA survives only in samples that were frozen fresh."
+  already_published | "That has been published already."
+  unsupported | "The recorded finds don't support that yet."
 }
