@@ -2,56 +2,56 @@
 import ./clues { Clue }
 
 pub table Chapter | title: Str {
-  origins | "Before the villa"
-  house | "The house"
-  estate | "The estate"
-  fall | "How it ended"
+  origins         | "Before the villa"
+  house           | "The house"
+  estate          | "The estate"
+  fall            | "How it ended"
 }
 
 pub table Conclusion | chapter: Chapter | grant: Int | evidence: List<Clue> {
-  roundhouse | :origins | 60 | [:ring_ditch]
-  chieftain | :origins | 160 | [:stater, :quern]
-  old_farm | :origins | 180 | [:ring_ditch, :first_hearth]
-  holy_ground | :origins | 260 | [:offerings, :sacred_post]
-  beer | :origins | 300 | [:quern, :barley]
-  wildwood | :origins | 400 | [:oak, :plow_marks]
+  roundhouse         | :origins         | 60         | [:ring_ditch]
+  chieftain          | :origins         | 160        | [:stater, :quern]
+  old_farm           | :origins         | 180        | [:ring_ditch, :first_hearth]
+  holy_ground        | :origins         | 260        | [:offerings, :sacred_post]
+  beer               | :origins         | 300        | [:quern, :barley]
+  wildwood           | :origins         | 400        | [:oak, :plow_marks]
 
-  mosaic | :house | 90 | [:mosaic]
-  treasure | :house | 100 | [:strongbox]
-  baths | :house | 70 | [:hypocaust]
-  shrine | :house | 80 | [:altar]
-  fountain | :house | 60 | [:fountain]
-  bread | :house | 40 | [:oven]
-  dog | :house | 30 | [:paw_print]
-  feasts | :house | 140 | [:glass, :oysters]
-  cheat | :house | 140 | [:dice, :curse]
-  owner | :house | 160 | [:tombstone, :seal_ring]
-  roses | :house | 140 | [:roses]
-  garlands | :house | 180 | [:altar, :garland]
-  menu | :house | 300 | [:oven, :figs]
-  painter | :house | 360 | [:plaster, :pigment]
-  worms | :house | 500 | [:whipworm]
+  mosaic             | :house           | 90         | [:mosaic]
+  treasure           | :house           | 100        | [:strongbox]
+  baths              | :house           | 70         | [:hypocaust]
+  shrine             | :house           | 80         | [:altar]
+  fountain           | :house           | 60         | [:fountain]
+  bread              | :house           | 40         | [:oven]
+  dog                | :house           | 30         | [:paw_print]
+  feasts             | :house           | 140        | [:glass, :oysters]
+  cheat              | :house           | 140        | [:dice, :curse]
+  owner              | :house           | 160        | [:tombstone, :seal_ring]
+  roses              | :house           | 140        | [:roses]
+  garlands           | :house           | 180        | [:altar, :garland]
+  menu               | :house           | 300        | [:oven, :figs]
+  painter            | :house           | 360        | [:plaster, :pigment]
+  worms              | :house           | 500        | [:whipworm]
 
-  harvest | :estate | 50 | [:raised_floor]
-  smith | :estate | 50 | [:anvil]
-  water | :estate | 40 | [:shaft]
-  burial | :estate | 90 | [:coffin]
-  vines | :estate | 200 | [:hook, :vine]
-  wine | :estate | 320 | [:press, :pips]
-  army | :estate | 340 | [:army_tag, :spelt]
-  child | :estate | 300 | [:shoe, :berries]
-  oxen | :estate | 340 | [:stalls, :dung]
-  forgery | :estate | 420 | [:coin_molds, :copper]
-  wool | :estate | 500 | [:shears, :fleece]
-  traveler | :estate | 700 | [:coffin, :ancestry]
+  harvest            | :estate          | 50         | [:raised_floor]
+  smith              | :estate          | 50         | [:anvil]
+  water              | :estate          | 40         | [:shaft]
+  burial             | :estate          | 90         | [:coffin]
+  vines              | :estate          | 200        | [:hook, :vine]
+  wine               | :estate          | 320        | [:press, :pips]
+  army               | :estate          | 340        | [:army_tag, :spelt]
+  child              | :estate          | 300        | [:shoe, :berries]
+  oxen               | :estate          | 340        | [:stalls, :dung]
+  forgery            | :estate          | 420        | [:coin_molds, :copper]
+  wool               | :estate          | 500        | [:shears, :fleece]
+  traveler           | :estate          | 700        | [:coffin, :ancestry]
 
-  goddess | :fall | 80 | [:torso, :head]
-  last_coins | :fall | 70 | [:last_coins]
-  stripped | :fall | 130 | [:cut_pipes, :melted_lead]
-  fire | :fall | 200 | [:scorched_tiles, :burnt_beam]
-  squatters | :fall | 240 | [:campfire, :campfire_ash]
-  plague | :fall | 600 | [:plague]
-  forest | :fall | 120 | [:birch]
+  goddess            | :fall            | 80         | [:torso, :head]
+  last_coins         | :fall            | 70         | [:last_coins]
+  stripped           | :fall            | 130        | [:cut_pipes, :melted_lead]
+  fire               | :fall            | 200        | [:scorched_tiles, :burnt_beam]
+  squatters          | :fall            | 240        | [:campfire, :campfire_ash]
+  plague             | :fall            | 600        | [:plague]
+  forest             | :fall            | 120        | [:birch]
 }
 
 test "every clue is evidence for something, and nothing can be concluded without any" {

@@ -1,11 +1,16 @@
 // Why a move can't be made. A move that's refused changes nothing.
-pub table Refusal | reason: Str {
-  already_dug | "That layer has been dug already."
-  covered | "The layer above it has to come off first."
-  no_sample | "No sample was kept from that layer."
-  not_invented | "That method hasn't been invented yet."
-  already_read | "That sample has been read that way already."
-  not_frozen | "DNA survives only in samples that were frozen fresh."
+pub table Refusal   | reason: Str {
+  already_dug       | "That layer has been dug already."
+  covered           | "The layer above it has to come off first."
+  no_sample         | "No sample was kept from that layer."
+  not_invented      | "That method hasn't been invented yet."
+  already_read      | "That sample has been read that way already."
+  not_frozen        | "DNA survives only in samples that were frozen fresh."
   already_published | "That has been published already."
-  unsupported | "The recorded finds don't support that yet."
+  unsupported       | "The recorded finds don't support that yet."
+  already_surveyed  | "This ground has been surveyed that way already."
+  store_full        | "The store has no free shelf."
+  no_time           | "There are too few weeks left this season."
+  no_money          | "There isn't enough money."
+  century_over      | "The century is over."
 }

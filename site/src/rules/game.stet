@@ -1,0 +1,143 @@
+// A century of excavation: the moves, and what each one costs in money and time.
+import ./calendar { Season, season_weeks }
+import ./conclusions { Conclusion }
+import ./excavation { Cut, Excavation, Reading, Technique }
+import ./grid { Spot }
+import ./journal { Journal }
+import ./refusal { Refusal }
+import ./site { Site }
+import ./surveys { Survey }
+
+pub const first_grant = 60
+
+// The county society makes sure that each season starts with at least this many wages.
+const rescue_wages = 6
+
+pub type Move =
+  | survey(Survey)
+  | dig(spot: Spot, technique: Technique)
+  | examine(Reading)
+  | publish(Conclusion)
+  | end_season
+
+pub type Game {
+  pub readonly ground: Excavation,
+  pub readonly journal: Journal = Journal(),
+  pub readonly surveys: List<Survey> = [],
+  pub readonly season: Season = :first,
+  pub readonly is_over: Bool = false,
+  pub readonly weeks_left: Int = season_weeks,
+  pub readonly funds: Int = first_grant,
+  pub readonly donated: Int = 0,
+  pub readonly spent: Int = 0,
+}
+  claim every method { excavation.continues(old @ground, @ground) }
+  claim every method { @journal.papers.starts_with(old @journal.papers) }
+  claim every paper in @journal.papers { journal.rests_on(paper, @ground.finds) }
+  // The journal has each conclusion at most once, so each is paid at most once.
+  claim @funds == first_grant + @journal.papers.sum(paper => paper.grant) + @donated - @spent
+  claim @funds >= 0 and @spent >= 0 and 0 <= @weeks_left <= season_weeks
+
+pub fn Game.new(take site: Site) -> Game {
+  claim identical(result.ground.site, site)
+
+  Game { ground: Excavation(site) }
+}
+
+pub fn Move.weeks(self) -> Int {
+  match self {
+    :survey(_) | :dig(_, :shovel) => 1
+    :dig(_, :trowel) | :dig(_, :sample) => 2
+    :examine(_) | :publish(_) | :end_season => 0
+  }
+}
+
+fn Move.wages(self) -> Int {
+  match self {
+    :survey(survey) => survey.instrument.wages
+    :dig(_, :shovel) | :examine(_) => 1
+    :dig(_, :trowel) => 3
+    :dig(_, :sample) => 5
+    :publish(_) | :end_season => 0
+  }
+}
+
+pub fn Game.price(self, move: Move) -> Int { move.wages() * @season.wage }
+
+pub fn Game.free_shelves(self) -> Int { @season.shelves - @ground.samples().size }
+
+// Why the move can't be made, or none if it can.
+pub fn Game.refusal(self, move: Move) -> Refusal? {
+  claim if move is :publish(paper) { (result is none) == @deserves_grant(paper) }
+
+  if @is_over { return :century_over }
+  if @obstacle(move) is some(refusal) { return refusal }
+  if move.weeks() > @weeks_left { return :no_time }
+  if @price(move) > @funds { return :no_money }
+  none
+}
+
+// What would stop the move, however much time and money there was.
+fn Game.obstacle(self, move: Move) -> Refusal? {
+  match move {
+    :survey(survey) if @season.year < survey.instrument.year => :not_invented
+    :survey(survey) => if survey.adds_to(@surveys) { none } else { :already_surveyed }
+    :dig(_, :sample) if @free_shelves() <= 0 => :store_full
+    :dig(spot, _) => @ground.dig_refusal(spot)
+    :examine(reading) => @ground.reading_refusal(reading, @season.year)
+    :publish(conclusion) => @journal.refusal(conclusion, @ground.finds)
+    :end_season => none
+  }
+}
+
+pub fn Game.play(edit self, move: Move) {
+  claim succeeds == (old @refusal(move) is none)
+  claim if fails { identical(self, old self) }
+  claim if succeeds {
+    match move {
+      :publish(paper) => @funds == old @funds + paper.grant and not (old @journal.papers).has(paper)
+      :end_season => old @funds <= @funds <= max(old @funds, rescue_wages * @season.wage)
+      :survey(_) | :dig(_, _) | :examine(_) => @funds < old @funds
+    }
+  }
+
+  if @refusal(move) is some(refusal) { fail refusal }
+  price = @price(move)
+  match move {
+    :survey(survey) => @surveys.push(survey)
+    :dig(spot, technique) => @ground.dig(spot, Cut { technique, year: @season.year })
+    :examine(reading) => @ground.examine(reading, @season.year)
+    :publish(conclusion) => {
+      @journal.publish(conclusion, @ground.finds)
+      @funds += conclusion.grant
+    }
+    :end_season => @end_season()
+  }
+
+  @weeks_left -= move.weeks()
+  @funds -= price
+  @spent += price
+}
+
+fn Game.end_season(edit self) {
+  next = @season.next() else {
+    @is_over = true
+    return
+  }
+
+  gift = max(0, rescue_wages * next.wage - @funds)
+  @season = next
+  @weeks_left = season_weeks
+  @funds += gift
+  @donated += gift
+}
+
+spec fn Game.deserves_grant(self, paper: Conclusion) -> Bool {
+  not @is_over and journal.rests_on(paper, @ground.finds) and not @journal.papers.has(paper)
+}
+
+pub fn Game.publishable(self) -> List<Conclusion> {
+  claim every paper: Conclusion { result.has(paper) == @deserves_grant(paper) }
+
+  Conclusion.all.filter(paper => @refusal(:publish(paper)) is none)
+}

@@ -1,0 +1,28 @@
+import ./clues { Clue }
+import ./excavation { Technique }
+import ./game { Game }
+import ./grid { Spot }
+
+// The first spot that holds the clue.
+pub fn spot_of(game: Game, clue: Clue) -> Spot {
+  deposit = game.ground.site.deposits.first_where(deposit => deposit.clue == clue)
+  deposit?.spot else panic("every clue is buried somewhere")
+}
+
+// Shovels down to a spot, and digs that with the technique.
+pub fn dig_down(edit game: Game, spot: Spot, technique: Technique) {
+  while game.ground.top_layer(spot.square) is some(layer) and layer != spot.layer {
+    game.play(:dig(Spot { square: spot.square, layer }, :shovel))
+  }
+
+  game.play(:dig(spot, technique))
+}
+
+pub fn dig_up(edit game: Game, clue: Clue, technique: Technique) {
+  spot = spot_of(game, clue)
+  dig_down(edit game, spot, technique)
+}
+
+pub fn wait_until(edit game: Game, year: Int) {
+  while game.season.year < year and not game.is_over { game.play(:end_season) }
+}
