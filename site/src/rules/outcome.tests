@@ -1,0 +1,56 @@
+import ./excavation { Reading }
+import ./helpers { dig_down, dig_up, spot_of, wait_until }
+
+fn new_game() -> Game { Game(site.bury(1)) }
+
+fn kitchen_floor(game: Game) -> List<Spot> {
+  game.ground.site.deposits.filter(deposit => deposit.clue == :figs).map(deposit => deposit.spot)
+}
+
+test "an untouched field has everything left in it" {
+  game = new_game()
+  expect tally(game) == Tally { published: 0, left: 40, lost: 0 }
+  expect grid.all_squares().all(square => detail(game.ground, square) == :buried)
+}
+
+test "shoveling out the coffin wins one conclusion and loses two" {
+  var game = new_game()
+  dig_up(edit game, :coffin, :shovel)
+  expect fate(game, :burial) == :unpublished
+  game.play(:publish(:burial))
+  expect fate(game, :traveler) is :lost(Loss { clue: :ancestry, .. })
+  expect fate(game, :plague) is :lost(Loss { clue: :plague, .. })
+  expect tally(game) == Tally { published: 1, left: 37, lost: 2 }
+}
+
+test "DNA is lost in a jar that was never frozen" {
+  var game = new_game()
+  year = each(1996, 2006)
+  wait_until(edit game, year)
+  dig_up(edit game, :ancestry, :sample)
+  expect (fate(game, :traveler) == :waiting) == (year == 2006)
+}
+
+test "a trace is lost only with the last square that held it" {
+  var game = new_game()
+  floor = kitchen_floor(game)
+  dig_down(edit game, floor[1], :trowel)
+  expect loss_of(game.ground, :figs) is none
+  wait_until(edit game, 1956)
+  dig_down(edit game, floor[0], :shovel)
+  cut = Cut { technique: :shovel, year: 1956 }
+  expect loss_of(game.ground, :figs) == Loss { clue: :figs, spot: floor[0], cut }
+}
+
+test "care sketches a room, the laboratory paints it, and a shovel leaves a hole in it" {
+  var game = new_game()
+  floor = kitchen_floor(game)
+  dig_down(edit game, floor[0], :sample)
+  wait_until(edit game, 1976)
+  game.play(:examine(Reading { spot: floor[0], trace: :pollen }))
+  expect floor.map(spot => detail(game.ground, spot.square)) == [:sketched, :sketched]
+  game.play(:examine(Reading { spot: floor[0], trace: :seeds }))
+  expect floor.map(spot => detail(game.ground, spot.square)) == [:painted, :painted]
+  dig_down(edit game, floor[1], :shovel)
+  expect floor.map(spot => detail(game.ground, spot.square)) == [:painted, :blank]
+}
