@@ -10,22 +10,22 @@ pub table Chapter | title: Str {
 
 pub table Conclusion | chapter: Chapter | grant: Int | evidence: List<Clue> {
   roundhouse         | :origins         | 60         | [:ring_ditch]
-  chieftain          | :origins         | 160        | [:stater, :quern]
+  chieftain          | :origins         | 80         | [:stater, :quern]
   old_farm           | :origins         | 180        | [:ring_ditch, :first_hearth]
   holy_ground        | :origins         | 260        | [:offerings, :sacred_post]
   beer               | :origins         | 300        | [:quern, :barley]
   wildwood           | :origins         | 400        | [:oak, :plow_marks]
 
-  mosaic             | :house           | 90         | [:mosaic]
-  treasure           | :house           | 100        | [:strongbox]
-  baths              | :house           | 70         | [:hypocaust]
+  mosaic             | :house           | 130        | [:mosaic]
+  treasure           | :house           | 140        | [:strongbox]
+  baths              | :house           | 90         | [:hypocaust]
   shrine             | :house           | 80         | [:altar]
   fountain           | :house           | 60         | [:fountain]
   bread              | :house           | 40         | [:oven]
   dog                | :house           | 30         | [:paw_print]
-  feasts             | :house           | 140        | [:glass, :oysters]
-  cheat              | :house           | 140        | [:dice, :curse]
-  owner              | :house           | 160        | [:tombstone, :seal_ring]
+  feasts             | :house           | 70         | [:glass, :oysters]
+  cheat              | :house           | 70         | [:dice, :curse]
+  owner              | :house           | 120        | [:tombstone, :seal_ring]
   roses              | :house           | 140        | [:roses]
   garlands           | :house           | 180        | [:altar, :garland]
   menu               | :house           | 300        | [:oven, :figs]
@@ -46,8 +46,8 @@ pub table Conclusion | chapter: Chapter | grant: Int | evidence: List<Clue> {
   traveler           | :estate          | 700        | [:coffin, :ancestry]
 
   goddess            | :fall            | 80         | [:torso, :head]
-  last_coins         | :fall            | 70         | [:last_coins]
-  stripped           | :fall            | 130        | [:cut_pipes, :melted_lead]
+  last_coins         | :fall            | 40         | [:last_coins]
+  stripped           | :fall            | 80         | [:cut_pipes, :melted_lead]
   fire               | :fall            | 200        | [:scorched_tiles, :burnt_beam]
   squatters          | :fall            | 240        | [:campfire, :campfire_ash]
   plague             | :fall            | 600        | [:plague]

@@ -6,18 +6,20 @@ import ./grid { Spot }
 import ./journal { Journal }
 import ./refusal { Refusal }
 import ./site { Site }
-import ./surveys { Survey }
+import ./surveys { Signal, Survey }
 
-pub const first_grant = 60
+pub const first_grant = 80
+pub const extension_weeks = 2
 
 // The county society makes sure that each season starts with at least this many wages.
-const rescue_wages = 6
+const rescue_wages = 8
 
 pub type Move =
   | survey(Survey)
   | dig(spot: Spot, technique: Technique)
   | examine(Reading)
   | publish(Conclusion)
+  | extend_season
   | end_season
 
 pub type Game {
@@ -27,6 +29,7 @@ pub type Game {
   pub readonly season: Season = :first,
   pub readonly is_over: Bool = false,
   pub readonly weeks_left: Int = season_weeks,
+  pub readonly extensions: Size = 0,
   pub readonly funds: Int = first_grant,
   pub readonly donated: Int = 0,
   pub readonly spent: Int = 0,
@@ -36,7 +39,8 @@ pub type Game {
   claim every paper in @journal.papers { journal.rests_on(paper, @ground.finds) }
   // The journal has each conclusion at most once, so each is paid at most once.
   claim @funds == first_grant + @journal.papers.sum(paper => paper.grant) + @donated - @spent
-  claim @funds >= 0 and @spent >= 0 and 0 <= @weeks_left <= season_weeks
+  claim @funds >= 0 and @spent >= 0
+  claim 0 <= @weeks_left <= season_weeks + extension_weeks * @extensions
 
 pub fn Game.new(take site: Site) -> Game {
   claim identical(result.ground.site, site)
@@ -48,21 +52,22 @@ pub fn Move.weeks(self) -> Int {
   match self {
     :survey(_) | :dig(_, :shovel) => 1
     :dig(_, :trowel) | :dig(_, :sample) => 2
-    :examine(_) | :publish(_) | :end_season => 0
+    :examine(_) | :publish(_) | :extend_season | :end_season => 0
   }
 }
 
-fn Move.wages(self) -> Int {
-  match self {
+fn Game.wages_for(self, move: Move) -> Int {
+  match move {
     :survey(survey) => survey.instrument.wages
     :dig(_, :shovel) | :examine(_) => 1
     :dig(_, :trowel) => 3
-    :dig(_, :sample) => 5
+    :dig(_, :sample) => 4
+    :extend_season => 5 * (@extensions + 1)
     :publish(_) | :end_season => 0
   }
 }
 
-pub fn Game.price(self, move: Move) -> Int { move.wages() * @season.wage }
+pub fn Game.price(self, move: Move) -> Int { @wages_for(move) * @season.wage }
 
 pub fn Game.free_shelves(self) -> Int { @season.shelves - @ground.samples().size }
 
@@ -86,7 +91,7 @@ fn Game.obstacle(self, move: Move) -> Refusal? {
     :dig(spot, _) => @ground.dig_refusal(spot)
     :examine(reading) => @ground.reading_refusal(reading, @season.year)
     :publish(conclusion) => @journal.refusal(conclusion, @ground.finds)
-    :end_season => none
+    :extend_season | :end_season => none
   }
 }
 
@@ -97,7 +102,7 @@ pub fn Game.play(edit self, move: Move) {
     match move {
       :publish(paper) => @funds == old @funds + paper.grant and not (old @journal.papers).has(paper)
       :end_season => old @funds <= @funds <= max(old @funds, rescue_wages * @season.wage)
-      :survey(_) | :dig(_, _) | :examine(_) => @funds < old @funds
+      :survey(_) | :dig(_, _) | :examine(_) | :extend_season => @funds < old @funds
     }
   }
 
@@ -110,6 +115,10 @@ pub fn Game.play(edit self, move: Move) {
     :publish(conclusion) => {
       @journal.publish(conclusion, @ground.finds)
       @funds += conclusion.grant
+    }
+    :extend_season => {
+      @extensions += 1
+      @weeks_left += extension_weeks
     }
     :end_season => @end_season()
   }
@@ -128,6 +137,7 @@ fn Game.end_season(edit self) {
   gift = max(0, rescue_wages * next.wage - @funds)
   @season = next
   @weeks_left = season_weeks
+  @extensions = 0
   @funds += gift
   @donated += gift
 }
@@ -140,4 +150,12 @@ pub fn Game.publishable(self) -> List<Conclusion> {
   claim every paper: Conclusion { result.has(paper) == @deserves_grant(paper) }
 
   Conclusion.all.filter(paper => @refusal(:publish(paper)) is none)
+}
+
+// Whether the surveys show the signal at a spot, or none if no survey has looked for it there.
+pub fn Game.shows(self, spot: Spot, signal: Signal) -> Bool? {
+  if not surveys.have_checked(@surveys, spot.square, signal) { return none }
+  @ground.site.deposits.any(
+    deposit => deposit.spot == spot and surveys.signal_of(deposit.clue.kind) == signal
+  )
 }

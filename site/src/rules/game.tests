@@ -15,23 +15,32 @@ fn survey_at(instrument: Instrument, column: grid.Column) -> Move {
 test "care costs more money and more time" {
   var game = new_game()
   game.play(:dig(topsoil(0), :shovel))
-  expect (game.funds, game.weeks_left) == (55, 11)
+  expect (game.funds, game.weeks_left) == (75, 9)
   game.play(:dig(topsoil(1), :trowel))
-  expect (game.funds, game.weeks_left) == (40, 9)
+  expect (game.funds, game.weeks_left) == (60, 7)
   game.play(:dig(topsoil(2), :sample))
-  expect (game.funds, game.weeks_left, game.free_shelves()) == (15, 7, 1)
-  expect game.play(:dig(topsoil(3), :sample)) fails Refusal.no_money
-  game.play(:dig(topsoil(3), :trowel))
-  expect game.funds == 0
+  expect (game.funds, game.weeks_left, game.free_shelves()) == (40, 5, 1)
 }
 
-test "a season has twelve weeks, and those that are left aren't carried over" {
+test "each extension of a season costs more than the last, and the last pound can be spent" {
+  var game = new_game()
+  game.play(:extend_season)
+  game.play(:extend_season)
+  expect (game.funds, game.weeks_left) == (80 - 25 - 50, 14)
+  expect game.play(:extend_season) fails Refusal.no_money
+  game.play(:dig(topsoil(0), :shovel))
+  expect game.funds == 0
+  game.play(:end_season)
+  expect game.price(:extend_season) == 30
+}
+
+test "a season has ten weeks, and those that are left aren't carried over" {
   var game = new_game()
   game.play(:end_season)
   dig_up(edit game, :coffin, :shovel)
   game.play(:publish(:burial))
   undug = grid.all_squares().filter(square => game.ground.top_layer(square) == :ruin)
-  for square in undug[..10] { game.play(:dig(Spot { square, layer: :ruin }, :shovel)) }
+  for square in undug[..8] { game.play(:dig(Spot { square, layer: :ruin }, :shovel)) }
   expect game.play(survey_at(:probe, 1)) fails Refusal.no_time
 }
 
@@ -56,7 +65,7 @@ test "a grant is paid once, even if the evidence turns up again decades later" {
   game.play(:examine(Reading { spot: spots[0], trace: :pollen }))
   expect game.publishable() == [:forest]
   game.play(:publish(:forest))
-  expect game.funds == 48 - 8 + 120
+  expect game.funds == 64 - 8 + 120
   wait_until(edit game, 1996)
   game.play(:examine(Reading { spot: spots[1], trace: :pollen }))
   expect game.play(:publish(:forest)) fails Refusal.already_published
@@ -66,7 +75,7 @@ test "a survey has to have been invented, and has to show something new" {
   var game = new_game()
   expect game.play(survey_at(:auger, 1)) fails Refusal.not_invented
   game.play(survey_at(:probe, 1))
-  expect (game.funds, game.weeks_left) == (50, 11)
+  expect (game.funds, game.weeks_left) == (70, 9)
   expect game.play(survey_at(:probe, each(0, 1))) fails Refusal.already_surveyed
   game.play(survey_at(:probe, 2))
   game.play(:end_season)
@@ -74,12 +83,26 @@ test "a survey has to have been invented, and has to show something new" {
   expect game.ground.cuts.size == 0 and game.ground.finds.is_empty()
 }
 
+test "a probe shows large things in the nine squares that it covers, and nothing else" {
+  var game = new_game()
+  coffin = spot_of(game, :coffin)
+  expect game.shows(coffin, :large) is none
+  game.play(:survey(Survey { instrument: :probe, center: coffin.square }))
+  expect game.shows(coffin, :large) == true
+  expect game.shows(Spot { ..coffin, layer: :farm }, :large) == false
+  expect game.shows(coffin, :organic) is none
+  for square in grid.all_squares() {
+    expect (game.shows(Spot { square, layer: :ruin }, :large) is none)
+      == (square.steps_to(coffin.square) > 1)
+  }
+}
+
 test "the society only tops up a dig that's short of money" {
   var game = new_game()
   wait_until(edit game, 1956)
-  expect (game.funds, game.donated) == (60, 0)
+  expect (game.funds, game.donated) == (80, 0)
   game.play(:end_season)
-  expect (game.funds, game.donated) == (72, 12)
+  expect (game.funds, game.donated) == (96, 16)
 }
 
 test "nothing can be done after the tenth season" (move: Move) {
