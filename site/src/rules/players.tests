@@ -129,13 +129,18 @@ fn Player.work_a_season(edit self) {
 
 fn Player.survey_new_ground(edit self) -> Bool {
   centers = grid.all_squares().filter(square => square.column % 3 == 1 and square.row % 3 == 1)
-  Instrument.all.any(instrument => centers.any(center => @attempt(:survey(Survey { instrument, center }))))
+  Instrument.all.any(instrument => centers.any(center => @attempt(:survey(Survey {
+    instrument,
+    center,
+  }))))
 }
 
 fn Player.dig_toward_a_signal(edit self) -> Bool {
   for signal in [Signal.large, Signal.organic, Signal.small] {
     for square in grid.all_squares() {
-      left = Layer.all.map(layer => Spot { square, layer }).filter(spot => not @game.ground.cuts.has(spot))
+      left = Layer.all
+        .map(layer => Spot { square, layer })
+        .filter(spot => not @game.ground.cuts.has(spot))
       if not left.any(spot => is_promising(@game, spot, signal)) { continue }
       if @attempt(:dig(left[0], technique_for(@game, left[0]))) {
         @publish_all()
@@ -151,7 +156,9 @@ fn Player.dig_toward_a_signal(edit self) -> Bool {
 fn is_promising(game: Game, spot: Spot, signal: Signal) -> Bool {
   if game.shows(spot, signal) != true { return false }
   room = game.ground.site.plot_at(spot.square)?.room
-  signal != :organic or not game.ground.samples().any(jar => jar.layer == spot.layer and game.ground.site.plot_at(jar.square)?.room == room)
+  signal != :organic
+    or not game.ground.samples()
+      .any(jar => jar.layer == spot.layer and game.ground.site.plot_at(jar.square)?.room == room)
 }
 
 fn technique_for(game: Game, spot: Spot) -> Technique {

@@ -1,0 +1,20 @@
+import ./players { follow_the_surveys }
+import ./refusal { Refusal }
+
+test "a whole century reads back as it was played" {
+  player = follow_the_surveys(7)
+  saved = json.encode(Diary { field: 7, moves: player.moves })
+  expect json.decode<Diary>(saved).replay() == player.game
+}
+
+test "whatever moves a save holds, the site is the one that was buried at the start" (
+  diary: Diary,
+) {
+  expect diary.replay().ground.site == site.bury(diary.field)
+}
+
+test "a paper that's written into a save without its evidence earns nothing" {
+  var diary = Diary { field: 1, moves: [:publish(:mosaic)] }
+  expect diary.replay().funds == 80
+  expect diary.add(:publish(:mosaic)) fails Refusal.unsupported
+}
