@@ -34,7 +34,39 @@ canvas { display: block; width: 100%; height: auto; }
   gap: 20px;
 }
 
-.field { position: relative; overflow: hidden; border-radius: 6px; box-shadow: 0 2px 10px #3a2c1e44; }
+.field { position: relative; overflow: hidden; border-radius: 6px; box-shadow: 0 2px 10px #3a2c1e44; cursor: pointer; }
+.field canvas + canvas { position: absolute; inset: 0; }
+
+.accounts { display: flex; gap: 22px; margin-inline-start: auto; }
+.accounts dt { color: var(--faded); font-size: 0.72rem; font-weight: 400; }
+.accounts dd { color: var(--ink); font: 700 1.45rem/1.1 var(--font-heading); font-variant-numeric: lining-nums; }
+
+/* The notebook */
+.notebook { display: flex; flex-direction: column; border: 1px solid var(--rule); border-radius: 6px; background: var(--sheet); font-size: 0.9rem; }
+.notebook h2 { font-size: 1.3rem; line-height: 1.2; }
+.notebook h3 { font-size: 1.05rem; line-height: 1.25; }
+.notebook small { color: var(--faded); font: 400 0.78rem/1.3 var(--font-sans); }
+
+.strata { border: 1px solid var(--rule); border-top: 5px solid #c7a443; outline: none; }
+.stratum { display: grid; gap: 4px; padding: 7px 10px 8px; border-left: 14px solid var(--earth); background: color-mix(in srgb, var(--earth) 16%, var(--sheet)); }
+.stratum + .stratum { box-shadow: 0 -1px var(--rule); }
+.stratum.dug { background: none; border-image: repeating-linear-gradient(135deg, var(--earth) 0 1.5px, transparent 1.5px 6px) 14; }
+.layer-ruin { --earth: #a5825a; }
+.layer-villa { --earth: #a9603f; }
+.layer-farm { --earth: #5c4733; }
+.record { color: var(--faded); font-size: 0.8rem; }
+.found:empty { display: none; }
+.found li { display: flex; align-items: center; gap: 6px; color: var(--clay); font-weight: 600; animation: appear 0.5s; }
+
+.techniques { display: grid; gap: 4px; }
+.move { display: grid; grid-template-columns: auto 1fr auto; align-items: center; gap: 0 9px; padding: 5px 10px; border: 1px solid #c4b48f; border-radius: 5px; background: #fff; text-align: start; line-height: 1.3; cursor: pointer; }
+.move > svg { grid-row: span 2; width: 20px; height: 20px; color: var(--clay); }
+.move small { grid-column: 2 / -1; }
+.move .cost { font-size: 0.8rem; }
+.move:hover:enabled { border-color: var(--clay); background: #fff6ea; }
+.move:disabled { opacity: 0.65; background: none; cursor: not-allowed; }
+
+@keyframes appear { from { opacity: 0; translate: 0 6px; } }
 
 @media (max-width: 900px) {
   .game { padding-inline: 10px; }

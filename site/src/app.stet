@@ -1,5 +1,8 @@
+import widgets/toasts
 import ./field { Field }
+import ./move_button { pounds }
 import ./state
+import ./trench { Trench }
 
 view Page() {
   <div class="game">
@@ -8,7 +11,22 @@ view Page() {
         <h1>"Leave Some for Later"</h1>
         <p>"Field {state.field}"</p>
       </hgroup>
+      <Accounts/>
     </header>
-    <main class="season"><Field/></main>
+    <main class="season">
+      <Field/>
+      <section class="notebook">
+        if state.selected is some(square) { <Trench square={square}/> }
+      </section>
+    </main>
+    <toasts.ToastList/>
   </div>
+}
+
+view Accounts() {
+  <dl class="accounts">
+    <div><dt>"Funds"</dt><dd>{pounds(state.game.funds)}</dd></div>
+    <div><dt>"Weeks left"</dt><dd>{state.game.weeks_left}</dd></div>
+    <div><dt>"Free shelves"</dt><dd>{state.game.free_shelves()}</dd></div>
+  </dl>
 }

@@ -1,11 +1,28 @@
-// The field, as it's seen from the air.
+// The field, as it's seen from the air. It's a stack of canvases, so that each is painted only when
+// what it shows has changed.
 import browser
-import ./art/pen { density, fresh_pen }
+import ./art/pen { Pen, at, density, fresh_pen }
 import ./art/plan
 import ./art/wheat
+import ./art/works
+import ./rules/grid { Square }
 import ./state
 
+const middle = Square { column: 4, row: 2 }
+
+fn square_under(event: PointerEvent) -> Square? {
+  scale = F64(plan.width) / event.width
+  plan.square_under(at(event.x * scale, event.y * scale))
+}
+
+fn move_selection(right: Int, down: Int) {
+  square = state.selected else return state.select(middle)
+  state.select(square.moved(right, down) else square)
+}
+
 pub view Field() {
+  var hovered: Square? = none
+
   task paint_wheat {
     restart on state.field
 
@@ -14,13 +31,39 @@ pub view Field() {
     wheat.paint(pen, state.game.ground.site, state.field)
   }
 
-  <div class="field">
-    <canvas
-      id="wheat"
-      width={plan.width * density}
-      height={plan.height * density}
-      role="img"
-      aria-label="Walls show as pale lines in a field of wheat"
-    ></canvas>
+  task paint_works {
+    restart on state.game
+
+    await next_draw()
+    works.paint(fresh_pen(document.element("canvas#works")) else return, state.game)
+  }
+
+  task paint_cursor {
+    restart on state.selected, @hovered
+
+    await next_draw()
+    pen = fresh_pen(document.element("canvas#cursor")) else return
+    works.paint_cursor(pen, state.selected, @hovered)
+  }
+
+  <div
+    class="field"
+    role="application"
+    tabindex="0"
+    aria-label="The wheat field. Choose a square with the arrow keys."
+    on.click={if square_under(event) is some(square) { state.select(square) }}
+    on.pointermove={@hovered = square_under(event)}
+    on.pointerleave={@hovered = none}
+    on.keydown.left.prevent={move_selection(-1, 0)}
+    on.keydown.right.prevent={move_selection(1, 0)}
+    on.keydown.up.prevent={move_selection(0, -1)}
+    on.keydown.down.prevent={move_selection(0, 1)}
+  >
+    <canvas id="wheat" width={plan.width * density} height={plan.height * density}></canvas>
+    <canvas id="works" width={plan.width * density} height={plan.height * density}></canvas>
+    <canvas id="cursor" width={plan.width * density} height={plan.height * density}></canvas>
+    <p class="sr-only" aria-live="polite">
+      if state.selected is some(square) { "{square.label()}, {state.game.place_name(square)}" }
+    </p>
   </div>
 }

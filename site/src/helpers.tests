@@ -17,3 +17,19 @@ pub fn color_in(tab: BrowserTab, canvas: Str, x: F64, y: F64) -> TestColor {
   scale = tab.bounding_box(css(canvas)).width / F64(plan.width)
   tab.color_at(css(canvas), x * scale, y * scale)
 }
+
+// The middle of a square such as "D3", in the drawing's units.
+pub fn middle_of(label: Str) -> (F64, F64) {
+  (100.0 + 100.0 * F64(label[0] - 'A'), 100.0 + 100.0 * F64(label[1] - '1'))
+}
+
+pub fn choose(tab: BrowserTab, label: Str) {
+  scale = tab.bounding_box(css(".field")).width / F64(plan.width)
+  (x, y) = middle_of(label)
+  tab.point_at(css(".field"), x * scale, y * scale)
+  tab.pointer_down()
+  tab.pointer_up()
+}
+
+// The funds, the weeks that are left and the free shelves.
+pub fn accounts(tab: BrowserTab) -> List<Text> { tab.texts(css(".accounts dd")) }

@@ -1,5 +1,8 @@
 // The game that's being played. It's kept in the browser, and is the same in every tab.
 import storage
+import widgets/toasts
+import ./rules/game { Move }
+import ./rules/grid { Square }
 import ./rules/diary { Diary }
 import ./rules/site { field_count }
 
@@ -7,8 +10,18 @@ live saved = storage.slot("diary", Diary { field: 1 })
 
 pub live field = @saved.value.field
 pub live game = @saved.value.replay()
+pub var selected: Square? = none
 
 // The field is chosen and saved as the page opens, before any move can be made.
 task choose_first_field {
   if @saved.found is none { @saved.set(Diary { field: 1 + Random.below(field_count) }) }
+}
+
+pub fn select(square: Square) { @selected = square }
+
+// The move is judged against the newest save, since another tab may have just moved.
+pub fn play(move: Move) {
+  @saved.change(diary => diary.add(move)) catch refusal {
+    toasts.show(refusal.reason, kind: :warning)
+  }
 }

@@ -2,10 +2,10 @@
 import ./calendar { Season, season_weeks }
 import ./conclusions { Conclusion }
 import ./excavation { Cut, Excavation, Reading, Technique }
-import ./grid { Spot }
+import ./grid { Spot, Square }
 import ./journal { Journal }
 import ./refusal { Refusal }
-import ./site { Site }
+import ./site { Plot, Site }
 import ./surveys { Signal, Survey }
 
 pub const first_grant = 80
@@ -158,4 +158,18 @@ pub fn Game.shows(self, spot: Spot, signal: Signal) -> Bool? {
   @ground.site.deposits.any(
     deposit => deposit.spot == spot and surveys.signal_of(deposit.clue.kind) == signal
   )
+}
+
+// A room is recognized once any square of it has been surveyed or opened.
+pub fn Game.recognizes(self, plot: Plot) -> Bool {
+  plot.squares.any(square => @has_explored(square))
+}
+
+fn Game.has_explored(self, square: Square) -> Bool {
+  @ground.top_layer(square) != :ruin or @surveys.any(survey => survey.covers(square))
+}
+
+pub fn Game.place_name(self, square: Square) -> Str {
+  if @ground.site.plot_at(square) is some(plot) and @recognizes(plot) { return plot.room.title }
+  if @has_explored(square) { "Open field" } else { "Unexplored" }
 }

@@ -1,0 +1,23 @@
+// All that the diggers have done to the field. It's painted on a clear canvas over the wheat.
+import ../rules/game { Game }
+import ../rules/grid { Square }
+import ./pen { Pen, fill_area, frame, ink, tag }
+import ./plan
+import ./trenches
+
+pub fn paint(pen: Pen, game: Game) {
+  for square in grid.all_squares() { trenches.paint(pen, game.ground, square) }
+  for plot in game.ground.site.plots {
+    if game.recognizes(plot) {
+      tag(pen, plot.room.title, plan.area_around(plot.squares).point(0.5, 0.0).plus(0.0, 12.0))
+    }
+  }
+}
+
+pub fn paint_cursor(pen: Pen, selected: Square?, hovered: Square?) {
+  if hovered is some(square) { fill_area(pen, plan.area_of(square), "#ffffff33") }
+  if selected is some(square) {
+    frame(pen, plan.area_of(square), ink, 6.0)
+    frame(pen, plan.area_of(square), "#ffffff", 3.0)
+  }
+}

@@ -1,0 +1,67 @@
+// The chosen square, a layer at a time, with the ways to dig the one that's on top.
+import icons { Icon }
+import ./move_button { MoveButton }
+import ./rules/excavation { Cut, Technique }
+import ./rules/grid { Layer, Spot, Square }
+import ./state
+
+pub view Trench(square: Square) {
+  <h2>"{square.label()} · {state.game.place_name(square)}"</h2>
+  <ol class="strata" tabindex="-1">
+    for layer in Layer.all { <Stratum spot={Spot { square, layer }}/> }
+  </ol>
+}
+
+view Stratum(spot: Spot) {
+  live cut = state.game.ground.cuts.get(spot)
+
+  <li class="stratum layer-{spot.layer.name}" class.dug={@cut is not none}>
+    <h3>"{spot.layer.title} " <small>{spot.layer.period}</small></h3>
+    if @cut is some(cut) {
+      <Record spot={spot} cut={cut}/>
+    } else {
+      if state.game.ground.top_layer(spot.square) == spot.layer { <Techniques spot={spot}/> }
+    }
+  </li>
+}
+
+view Techniques(spot: Spot) {
+  <div class="techniques">
+    <MoveButton
+      move={:dig(spot, :shovel)}
+      label="Shovel"
+      icon={icons.shovel}
+      hint="Large finds only. The rest is lost."
+    />
+    <MoveButton
+      move={:dig(spot, :trowel)}
+      label="Trowel"
+      icon={icons.brush}
+      hint="Small finds too, and a drawn plan."
+    />
+    <MoveButton
+      move={:dig(spot, :sample)}
+      label="Trowel and sample"
+      icon={icons.milk}
+      hint="Also keeps a jar of earth for later."
+    />
+  </div>
+}
+
+pub table past_tense(technique: Technique) -> Str {
+  :shovel => "Shoveled"
+  :trowel => "Troweled"
+  :sample => "Sampled"
+}
+
+view Record(spot: Spot, cut: Cut) {
+  live finds = state.game.ground.finds.filter(find => find.spot == spot)
+
+  <p class="record">
+    "{past_tense(cut.technique)} in {cut.year}."
+    if @finds.is_empty() { " Nothing was found." }
+  </p>
+  <ul class="found">
+    for find in @finds key find.clue { <li><Icon name={icons.sparkle}/>{find.clue.title}</li> }
+  </ul>
+}

@@ -1,0 +1,71 @@
+// In field 1, D3 is in the study. It has coins in its ruin, over a strongbox and a ring.
+import test_tabs { css, open_tab }
+import ./helpers { accounts, choose, color_in, open_game }
+
+with test_tabs
+
+test "digging charges what the button says, and lists what the technique found" {
+  tab = open_game()
+  choose(tab, "D3")
+  expect tab.is_visible("D3 · Unexplored")
+  expect tab.texts(css(".techniques .cost")) == ["£5, 1 week", "£15, 2 weeks", "£20, 2 weeks"]
+  tab.click("Shovel")
+  tab.click("Trowel and sample")
+  expect tab.is_visible("D3 · Study")
+  expect accounts(tab) == ["£55", "7", "1"]
+  expect tab.texts(css(".record")) == ["Shoveled in 1926. Nothing was found.", "Sampled in 1926."]
+  expect tab.texts(css(".found li")) == ["Strongbox of silver", "Seal ring marked SENICA"]
+}
+
+test "a square that's dug out offers no more digging, even after a reload" {
+  tab = open_game()
+  choose(tab, "D3")
+  for _ in 0..3 { tab.click("Shovel") }
+  tab.reload()
+  choose(tab, "D3")
+  expect tab.count(css(".record")) == 3 and not tab.is_visible("Shovel")
+  expect accounts(tab) == ["£65", "7", "2"]
+}
+
+test "a double click digs one layer" {
+  tab = open_game()
+  choose(tab, "C1")
+  tab.double_click(each("Trowel", "Trowel and sample"))
+  expect tab.count(css(".record")) == 1
+}
+
+test "a button that can't be used says why" {
+  tab = open_game()
+  choose(tab, "D3")
+  for _ in 0..2 { tab.click("Trowel and sample") }
+  expect tab.is_disabled("Trowel and sample") and tab.is_visible("The store has no free shelf.")
+}
+
+test "two tabs dig the same ground, and neither brings a layer back" {
+  first = open_game()
+  second = open_tab("/")
+  choose(first, "D3")
+  choose(second, "D3")
+  first.click("Shovel")
+  second.click("Trowel")
+  expect first.texts(css(".record"))
+    == ["Shoveled in 1926. Nothing was found.", "Troweled in 1926."]
+  expect accounts(first) == ["£60", "7", "2"] and accounts(second) == accounts(first)
+}
+
+test "a pit is drawn in the square that was dug, and darkens as it deepens" {
+  tab = open_game()
+  choose(tab, "C1")
+  expect color_in(tab, "#works", 300.0, 100.0).a == 0
+  tab.click("Shovel")
+  shallow = color_in(tab, "#works", 300.0, 100.0)
+  expect shallow.a == 255 and color_in(tab, "#works", 100.0, 300.0).a == 0
+  for _ in 0..2 { tab.click("Shovel") }
+  expect color_in(tab, "#works", 300.0, 100.0).r < shallow.r - 40
+}
+
+test "the arrow keys choose a square, and stop at the hedge" {
+  tab = open_game()
+  for key in ["up", "left", "up", "up", "up"] { tab.press_in(css(".field"), key) }
+  expect tab.is_visible("D1 · Unexplored")
+}
