@@ -58,7 +58,18 @@ canvas { display: block; width: 100%; height: auto; }
 .found:empty { display: none; }
 .found li { display: flex; align-items: center; gap: 6px; color: var(--clay); font-weight: 600; animation: appear 0.5s; }
 
-.techniques { display: grid; gap: 4px; }
+.signals, .legend { display: flex; flex-wrap: wrap; gap: 0 12px; color: var(--faded); font-size: 0.78rem; }
+.site { display: grid; gap: 6px; align-content: start; }
+.unknown { font-style: italic; }
+.signal-large, .signal-small, .signal-organic { font-weight: 700; }
+.signal-large { color: var(--ink); }
+.signal-small { color: #1f66a8; }
+.signal-organic { color: #336b1e; }
+.signal-large::before { content: "■ "; }
+.signal-small::before { content: "▲ "; }
+.signal-organic::before { content: "● "; }
+
+.techniques, .surveys { display: grid; gap: 4px; }
 .move { display: grid; grid-template-columns: auto 1fr auto; align-items: center; gap: 0 9px; padding: 5px 10px; border: 1px solid #c4b48f; border-radius: 5px; background: #fff; text-align: start; line-height: 1.3; cursor: pointer; }
 .move > svg { grid-row: span 2; width: 20px; height: 20px; color: var(--clay); }
 .move small { grid-column: 2 / -1; }

@@ -2,6 +2,7 @@ import widgets/toasts
 import ./field { Field }
 import ./move_button { pounds }
 import ./state
+import ./surveying { Legend }
 import ./trench { Trench }
 
 view Page() {
@@ -14,7 +15,10 @@ view Page() {
       <Accounts/>
     </header>
     <main class="season">
-      <Field/>
+      <div class="site">
+        <Field/>
+        <Legend/>
+      </div>
       <section class="notebook">
         if state.selected is some(square) { <Trench square={square}/> }
       </section>

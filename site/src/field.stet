@@ -6,6 +6,7 @@ import ./art/plan
 import ./art/wheat
 import ./art/works
 import ./rules/grid { Square }
+import ./rules/surveys { Survey }
 import ./state
 
 const middle = Square { column: 4, row: 2 }
@@ -39,10 +40,14 @@ pub view Field() {
   }
 
   task paint_cursor {
-    restart on state.selected, @hovered
+    restart on state.selected, state.previewed, @hovered
 
     await next_draw()
     pen = fresh_pen(document.element("canvas#cursor")) else return
+    if state.selected is some(center) and state.previewed is some(instrument) {
+      works.paint_reach(pen, Survey { instrument, center })
+    }
+
     works.paint_cursor(pen, state.selected, @hovered)
   }
 

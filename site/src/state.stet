@@ -1,6 +1,7 @@
 // The game that's being played. It's kept in the browser, and is the same in every tab.
 import storage
 import widgets/toasts
+import ./rules/surveys { Instrument }
 import ./rules/game { Move }
 import ./rules/grid { Square }
 import ./rules/diary { Diary }
@@ -12,12 +13,17 @@ pub live field = @saved.value.field
 pub live game = @saved.value.replay()
 pub var selected: Square? = none
 
+// The instrument whose reach is outlined around the selected square.
+pub var previewed: Instrument? = none
+
 // The field is chosen and saved as the page opens, before any move can be made.
 task choose_first_field {
   if @saved.found is none { @saved.set(Diary { field: 1 + Random.below(field_count) }) }
 }
 
 pub fn select(square: Square) { @selected = square }
+
+pub fn preview(instrument: Instrument?) { @previewed = instrument }
 
 // The move is judged against the newest save, since another tab may have just moved.
 pub fn play(move: Move) {

@@ -4,12 +4,15 @@ import ./move_button { MoveButton }
 import ./rules/excavation { Cut, Technique }
 import ./rules/grid { Layer, Spot, Square }
 import ./state
+import ./surveying { Signals, Surveys }
 
 pub view Trench(square: Square) {
   <h2>"{square.label()} · {state.game.place_name(square)}"</h2>
   <ol class="strata" tabindex="-1">
     for layer in Layer.all { <Stratum spot={Spot { square, layer }}/> }
   </ol>
+  <h3>"Survey around {square.label()} " <small>"destroys nothing"</small></h3>
+  <Surveys center={square}/>
 }
 
 view Stratum(spot: Spot) {
@@ -20,6 +23,7 @@ view Stratum(spot: Spot) {
     if @cut is some(cut) {
       <Record spot={spot} cut={cut}/>
     } else {
+      <Signals spot={spot}/>
       if state.game.ground.top_layer(spot.square) == spot.layer { <Techniques spot={spot}/> }
     }
   </li>

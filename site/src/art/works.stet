@@ -3,15 +3,24 @@ import ../rules/game { Game }
 import ../rules/grid { Square }
 import ./pen { Pen, fill_area, frame, ink, tag }
 import ./plan
+import ./signals
+import ../rules/surveys { Survey }
 import ./trenches
 
 pub fn paint(pen: Pen, game: Game) {
   for square in grid.all_squares() { trenches.paint(pen, game.ground, square) }
+  for square in grid.all_squares() { signals.paint(pen, game, square) }
   for plot in game.ground.site.plots {
     if game.recognizes(plot) {
       tag(pen, plot.room.title, plan.area_around(plot.squares).point(0.5, 0.0).plus(0.0, 12.0))
     }
   }
+}
+
+pub fn paint_reach(pen: Pen, survey: Survey) {
+  area = plan.area_around(grid.all_squares().filter(square => survey.covers(square)))
+  fill_area(pen, area, "#1f66a82b")
+  frame(pen, area, "#1f66a8", 3.0)
 }
 
 pub fn paint_cursor(pen: Pen, selected: Square?, hovered: Square?) {

@@ -160,6 +160,11 @@ pub fn Game.shows(self, spot: Spot, signal: Signal) -> Bool? {
   )
 }
 
+// What the surveys say is still in the ground at a spot.
+pub fn Game.signals_at(self, spot: Spot) -> List<Signal> {
+  Signal.all.filter(signal => not @ground.cuts.has(spot) and @shows(spot, signal) == true)
+}
+
 // A room is recognized once any square of it has been surveyed or opened.
 pub fn Game.recognizes(self, plot: Plot) -> Bool {
   plot.squares.any(square => @has_explored(square))
