@@ -47,6 +47,25 @@ canvas { display: block; width: 100%; height: auto; }
 .notebook h3 { font-size: 1.05rem; line-height: 1.25; }
 .notebook small { color: var(--faded); font: 400 0.78rem/1.3 var(--font-sans); }
 
+.notebook [role="tablist"] { flex: none; padding-inline: 14px; }
+.leaf { display: grid; flex: 1 1 0; gap: 8px; align-content: start; margin: 0; padding: 12px 14px; overflow-y: auto; }
+
+.welcome { display: grid; gap: 18px; padding: 14px 8px; font: 1.1rem/1.4 var(--font-heading); }
+.welcome h2 { font-size: 2rem; line-height: 1.1; }
+.welcome ol { display: grid; gap: 10px; padding-inline-start: 1.3em; list-style: decimal; }
+.welcome b, .welcome ::marker { color: var(--clay); }
+.prompt { padding-top: 14px; border-top: 1px solid var(--rule); font-style: italic; }
+
+.advice { display: flex; align-items: center; justify-content: space-between; gap: 12px; min-height: 60px; padding: 8px 14px; border: 1px solid var(--rule); border-radius: 6px; outline: none; background: var(--sheet); }
+.advice p { font: italic 1.1rem/1.25 var(--font-heading); }
+.has-paper { border-color: var(--clay); background: #ffeccb; animation: appear 0.4s; }
+.has-paper p { font-style: normal; font-weight: 700; }
+
+.papers { outline: none; }
+.papers li { display: grid; grid-template-columns: 1fr auto; align-items: center; gap: 1px 12px; padding-block: 6px; border-top: 1px solid var(--rule); line-height: 1.3; }
+.papers small { grid-column: 1 / -1; }
+.papers small.have { color: var(--leaf); }
+
 .strata { border: 1px solid var(--rule); border-top: 5px solid #c7a443; outline: none; }
 .stratum { display: grid; gap: 4px; padding: 7px 10px 8px; border-left: 14px solid var(--earth); background: color-mix(in srgb, var(--earth) 16%, var(--sheet)); }
 .stratum + .stratum { box-shadow: 0 -1px var(--rule); }
@@ -81,5 +100,6 @@ canvas { display: block; width: 100%; height: auto; }
 
 @media (max-width: 900px) {
   .game { padding-inline: 10px; }
+  .leaf { flex: none; }
   .season { grid-template-columns: minmax(0, 1fr); gap: 12px; }
 }

@@ -3,7 +3,8 @@ import ./field { Field }
 import ./move_button { pounds }
 import ./state
 import ./surveying { Legend }
-import ./trench { Trench }
+import ./advice { Advice }
+import ./notebook { Notebook }
 
 view Page() {
   <div class="game">
@@ -18,10 +19,9 @@ view Page() {
       <div class="site">
         <Field/>
         <Legend/>
+        <Advice/>
       </div>
-      <section class="notebook">
-        if state.selected is some(square) { <Trench square={square}/> }
-      </section>
+      <Notebook/>
     </main>
     <toasts.ToastList/>
   </div>

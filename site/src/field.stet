@@ -56,9 +56,6 @@ pub view Field() {
     role="application"
     tabindex="0"
     aria-label="The wheat field. Choose a square with the arrow keys."
-    on.click={if square_under(event) is some(square) { state.select(square) }}
-    on.pointermove={@hovered = square_under(event)}
-    on.pointerleave={@hovered = none}
     on.keydown.left.prevent={move_selection(-1, 0)}
     on.keydown.right.prevent={move_selection(1, 0)}
     on.keydown.up.prevent={move_selection(0, -1)}
@@ -66,7 +63,15 @@ pub view Field() {
   >
     <canvas id="wheat" width={plan.width * density} height={plan.height * density}></canvas>
     <canvas id="works" width={plan.width * density} height={plan.height * density}></canvas>
-    <canvas id="cursor" width={plan.width * density} height={plan.height * density}></canvas>
+    <canvas
+      id="cursor"
+      width={plan.width * density}
+      height={plan.height * density}
+      role="presentation"
+      on.click={if square_under(event) is some(square) { state.select(square) }}
+      on.pointermove={@hovered = square_under(event)}
+      on.pointerleave={@hovered = none}
+    ></canvas>
     <p class="sr-only" aria-live="polite">
       if state.selected is some(square) { "{square.label()}, {state.game.place_name(square)}" }
     </p>

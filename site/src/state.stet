@@ -7,10 +7,16 @@ import ./rules/grid { Square }
 import ./rules/diary { Diary }
 import ./rules/site { field_count }
 
+pub table Leaf | title: Str {
+  trench       | "Trench"
+  papers       | "Papers"
+}
+
 live saved = storage.slot("diary", Diary { field: 1 })
 
 pub live field = @saved.value.field
 pub live game = @saved.value.replay()
+pub var leaf = Leaf.trench
 pub var selected: Square? = none
 
 // The instrument whose reach is outlined around the selected square.
@@ -21,7 +27,15 @@ task choose_first_field {
   if @saved.found is none { @saved.set(Diary { field: 1 + Random.below(field_count) }) }
 }
 
-pub fn select(square: Square) { @selected = square }
+pub fn select(square: Square) {
+  @selected = square
+  @leaf = :trench
+}
+
+pub fn turn_to(chosen: Leaf) {
+  @leaf = chosen
+  @previewed = none
+}
 
 pub fn preview(instrument: Instrument?) { @previewed = instrument }
 
