@@ -41,6 +41,23 @@ canvas { display: block; width: 100%; height: auto; }
 .accounts dt { color: var(--faded); font-size: 0.72rem; font-weight: 400; }
 .accounts dd { color: var(--ink); font: 700 1.45rem/1.1 var(--font-heading); font-variant-numeric: lining-nums; }
 
+.timeline { display: flex; flex: 1 1 440px; color: var(--faded); font-size: 0.68rem; line-height: 1.25; text-align: center; }
+.timeline li { display: grid; flex: 1 1 0; min-width: 0; margin-inline: 1px; padding-top: 4px; border-top: 4px solid var(--rule); }
+.timeline b { font-size: 0.8rem; }
+.timeline .past { border-color: var(--faded); }
+.timeline [aria-current="step"] { border-color: var(--clay); color: var(--clay); }
+
+.season-buttons { display: flex; justify-content: space-between; gap: 8px; padding: 11px 14px; border-top: 1px solid var(--rule); }
+
+dialog { background: var(--sheet); color: var(--ink); }
+.news { display: grid; gap: 18px; text-align: center; }
+.news > * { margin: 0; }
+dialog.news h2 { color: var(--clay); font-size: 3.6rem; line-height: 1; }
+.lead { font: 1.2rem/1.4 var(--font-heading); }
+.figures { display: flex; justify-content: space-around; gap: 12px; padding-block: 10px; border-block: 1px solid var(--rule); text-align: center; }
+.figures dt { color: var(--faded); font-size: 0.78rem; font-weight: 400; }
+.figures dd { color: var(--ink); font: 700 1.8rem/1.2 var(--font-heading); }
+
 /* The notebook */
 .notebook { display: flex; flex-direction: column; border: 1px solid var(--rule); border-radius: 6px; background: var(--sheet); font-size: 0.9rem; }
 .notebook h2 { font-size: 1.3rem; line-height: 1.2; }

@@ -1,6 +1,8 @@
+import widgets/dialog
 import widgets/toasts
 import ./field { Field }
 import ./move_button { pounds }
+import ./seasons { Timeline }
 import ./state
 import ./surveying { Legend }
 import ./advice { Advice }
@@ -13,6 +15,7 @@ view Page() {
         <h1>"Leave Some for Later"</h1>
         <p>"Field {state.field}"</p>
       </hgroup>
+      <Timeline/>
       <Accounts/>
     </header>
     <main class="season">
@@ -23,6 +26,7 @@ view Page() {
       </div>
       <Notebook/>
     </main>
+    <dialog.ConfirmDialog/>
     <toasts.ToastList/>
   </div>
 }

@@ -33,3 +33,10 @@ pub fn choose(tab: BrowserTab, label: Str) {
 
 // The funds, the weeks that are left and the free shelves.
 pub fn accounts(tab: BrowserTab) -> List<Text> { tab.texts(css(".accounts dd")) }
+
+// Ends a season that still has weeks and money in it.
+pub fn go_on_to(tab: BrowserTab, year: Int) {
+  tab.click("On to {year}")
+  tab.click("End the season")
+  tab.click("Begin the season")
+}

@@ -1,6 +1,7 @@
 // The panel beside the field.
 import widgets/tabs
 import ./papers { Papers }
+import ./seasons { SeasonButtons }
 import ./state { Leaf }
 import ./trench { Trench }
 
@@ -25,6 +26,7 @@ pub view Notebook() {
         :papers => <Papers/>
       }
     </tabs.Panel>
+    <SeasonButtons/>
   </section>
 }
 

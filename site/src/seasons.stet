@@ -1,0 +1,122 @@
+// The passing of the century: where it's got to, how to move on, and each decade's news.
+import icons { Icon }
+import widgets/dialog
+import ./move_button { pounds }
+import ./rules/calendar { Season }
+import ./rules/game { Game, extension_weeks }
+import ./state
+
+table novelty(season: Season) -> Str {
+  :first   => "Probe"
+  :second  => "Auger"
+  :third   => "Pollen"
+  :fourth  => "Carbon"
+  :fifth   => "Magnet"
+  :sixth   => "Seeds"
+  :seventh => "Soil"
+  :eighth  => "Radar"
+  :ninth   => "Freezer"
+  :tenth   => "DNA"
+}
+
+table news(season: Season) -> Str {
+  :first   => "A pilot has seen walls in the wheat."
+  :second  => "A geologist lends you an auger. Its thin cores show which layers are rich enough to be worth a jar, though nobody can yet say what for."
+  :third   => "Botanists have learned to count the pollen in old earth. A spoonful can tell you what was in flower."
+  :fourth  => "Physicists can now date a crumb of charcoal by its radiocarbon. Earlier diggers brushed such crumbs away."
+  :fifth   => "The magnetometer feels iron and fired clay through the turf. At last you can tell where a trowel is needed."
+  :sixth   => "Students stir earth into a drum of water, and burnt seeds float to the top. Whole meals have been hiding in the dirt."
+  :seventh => "Set in resin and sliced thin, the soil itself records what was spilled, swept and trodden into a floor."
+  :eighth  => "Radar on a handcart maps large and small finds across twenty-five squares in a week."
+  :ninth   => "The store has a freezer. Jars that are filled from now on will keep their DNA, and in ten years someone will be able to read it."
+  :tenth   => "Ancient DNA can be read from earth, if it's fresh or was frozen. This is the last season of the century."
+}
+
+pub view Timeline() {
+  <ol class="timeline" aria-label="What each decade brings">
+    for season in Season.all {
+      <li
+        class.past={season.year < state.game.season.year}
+        aria-current={if season == state.game.season { "step" } else { "false" }}
+      >
+        <b>{season.year}</b>
+        <span>{novelty(season)}</span>
+      </li>
+    }
+  </ol>
+}
+
+pub view SeasonButtons() {
+  <footer class="season-buttons">
+    // A double click would otherwise buy a second, dearer extension.
+    <button
+      disabled={state.game.refusal(:extend_season) is not none}
+      on.click={if event.click_count <= 1 { state.play(:extend_season) }}
+    >
+      "Buy {extension_weeks} weeks for {pounds(state.game.price(:extend_season))}"
+    </button>
+    <button class.primary={not can_still_dig(state.game)} on.click={end_season()}>
+      if state.game.season.next() is some(next) { "On to {next.year}" } else { "See the villa" }
+      <Icon name={icons.arrow_right}/>
+    </button>
+  </footer>
+  if @arrival is some(arrival) and arrival.season == state.game.season { <News arrival={arrival}/> }
+}
+
+// A season that has just begun, and what the county society gave toward it.
+data Arrival { season: Season, gift: Int }
+
+var arrival: Arrival? = none
+
+fn can_still_dig(game: Game) -> Bool { game.weeks_left > 0 and game.funds >= game.season.wage }
+
+fn warning(game: Game) -> Text? {
+  if game.season.next() is none {
+    unpublished = game.publishable().size.with_noun("conclusion", "conclusions")
+    return "Nothing can be dug, read or published after this. You have {unpublished} ready to publish."
+  }
+
+  if not can_still_dig(game) { return none }
+  "You have {game.weeks_left.with_noun("week", "weeks")} left. Money carries over, but weeks don't."
+}
+
+action end_season() {
+  skip if running
+
+  season = state.game.season
+  if warning(state.game) is some(detail) {
+    is_sure = await dialog.confirm(
+      "End the {season.year} season?",
+      detail: detail,
+      accept: "End the season",
+      decline: "Keep working",
+    )
+
+    // Another tab may have ended it while the question was open.
+    if not is_sure or state.game.season != season { return }
+  }
+
+  donated = state.game.donated
+  state.play(:end_season)
+  @arrival = season.next().map(next => Arrival { season: next, gift: state.game.donated - donated })
+}
+
+view News(arrival: Arrival) {
+  live jars = state.game.ground.samples().size
+
+  <dialog.Dialog class="news" aria-label="News of {arrival.season.year}" on.close={@arrival = none}>
+    <h2>{arrival.season.year}</h2>
+    <p class="lead">{news(arrival.season)}</p>
+    <dl class="figures">
+      <div><dt>"Layers kept in jars"</dt><dd>{@jars}</dd></div>
+      <div><dt>"Layers thrown away"</dt><dd>{state.game.ground.cuts.size - @jars}</dd></div>
+      <div><dt>"A week's shoveling"</dt><dd>{pounds(arrival.season.wage)}</dd></div>
+    </dl>
+    if arrival.gift > 0 {
+      <p class="gift">
+        "The county society has collected {pounds(arrival.gift)} to keep you going."
+      </p>
+    }
+    <button class="primary" autofocus on.click={@arrival = none}>"Begin the season"</button>
+  </dialog.Dialog>
+}

@@ -1,0 +1,48 @@
+import test_tabs { BrowserTab, css, open_tab }
+import ./helpers { accounts, choose, go_on_to, open_game }
+
+with test_tabs
+
+fn year(tab: BrowserTab) -> List<Text> { tab.texts(css("[aria-current=step] b")) }
+
+test "ending a season early asks first, and the news counts what was kept and thrown away" {
+  tab = open_game()
+  choose(tab, "D3")
+  for technique in ["Shovel", "Trowel and sample", "Trowel"] { tab.click(technique) }
+  tab.click("On to 1936")
+  expect tab.is_visible("You have 5 weeks left. Money carries over, but weeks don't.")
+  tab.click("Keep working")
+  expect year(tab) == ["1926"]
+
+  tab.click("On to 1936")
+  tab.click("End the season")
+  expect tab.texts(css(".news dd")) == ["1", "2", "£6"]
+  expect tab.is_visible("The county society has collected £8 to keep you going.")
+  tab.click("Begin the season")
+  expect year(tab) == ["1936"] and accounts(tab) == ["£48", "10", "3"]
+}
+
+test "weeks can be bought until the money runs out, and a double click buys them once" {
+  tab = open_game()
+  tab.double_click("Buy 2 weeks for £25")
+  expect accounts(tab) == ["£55", "12", "2"]
+  tab.click("Buy 2 weeks for £50")
+  expect accounts(tab) == ["£5", "14", "2"] and tab.is_disabled("Buy 2 weeks for £75")
+}
+
+test "a double click on a spent season moves on one decade, and shows its news" {
+  tab = open_game([:extend_season, :extend_season])
+  choose(tab, "C1")
+  tab.click("Shovel")
+  tab.double_click("On to 1936")
+  tab.click("Begin the season")
+  expect year(tab) == ["1936"]
+}
+
+test "two tabs that end the same season move on one decade" {
+  first = open_game()
+  first.click("On to 1936")
+  go_on_to(open_tab("/"), 1936)
+  first.click("End the season")
+  expect year(first) == ["1936"]
+}
