@@ -15,7 +15,7 @@
   --font-heading: "Iowan Old Style", "Palatino Linotype", Georgia, "Liberation Serif", serif;
 }
 
-body { background: var(--paper); color: var(--ink); }
+html, body { background: var(--paper); color: var(--ink); }
 h1, h2, h3 { font-family: var(--font-heading); letter-spacing: 0; }
 h1, h2, h3, p, ul, ol, dl, dd, figure { margin: 0; }
 ul, ol { padding: 0; list-style: none; }
@@ -82,6 +82,13 @@ dialog.news h2 { color: var(--clay); font-size: 3.6rem; line-height: 1; }
 .papers li { display: grid; grid-template-columns: 1fr auto; align-items: center; gap: 1px 12px; padding-block: 6px; border-top: 1px solid var(--rule); line-height: 1.3; }
 .papers small { grid-column: 1 / -1; }
 .papers small.have { color: var(--leaf); }
+
+.jar { display: grid; gap: 4px; padding-block: 8px; border-top: 1px solid var(--rule); }
+.jar h3 svg { margin-inline-end: 5px; fill: var(--earth); }
+.tests { display: flex; flex-wrap: wrap; align-items: center; gap: 4px 10px; }
+.jars { outline: none; }
+.catalog td { white-space: normal; }
+.toasts { --toasts-inset: 5rem auto auto 2rem; }
 
 .strata { border: 1px solid var(--rule); border-top: 5px solid #c7a443; outline: none; }
 .stratum { display: grid; gap: 4px; padding: 7px 10px 8px; border-left: 14px solid var(--earth); background: color-mix(in srgb, var(--earth) 16%, var(--sheet)); }

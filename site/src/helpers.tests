@@ -40,3 +40,6 @@ pub fn go_on_to(tab: BrowserTab, year: Int) {
   tab.click("End the season")
   tab.click("Begin the season")
 }
+
+// A tab's name may have a count after it.
+pub fn turn_to(tab: BrowserTab, leaf: Str) { tab.click(css("[role=tab]", showing: leaf)) }

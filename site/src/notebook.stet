@@ -1,5 +1,7 @@
 // The panel beside the field.
 import widgets/tabs
+import ./catalog { Catalog }
+import ./jars { Jars }
 import ./papers { Papers }
 import ./seasons { SeasonButtons }
 import ./state { Leaf }
@@ -14,7 +16,11 @@ pub view Notebook() {
       selected={state.leaf}
       on.select={state.turn_to(value)}
     >
-      view label(leaf) { {leaf.title} }
+      view label(leaf) {
+        {leaf.title}
+        count = waiting_on(leaf)
+        if count > 0 { <span class="badge primary">{count}</span> }
+      }
     </tabs.Tabs>
     <tabs.Panel id="notebook" class="leaf" key={state.leaf}>
       match state.leaf {
@@ -23,11 +29,21 @@ pub view Notebook() {
         } else {
           <Welcome/>
         }
+        :store => <Jars/>
         :papers => <Papers/>
+        :finds => <Catalog/>
       }
     </tabs.Panel>
     <SeasonButtons/>
   </section>
+}
+
+fn waiting_on(leaf: Leaf) -> Int {
+  match leaf {
+    :store => state.game.possible_readings().size
+    :papers => state.game.publishable().size
+    :trench | :finds => 0
+  }
 }
 
 view Welcome() {

@@ -1,5 +1,5 @@
 import test_tabs { BrowserTab, css }
-import ./helpers { accounts, choose, open_game }
+import ./helpers { accounts, choose, open_game, turn_to }
 
 with test_tabs
 
@@ -13,7 +13,7 @@ fn with_the_altar_found() -> BrowserTab {
 
 test "there's nothing to publish before anything is found" {
   tab = open_game()
-  tab.click("Papers")
+  turn_to(tab, "Papers")
   expect tab.is_visible("0 of 40 conclusions published")
   expect tab.count(css(".questions li")) == 40
   expect tab.count(css(".ready button, .advice button")) == 0
@@ -21,12 +21,12 @@ test "there's nothing to publish before anything is found" {
 
 test "a paper is paid once, wherever and however often its button is pressed" {
   tab = with_the_altar_found()
-  tab.click("Papers")
+  turn_to(tab, "Papers")
   expect tab.texts(css(".advice p")) == ["The household prayed to the goddess of a spring."]
   expect tab.texts(css(".ready button, .advice button")) == ["Publish for £80", "Publish for £80"]
   tab.double_click(css(each(".ready button", ".advice button")))
   tab.reload()
-  tab.click("Papers")
+  turn_to(tab, "Papers")
   expect accounts(tab) == ["£150", "8", "2"]
   expect tab.count(css(".ready button, .advice button")) == 0
   expect tab.texts(css(".published li")) == ["The household prayed to the goddess of a spring. £80"]
@@ -34,7 +34,7 @@ test "a paper is paid once, wherever and however often its button is pressed" {
 
 test "half of the evidence gives a lead to the other half" {
   tab = with_the_altar_found()
-  tab.click("Papers")
+  turn_to(tab, "Papers")
   expect tab.texts(css(".leads small")) == [
     "✓ Altar to the spring",
     "Needs pollen (from 1946): Shrine, villa layer",

@@ -73,7 +73,8 @@ fn can_still_dig(game: Game) -> Bool { game.weeks_left > 0 and game.funds >= gam
 fn warning(game: Game) -> Text? {
   if game.season.next() is none {
     unpublished = game.publishable().size.with_noun("conclusion", "conclusions")
-    return "Nothing can be dug, read or published after this. You have {unpublished} ready to publish."
+    tests = game.possible_readings().size.with_noun("test", "tests")
+    return "This ends the century. You have {unpublished} to publish, and {tests} to run."
   }
 
   if not can_still_dig(game) { return none }

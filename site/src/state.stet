@@ -2,6 +2,8 @@
 import storage
 import widgets/toasts
 import ./rules/surveys { Instrument }
+import ./rules/clues { Clue }
+import ./rules/excavation { Reading }
 import ./rules/game { Move }
 import ./rules/grid { Square }
 import ./rules/diary { Diary }
@@ -9,7 +11,9 @@ import ./rules/site { field_count }
 
 pub table Leaf | title: Str {
   trench       | "Trench"
+  store        | "Store"
   papers       | "Papers"
+  finds        | "Finds"
 }
 
 live saved = storage.slot("diary", Diary { field: 1 })
@@ -44,4 +48,14 @@ pub fn play(move: Move) {
   @saved.change(diary => diary.add(move)) catch refusal {
     toasts.show(refusal.reason, kind: :warning)
   }
+}
+
+// Runs some tests, and reports what they added to the evidence.
+pub fn examine(take readings: List<Reading>) {
+  missing = Clue.all.filter(clue => not @game.ground.has_found(clue))
+  for reading in readings { play(:examine(reading)) }
+
+  titles = missing.filter(clue => @game.ground.has_found(clue)).map(clue => "{clue.title}")
+  if titles.is_empty() { return toasts.show("The laboratory found nothing new.") }
+  toasts.show("New evidence: {titles.join("; ")}.", kind: :success)
 }

@@ -1,7 +1,7 @@
 // The chosen square, a layer at a time, with the ways to dig the one that's on top.
 import icons { Icon }
 import ./move_button { MoveButton }
-import ./rules/excavation { Cut, Technique }
+import ./rules/excavation { Cut, Find, Technique }
 import ./rules/grid { Layer, Spot, Square }
 import ./state
 import ./surveying { Signals, Surveys }
@@ -65,7 +65,11 @@ view Record(spot: Spot, cut: Cut) {
     "{past_tense(cut.technique)} in {cut.year}."
     if @finds.is_empty() { " Nothing was found." }
   </p>
+  <Found finds={@finds}/>
+}
+
+pub view Found(finds: [Find]) {
   <ul class="found">
-    for find in @finds key find.clue { <li><Icon name={icons.sparkle}/>{find.clue.title}</li> }
+    for find in finds key find.clue { <li><Icon name={icons.sparkle}/>{find.clue.title}</li> }
   </ul>
 }

@@ -78,9 +78,9 @@ pub fn Excavation.dig(edit self, spot: Spot, cut: Cut) {
 pub fn Excavation.reading_refusal(self, reading: Reading, year: Int) -> Refusal? {
   cut = @cuts.get(reading.spot) else return :no_sample
   if cut.technique != :sample { return :no_sample }
+  if not survives(reading.trace, cut) { return :not_frozen }
   if year < reading.trace.year { return :not_invented }
   if @readings.has(reading) { return :already_read }
-  if not survives(reading.trace, cut) { return :not_frozen }
   none
 }
 

@@ -1,5 +1,6 @@
 // A century of excavation: the moves, and what each one costs in money and time.
 import ./calendar { Season, season_weeks }
+import ./clues { Trace }
 import ./conclusions { Conclusion }
 import ./excavation { Cut, Excavation, Reading, Technique }
 import ./grid { Spot, Square }
@@ -177,4 +178,11 @@ fn Game.has_explored(self, square: Square) -> Bool {
 pub fn Game.place_name(self, square: Square) -> Str {
   if @ground.site.plot_at(square) is some(plot) and @recognizes(plot) { return plot.room.title }
   if @has_explored(square) { "Open field" } else { "Unexplored" }
+}
+
+// The readings that the stored samples allow by now, whether or not they can be afforded.
+pub fn Game.possible_readings(self) -> List<Reading> {
+  @ground.samples()
+    .flat_map(spot => Trace.all.map(trace => Reading { spot, trace }))
+    .filter(reading => @ground.reading_refusal(reading, @season.year) is none)
 }

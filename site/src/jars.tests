@@ -1,0 +1,66 @@
+import test_tabs { BrowserTab, css }
+import ./helpers { accounts, choose, go_on_to, open_game, turn_to }
+import ./rules/game { Move }
+import ./rules/grid { Spot, Square }
+
+with test_tabs
+
+// The shrine's ruin was shoveled away in 1926, and its floor was sampled.
+fn with_a_jar(decades_later: Int) -> BrowserTab {
+  square = Square { column: 5, row: 1 }
+  digs: List<Move> = [
+    :dig(Spot { square, layer: :ruin }, :shovel),
+    :dig(Spot { square, layer: :villa }, :sample),
+  ]
+  tab = open_game(digs + List.filled(decades_later, Move.end_season))
+  turn_to(tab, "Store")
+  tab
+}
+
+test "a layer that was troweled without a sample leaves nothing to read" {
+  tab = open_game(List.filled(2, :end_season))
+  choose(tab, "F3")
+  tab.click("Trowel")
+  tab.click("Store")
+  expect tab.is_visible("0 of 6 shelves filled") and tab.count(css(".leaf button")) == 0
+}
+
+test "a jar waits for its method, and what it gives up can be published" {
+  tab = with_a_jar(1)
+  expect tab.texts(css(".jar h3")) == ["Shrine F2 villa layer, 1926"]
+  expect tab.texts(css(".tests > *"))
+    == ["pollen in 1946", "radiocarbon in 1956", "seeds in 1976", "soil in 1986", "too old for DNA"]
+  tab.click("Publish for £80")
+  go_on_to(tab, 1946)
+  tab.click("Read pollen in F2 villa layer")
+  expect tab.texts(css(".found li")) == ["Meadowsweet pollen"] and tab.is_visible("✓ pollen")
+  expect tab.has_text(css(".toast"), "New evidence: Meadowsweet pollen.")
+  tab.click("Publish for £180")
+  expect accounts(tab) == ["£{80 - 5 - 20 + 80 - 8 + 180}", "10", "5"]
+}
+
+test "all the tests can be run at once, for the price on the button" {
+  tab = with_a_jar(9)
+  expect tab.texts(css("[role=tab] .badge")) == ["4", "1"]
+  tab.double_click("Run 4 tests for £120")
+  expect accounts(tab)[0] == "£120" and tab.count(css(".leaf button")) == 0
+  expect tab.texts(css("[role=tab] .badge")) == ["2"]
+}
+
+test "a test that finds nothing says so" {
+  tab = with_a_jar(3)
+  tab.click("Read radiocarbon in F2 villa layer")
+  expect tab.has_text(css(".toast"), "The laboratory found nothing new.")
+}
+
+test "the catalog lists each find, newest first, under the year that it was recorded" {
+  tab = with_a_jar(2)
+  tab.click("Run 1 test for £8")
+  tab.click("Finds")
+  expect tab.texts(css(".catalog tbody tr")) == [
+    "Meadowsweet pollen F2 villa 1946",
+    "Rolled lead curse F2 villa 1926",
+    "Altar to the spring F2 villa 1926",
+    "Headless goddess F2 ruin 1926",
+  ]
+}
