@@ -113,7 +113,11 @@ dialog.news h2 { color: var(--clay); font-size: 3.6rem; line-height: 1; }
 .signal-organic::before { content: "● "; }
 
 .techniques, .surveys { display: grid; gap: 4px; }
-.move { display: grid; grid-template-columns: auto 1fr auto; align-items: center; gap: 0 9px; padding: 5px 10px; border: 1px solid #c4b48f; border-radius: 5px; background: #fff; text-align: start; line-height: 1.3; cursor: pointer; }
+.surveys > div { display: grid; }
+.surveys:has(> :nth-child(2)) { grid-template-columns: 1fr 1fr; }
+.surveys:has(> :nth-child(2)) .move { grid-template-columns: auto 1fr; align-content: start; }
+.surveys:has(> :nth-child(2)) small { grid-column: 1 / -1; }
+.move { width: 100%; display: grid; grid-template-columns: auto 1fr auto; align-items: center; gap: 0 9px; padding: 5px 10px; border: 1px solid #c4b48f; border-radius: 5px; background: #fff; text-align: start; line-height: 1.3; cursor: pointer; }
 .move > svg { grid-row: span 2; width: 20px; height: 20px; color: var(--clay); }
 .move small { grid-column: 2 / -1; }
 .move .cost { font-size: 0.8rem; }

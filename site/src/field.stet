@@ -1,6 +1,7 @@
 // The field, as it's seen from the air. It's a stack of canvases, so that each is painted only when
 // what it shows has changed.
 import browser
+import ./animation { animate }
 import ./art/pen { Pen, at, density, fresh_pen }
 import ./art/plan
 import ./art/wheat
@@ -39,8 +40,20 @@ pub view Field() {
     works.paint(fresh_pen(document.element("canvas#works")) else return, state.game)
   }
 
+  task raise_dust {
+    restart on state.last_dug
+
+    await next_draw()
+    spot = state.last_dug else return
+    canvas = document.element("canvas#dust")
+    await animate(
+      600.0,
+      progress => works.paint_dust(fresh_pen(canvas) else return, spot.square, progress),
+    )
+  }
+
   task paint_cursor {
-    restart on state.selected, state.previewed, @hovered
+    restart on state.game, state.selected, state.previewed, @hovered
 
     await next_draw()
     pen = fresh_pen(document.element("canvas#cursor")) else return
@@ -49,6 +62,7 @@ pub view Field() {
     }
 
     works.paint_cursor(pen, state.selected, @hovered)
+    works.paint_names(pen, state.game)
   }
 
   <div
@@ -63,6 +77,7 @@ pub view Field() {
   >
     <canvas id="wheat" width={plan.width * density} height={plan.height * density}></canvas>
     <canvas id="works" width={plan.width * density} height={plan.height * density}></canvas>
+    <canvas id="dust" width={plan.width * density} height={plan.height * density}></canvas>
     <canvas
       id="cursor"
       width={plan.width * density}

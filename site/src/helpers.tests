@@ -1,5 +1,5 @@
 import json
-import test_tabs { BrowserTab, TestColor, css, open_blank_tab }
+import test_tabs { BrowserTab, TestColor, css, open_blank_tab, wait }
 import ./art/plan
 import ./rules/diary { Diary }
 import ./rules/game { Move }
@@ -9,6 +9,7 @@ pub fn open_game(moves: [Move] = []) -> BrowserTab {
   tab = open_blank_tab()
   tab.store(:local, "diary", json.encode(Diary { field: 1, moves: moves.list() }))
   tab.visit("/")
+  tab.set_frame_rate(4)
   tab
 }
 
@@ -43,3 +44,5 @@ pub fn go_on_to(tab: BrowserTab, year: Int) {
 
 // A tab's name may have a count after it.
 pub fn turn_to(tab: BrowserTab, leaf: Str) { tab.click(css("[role=tab]", showing: leaf)) }
+
+pub fn let_dust_settle() { wait(1500ms) }

@@ -5,7 +5,7 @@ import ./rules/surveys { Instrument }
 import ./rules/clues { Clue }
 import ./rules/excavation { Reading }
 import ./rules/game { Move }
-import ./rules/grid { Square }
+import ./rules/grid { Spot, Square }
 import ./rules/diary { Diary }
 import ./rules/site { field_count }
 
@@ -20,6 +20,7 @@ live saved = storage.slot("diary", Diary { field: 1 })
 
 pub live field = @saved.value.field
 pub live game = @saved.value.replay()
+pub var last_dug: Spot? = none
 pub var leaf = Leaf.trench
 pub var selected: Square? = none
 
@@ -46,8 +47,10 @@ pub fn preview(instrument: Instrument?) { @previewed = instrument }
 // The move is judged against the newest save, since another tab may have just moved.
 pub fn play(move: Move) {
   @saved.change(diary => diary.add(move)) catch refusal {
-    toasts.show(refusal.reason, kind: :warning)
+    return toasts.show(refusal.reason, kind: :warning)
   }
+
+  if move is :dig(spot, _) { @last_dug = spot }
 }
 
 // Runs some tests, and reports what they added to the evidence.

@@ -6,10 +6,10 @@ import ./rules/surveys { Instrument, Signal, Survey }
 import ./state
 
 table purpose(instrument: Instrument) -> Str {
-  :probe        => "Locates large finds, in 3 × 3 squares."
-  :auger        => "Locates earth worth sampling, in 3 × 3 squares."
-  :magnetometer => "Locates small finds, in 3 × 3 squares."
-  :radar        => "Locates large and small finds, in 5 × 5 squares."
+  :probe        => "Shows large finds, 3 × 3."
+  :auger        => "Shows rich earth, 3 × 3."
+  :magnetometer => "Shows small finds, 3 × 3."
+  :radar        => "Large and small, 5 × 5."
 }
 
 table icon_of(instrument: Instrument) -> Drawing {

@@ -1,5 +1,5 @@
 import test_tabs { TestColor, css }
-import ./helpers { accounts, choose, color_in, open_game }
+import ./helpers { accounts, choose, color_in, let_dust_settle, open_game }
 
 with test_tabs
 
@@ -27,8 +27,10 @@ test "the field's card marks the strongbox in its middle band, until it's dug" {
   expect [290.0, 304.0, 318.0].map(y => color_in(tab, "#works", 386.0, y) == ink)
     == [false, true, false]
   tab.click("Shovel")
+  let_dust_settle()
   expect color_in(tab, "#works", 409.0, 325.0) == ink
   tab.click("Shovel")
+  let_dust_settle()
   expect color_in(tab, "#works", 409.0, 325.0) != ink
 }
 

@@ -17,6 +17,12 @@ const typeface = "'Iowan Old Style', 'Palatino Linotype', Georgia, 'Liberation S
 
 pub fn at(x: F64, y: F64) -> Point { Point { x, y } }
 
+// One of `count` points that are evenly spaced on a circle around the origin.
+pub fn around(step: Int, count: Int, radius: F64) -> Point {
+  angle = tau * F64(step) / F64(count)
+  at(angle.cos() * radius, angle.sin() * radius)
+}
+
 pub fn Point.plus(self, right: F64, down: F64) -> Point { at(@x + right, @y + down) }
 
 pub fn Area.center(self) -> Point { @point(0.5, 0.5) }

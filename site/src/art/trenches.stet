@@ -6,6 +6,7 @@ import ../rules/grid { Layer, Spot, Square }
 import ../rules/site { Plot }
 import ./pen { Area, Pen, box, disc, fill_area, frame, oval }
 import ./plan
+import ./remains
 
 table earth(layer: Layer) -> Str {
   :ruin  => "#a5825a"
@@ -27,6 +28,11 @@ pub fn paint(pen: Pen, ground: Excavation, square: Square) {
   paint_earth(pen, pit, layer, edit rng)
   if layer != :farm and ground.site.plot_at(square) is some(plot) { paint_footings(pen, plot) }
   paint_shadow(pen, pit, layer)
+  pen.translate(pit.center().x, pit.center().y)
+  for find in ground.finds {
+    if find.spot == spot { remains.paint(pen, find.clue) }
+  }
+
   pen.restore()
 
   if is_hurried { paint_clods(pen, pit, edit rng) } else { paint_string(pen, pit) }

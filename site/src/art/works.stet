@@ -1,7 +1,8 @@
 // All that the diggers have done to the field. It's painted on a clear canvas over the wheat.
 import ../rules/game { Game }
 import ../rules/grid { Square }
-import ./pen { Pen, fill_area, frame, ink, tag }
+import ./camp
+import ./pen { Pen, around, disc, fill_area, frame, ink, tag }
 import ./plan
 import ./signals
 import ../rules/surveys { Survey }
@@ -10,6 +11,10 @@ import ./trenches
 pub fn paint(pen: Pen, game: Game) {
   for square in grid.all_squares() { trenches.paint(pen, game.ground, square) }
   for square in grid.all_squares() { signals.paint(pen, game, square) }
+  camp.paint(pen, game)
+}
+
+pub fn paint_names(pen: Pen, game: Game) {
   for plot in game.ground.site.plots {
     if game.recognizes(plot) {
       tag(pen, plot.room.title, plan.area_around(plot.squares).point(0.5, 0.0).plus(0.0, 12.0))
@@ -28,5 +33,15 @@ pub fn paint_cursor(pen: Pen, selected: Square?, hovered: Square?) {
   if selected is some(square) {
     frame(pen, plan.area_of(square), ink, 6.0)
     frame(pen, plan.area_of(square), "#ffffff", 3.0)
+  }
+}
+
+// A cloud that hides a fresh pit, and has blown away when `progress` reaches 1.
+pub fn paint_dust(pen: Pen, square: Square, progress: F64) {
+  center = plan.area_of(square).center()
+  for puff in 0..21 {
+    drift = around(puff * 8, 21, F64(puff) * 2.0 + progress * 34.0)
+    color = "rgb({196 + puff} {168 + puff} {122 + puff} / {1.0 - progress})"
+    disc(pen, center.plus(drift.x, drift.y - progress * 16.0), 22.0 - progress * 12.0, color)
   }
 }

@@ -8,7 +8,7 @@ pub table Refusal   | reason: Str {
   not_frozen        | "DNA survives only in samples that were frozen fresh."
   already_published | "That has been published already."
   unsupported       | "The recorded finds don't support that yet."
-  already_surveyed  | "This ground has been surveyed that way already."
+  already_surveyed  | "That's been done here."
   store_full        | "The store has no free shelf."
   no_time           | "There are too few weeks left this season."
   no_money          | "There isn't enough money."
