@@ -25,7 +25,8 @@ canvas { display: block; width: 100%; height: auto; }
 
 .masthead { display: flex; flex-wrap: wrap; align-items: center; gap: 10px 28px; padding-block: 12px; }
 .masthead h1 { font-size: 1.6rem; line-height: 1.1; }
-.masthead hgroup p { margin: 0; color: var(--faded); font-size: 0.8rem; }
+.byline { display: flex; align-items: baseline; gap: 12px; color: var(--faded); font-size: 0.8rem; }
+.byline button { font-size: inherit; }
 
 /* The field is as wide as it can be while it and the advice below it still fit the window. */
 .season {
@@ -123,6 +124,20 @@ dialog.news h2 { color: var(--clay); font-size: 3.6rem; line-height: 1; }
 .move .cost { font-size: 0.8rem; }
 .move:hover:enabled { border-color: var(--clay); background: #fff6ea; }
 .move:disabled { opacity: 0.65; background: none; cursor: not-allowed; }
+
+/* The final report */
+.ending { display: grid; gap: 12px; max-width: 1180px; margin-inline: auto; padding-bottom: 32px; }
+.ending > header { display: flex; flex-wrap: wrap; align-items: end; justify-content: space-between; gap: 12px; }
+.ending hgroup p { color: var(--clay); font-size: 0.85rem; }
+.ending h2 { outline: none; font-size: 2.1rem; line-height: 1.1; }
+.ending .figures { gap: 28px; padding: 0; border: 0; }
+.chapters { columns: 3 280px; column-gap: 36px; }
+.chapters h3 { padding: 16px 0 4px; border-bottom: 2px solid var(--ink); font-size: 1.3rem; break-after: avoid; }
+.chapters li { padding-block: 7px; border-bottom: 1px solid var(--rule); font: 1.05rem/1.3 var(--font-heading); break-inside: avoid; }
+.chapters small { display: block; font: 0.78rem/1.4 var(--font-sans); }
+.left, .lost { color: var(--faded); }
+.left small { color: var(--leaf); }
+.lost small { color: var(--clay); }
 
 @keyframes appear { from { opacity: 0; translate: 0 6px; } }
 

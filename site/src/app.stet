@@ -1,5 +1,6 @@
 import widgets/dialog
 import widgets/toasts
+import ./ending { Ending }
 import ./field { Field }
 import ./move_button { pounds }
 import ./seasons { Timeline }
@@ -11,24 +12,47 @@ import ./notebook { Notebook }
 view Page() {
   <div class="game">
     <header class="masthead">
-      <hgroup>
+      <div>
         <h1>"Leave Some for Later"</h1>
-        <p>"Field {state.field}"</p>
-      </hgroup>
-      <Timeline/>
-      <Accounts/>
-    </header>
-    <main class="season">
-      <div class="site">
-        <Field/>
-        <Legend/>
-        <Advice/>
+        <p class="byline">
+          <span>"Field {state.field}"</span>
+          <button class="link" on.click={start_over()}>"New field"</button>
+        </p>
       </div>
-      <Notebook/>
-    </main>
+      if not state.game.is_over {
+        <Timeline/>
+        <Accounts/>
+      }
+    </header>
+    if state.game.is_over { <Ending/> } else { <Dig/> }
     <dialog.ConfirmDialog/>
     <toasts.ToastList/>
   </div>
+}
+
+action start_over() {
+  skip if running
+
+  is_sure = state.game.is_over
+    or await dialog.confirm(
+      "Abandon this dig?",
+      detail: "You'll start again in 1926, over a different villa.",
+      accept: "Abandon it",
+      decline: "Keep working",
+      is_destructive: true,
+    )
+  if is_sure { state.start_new_field() }
+}
+
+view Dig() {
+  <main class="season">
+    <div class="site">
+      <Field/>
+      <Legend/>
+      <Advice/>
+    </div>
+    <Notebook/>
+  </main>
 }
 
 view Accounts() {

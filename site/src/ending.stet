@@ -1,0 +1,66 @@
+// The report at the end of the century: what was learned, and what became of the rest.
+import ./rules/calendar { final_year }
+import ./rules/conclusions { Chapter, Conclusion }
+import ./rules/outcome { Loss, Tally }
+import ./state
+import ./story { answer, question }
+
+pub view Ending() {
+  live tally = outcome.tally(state.game)
+
+  <main class="ending">
+    <header>
+      <hgroup>
+        <p>"The final report, {final_year}"</p>
+        <h2 tabindex="-1" autofocus>{verdict(@tally)}</h2>
+      </hgroup>
+      <dl class="figures">
+        <div><dt>"Published"</dt><dd>{@tally.published}</dd></div>
+        <div><dt>"Left for later"</dt><dd>{@tally.left}</dd></div>
+        <div><dt>"Lost for good"</dt><dd>{@tally.lost}</dd></div>
+      </dl>
+    </header>
+    <div class="chapters">
+      for chapter in Chapter.all {
+        <section class="chapter-{chapter.name}">
+          <h3>{chapter.title}</h3>
+          <ul>
+            for paper in Conclusion.all.filter(one => one.chapter == chapter) {
+              <Line paper={paper}/>
+            }
+          </ul>
+        </section>
+      }
+    </div>
+  </main>
+}
+
+fn verdict(tally: Tally) -> Str {
+  if tally.published >= 35 { return "You can almost hear them." }
+  if tally.published >= 24 { return "The house has people in it again." }
+  if tally.lost > max(tally.published, tally.left) { return "The story went on the spoil heap." }
+  if tally.published >= 12 { return "A few rooms have come to light." }
+  "The wheat keeps its secret."
+}
+
+view Line(paper: Conclusion) {
+  match outcome.fate(state.game, paper) {
+    :published => <li class="told">{answer(paper)}</li>
+    :unpublished => <li class="left">
+      {question(paper)}<small>"You had the evidence, but never published it."</small>
+    </li>
+    :waiting => <li class="left">
+      {question(paper)}<small>"The answer is still in the ground, or in a jar."</small>
+    </li>
+    :lost(loss) => <li class="lost"><s>{question(paper)}</s><small>{explain(loss)}</small></li>
+  }
+}
+
+fn explain(loss: Loss) -> Text {
+  what = "The {loss.clue.kind.title()} in {loss.spot.square.label()}'s {loss.spot.layer.name} layer"
+  match loss.cut.technique {
+    :shovel => "{what} went out on a shovel in {loss.cut.year}."
+    :trowel => "{what} went unsampled in {loss.cut.year}."
+    :sample => "{what} decayed in a jar from {loss.cut.year}."
+  }
+}

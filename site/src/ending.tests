@@ -1,0 +1,60 @@
+import test_tabs { BrowserTab, css }
+import ./helpers { accounts, choose, go_on_to, open_game }
+import ./rules/game { Move }
+import ./rules/players { clear_the_site, dig_with_foresight }
+
+with test_tabs
+
+fn summary(tab: BrowserTab) -> List<Text> { tab.texts(css(".ending h2, .ending dd")) }
+
+test "a century is played to its report, which says where and when each answer was lost" {
+  set_time_limit(120s)
+  tab = open_game()
+  choose(tab, "G6")
+  for step in ["Shovel", "Trowel and sample", "Publish for £90"] { tab.click(step) }
+  choose(tab, "I6")
+  for _ in 0..2 { tab.click("Trowel") }
+  for year in 1936..=2016 by 10 { go_on_to(tab, year) }
+  tab.click("See the villa")
+  expect tab.is_visible(
+    "This ends the century. You have 1 conclusion to publish, and 4 tests to run."
+  )
+  tab.click("End the season")
+
+  expect summary(tab) == ["The wheat keeps its secret.", "1", "36", "3"]
+  expect tab.texts(css(".told")) == ["One woman was buried in lead, within sight of the house."]
+  expect tab.count(css(".left"), showing: "never published") == 1
+  expect tab.texts(css(".lost small")) == [
+    "The soil in I6's villa layer went unsampled in 1926.",
+    "The DNA in G6's villa layer decayed in a jar from 1926.",
+    "The DNA in G6's ruin layer went out on a shovel in 1926.",
+  ]
+}
+
+test "shoveling everything gets the verdict that it deserves" {
+  tab = open_game(clear_the_site(1, [:shovel]).moves)
+  expect summary(tab) == ["The story went on the spoil heap.", "13", "0", "27"]
+}
+
+test "a perfect century tells the whole story" {
+  tab = open_game(dig_with_foresight(1).moves)
+  expect summary(tab) == ["You can almost hear them.", "40", "0", "0"]
+}
+
+test "after the report, a new field starts afresh" {
+  tab = open_game(List.filled(10, Move.end_season))
+  tab.click("New field")
+  expect accounts(tab) == ["£80", "10", "2"] and not tab.is_visible("Field 1")
+}
+
+test "abandoning a dig asks first" {
+  tab = open_game()
+  choose(tab, "D3")
+  tab.click("Shovel")
+  tab.click("New field")
+  tab.click("Keep working")
+  expect accounts(tab) == ["£75", "9", "2"] and tab.is_visible("Field 1")
+  tab.click("New field")
+  tab.click("Abandon it")
+  expect accounts(tab) == ["£80", "10", "2"] and tab.is_visible("Choose a square of the field.")
+}
