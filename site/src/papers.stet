@@ -47,7 +47,7 @@ pub view PublishButton(paper: Conclusion) {
   </button>
 }
 
-// Half of the evidence is enough to say where the other half was buried.
+// One piece of the evidence is enough to say where the rest was buried.
 view Lead(paper: Conclusion) {
   <li>
     <b>{question(paper)}</b>

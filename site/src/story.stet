@@ -63,7 +63,7 @@ pub table answer(conclusion: Conclusion) -> Str {
   :owner       => "The estate was run by a woman called Julia Senica."
   :roses       => "The courtyard was a rose garden, edged with box."
   :garlands    => "Each midsummer they hung the altar with meadowsweet."
-  :menu        => "The cook baked figs with honey and coriander."
+  :menu        => "Dinner ended with baked figs, and dates from Syria."
   :painter     => "A painter lodged in the study, and ground his own blue."
   :worms       => "Everyone shared the bath water, and everyone had worms."
   :harvest     => "The villa's fortune was made from grain."

@@ -41,6 +41,7 @@ pub table Clue   | room: Room | layer: Layer | kind: Kind      | title: Str {
   campfire_ash   | :dining    | :ruin        | :trace(:carbon) | "Ash from about AD 470"
   mosaic         | :dining    | :villa       | :large          | "Mosaic floor"
   glass          | :dining    | :villa       | :small          | "Rhineland wine glass"
+  dates          | :dining    | :villa       | :trace(:seeds)  | "Crumbs of date stone"
 
   last_coins     | :study     | :ruin        | :small          | "Purse of clipped coins"
   strongbox      | :study     | :villa       | :large          | "Strongbox of silver"

@@ -28,7 +28,7 @@ pub table Conclusion | chapter: Chapter | grant: Int | evidence: List<Clue> {
   owner              | :house           | 120        | [:tombstone, :seal_ring]
   roses              | :house           | 140        | [:roses]
   garlands           | :house           | 180        | [:altar, :garland]
-  menu               | :house           | 300        | [:oven, :figs]
+  menu               | :house           | 300        | [:oven, :figs, :dates]
   painter            | :house           | 360        | [:plaster, :pigment]
   worms              | :house           | 500        | [:whipworm]
 

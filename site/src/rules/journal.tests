@@ -16,7 +16,7 @@ test "a paper needs all of its evidence, and one piece found twice won't do" {
 
 test "a find can support two conclusions, but each is paid once" {
   var journal = Journal()
-  finds = finds_of([:oven, :figs])
+  finds = finds_of([:oven, :figs, :dates])
   journal.publish(:bread, finds)
   journal.publish(:menu, finds)
   expect journal.publish(:bread, finds) fails Refusal.already_published

@@ -1,3 +1,4 @@
+import ./clues { Room }
 import ./excavation { Reading }
 import ./helpers { dig_down, dig_up, spot_of, wait_until }
 
@@ -53,4 +54,8 @@ test "care sketches a room, the laboratory paints it, and a shovel leaves a hole
   expect floor.map(spot => detail(game.ground, spot.square)) == [:painted, :painted]
   dig_down(edit game, floor[1], :shovel)
   expect floor.map(spot => detail(game.ground, spot.square)) == [:painted, :blank]
+}
+
+test "every room has a trace in its floor, so every room can be painted" (room: Room) {
+  expect Clue.all.any(clue => clue.room == room and clue.layer == :villa and clue.kind is :trace(_))
 }
