@@ -126,11 +126,18 @@ dialog.news h2 { color: var(--clay); font-size: 3.6rem; line-height: 1; }
 .move:disabled { opacity: 0.65; background: none; cursor: not-allowed; }
 
 /* The final report */
-.ending { display: grid; gap: 12px; max-width: 1180px; margin-inline: auto; padding-bottom: 32px; }
+.ending { display: grid; gap: 12px; max-width: max(900px, calc((100dvh - 200px) * 1000 / 600)); margin-inline: auto; padding-bottom: 32px; }
 .ending > header { display: flex; flex-wrap: wrap; align-items: end; justify-content: space-between; gap: 12px; }
 .ending hgroup p { color: var(--clay); font-size: 0.85rem; }
 .ending h2 { outline: none; font-size: 2.1rem; line-height: 1.1; }
 .ending .figures { gap: 28px; padding: 0; border: 0; }
+.plate { overflow: hidden; border: 1px solid var(--rule); border-radius: 6px; background: #fffdf8; box-shadow: 0 2px 10px #3a2c1e22; }
+.plate figcaption { display: flex; flex-wrap: wrap; align-items: center; gap: 8px 16px; margin: 0; padding: 8px 16px; border-top: 1px solid var(--rule); }
+.key { flex: 1 1 600px; columns: 2 280px; color: var(--faded); font-size: 0.8rem; }
+.key li::before { content: ""; display: inline-block; width: 11px; height: 11px; margin-inline-end: 6px; border: 1px solid #b9ab8f; }
+.key-painted::before { background: linear-gradient(135deg, #cf6a3e 50%, #9dba62 50%); }
+.key-sketched::before { background: #e6d6b6; }
+.key-buried::before { background: #dcbd68; }
 .chapters { columns: 3 280px; column-gap: 36px; }
 .chapters h3 { padding: 16px 0 4px; border-bottom: 2px solid var(--ink); font-size: 1.3rem; break-after: avoid; }
 .chapters li { padding-block: 7px; border-bottom: 1px solid var(--rule); font: 1.05rem/1.3 var(--font-heading); break-inside: avoid; }

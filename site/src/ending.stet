@@ -1,4 +1,5 @@
 // The report at the end of the century: what was learned, and what became of the rest.
+import ./plate { Plate }
 import ./rules/calendar { final_year }
 import ./rules/conclusions { Chapter, Conclusion }
 import ./rules/outcome { Loss, Tally }
@@ -20,6 +21,7 @@ pub view Ending() {
         <div><dt>"Lost for good"</dt><dd>{@tally.lost}</dd></div>
       </dl>
     </header>
+    <Plate/>
     <div class="chapters">
       for chapter in Chapter.all {
         <section class="chapter-{chapter.name}">

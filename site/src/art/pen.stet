@@ -11,7 +11,7 @@ pub data Area { x: F64, y: F64, width: F64, height: F64 }
 pub const density = 2
 
 pub const ink = "#3a2c1e"
-pub const paper = "#f7f0df"
+pub const paper = "#fffdf8"
 
 const typeface = "'Iowan Old Style', 'Palatino Linotype', Georgia, 'Liberation Serif', serif"
 
