@@ -22,9 +22,9 @@ fn finish(moves: List<Move>) -> BrowserTab {
   tab
 }
 
-// The color in the middle of a square's floor.
+// The color of a square's floor, just behind its middle.
 fn floor_color(tab: BrowserTab, column: Int, row: Int) -> TestColor {
-  color_in(tab, "#villa", 404.0 + 64.0 * F64(column - row), 99.0 + 33.0 * F64(column + row))
+  color_in(tab, "#villa", 404.0 + 64.0 * F64(column - row), 87.0 + 33.0 * F64(column + row))
 }
 
 test "the villa is in color, in sepia or blank, by how each floor was dug" {
@@ -47,4 +47,12 @@ test "the villa is in color, in sepia or blank, by how each floor was dug" {
     "1 square blank, where the floor was shoveled",
     "45 squares still under the wheat",
   ]
+}
+
+test "the bath is drawn only if its paper was published" {
+  is_published = each(false, true)
+  papers: List<Move> = if is_published { [:publish(:baths)] } else { [] }
+  tab = finish(dig_to(floor_at(6, 1), :trowel) + papers)
+  expect (floor_color(tab, 6, 1) == TestColor { r: 230, g: 214, b: 182, a: 255 })
+    == not is_published
 }

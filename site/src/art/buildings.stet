@@ -44,6 +44,7 @@ pub table floor_color(room: Room) -> Color {
 pub fn paint_far_walls(brush: Brush, edges: Edges) {
   if edges.north == :outside { paint_tall_wall(brush, 1.0, 0.0) }
   if edges.west == :outside { paint_tall_wall(brush, 0.0, 1.0) }
+  if edges.north == :outside and edges.west == :outside { paint_hip(brush.lifted(wall_height)) }
   if edges.north == :other_room { brush.block(1.0, thickness, stub_height, plaster) }
   if edges.west == :other_room { brush.block(thickness, 1.0, stub_height, plaster) }
 }
@@ -71,6 +72,19 @@ fn paint_wall(brush: Brush, x: F64, y: F64) {
 fn paint_tall_wall(brush: Brush, x: F64, y: F64) {
   paint_wall(brush, x, y)
   paint_tiles(brush.lifted(wall_height), x, y, -0.2, 0.1)
+}
+
+// Closes the corner between two strips of roof.
+fn paint_hip(eaves: Brush) {
+  eaves.face(
+    [
+      eaves.origin,
+      eaves.point(0.0, -0.2, 0.1),
+      eaves.point(-0.2, -0.2, 0.1),
+      eaves.point(-0.2, 0.0, 0.1),
+    ],
+    tile,
+  )
 }
 
 // A slope whose eaves run to x and y. It climbs by `height` over a distance of `run` across them.

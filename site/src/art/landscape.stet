@@ -4,7 +4,8 @@ import random { Rng }
 import ../rules/grid { columns, rows }
 import ./brush { Brush }
 import ./buildings { Edges }
-import ./pen { line, paper, polygon }
+import ./pen { line, paper, polygon, write }
+import ./figures { leaf, tree }
 
 // The cut sides of the block show its three layers.
 pub fn paint_sides(brush: Brush) {
@@ -13,6 +14,15 @@ pub fn paint_sides(brush: Brush) {
     band = brush.lifted(-0.13 * F64(layer + 1))
     band.moved(0.0, depth).panel(width, 0.0, 0.13, color)
     band.moved(width, 0.0).panel(0.0, depth, 0.13, color)
+  }
+}
+
+pub fn paint_hedge(brush: Brush) {
+  var rng = random.new(1)
+  for step in 0..columns * 9 {
+    root = brush.moved(F64(step) / 9.0, -0.04)
+    root.lifted(0.05).ball(0.07 + rng.float() * 0.04, if rng.chance(0.5) { leaf } else { 0x679447 })
+    if step is 3 | 22 | 27 | 55 | 72 | 77 { tree(root) }
   }
 }
 
@@ -38,10 +48,11 @@ pub fn paint_track(brush: Brush) {
   for rut in [0.39, 0.58] { brush.moved(rut, 0.0).flat(0.03, 1.01, 0xcdbd96) }
 }
 
-pub fn paint_blank(brush: Brush) {
+pub fn paint_blank(brush: Brush, note: Str) {
   corners = brush.rectangle(1.0, 1.0)
   polygon(brush.pen, corners, paper)
   brush.pen.set_line_dash([3.0, 4.0])
   line(brush.pen, corners + [brush.origin], "#b9ab8f", 0.8)
   brush.pen.set_line_dash(List<F64>())
+  write(brush.pen, note, brush.point(0.5, 0.5, 0.0), "#8c7d63", style: "italic 12px")
 }

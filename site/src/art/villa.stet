@@ -1,5 +1,6 @@
 // The reconstruction: the villa in its prime, as far as the century's records can show it.
 import random
+import ./scenes
 import ../rules/game { Game }
 import ../rules/grid { Square }
 import ../rules/outcome { detail }
@@ -21,6 +22,7 @@ pub fn paint(pen: Pen, game: Game, progress: F64) {
   land = Brush { pen, origin: at(404.0, 66.0) }
   for square in grid.all_squares() { paint_ground(brush_at(land, square), game, square) }
   landscape.paint_sides(land)
+  landscape.paint_hedge(land)
   for square in grid.all_squares().filter(one => is_drawn(game, one)) {
     plot = game.ground.site.plot_at(square) else continue
     rise = (progress * 2.4 - F64(square.column + square.row) * 0.1).clamp(0.0, 1.0)
@@ -46,7 +48,7 @@ fn paint_ground(brush: Brush, game: Game, square: Square) {
   site = game.ground.site
   room = site.plot_at(square)?.room
   match detail(game.ground, square) {
-    :blank => return landscape.paint_blank(brush)
+    :blank => return landscape.paint_blank(brush, room.map(known => "{known.title}?") else "")
     :sketched => brush.flat(1.01, 1.01, 0xe6d6b6)
     :painted => if room is some(known) { brush.flat(1.01, 1.01, buildings.floor_color(known)) }
     :buried => {
@@ -65,6 +67,13 @@ fn paint_room(brush: Brush, game: Game, plot: Plot, square: Square) {
   edges = buildings.edges_of(game.ground.site, square)
   if plot.room.is_indoors { buildings.paint_far_walls(brush, edges) }
   if plot.room == :garden { buildings.paint_far_columns(brush, edges) }
+
+  drawn = plot.squares.filter(one => is_drawn(game, one))
+  index = drawn.find(square) else panic("only a square that's drawn is furnished")
+  for scene in scenes.shown_in(plot.room, index, drawn.size, game.journal.papers) {
+    scenes.paint(brush, scene)
+  }
+
   if plot.room.is_indoors { buildings.paint_near_walls(brush, edges) }
   if plot.room == :garden { buildings.paint_near_columns(brush, edges) }
 }
