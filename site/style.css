@@ -133,7 +133,7 @@ dialog.news h2 { color: var(--clay); font-size: 3.6rem; line-height: 1; }
 .ending .figures { gap: 28px; padding: 0; border: 0; }
 .plate { overflow: hidden; border: 1px solid var(--rule); border-radius: 6px; background: #fffdf8; box-shadow: 0 2px 10px #3a2c1e22; }
 .plate figcaption { display: flex; flex-wrap: wrap; align-items: center; gap: 8px 16px; margin: 0; padding: 8px 16px; border-top: 1px solid var(--rule); }
-.key { flex: 1 1 600px; columns: 2 280px; color: var(--faded); font-size: 0.8rem; }
+.key { flex: 1 1 560px; columns: 2 260px; color: var(--faded); font-size: 0.8rem; }
 .key li::before { content: ""; display: inline-block; width: 11px; height: 11px; margin-inline-end: 6px; border: 1px solid #b9ab8f; }
 .key-painted::before { background: linear-gradient(135deg, #cf6a3e 50%, #9dba62 50%); }
 .key-sketched::before { background: #e6d6b6; }

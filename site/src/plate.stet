@@ -1,5 +1,6 @@
 // The picture of the reconstructed villa, with its key.
 import browser
+import icons { Icon }
 import extra/zoomable { Zoomable }
 import ./animation { animate }
 import ./art/pen { density, fresh_pen }
@@ -9,10 +10,25 @@ import ./rules/outcome { Detail }
 import ./state
 
 table meaning(detail: Detail) -> Str {
-  :painted  => "in color, where a laboratory read the floor"
+  :painted  => "in color, read by a laboratory"
   :sketched => "in sepia, known from the trowel alone"
   :blank    => "blank, where the floor was shoveled"
   :buried   => "still under the wheat"
+}
+
+action save_picture() {
+  skip if running
+
+  canvas = document.element("canvas#villa")
+
+  // The buildings may still be rising.
+  villa.paint(fresh_pen(canvas) else return, state.game, 1.0)
+  snapshot = OffscreenCanvas(canvas.width, canvas.height)
+  pen = snapshot.get_context("2d") else return
+  pen.draw_image(canvas, 0, 0)
+  name = "villa-{state.field}.png"
+  png = await snapshot.convert_to_blob()
+  Files.download(File([png], name, type: "image/png"))
 }
 
 pub view Plate() {
@@ -48,6 +64,8 @@ pub view Plate() {
           </li>
         }
       </ul>
+      <button on.click={save_picture()}><Icon name={icons.download}/>"Save picture"</button>
+      <button class="primary" on.click={state.start_new_field()}>"Dig another"</button>
     </figcaption>
   </figure>
 }

@@ -1,4 +1,4 @@
-import test_tabs { BrowserTab, TestColor, css, wait }
+import test_tabs { BrowserTab, TestColor, becomes_true, css, wait }
 import ./helpers { color_in, open_game }
 import ./rules/excavation { Reading, Technique }
 import ./rules/game { Move }
@@ -42,7 +42,7 @@ test "the villa is in color, in sepia or blank, by how each floor was dug" {
   expect floor_color(tab, 8, 5) == bare_paper
   expect floor_color(tab, 0, 5).b < 145
   expect tab.texts(css(".key li")) == [
-    "6 squares in color, where a laboratory read the floor",
+    "6 squares in color, read by a laboratory",
     "2 squares in sepia, known from the trowel alone",
     "1 square blank, where the floor was shoveled",
     "45 squares still under the wheat",
@@ -55,4 +55,14 @@ test "the bath is drawn only if its paper was published" {
   tab = finish(dig_to(floor_at(6, 1), :trowel) + papers)
   expect (floor_color(tab, 6, 1) == TestColor { r: 230, g: 214, b: 182, a: 255 })
     == not is_published
+}
+
+test "the picture can be saved, and another field begun" {
+  tab = finish([])
+  tab.click("Save picture")
+  expect becomes_true(10s, () => tab.downloads().size == 1)
+  expect tab.downloads().map(file => file.name) == ["villa-1.png"]
+  expect tab.downloads()[0].body[1..4] == "PNG".bytes
+  tab.click("Dig another")
+  expect tab.is_visible("Choose a square of the field.")
 }
