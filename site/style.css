@@ -51,6 +51,8 @@ canvas { display: block; width: 100%; height: auto; }
 .season-buttons { display: flex; justify-content: space-between; gap: 8px; padding: 11px 14px; border-top: 1px solid var(--rule); }
 
 dialog { background: var(--sheet); color: var(--ink); }
+.guide { display: grid; gap: 12px; font-size: 0.95rem; }
+.guide > * { margin: 0; outline: none; }
 .news { display: grid; gap: 18px; text-align: center; }
 .news > * { margin: 0; }
 dialog.news h2 { color: var(--clay); font-size: 3.6rem; line-height: 1; }

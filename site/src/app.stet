@@ -2,6 +2,7 @@ import widgets/dialog
 import widgets/toasts
 import ./ending { Ending }
 import ./field { Field }
+import ./guide { Guide }
 import ./move_button { pounds }
 import ./seasons { Timeline }
 import ./state
@@ -14,10 +15,11 @@ view Page() {
     <header class="masthead">
       <div>
         <h1>"Leave Some for Later"</h1>
-        <p class="byline">
+        <div class="byline">
           <span>"Field {state.field}"</span>
           <button class="link" on.click={start_over()}>"New field"</button>
-        </p>
+          <Guide/>
+        </div>
       </div>
       if not state.game.is_over {
         <Timeline/>

@@ -24,6 +24,9 @@ view Stratum(spot: Spot) {
       <Record spot={spot} cut={cut}/>
     } else {
       <Signals spot={spot}/>
+      if state.game.ground.sample_like(spot) is some(jar) {
+        <small class="stored">"You have a jar of this layer, from {jar.square.label()}."</small>
+      }
       if state.game.ground.top_layer(spot.square) == spot.layer { <Techniques spot={spot}/> }
     }
   </li>
@@ -52,7 +55,7 @@ view Techniques(spot: Spot) {
   </div>
 }
 
-pub table past_tense(technique: Technique) -> Str {
+table past_tense(technique: Technique) -> Str {
   :shovel => "Shoveled"
   :trowel => "Troweled"
   :sample => "Sampled"

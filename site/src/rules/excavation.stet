@@ -110,3 +110,9 @@ pub fn Excavation.has_found(self, clue: Clue) -> Bool { @finds.any(find => find.
 pub fn Excavation.samples(self) -> List<Spot> {
   @cuts.keys().filter(spot => @cuts.get(spot)?.technique == :sample)
 }
+
+// A stored sample from the same layer of the same room, which would hold the same traces.
+pub fn Excavation.sample_like(self, spot: Spot) -> Spot? {
+  plot = try @site.plot_at(spot.square)
+  @samples().last_where(jar => jar.layer == spot.layer and plot.squares.has(jar.square))
+}

@@ -1,0 +1,38 @@
+import test_tabs { BrowserTab, css }
+import ./helpers { choose, go_on_to, open_game }
+import ./rules/game { Move }
+
+with test_tabs
+
+fn advice(tab: BrowserTab) -> Text { tab.texts(css(".advice p")).join("") }
+
+test "following the advice leads to a first grant" {
+  tab = open_game()
+  expect advice(tab) == "Choose a square among the pale walls, and probe around it."
+  choose(tab, "E2")
+  tab.click("Probe")
+  expect advice(tab) == "Dig down to a ■ to find something worth publishing."
+  for step in ["Shovel", "Trowel", "Publish for £130"] { tab.click(step) }
+  expect advice(tab)
+    == "A shovel pays today. A jar, or a square left alone, may pay in fifty years."
+}
+
+test "the advice points to a jar that can be read, and the trench says that its room has one" {
+  tab = open_game(List.filled(2, Move.end_season))
+  choose(tab, "F3")
+  tab.click("Trowel and sample")
+  expect advice(tab) == "There's a jar in the store that the laboratory can read."
+  choose(tab, "G4")
+  expect tab.texts(css(".layer-ruin .stored")) == ["You have a jar of this layer, from F3."]
+  expect tab.count(css(".stored")) == 1
+  choose(tab, "H4")
+  expect tab.count(css(".stored")) == 0
+}
+
+test "the guide opens and closes" {
+  tab = open_game()
+  tab.click("How to dig")
+  expect tab.is_visible(css(".guide"))
+  tab.click("Back to the field")
+  expect not tab.is_visible(css(".guide"))
+}
