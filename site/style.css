@@ -84,6 +84,7 @@ dialog.news h2 { color: var(--clay); font-size: 3.6rem; line-height: 1; }
 .papers { outline: none; }
 .papers li { display: grid; grid-template-columns: 1fr auto; align-items: center; gap: 1px 12px; padding-block: 6px; border-top: 1px solid var(--rule); line-height: 1.3; }
 .papers small { grid-column: 1 / -1; }
+.papers small.gone { color: var(--clay); }
 .papers small.have { color: var(--leaf); }
 
 .jar { display: grid; gap: 4px; padding-block: 8px; border-top: 1px solid var(--rule); }

@@ -2,9 +2,9 @@
 import ./plate { Plate }
 import ./rules/calendar { final_year }
 import ./rules/conclusions { Chapter, Conclusion }
-import ./rules/outcome { Loss, Tally }
+import ./rules/outcome { Tally }
 import ./state
-import ./story { answer, question }
+import ./story { answer, explain, question }
 
 pub view Ending() {
   live tally = outcome.tally(state.game)
@@ -55,14 +55,5 @@ view Line(paper: Conclusion) {
       {question(paper)}<small>"The answer is still in the ground, or in a jar."</small>
     </li>
     :lost(loss) => <li class="lost"><s>{question(paper)}</s><small>{explain(loss)}</small></li>
-  }
-}
-
-fn explain(loss: Loss) -> Text {
-  what = "The {loss.clue.kind.title()} in {loss.spot.square.label()}'s {loss.spot.layer.name} layer"
-  match loss.cut.technique {
-    :shovel => "{what} went out on a shovel in {loss.cut.year}."
-    :trowel => "{what} went unsampled in {loss.cut.year}."
-    :sample => "{what} decayed in a jar from {loss.cut.year}."
   }
 }

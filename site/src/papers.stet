@@ -2,8 +2,9 @@
 import ./move_button { pounds }
 import ./rules/clues { Clue }
 import ./rules/conclusions { Conclusion }
+import ./rules/outcome { loss_of }
 import ./state
-import ./story { answer, question }
+import ./story { answer, explain, question }
 
 pub view Papers() {
   live ready = state.game.publishable()
@@ -55,6 +56,8 @@ view Lead(paper: Conclusion) {
     for clue in paper.evidence {
       if state.game.ground.has_found(clue) {
         <small class="have">"✓ {clue.title}"</small>
+      } else if loss_of(state.game.ground, clue) is some(loss) {
+        <small class="gone">{explain(loss)}</small>
       } else {
         <small>"Needs {requirement(clue)}: {clue.room.title}, {clue.layer.name} layer"</small>
       }

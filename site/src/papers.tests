@@ -32,14 +32,22 @@ test "a paper is paid once, wherever and however often its button is pressed" {
   expect tab.texts(css(".published li")) == ["The household prayed to the goddess of a spring. £80"]
 }
 
-test "half of the evidence gives a lead to the other half" {
+test "half of the evidence gives a lead to the other half, or says how that was lost" {
   tab = with_the_altar_found()
   turn_to(tab, "Papers")
   expect tab.texts(css(".leads small")) == [
     "✓ Altar to the spring",
-    "Needs pollen (from 1946): Shrine, villa layer",
+    "The pollen in F2's villa layer went out on a shovel in 1926.",
     "✓ Headless goddess",
     "Needs a large find: Well, ruin layer",
   ]
   expect tab.count(css(".questions li")) == 37
+}
+
+test "a lead that's safe in a jar says when it can be read" {
+  tab = open_game()
+  choose(tab, "F2")
+  for step in ["Shovel", "Trowel and sample"] { tab.click(step) }
+  turn_to(tab, "Papers")
+  expect tab.is_visible("Needs pollen (from 1946): Shrine, villa layer")
 }

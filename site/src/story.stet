@@ -1,5 +1,6 @@
-// The words for each conclusion: the question before it's published, and the answer afterward.
+// The words for each conclusion: its question, its answer, and how its evidence was lost.
 import ./rules/conclusions { Conclusion }
+import ./rules/outcome { Loss }
 
 pub table question(conclusion: Conclusion) -> Str {
   :roundhouse  => "What stood here before the courtyard?"
@@ -85,4 +86,13 @@ pub table answer(conclusion: Conclusion) -> Str {
   :squatters   => "Sixty years on, a family was cooking on the mosaic."
   :plague      => "The last people to live here died of the plague."
   :forest      => "Birches seeded in the courtyard, and the place was forgotten."
+}
+
+pub fn explain(loss: Loss) -> Text {
+  what = "The {loss.clue.kind.title()} in {loss.spot.square.label()}'s {loss.spot.layer.name} layer"
+  match loss.cut.technique {
+    :shovel => "{what} went out on a shovel in {loss.cut.year}."
+    :trowel => "{what} went unsampled in {loss.cut.year}."
+    :sample => "{what} decayed in a jar from {loss.cut.year}."
+  }
 }
