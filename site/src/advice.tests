@@ -29,6 +29,15 @@ test "the advice points to a jar that can be read, and the trench says that its 
   expect tab.count(css(".stored")) == 0
 }
 
+test "once there's a freezer, the trench says that an older jar missed it" {
+  tab = open_game(List.filled(7, Move.end_season))
+  choose(tab, "F3")
+  tab.click("Trowel and sample")
+  go_on_to(tab, 2006)
+  choose(tab, "G4")
+  expect tab.texts(css(".stored")) == ["You have a jar of this layer, from F3. It wasn't frozen."]
+}
+
 test "the guide opens and closes" {
   tab = open_game()
   tab.click("How to dig")

@@ -1,7 +1,7 @@
 // The chosen square, a layer at a time, with the ways to dig the one that's on top.
 import icons { Icon }
 import ./move_button { MoveButton }
-import ./rules/excavation { Cut, Find, Technique }
+import ./rules/excavation { Cut, Find, Technique, freezer_year }
 import ./rules/grid { Layer, Spot, Square }
 import ./state
 import ./surveying { Signals, Surveys }
@@ -24,12 +24,20 @@ view Stratum(spot: Spot) {
       <Record spot={spot} cut={cut}/>
     } else {
       <Signals spot={spot}/>
-      if state.game.ground.sample_like(spot) is some(jar) {
-        <small class="stored">"You have a jar of this layer, from {jar.square.label()}."</small>
-      }
+      if state.game.ground.sample_like(spot) is some(jar) { <StoredNote jar={jar}/> }
       if state.game.ground.top_layer(spot.square) == spot.layer { <Techniques spot={spot}/> }
     }
   </li>
+}
+
+// Once there's a freezer, an older jar is no reason not to fill another.
+view StoredNote(jar: Spot) {
+  cut = state.game.ground.cuts.get(jar) else return
+
+  <small class="stored">
+    "You have a jar of this layer, from {jar.square.label()}."
+    if cut.year < freezer_year <= state.game.season.year { " It wasn't frozen." }
+  </small>
 }
 
 view Techniques(spot: Spot) {
