@@ -31,7 +31,7 @@ canvas { display: block; width: 100%; height: auto; }
 /* The field is as wide as it can be while it and the advice below it still fit the window. */
 .season {
   display: grid;
-  grid-template-columns: minmax(0, max(560px, calc((100dvh - 196px) * 1000 / 740))) minmax(370px, 1fr);
+  grid-template-columns: minmax(0, max(560px, calc((100dvh - 180px) * 1000 / 740))) minmax(370px, 1fr);
   gap: 20px;
 }
 
@@ -149,10 +149,23 @@ dialog.news h2 { color: var(--clay); font-size: 3.6rem; line-height: 1; }
 .left small { color: var(--leaf); }
 .lost small { color: var(--clay); }
 
+@media (prefers-reduced-motion: reduce) {
+  .found li, .has-paper { animation: none; }
+}
+
 @keyframes appear { from { opacity: 0; translate: 0 6px; } }
 
 @media (max-width: 900px) {
   .game { padding-inline: 10px; }
   .leaf { flex: none; }
+
+  /* The accounts stay in view while the notebook is scrolled. */
+  .masthead { display: contents; }
+  .masthead h1 { padding-top: 10px; }
+  .timeline { margin-top: 8px; font-size: 0.58rem; }
+  .accounts { position: sticky; top: 0; z-index: 5; justify-content: space-between; gap: 8px; padding-block: 8px; background: var(--paper); }
+  .accounts div { display: flex; align-items: baseline; gap: 6px; }
+  .advice p { font-size: 1rem; }
+  .toasts { --toasts-inset: 3rem 1rem auto 1rem; }
   .season { grid-template-columns: minmax(0, 1fr); gap: 12px; }
 }

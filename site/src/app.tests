@@ -1,4 +1,6 @@
-import test_tabs { css, open_tab }
+import test_tabs { css, open_blank_tab, open_tab }
+import ./helpers { accounts, choose, open_game, turn_to }
+import ./rules/players { follow_the_surveys }
 
 with test_tabs
 
@@ -9,4 +11,43 @@ test "the field is fixed as the page opens, and a reload or a second tab gets th
   tab.reload()
   expect tab.texts(css(".byline span")) == field
   expect open_tab("/").texts(css(".byline span")) == field
+}
+
+test "a damaged save gives a new game" {
+  tab = open_blank_tab()
+  tab.store(:local, "diary", each("not JSON", `{"field":0}`))
+  tab.visit("/")
+  expect accounts(tab) == ["£80", "10", "2"]
+}
+
+test "the game goes on when the browser can't save it" {
+  tab = open_game()
+  tab.set_storage_full(true)
+  choose(tab, "D3")
+  for step in ["Shovel", "Trowel"] { tab.click(step) }
+  expect accounts(tab) == ["£60", "7", "2"] and tab.count(css(".record")) == 2
+}
+
+test "every screen fits a phone" {
+  set_time_limit(120s)
+  moves = follow_the_surveys(1).moves
+  tab = open_game(moves[..moves.size - 1])
+  tab.resize(360, 740)
+  choose(tab, "I1")
+  expect tab.is_visible("I1 · Open field")
+  for leaf in ["Trench", "Store", "Papers", "Finds"] {
+    turn_to(tab, leaf)
+    expect not tab.overflows_horizontally(css("html, .leaf"))
+  }
+
+  for step in ["See the villa", "End the season"] { tab.click(step) }
+  expect tab.is_visible(css(".plate")) and not tab.overflows_horizontally(css("html"))
+}
+
+test "clicking at random breaks nothing" {
+  set_time_limit(120s)
+  tab = open_game(follow_the_surveys(1).moves[..100])
+  choose(tab, "G3")
+  tab.run_random_steps(40)
+  expect tab.is_visible("Leave Some for Later")
 }

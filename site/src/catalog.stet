@@ -18,8 +18,9 @@ fn entry_for(find: Find) -> Entry {
 pub view Catalog() {
   live entries = state.game.ground.finds.reversed().map(entry_for)
   live columns = [
-    data_table.column("find", "Find"), data_table.column("place", "Where"),
-    data_table.column("year", "Year"),
+    data_table.column("find", "Find"),
+    data_table.column("place", "Where", width: 90),
+    data_table.column("year", "Year", width: 70),
   ]
   live table =
     data_table.table(@entries, entry => "{entry.find} {entry.place}", @columns, is_paged: false)
