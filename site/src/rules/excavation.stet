@@ -66,8 +66,21 @@ pub fn Excavation.dig_refusal(self, spot: Spot) -> Refusal? {
 }
 
 pub fn Excavation.dig(edit self, spot: Spot, cut: Cut) {
-  claim if (old @cuts).has(spot) { fails }
+  spec is_exposed = every layer: Layer {
+    if Int(layer) < Int(spot.layer) { (old @cuts).has(Spot { ..spot, layer }) }
+  }
+
+  claim succeeds == (is_exposed and not (old @cuts).has(spot))
   claim if fails { identical(self, old self) } else { @cuts.get(spot) == cut }
+  claim every other: Spot { other == spot or @cuts.has(other) == (old @cuts).has(other) }
+  claim every deposit in @site.deposits {
+    if succeeds
+        and deposit.spot == spot
+        and (deposit.clue.kind == :large
+          or (deposit.clue.kind == :small and cut.technique != :shovel)) {
+      @finds.has(Find { clue: deposit.clue, spot, year: cut.year })
+    }
+  }
 
   if @dig_refusal(spot) is some(refusal) { fail refusal }
   found = uncover(@site, spot, cut.year, kind => notices(cut.technique, kind))
@@ -91,6 +104,11 @@ pub fn Excavation.examine(edit self, reading: Reading, year: Int) {
   claim if fails { identical(self, old self) } else { @readings.has(reading) }
   claim if succeeds { year >= reading.trace.year }
   claim identical(@cuts, old @cuts)
+  claim every deposit in @site.deposits {
+    if succeeds and deposit.spot == reading.spot and deposit.clue.kind == :trace(reading.trace) {
+      @finds.has(Find { clue: deposit.clue, spot: reading.spot, year })
+    }
+  }
 
   if @reading_refusal(reading, year) is some(refusal) { fail refusal }
   found = uncover(@site, reading.spot, year, kind => kind == :trace(reading.trace))
