@@ -16,6 +16,8 @@ test "there's nothing to publish before anything is found" {
   turn_to(tab, "Papers")
   expect tab.is_visible("0 of 40 conclusions published")
   expect tab.count(css(".questions li")) == 40
+  expect tab.texts(css(".questions li"))[2]
+    == "How old is the first house? £180 Needs a large find and radiocarbon (from 1956)"
   expect tab.count(css(".ready button, .advice button")) == 0
 }
 
@@ -27,6 +29,7 @@ test "a paper is paid once, wherever and however often its button is pressed" {
   tab.double_click(css(each(".ready button", ".advice button")))
   tab.reload()
   turn_to(tab, "Papers")
+  expect tab.is_visible("1 of 40 conclusions published")
   expect accounts(tab) == ["£150", "8", "2"]
   expect tab.count(css(".ready button, .advice button")) == 0
   expect tab.texts(css(".published li")) == ["The household prayed to the goddess of a spring. £80"]
