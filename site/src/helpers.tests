@@ -1,5 +1,5 @@
 import json
-import test_tabs { BrowserTab, TestColor, css, open_blank_tab, wait }
+import test_tabs { BrowserTab, TestColor, css, open_blank_tab }
 import ./art/plan
 import ./rules/diary { Diary }
 import ./rules/game { Move }
@@ -44,5 +44,3 @@ pub fn go_on_to(tab: BrowserTab, year: Int) {
 
 // A tab's name may have a count after it.
 pub fn turn_to(tab: BrowserTab, leaf: Str) { tab.click(css("[role=tab]", showing: leaf)) }
-
-pub fn let_dust_settle() { wait(1500ms) }

@@ -64,3 +64,11 @@ test "the catalog lists each find, newest first, under the year that it was reco
     "Headless goddess F2 ruin 1926",
   ]
 }
+
+test "tests that can't all be afforded can still be run one at a time" {
+  tab = with_a_jar(9)
+  tab.click("Buy 2 weeks for £150")
+  expect tab.is_disabled("Run 4 tests for £120")
+  for method in ["pollen", "seeds", "soil"] { tab.click("Read {method} in F2 villa layer") }
+  expect accounts(tab)[0] == "£0" and tab.is_disabled("Read radiocarbon in F2 villa layer")
+}

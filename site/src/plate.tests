@@ -66,3 +66,9 @@ test "the picture can be saved, and another field begun" {
   tab.click("Dig another")
   expect tab.is_visible("Choose a square of the field.")
 }
+
+test "a sketched room's walls have lost their red" {
+  tab = finish(dig_to(floor_at(3, 1), :trowel))
+  dado = color_in(tab, "#villa", 564.0, 209.0)
+  expect 10 < dado.r - dado.g < 20
+}

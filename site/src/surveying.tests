@@ -1,5 +1,5 @@
 import test_tabs { TestColor, css }
-import ./helpers { accounts, choose, color_in, let_dust_settle, open_game }
+import ./helpers { accounts, choose, color_in, open_game }
 
 with test_tabs
 
@@ -27,10 +27,8 @@ test "the field's card marks the strongbox in its middle band, until it's dug" {
   expect [290.0, 304.0, 318.0].map(y => color_in(tab, "#works", 386.0, y) == ink)
     == [false, true, false]
   tab.click("Shovel")
-  let_dust_settle()
   expect color_in(tab, "#works", 409.0, 325.0) == ink
   tab.click("Shovel")
-  let_dust_settle()
   expect color_in(tab, "#works", 409.0, 325.0) != ink
 }
 
@@ -44,4 +42,12 @@ test "later instruments see what a probe can't, and radar reaches two squares" {
   expect tab.texts(css(".layer-ruin .signals li"))
     == ["no large finds", "small finds", "no rich earth"]
   expect tab.texts(css(".layer-villa .signals li")) == ["large finds", "small finds", "rich earth"]
+}
+
+test "a card's bands run from the top layer down" {
+  tab = open_game()
+  choose(tab, "E2")
+  tab.click("Probe")
+  expect [190.0, 204.0, 218.0].map(y => color_in(tab, "#works", 486.0, y).r < 100)
+    == [true, true, false]
 }

@@ -1,6 +1,6 @@
 // In field 1, D3 is in the study. It has coins in its ruin, over a strongbox and a ring.
 import test_tabs { TestColor, css, open_tab }
-import ./helpers { accounts, choose, color_in, let_dust_settle, open_game }
+import ./helpers { accounts, choose, color_in, open_game }
 
 with test_tabs
 
@@ -58,11 +58,9 @@ test "a pit is drawn in the square that was dug, and darkens as it deepens" {
   choose(tab, "C1")
   expect color_in(tab, "#works", 300.0, 100.0).a == 0
   tab.click("Shovel")
-  let_dust_settle()
   shallow = color_in(tab, "#works", 300.0, 100.0)
   expect shallow.a == 255 and color_in(tab, "#works", 100.0, 300.0).a == 0
   for _ in 0..2 { tab.click("Shovel") }
-  let_dust_settle()
   expect color_in(tab, "#works", 300.0, 100.0).r < shallow.r - 40
 }
 
@@ -72,7 +70,6 @@ test "the mosaic shows in its pit, and is gone once the layer below it has been 
   choose(tab, "E2")
   for shows_mosaic in [false, true, false] {
     tab.click("Shovel")
-    let_dust_settle()
     expect (color_in(tab, "#works", 511.0, 200.0) == petal) == shows_mosaic
   }
 }
@@ -81,4 +78,12 @@ test "the arrow keys choose a square, and stop at the hedge" {
   tab = open_game()
   for key in ["up", "left", "up", "up", "up"] { tab.press_in(css(".field"), key) }
   expect tab.is_visible("D1 · Unexplored")
+}
+
+test "only a pit that was dug with care is pegged out" {
+  technique = each("Shovel", "Trowel")
+  tab = open_game()
+  choose(tab, "C1")
+  tab.click(technique)
+  expect (color_in(tab, "#works", 253.0, 53.0).r > 170) == (technique == "Trowel")
 }
