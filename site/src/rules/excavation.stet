@@ -29,8 +29,14 @@ pub type Excavation {
 }
   // The site never changes, and a layer that's been dug stays dug, just as it was.
   claim every method { continues(old self, self) }
+  // No layer has been dug from under another.
+  claim every spot, _ in @cuts { is_exposed(spot, @cuts) }
   // Only a sample that was stored has ever been read.
   claim every reading in @readings { @cuts.get(reading.spot)?.technique == :sample }
+  // DNA has only been read in a jar that was frozen.
+  claim every reading in @readings {
+    if reading.trace == :dna { @cuts.get(reading.spot) is some(cut) and cut.year >= 2006 }
+  }
   // Every find was really buried where it was recorded.
   claim every find in @finds {
     @site.deposits.has(Deposit { clue: find.clue, spot: find.spot })
@@ -40,15 +46,53 @@ pub type Excavation {
 pub spec fn continues(before: Excavation, after: Excavation) -> Bool {
   identical(after.site, before.site)
     and (every spot, cut in before.cuts { after.cuts.get(spot) == cut })
+    and (every reading in before.readings { after.readings.has(reading) })
     and (every find in before.finds { after.finds.has(find) })
+}
+
+spec fn is_exposed(spot: Spot, cuts: Map<Spot, Cut>) -> Bool {
+  every layer: Layer {
+    if Int(layer) < Int(spot.layer) { cuts.has(Spot { ..spot, layer }) }
+  }
+}
+
+pub spec fn Excavation.allows_dig(self, spot: Spot) -> Bool {
+  is_exposed(spot, @cuts) and not @cuts.has(spot)
+}
+
+pub spec fn Excavation.allows_reading(self, reading: Reading, year: Int) -> Bool {
+  jar = @cuts.get(reading.spot) else return false
+  jar.technique == :sample
+    and reading.trace.year <= year
+    and (reading.trace != :dna or jar.year >= 2006)
+    and not @readings.has(reading)
+}
+
+// Everything at the spot that the cut could see is among the finds, under the cut's year.
+pub spec fn Excavation.has_all_dug_up(self, spot: Spot, cut: Cut) -> Bool {
+  every deposit in @site.deposits {
+    kind = deposit.clue.kind
+    if deposit.spot == spot and (kind == :large or (kind == :small and cut.technique != :shovel)) {
+      @finds.has(Find { clue: deposit.clue, spot, year: cut.year })
+    }
+  }
+}
+
+// Everything in the jar that the reading could see is among the finds, under that year.
+pub spec fn Excavation.has_all_read(self, reading: Reading, year: Int) -> Bool {
+  every deposit in @site.deposits {
+    if deposit.spot == reading.spot and deposit.clue.kind == :trace(reading.trace) {
+      @finds.has(Find { clue: deposit.clue, spot: reading.spot, year })
+    }
+  }
 }
 
 spec fn was_earned(find: Find, cuts: Map<Spot, Cut>, readings: [Reading]) -> Bool {
   cut = cuts.get(find.spot) else return false
   match find.clue.kind {
-    :large => true
-    :small => cut.technique != :shovel
-    :trace(trace) => readings.has(Reading { spot: find.spot, trace })
+    :large => find.year == cut.year
+    :small => find.year == cut.year and cut.technique != :shovel
+    :trace(trace) => find.year >= trace.year and readings.has(Reading { spot: find.spot, trace })
   }
 }
 
@@ -66,21 +110,11 @@ pub fn Excavation.dig_refusal(self, spot: Spot) -> Refusal? {
 }
 
 pub fn Excavation.dig(edit self, spot: Spot, cut: Cut) {
-  spec is_exposed = every layer: Layer {
-    if Int(layer) < Int(spot.layer) { (old @cuts).has(Spot { ..spot, layer }) }
-  }
-
-  claim succeeds == (is_exposed and not (old @cuts).has(spot))
+  claim succeeds == old @allows_dig(spot)
   claim if fails { identical(self, old self) } else { @cuts.get(spot) == cut }
   claim every other: Spot { other == spot or @cuts.has(other) == (old @cuts).has(other) }
-  claim every deposit in @site.deposits {
-    if succeeds
-        and deposit.spot == spot
-        and (deposit.clue.kind == :large
-          or (deposit.clue.kind == :small and cut.technique != :shovel)) {
-      @finds.has(Find { clue: deposit.clue, spot, year: cut.year })
-    }
-  }
+  claim @readings == old @readings
+  claim if succeeds { @has_all_dug_up(spot, cut) }
 
   if @dig_refusal(spot) is some(refusal) { fail refusal }
   found = uncover(@site, spot, cut.year, kind => notices(cut.technique, kind))
@@ -101,14 +135,10 @@ pub fn Excavation.reading_refusal(self, reading: Reading, year: Int) -> Refusal?
 pub fn survives(trace: Trace, cut: Cut) -> Bool { trace != :dna or cut.year >= freezer_year }
 
 pub fn Excavation.examine(edit self, reading: Reading, year: Int) {
-  claim if fails { identical(self, old self) } else { @readings.has(reading) }
-  claim if succeeds { year >= reading.trace.year }
+  claim succeeds == old @allows_reading(reading, year)
+  claim if fails { identical(self, old self) } else { @readings == old @readings + [reading] }
   claim identical(@cuts, old @cuts)
-  claim every deposit in @site.deposits {
-    if succeeds and deposit.spot == reading.spot and deposit.clue.kind == :trace(reading.trace) {
-      @finds.has(Find { clue: deposit.clue, spot: reading.spot, year })
-    }
-  }
+  claim if succeeds { @has_all_read(reading, year) }
 
   if @reading_refusal(reading, year) is some(refusal) { fail refusal }
   found = uncover(@site, reading.spot, year, kind => kind == :trace(reading.trace))

@@ -61,3 +61,16 @@ test "DNA needs a sample that went into the freezer" {
   late.examine(dna, 2016)
   expect clues(late) == [:oven, :oysters, :whipworm]
 }
+
+// The claims take these years from the same table as the code does.
+test "each method can read a jar from its year on, whatever has been read before" {
+  var dig = dug_by(:sample, year: 2006)
+  arrivals: List<(Trace, Int)> = [
+    (:pollen, 1946), (:carbon, 1956), (:seeds, 1976), (:soil, 1986), (:dna, 2016),
+  ]
+  for (trace, year) in arrivals {
+    reading = Reading { spot: floor, trace }
+    expect dig.examine(reading, year - 1) fails Refusal.not_invented
+    expect dig.examine(reading, year) succeeds
+  }
+}
