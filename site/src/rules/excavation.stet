@@ -123,6 +123,8 @@ pub fn Excavation.dig(edit self, spot: Spot, cut: Cut) {
 }
 
 pub fn Excavation.reading_refusal(self, reading: Reading, year: Int) -> Refusal? {
+  claim (result is none) == @allows_reading(reading, year)
+
   cut = @cuts.get(reading.spot) else return :no_sample
   if cut.technique != :sample { return :no_sample }
   if not survives(reading.trace, cut) { return :not_frozen }
@@ -156,6 +158,8 @@ pub fn Excavation.has_found(self, clue: Clue) -> Bool { @finds.any(find => find.
 
 // Where each stored sample came from, oldest first.
 pub fn Excavation.samples(self) -> List<Spot> {
+  claim every spot: Spot { result.has(spot) == (@cuts.get(spot)?.technique == :sample) }
+
   @cuts.keys().filter(spot => @cuts.get(spot)?.technique == :sample)
 }
 

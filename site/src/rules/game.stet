@@ -37,6 +37,13 @@ pub type Game {
 }
   claim every method { excavation.continues(old @ground, @ground) }
   claim every method { @journal.papers.starts_with(old @journal.papers) }
+  // Time never runs backward, and nothing is dug, read or found ahead of the game's own year.
+  claim every method {
+    @season.year >= old @season.year and (@is_over or not old @is_over)
+  }
+  claim every _, cut in @ground.cuts { cut.year <= @season.year }
+  claim every reading in @ground.readings { reading.trace.year <= @season.year }
+  claim every find in @ground.finds { find.year <= @season.year }
   claim every paper in @journal.papers { journal.rests_on(paper, @ground.finds) }
   // The journal has each conclusion at most once, so each is paid at most once.
   claim @funds == first_grant + @journal.papers.sum(paper => paper.grant) + @donated - @spent
@@ -45,6 +52,8 @@ pub type Game {
 
 pub fn Game.new(take site: Site) -> Game {
   claim identical(result.ground.site, site)
+  claim result.ground.cuts.is_empty() and result.journal.papers.is_empty()
+  claim result.season.year == 1926 and not result.is_over and result.funds == first_grant
 
   Game { ground: Excavation(site) }
 }
@@ -75,6 +84,16 @@ pub fn Game.free_shelves(self) -> Int { @season.shelves - @ground.samples().size
 // Why the move can't be made, or none if it can.
 pub fn Game.refusal(self, move: Move) -> Refusal? {
   claim if move is :publish(paper) { (result is none) == @deserves_grant(paper) }
+  claim if move is :examine(reading) {
+    (result is none) == (@can_afford(move) and @ground.allows_reading(reading, @season.year))
+  }
+
+  claim if move is :dig(spot, technique) {
+    (result is none)
+      == (@can_afford(move)
+        and @ground.allows_dig(spot)
+        and (technique != :sample or @free_shelves() > 0))
+  }
 
   if @is_over { return :century_over }
   if @obstacle(move) is some(refusal) { return refusal }
@@ -105,6 +124,24 @@ pub fn Game.play(edit self, move: Move) {
       :end_season => old @funds <= @funds <= max(old @funds, rescue_wages * @season.wage)
       :survey(_) | :dig(_, _) | :examine(_) | :extend_season => @funds < old @funds
     }
+  }
+
+  // A dig is recorded as it was chosen, and no other move takes out a layer.
+  claim if succeeds and move is :dig(spot, technique) {
+    cut = Cut { technique, year: @season.year }
+    @ground.cuts.get(spot) == cut and @ground.has_all_dug_up(spot, cut)
+  }
+
+  claim every spot, cut in @ground.cuts {
+    (old @ground.cuts).has(spot) or move == :dig(spot, cut.technique)
+  }
+
+  // The same goes for a reading.
+  claim if succeeds and move is :examine(reading) {
+    @ground.readings == old @ground.readings + [reading]
+      and @ground.has_all_read(reading, @season.year)
+  } else {
+    @ground.readings == old @ground.readings
   }
 
   if @refusal(move) is some(refusal) { fail refusal }
@@ -141,6 +178,10 @@ fn Game.end_season(edit self) {
   @extensions = 0
   @funds += gift
   @donated += gift
+}
+
+spec fn Game.can_afford(self, move: Move) -> Bool {
+  not @is_over and move.weeks() <= @weeks_left and @price(move) <= @funds
 }
 
 spec fn Game.deserves_grant(self, paper: Conclusion) -> Bool {
@@ -182,7 +223,18 @@ pub fn Game.place_name(self, square: Square) -> Str {
 
 // The readings that the stored samples allow by now, whether or not they can be afforded.
 pub fn Game.possible_readings(self) -> List<Reading> {
-  @ground.samples()
-    .flat_map(spot => Trace.all.map(trace => Reading { spot, trace }))
+  claim every reading: Reading {
+    result.has(reading) == @ground.allows_reading(reading, @season.year)
+  }
+
+  readings_of(@ground.samples())
     .filter(reading => @ground.reading_refusal(reading, @season.year) is none)
+}
+
+fn readings_of(jars: [Spot]) -> List<Reading> {
+  claim every spot in jars {
+    every trace: Trace { result.has(Reading { spot, trace }) }
+  }
+
+  jars.flat_map(spot => Trace.all.map(trace => Reading { spot, trace }))
 }

@@ -110,3 +110,20 @@ test "nothing can be done after the tenth season" (move: Move) {
   for _ in 0..10 { game.play(:end_season) }
   expect game.play(move) fails Refusal.century_over
 }
+
+test "a jar is dated by the season that filled it, and is read by the methods of the season at hand" {
+  var game = new_game()
+  wait_until(edit game, 1936)
+  game.play(:dig(topsoil(0), :sample))
+  game.play(:dig(topsoil(1), :trowel))
+  expect game.ground.cuts.values()
+    == [Cut { technique: :sample, year: 1936 }, Cut { technique: :trowel, year: 1936 }]
+
+  pollen = Reading { spot: topsoil(0), trace: :pollen }
+  expect game.play(:examine(pollen)) fails Refusal.not_invented
+  game.play(:end_season)
+  expect game.possible_readings() == [pollen]
+  expect game.play(:examine(Reading { ..pollen, spot: topsoil(1) })) fails Refusal.no_sample
+  wait_until(edit game, 2016)
+  expect game.play(:examine(Reading { ..pollen, trace: :dna })) fails Refusal.not_frozen
+}
