@@ -1,6 +1,7 @@
 // A game is saved as its field's number and the moves that were made. Loading plays them again by
 // the rules, so a save can't hold a state that the rules don't allow.
 import json { Json }
+import ./excavation
 import ./game { Game, Move }
 import ./site { FieldNumber }
 
@@ -9,8 +10,15 @@ pub Diary is Json
 
 // A move that's refused can only come from a save that was edited, and is skipped.
 pub fn Diary.replay(self) -> Game {
+  // It plays every move, once and in order, and no other.
+  claim identical(some(result), played(Game(site.bury(@field)), @moves))
+  claim identical(result.ground.site, site.bury(@field))
+
   var game = Game(site.bury(@field))
-  for move in @moves {
+  spec start = game
+  for at, move in @moves {
+    invariant identical(some(game), played(start, @moves[..at]))
+
     game.play(move) catch _ { continue }
   }
 
@@ -20,8 +28,48 @@ pub fn Diary.replay(self) -> Game {
 // Fails with the reason if the move is refused.
 pub fn Diary.add(edit self, move: Move) {
   claim @field == old @field
+  claim succeeds == (old @replay().refusal(move) is none)
   claim @moves == if succeeds { old @moves + [move] } else { old @moves }
 
   if @replay().refusal(move) is some(refusal) { fail refusal }
   @moves.push(move)
+}
+
+spec fn played(start: Game, moves: [Move]) -> Game? {
+  last = moves.last() else return start
+  after_move(try played(start, moves[..moves.size - 1]), last)
+}
+
+// `Game.play` in a form that a claim can call. To a proof, it's none if the call doesn't return.
+fn after_move(game: Game, move: Move) -> Game? {
+  var next = copy game
+  next.play(move) catch _ { return next }
+  next
+}
+
+// However a save grows, loading it never moves the villa, puts a layer back, or forgets a reading,
+// a find or a paper.
+pub proof fn later_saves_undo_nothing(earlier: Diary, later: Diary) {
+  require later.field == earlier.field and later.moves.starts_with(earlier.moves)
+  claim if earlier.replay() returns was and later.replay() returns now { undoes_nothing(was, now) }
+
+  prove later.moves[..earlier.moves.size] == earlier.moves
+
+  later_moves_undo_nothing(Game(site.bury(later.field)), later.moves, earlier.moves.size)
+}
+
+spec fn undoes_nothing(earlier: Game, later: Game) -> Bool {
+  excavation.continues(earlier.ground, later.ground)
+    and later.journal.papers.starts_with(earlier.journal.papers)
+}
+
+proof fn later_moves_undo_nothing(start: Game, moves: [Move], count: Int) {
+  require 0 <= count <= moves.size
+  claim if played(start, moves[..count]) is some(earlier) and played(start, moves) is some(later) {
+    undoes_nothing(earlier, later)
+  }
+
+  if count < moves.size {
+    later_moves_undo_nothing(start, moves[..moves.size - 1], count)
+  }
 }

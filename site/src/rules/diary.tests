@@ -1,3 +1,4 @@
+import ./grid { Spot, Square }
 import ./players { follow_the_surveys }
 import ./refusal { Refusal }
 
@@ -17,4 +18,12 @@ test "a paper that's written into a save without its evidence earns nothing" {
   var diary = Diary { field: 1, moves: [:publish(:mosaic)] }
   expect diary.replay().funds == 80
   expect diary.add(:publish(:mosaic)) fails Refusal.unsupported
+}
+
+test "a dig still counts after a thousand moves that are refused" {
+  spot = Spot { square: Square { column: 0, row: 0 }, layer: :ruin }
+  var diary = Diary { field: 1, moves: List.filled(1000, Move.publish(:mosaic)) }
+  diary.add(:dig(spot, :shovel))
+  expect diary.replay().ground.cuts.keys() == [spot]
+  expect diary.add(:dig(spot, :sample)) fails Refusal.already_dug
 }
