@@ -1,8 +1,11 @@
 import test_tabs { css, open_blank_tab, open_tab }
 import ./helpers { accounts, choose, open_game, turn_to }
 import ./rules/players { follow_the_surveys }
+import ./rules/saves { surveyed_century }
 
 with test_tabs
+
+const unfinished_save: Str = embed "rules/saves/unfinished.json"
 
 test "the field is fixed as the page opens, and a reload or a second tab gets the same one" {
   tab = open_tab("/")
@@ -11,6 +14,24 @@ test "the field is fixed as the page opens, and a reload or a second tab gets th
   tab.reload()
   expect tab.texts(css(".byline span")) == field
   expect open_tab("/").texts(css(".byline span")) == field
+}
+
+test "a game that an earlier version saved carries on over the same villa" {
+  tab = open_blank_tab()
+  tab.store(:local, "diary", unfinished_save)
+  tab.visit("/")
+  expect tab.is_visible("Field 7") and accounts(tab) == ["£{80 - 5 - 20 + 130}", "10", "3"]
+  choose(tab, "E1")
+  expect tab.is_visible("E1 · Dining room")
+  expect tab.texts(css(".record")) == ["Shoveled in 1926.", "Sampled in 1926."]
+  expect tab.texts(css(".found li")) == ["Fallen wall painting", "Mosaic floor"]
+}
+
+test "a whole century that an earlier version saved gets the same report" {
+  tab = open_blank_tab()
+  tab.store(:local, "diary", surveyed_century)
+  tab.visit("/")
+  expect tab.texts(css(".ending dd")) == ["29", "0", "11"]
 }
 
 test "a damaged save gives a new game" {
