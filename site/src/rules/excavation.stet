@@ -114,6 +114,10 @@ pub fn Excavation.dig(edit self, spot: Spot, cut: Cut) {
   claim if fails { identical(self, old self) } else { @cuts.get(spot) == cut }
   claim every other: Spot { other == spot or @cuts.has(other) == (old @cuts).has(other) }
   claim @readings == old @readings
+  claim if succeeds {
+    @jar_count() == old @jar_count() + if cut.technique == :sample { 1 } else { 0 }
+  }
+
   claim if succeeds { @has_all_dug_up(spot, cut) }
 
   if @dig_refusal(spot) is some(refusal) { fail refusal }
@@ -156,9 +160,14 @@ fn uncover(site: Site, spot: Spot, year: Int, is_seen: fn(Kind) -> Bool) -> List
 
 pub fn Excavation.has_found(self, clue: Clue) -> Bool { @finds.any(find => find.clue == clue) }
 
+pub spec fn Excavation.jar_count(self) -> Int {
+  @cuts.values().count(cut => cut.technique == :sample)
+}
+
 // Where each stored sample came from, oldest first.
 pub fn Excavation.samples(self) -> List<Spot> {
   claim every spot: Spot { result.has(spot) == (@cuts.get(spot)?.technique == :sample) }
+  claim result.size == @jar_count()
 
   @cuts.keys().filter(spot => @cuts.get(spot)?.technique == :sample)
 }

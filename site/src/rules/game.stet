@@ -37,17 +37,19 @@ pub type Game {
 }
   claim every method { excavation.continues(old @ground, @ground) }
   claim every method { @journal.papers.starts_with(old @journal.papers) }
-  // Time never runs backward, and nothing is dug, read or found ahead of the game's own year.
+  // Time never runs backward, and nothing is dug, read, found or surveyed ahead of its year.
   claim every method {
     @season.year >= old @season.year and (@is_over or not old @is_over)
   }
   claim every _, cut in @ground.cuts { cut.year <= @season.year }
   claim every reading in @ground.readings { reading.trace.year <= @season.year }
   claim every find in @ground.finds { find.year <= @season.year }
+  claim every survey in @surveys { survey.instrument.year <= @season.year }
   claim every paper in @journal.papers { journal.rests_on(paper, @ground.finds) }
   // The journal has each conclusion at most once, so each is paid at most once.
   claim @funds == first_grant + @journal.papers.sum(paper => paper.grant) + @donated - @spent
   claim @funds >= 0 and @spent >= 0
+  claim @ground.jar_count() <= @season.shelves
   claim 0 <= @weeks_left <= season_weeks + extension_weeks * @extensions
 
 pub fn Game.new(take site: Site) -> Game {
@@ -83,17 +85,7 @@ pub fn Game.free_shelves(self) -> Int { @season.shelves - @ground.samples().size
 
 // Why the move can't be made, or none if it can.
 pub fn Game.refusal(self, move: Move) -> Refusal? {
-  claim if move is :publish(paper) { (result is none) == @deserves_grant(paper) }
-  claim if move is :examine(reading) {
-    (result is none) == (@can_afford(move) and @ground.allows_reading(reading, @season.year))
-  }
-
-  claim if move is :dig(spot, technique) {
-    (result is none)
-      == (@can_afford(move)
-        and @ground.allows_dig(spot)
-        and (technique != :sample or @free_shelves() > 0))
-  }
+  claim (result is none) == @allows(move)
 
   if @is_over { return :century_over }
   if @obstacle(move) is some(refusal) { return refusal }
@@ -125,6 +117,22 @@ pub fn Game.play(edit self, move: Move) {
       :survey(_) | :dig(_, _) | :examine(_) | :extend_season => @funds < old @funds
     }
   }
+
+  // A move costs just what its button says, and only ending a season moves time on.
+  claim if succeeds and move == :end_season { follows(old self, self) }
+  claim if succeeds and move != :end_season {
+    grant = if move is :publish(paper) { paper.grant } else { 0 }
+    bought = if move == :extend_season { extension_weeks } else { 0 }
+    @funds == old @funds - old @price(move) + grant
+      and @weeks_left == old @weeks_left - move.weeks() + bought
+      and @season == old @season
+      and not @is_over
+  }
+
+  // A paper that's paid for goes in the journal, and nothing else does.
+  claim @journal.papers
+    == old @journal.papers + if succeeds and move is :publish(paper) { [paper] } else { [] }
+  claim @surveys == old @surveys + if succeeds and move is :survey(survey) { [survey] } else { [] }
 
   // A dig is recorded as it was chosen, and no other move takes out a layer.
   claim if succeeds and move is :dig(spot, technique) {
@@ -180,8 +188,28 @@ fn Game.end_season(edit self) {
   @donated += gift
 }
 
-spec fn Game.can_afford(self, move: Move) -> Bool {
-  not @is_over and move.weeks() <= @weeks_left and @price(move) <= @funds
+// What ending a season leads to.
+spec fn follows(before: Game, after: Game) -> Bool {
+  if before.season.year == 2016 { return identical(after, Game { ..before, is_over: true }) }
+  not after.is_over
+    and after.season.year == before.season.year + 10
+    and after.weeks_left == season_weeks
+    and after.funds == max(before.funds, rescue_wages * after.season.wage)
+}
+
+spec fn Game.allows(self, move: Move) -> Bool {
+  can_afford = not @is_over and move.weeks() <= @weeks_left and @price(move) <= @funds
+  has_a_shelf = @ground.jar_count() < @season.shelves
+  match move {
+    :survey(survey) =>
+      can_afford and survey.instrument.year <= @season.year and survey.adds_to(@surveys)
+    :dig(spot, :sample) => can_afford and @ground.allows_dig(spot) and has_a_shelf
+    :dig(spot, _) => can_afford and @ground.allows_dig(spot)
+    :examine(reading) => can_afford and @ground.allows_reading(reading, @season.year)
+    :publish(paper) => @deserves_grant(paper)
+    :extend_season => can_afford
+    :end_season => not @is_over
+  }
 }
 
 spec fn Game.deserves_grant(self, paper: Conclusion) -> Bool {

@@ -22,6 +22,55 @@ test "care costs more money and more time" {
   expect (game.funds, game.weeks_left, game.free_shelves()) == (40, 5, 1)
 }
 
+// The claims take the prices and the calendar as they find them. Old saves depend on both, so read
+// the top of saves.tests before changing these answers.
+test "each season has its year, its shelves and its prices" {
+  wages = [5, 6, 8, 10, 12, 15, 18, 22, 26, 30]
+  shelves = [2, 4, 6, 8, 10, 13, 16, 19, 22, 25]
+  wages_and_weeks: List<(Move, Int, Int)> = [
+    (survey_at(:probe, 1), 2, 1),
+    (survey_at(:auger, 1), 2, 1),
+    (survey_at(:magnetometer, 1), 2, 1),
+    (survey_at(:radar, 1), 4, 1),
+    (:dig(topsoil(0), :shovel), 1, 1),
+    (:dig(topsoil(0), :trowel), 3, 2),
+    (:dig(topsoil(0), :sample), 4, 2),
+    (:examine(Reading { spot: topsoil(0), trace: each(Trace.all) }), 1, 0),
+    (:publish(:mosaic), 0, 0),
+    (:extend_season, 5, 0),
+  ]
+  var game = new_game()
+  for decade in 0..10 {
+    expect (game.season.year, game.free_shelves()) == (1926 + 10 * decade, shelves[decade])
+    for (move, wage_count, weeks) in wages_and_weeks {
+      expect (game.price(move), move.weeks()) == (wage_count * wages[decade], weeks)
+    }
+
+    game.play(:end_season)
+  }
+}
+
+test "each instrument has its first year, its reach and its signals" {
+  instruments: List<(Instrument, Int, Int, List<Signal>)> = [
+    (:probe, 1926, 9, [:large]),
+    (:auger, 1936, 9, [:organic]),
+    (:magnetometer, 1966, 9, [:small]),
+    (:radar, 1996, 25, [:large, :small]),
+  ]
+  (instrument, year, area, signals) = each(instruments)
+  survey = Move.survey(Survey { instrument, center: Square { column: 4, row: 2 } })
+  var game = new_game()
+  while game.refusal(survey) == :not_invented { game.play(:end_season) }
+  expect game.season.year == year
+
+  game.play(survey)
+  for signal in Signal.all {
+    checked = grid.all_squares()
+      .count(square => game.shows(Spot { square, layer: :villa }, signal) is not none)
+    expect checked == if signals.has(signal) { area } else { 0 }
+  }
+}
+
 test "each extension of a season costs more than the last, and the last pound can be spent" {
   var game = new_game()
   game.play(:extend_season)
