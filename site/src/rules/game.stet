@@ -224,6 +224,16 @@ pub fn Game.publishable(self) -> List<Conclusion> {
 
 // Whether the surveys show the signal at a spot, or none if no survey has looked for it there.
 pub fn Game.shows(self, spot: Spot, signal: Signal) -> Bool? {
+  claim (result is not none) == any survey in @surveys {
+    survey.covers(spot.square) and surveys.detects(survey.instrument, signal)
+  }
+
+  claim if result is some(is_there) {
+    is_there == any deposit in @ground.site.deposits {
+      deposit.spot == spot and surveys.signal_of(deposit.clue.kind) == signal
+    }
+  }
+
   if not surveys.have_checked(@surveys, spot.square, signal) { return none }
   @ground.site.deposits.any(
     deposit => deposit.spot == spot and surveys.signal_of(deposit.clue.kind) == signal

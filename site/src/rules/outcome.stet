@@ -4,6 +4,7 @@ import ./conclusions { Conclusion }
 import ./excavation { Cut, Excavation }
 import ./game { Game }
 import ./grid { Spot, Square }
+import ./journal
 import ./site { Deposit, Plot }
 
 // The cut that destroyed the last of a clue.
@@ -15,6 +16,13 @@ pub type Fate = published | unpublished | waiting | lost(Loss)
 pub type Detail = buried | blank | sketched | painted
 
 pub fn fate(game: Game, conclusion: Conclusion) -> Fate {
+  claim (result == :published) == game.journal.papers.has(conclusion)
+  claim (result is :published | :unpublished) == journal.rests_on(conclusion, game.ground.finds)
+  claim (result is :lost(_)) == any clue in conclusion.evidence { is_lost(game.ground, clue) }
+  claim if result is :lost(loss) {
+    conclusion.evidence.has(loss.clue) and explains(game.ground, loss)
+  }
+
   if game.journal.papers.has(conclusion) { return :published }
   if conclusion.evidence.all(clue => game.ground.has_found(clue)) { return :unpublished }
   losses = conclusion.evidence.filter_map(clue => loss_of(game.ground, clue))
@@ -23,12 +31,61 @@ pub fn fate(game: Game, conclusion: Conclusion) -> Fate {
 
 // Returns none if the clue has been found, or if any of it is left in the ground or in a jar.
 pub fn loss_of(ground: Excavation, clue: Clue) -> Loss? {
+  claim (result is not none) == is_lost(ground, clue)
+  claim if result is some(loss) { loss.clue == clue and explains(ground, loss) }
+
   var losses = List<Loss>()
-  for deposit in ground.site.deposits {
+  for at, deposit in ground.site.deposits {
+    invariant every loss in losses { loss.clue == clue and happened(ground, loss) }
+    invariant every seen in ground.site.deposits[..at] {
+      if seen.clue == clue {
+        any loss in losses { loss.spot == seen.spot }
+      }
+    }
+
     if deposit.clue == clue { losses.push(try destruction(ground, deposit)) }
   }
 
   losses.max_by(loss => loss.cut.year)
+}
+
+// Every layer that held the clue has been dug in a way that neither saw it nor kept it.
+spec fn is_lost(ground: Excavation, clue: Clue) -> Bool {
+  (any deposit in ground.site.deposits { deposit.clue == clue })
+    and every deposit in ground.site.deposits {
+      if deposit.clue == clue {
+        ground.cuts.get(deposit.spot) is some(cut) and destroys(cut, clue)
+      }
+    }
+}
+
+spec fn destroys(cut: Cut, clue: Clue) -> Bool {
+  match clue.kind {
+    :large => false
+    :small => cut.technique == :shovel
+    :trace(trace) => cut.technique != :sample or (trace == :dna and cut.year < 2006)
+  }
+}
+
+spec fn happened(ground: Excavation, loss: Loss) -> Bool {
+  ground.site.deposits.has(Deposit { clue: loss.clue, spot: loss.spot })
+    and ground.cuts.get(loss.spot) == loss.cut
+    and destroys(loss.cut, loss.clue)
+}
+
+// The cut was really made where the clue lay, and none of the clue was dug in a later season.
+spec fn explains(ground: Excavation, loss: Loss) -> Bool {
+  is_lost(ground, loss.clue) and happened(ground, loss) and every deposit in ground.site.deposits {
+    if deposit.clue == loss.clue and ground.cuts.get(deposit.spot) is some(cut) {
+      cut.year <= loss.cut.year
+    }
+  }
+}
+
+// What the player is told is lost hasn't been found, and no later move can find it.
+pub proof fn lost_for_good(now: Excavation, later: Excavation, clue: Clue) {
+  require excavation.continues(now, later)
+  claim if loss_of(now, clue) returns some(_) { not later.has_found(clue) }
 }
 
 fn destruction(ground: Excavation, deposit: Deposit) -> Loss? {
@@ -54,6 +111,12 @@ pub fn detail(ground: Excavation, square: Square) -> Detail {
   spec technique = ground.cuts.get(Spot { square, layer: :villa })?.technique
   claim (result == :blank) == (technique == :shovel)
   claim if result == :buried { technique is none }
+  claim if technique != :shovel {
+    result == match ground.site.plot_at(square) {
+      some(its_plot) => room_detail(ground, its_plot)
+      none => if technique is none { :buried } else { :sketched }
+    }
+  }
 
   if floor_technique(ground, square) == :shovel { return :blank }
   plot = ground.site.plot_at(square) else {
@@ -62,6 +125,18 @@ pub fn detail(ground: Excavation, square: Square) -> Detail {
 
   if not plot.squares.any(other => is_recorded(ground, other)) { return :buried }
   if has_been_read(ground, plot) { :painted } else { :sketched }
+}
+
+spec fn room_detail(ground: Excavation, plot: Plot) -> Detail {
+  was_troweled = any square in plot.squares {
+    ground.cuts.get(Spot { square, layer: :villa }) is some(cut) and cut.technique != :shovel
+  }
+
+  gave_a_trace = any find in ground.finds {
+    find.clue.room == plot.room and find.clue.layer == :villa and find.clue.kind is :trace(_)
+  }
+
+  if not was_troweled { :buried } else if gave_a_trace { :painted } else { :sketched }
 }
 
 fn is_recorded(ground: Excavation, square: Square) -> Bool {
