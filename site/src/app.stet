@@ -10,6 +10,9 @@ import ./surveying { Legend }
 import ./advice { Advice }
 import ./notebook { Notebook }
 
+// The save is only written by making a move, or by beginning a field.
+claim never uses Storage.set except [state.play, state.start_new_field, state.choose_first_field]
+
 view Page() {
   <div class="game">
     <header class="masthead">

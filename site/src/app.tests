@@ -41,12 +41,13 @@ test "a damaged save gives a new game" {
   expect accounts(tab) == ["£80", "10", "2"]
 }
 
-test "the game goes on when the browser can't save it" {
+test "the game goes on when the browser can't save it, and says so" {
   tab = open_game()
   tab.set_storage_full(true)
   choose(tab, "D3")
   for step in ["Shovel", "Trowel"] { tab.click(step) }
   expect accounts(tab) == ["£60", "7", "2"] and tab.count(css(".record")) == 2
+  expect tab.has_text(css("[role=alert]"), "couldn't be saved")
 }
 
 test "every screen fits a phone" {

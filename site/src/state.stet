@@ -32,9 +32,9 @@ task choose_first_field {
   if @saved.found is none { @saved.set(Diary { field: 1 + Random.below(field_count) }) }
 }
 
-// It's never the same field, or starting over would put the dug layers back.
 pub fn start_new_field() {
-  @saved.set(Diary { field: (@field + Random.below(field_count - 1)) % field_count + 1 })
+  choice = Random.below(field_count - 1)
+  @saved.change(diary => diary.start_over(choice))
   @leaf = :trench
   @selected = none
   @last_dug = none

@@ -1,6 +1,9 @@
 // In field 1, D3 is in the study. It has coins in its ruin, over a strongbox and a ring.
+import json
 import test_tabs { TestColor, css, open_tab }
 import ./helpers { accounts, choose, color_in, open_game }
+import ./rules/diary { Diary }
+import ./rules/grid { Spot, Square }
 
 with test_tabs
 
@@ -86,4 +89,16 @@ test "only a pit that was dug with care is pegged out" {
   choose(tab, "C1")
   tab.click(technique)
   expect (color_in(tab, "#works", 253.0, 53.0).r > 170) == (technique == "Trowel")
+}
+
+test "a tab that missed another's dig can't dig that layer again, or save over it" {
+  tab = open_game()
+  choose(tab, "D3")
+  ruin = Spot { square: Square { column: 3, row: 2 }, layer: :ruin }
+  newer = json.encode(Diary { field: 1, moves: [:dig(ruin, :shovel)] })
+  tab.store(:local, "diary", newer, is_heard: false)
+  tab.click("Trowel and sample")
+  expect tab.has_text(css(".toast"), "That layer has been dug already.")
+  expect tab.stored(:local, "diary") == newer
+  expect tab.texts(css(".record")) == ["Shoveled in 1926. Nothing was found."]
 }

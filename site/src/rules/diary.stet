@@ -3,7 +3,7 @@
 import json { Json }
 import ./excavation
 import ./game { Game, Move }
-import ./site { FieldNumber }
+import ./site { FieldNumber, field_count }
 
 pub data Diary { field: FieldNumber, moves: List<Move> = [] }
 pub Diary is Json
@@ -33,6 +33,17 @@ pub fn Diary.add(edit self, move: Move) {
 
   if @replay().refusal(move) is some(refusal) { fail refusal }
   @moves.push(move)
+}
+
+// Starts afresh on one of the other fields, which `choice` picks.
+pub fn Diary.start_over(edit self, choice: Int) {
+  require 0 <= choice < field_count - 1
+
+  // On the same field, starting over would put the dug layers back.
+  claim @field != old @field and @moves.is_empty()
+
+  @field = (@field + choice) % field_count + 1
+  @moves.clear()
 }
 
 spec fn played(start: Game, moves: [Move]) -> Game? {

@@ -27,3 +27,15 @@ test "a dig still counts after a thousand moves that are refused" {
   expect diary.replay().ground.cuts.keys() == [spot]
   expect diary.add(:dig(spot, :sample)) fails Refusal.already_dug
 }
+
+test "starting over can lead to any other field" {
+  field = each(1, 500, 999)
+  var reached = Set<Int>()
+  for choice in 0..998 {
+    var diary = Diary { field, moves: [:end_season] }
+    diary.start_over(choice)
+    reached.add(diary.field)
+  }
+
+  expect reached.size == 998 and not reached.has(field)
+}
