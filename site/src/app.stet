@@ -38,6 +38,7 @@ view Page() {
 action start_over() {
   skip if running
 
+  abandoned = state.field
   is_sure = state.game.is_over
     or await dialog.confirm(
       "Abandon this dig?",
@@ -46,7 +47,9 @@ action start_over() {
       decline: "Keep working",
       is_destructive: true,
     )
-  if is_sure { state.start_new_field() }
+
+  // Another tab may have begun a new field while the question was open.
+  if is_sure and state.field == abandoned { state.start_new_field() }
 }
 
 view Dig() {

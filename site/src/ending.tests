@@ -1,4 +1,4 @@
-import test_tabs { BrowserTab, css }
+import test_tabs { BrowserTab, css, open_tab }
 import ./helpers { accounts, choose, go_on_to, open_game }
 import ./rules/game { Move }
 import ./rules/players { clear_the_site, dig_with_foresight }
@@ -57,4 +57,15 @@ test "abandoning a dig asks first" {
   tab.click("New field")
   tab.click("Abandon it")
   expect accounts(tab) == ["£80", "10", "2"] and tab.is_visible("Choose a square of the field.")
+}
+
+test "a question left open in one tab doesn't abandon the field that another has begun" {
+  first = open_game()
+  first.click("New field")
+  second = open_tab("/")
+  for step in ["New field", "Abandon it"] { second.click(step) }
+  choose(second, "D3")
+  second.click("Shovel")
+  first.click("Abandon it")
+  expect accounts(second) == ["£75", "9", "2"]
 }

@@ -84,7 +84,7 @@ fn warning(game: Game) -> Text? {
 action end_season() {
   skip if running
 
-  season = state.game.season
+  (field, season) = (state.field, state.game.season)
   if warning(state.game) is some(detail) {
     is_sure = await dialog.confirm(
       "End the {season.year} season?",
@@ -93,8 +93,8 @@ action end_season() {
       decline: "Keep working",
     )
 
-    // Another tab may have ended it while the question was open.
-    if not is_sure or state.game.season != season { return }
+    // Another tab may have ended it, or begun a new field, while the question was open.
+    if not is_sure or state.field != field or state.game.season != season { return }
   }
 
   donated = state.game.donated

@@ -46,3 +46,12 @@ test "two tabs that end the same season move on one decade" {
   first.click("End the season")
   expect year(first) == ["1936"]
 }
+
+test "a question left open in one tab doesn't end a season of the field that another has begun" {
+  first = open_game()
+  first.click("On to 1936")
+  second = open_tab("/")
+  for step in ["New field", "Abandon it"] { second.click(step) }
+  first.click("End the season")
+  expect year(second) == ["1926"]
+}
