@@ -30,6 +30,13 @@ test "a square that's dug out offers no more digging, even after a reload" {
   expect accounts(tab) == ["£65", "7", "2"]
 }
 
+test "a dig shows, however many moves the save holds already" {
+  tab = open_game(List.filled(1000, :publish(:mosaic)))
+  choose(tab, "D3")
+  tab.click("Shovel")
+  expect tab.count(css(".record")) == 1 and accounts(tab) == ["£75", "9", "2"]
+}
+
 test "a double click digs one layer" {
   tab = open_game()
   choose(tab, "C1")
