@@ -64,8 +64,6 @@ pub proof fn later_saves_undo_nothing(earlier: Diary, later: Diary) {
   require later.field == earlier.field and later.moves.starts_with(earlier.moves)
   claim if earlier.replay() returns was and later.replay() returns now { undoes_nothing(was, now) }
 
-  prove later.moves[..earlier.moves.size] == earlier.moves
-
   later_moves_undo_nothing(Game(site.bury(later.field)), later.moves, earlier.moves.size)
 }
 
