@@ -15,19 +15,34 @@ It's written in Stet, whose pages are experimental. It has been tried only in Ch
 
 These are proved of the game in site/src/rules, for any moves in any order.
 
-- **A dug layer never returns.** It can't be dug again, and the record of how it was dug never changes. Layers come off from the top.
-- **Only a stored sample can be reexamined,** and only by a method whose year has come. Every find was really buried where it's recorded. A small find never comes from a shovel, and a trace only comes from reading a jar. A dig or a reading misses nothing that it's able to see.
-- **Grants reward new conclusions, once each.** Until the century ends, a conclusion can be published exactly when it's new and all of its evidence has been found, and it pays exactly its grant. The only other income is the top-up described below. Funds and weeks never go below zero.
-- **The site is fixed.** No move changes what's buried.
-- A move that's refused changes nothing.
-- A square counts as blank in the reconstruction exactly when its villa layer was shoveled.
+- **A dug layer never returns.** It can't be dug again, and the record of how it was dug never changes. A layer can be dug exactly when it's on top, the money and weeks are there, and a sample would have a shelf. It's recorded with the chosen technique and the season's year, and no other move takes a layer out.
+- **Only a stored sample can be reexamined.** A jar can be read exactly when the method has arrived by the season's year, hasn't read that jar yet, and can be paid for. DNA also needs a jar from 2006 or later. The list of waiting tests has just those readings, whether or not they can be paid for.
+- **Every find was earned.** It was really buried where it's recorded. A small find never comes from a shovel, and a trace only comes from reading a jar. A dig or a reading misses nothing that it's able to see.
+- **Grants reward new conclusions, once each.** A conclusion can be published exactly when it's new and all of its evidence has been found. It then goes in the journal, and pays exactly its grant. The only other income is the top-up described below.
+- **The site is fixed.** No move changes what's buried. A survey waits for its instrument's year, and what it says of a layer agrees with what was buried there.
+- **Loading undoes nothing.** A save is the field's number and the moves, and loading plays all of them in order, from an undug field in 1926. A move is added to a save exactly when that game accepts it. A save that has grown still has the same site, and every dug layer, reading, find and paper that it had.
+- A move costs exactly its price and its weeks, and one that's refused changes nothing. Funds and weeks never go below zero, and there are never more jars than shelves.
+- Only ending a season moves time on, by ten years, and that's always allowed until the century ends. It ends with the 2016 season, and after that every move is refused.
+- Starting over gives a different field's number, with no moves.
+- A conclusion counts as lost exactly when every layer that held one of its clues was dug in a way that neither saw it nor kept it. The dig that's blamed is one of those, from the latest season, and no later move can find that clue.
+- A square counts as blank in the reconstruction exactly when its villa layer was shoveled. The rest of a room counts as drawn once any of its floor has been troweled, and as in color once a trace from that floor has been found too.
+
+The compiler also checks that the page writes its save only to make a move or to begin a field.
+
+## Where the proofs stop
+
+- They're about calls that return, and don't rule out a panic. That a field has space for all its rooms is checked each time one is laid out.
+- They stop at the rules' values. They say nothing of the views, the canvas, JSON or the browser's storage.
+- They take the tables as they stand: prices, years, shelves, clues, evidence and grants. They share some helpers with the code too: which room a square is in, and what a survey covers, detects and adds to earlier ones.
+- They're about one version of the game, so only tests say that an old save means what it did.
 
 ## What's only tested
 
-- That the page makes the move that you chose, in the right year, and that its figures, lists and pictures match the game. The pictures are checked at chosen pixels, and otherwise by eye.
-- That a reload or a second tab gets the same site and the same dug layers. A save is the field's number and the moves, which are played again on loading. Nothing stops someone from editing their own save.
+- That the page makes the move that you chose, and that its figures, lists and pictures match the game. The pictures are checked at chosen pixels, and otherwise by eye.
+- That a reload or a second tab gets the same site and the same dug layers, that a tab which missed a dig can't repeat it, and that a question left open in one tab doesn't act on a field that another has begun.
+- That three saves, kept as text in site/src/rules/saves, still play out as they did, and that no field's layout, and no clue's kind, evidence or grant, has changed. Those answers were recorded from the game, so they show a change and not a mistake.
 - That each of the 999 fields has every room and clue, with no rooms overlapping.
-- Prices, shelf space, what surveys show, that DNA needs the freezer, which rooms are in color or sepia, and the report's account of what was lost.
+- Each season's prices and shelves, each method's and instrument's year, the shared helpers above, the reason that a refusal gives, and the report's totals.
 - The balance, by scripted players on five fields. Shoveling everything gets 13 of the 40 conclusions, following the surveys gets at least 25, waiting until 1996 gets at most 15, and perfect foresight gets them all.
 
 ## Choices that the brief left open
@@ -37,9 +52,10 @@ These are proved of the game in site/src/rules, for any moves in any order.
 - Each method can read a jar once, and doesn't use it up. A jar keeps its shelf for good. DNA lasts only in jars filled from 2006 on, so some answers need ground that was left alone.
 - The reconstruction shows the villa in its prime, so it goes by the middle layer. Hurrying through the other two leaves gaps in the written story instead.
 - There's no undo, and "New field" always moves to a different villa from the one that you're on.
+- If the browser can't save, the page says so and the game goes on, but a reload then loses the unsaved moves. A save that can't be read gives a new game. Nothing stops someone from editing their own save, though any move in it that breaks a rule is skipped.
 
 ## The code
 
-In site/src, rules/ has the game, with no vars or views, and art/ has the painting. state.stet holds the saved game, and the other files are the views. A change to the prices or to how a site is laid out changes how old saves replay, so it needs a new storage key.
+In site/src, rules/ has the game, with no vars or views, and art/ has the painting. state.stet holds the saved game, and the other files are the views. A change to the prices or to how a site is laid out changes how old saves replay, so it needs a new storage key. rules/saves.tests and the price list in rules/game.tests are there to catch one.
 
 The page uses Stet's look, dialogs, tabs, toasts, icons, data table and zoomable picture. It leaves out widgets/shortcuts, since its only keys are the arrows on the field, and a dig that can't be undone shouldn't be one keystroke away. It leaves out widgets/tooltips, since prices and reasons are written on the buttons, where a phone shows them too.

@@ -118,7 +118,7 @@ pub fn Game.play(edit self, move: Move) {
     }
   }
 
-  // A move costs just what its button says, and only ending a season moves time on.
+  // A move costs just its price and its weeks, and only ending a season moves time on.
   claim if succeeds and move == :end_season { follows(old self, self) }
   claim if succeeds and move != :end_season {
     grant = if move is :publish(paper) { paper.grant } else { 0 }
@@ -129,7 +129,7 @@ pub fn Game.play(edit self, move: Move) {
       and not @is_over
   }
 
-  // A paper that's paid for goes in the journal, and nothing else does.
+  // Each paper and each survey is recorded by its own move, and by no other.
   claim @journal.papers
     == old @journal.papers + if succeeds and move is :publish(paper) { [paper] } else { [] }
   claim @surveys == old @surveys + if succeeds and move is :survey(survey) { [survey] } else { [] }
