@@ -1,4 +1,4 @@
-import test_tabs { css, open_blank_tab, open_tab }
+import test_tabs { BrowserTab, css, open_blank_tab, open_tab }
 import ./helpers { accounts, choose, open_game, turn_to }
 import ./rules/players { follow_the_surveys }
 import ./rules/saves { surveyed_century }
@@ -14,6 +14,42 @@ test "the field is fixed as the page opens, and a reload or a second tab gets th
   tab.reload()
   expect tab.texts(css(".byline span")) == field
   expect open_tab("/").texts(css(".byline span")) == field
+}
+
+fn figures(tab: BrowserTab) -> List<Text> { tab.texts(css(".byline span, .accounts dd")) }
+
+// Only the area :unsent is sure to outlast a crash, so this opens a browser that has nothing else.
+fn figures_after_a_crash(tab: BrowserTab, browser: Str) -> List<Text> {
+  survivor = open_blank_tab(browser: browser)
+  for key in tab.stored_keys(:unsent) { survivor.store(:unsent, key, tab.stored(:unsent, key)) }
+
+  survivor.visit("/")
+  shown = figures(survivor)
+  survivor.close()
+  shown
+}
+
+test "every kind of change to the game is saved where a crash can't take it" {
+  set_time_limit(120s)
+  tab = open_game(List.filled(2, :end_season))
+  choose(tab, "F2")
+  changes: List<List<Text>> = [
+    ["Shovel"],
+    ["Trowel and sample"],
+    ["Publish for £80"],
+    ["Probe"],
+    ["Buy 2 weeks for £40"],
+    [css("[role=tab]", showing: "Store"), "Run 1 test for £8"],
+    ["On to 1956", "End the season", "Begin the season"],
+    ["New field", "Abandon it"],
+  ]
+  for index, clicks in changes {
+    before = figures(tab)
+    for target in clicks { tab.click(target) }
+
+    expect figures(tab) != before
+    expect figures_after_a_crash(tab, "survivor {index}") == figures(tab)
+  }
 }
 
 test "a game that an earlier version saved carries on over the same villa" {
