@@ -2,13 +2,13 @@
 
 A game about a century of digging at one Roman villa, drawn on a 2D canvas. Digging wins grants today, and destroys what later methods could have read.
 
-You have ten seasons, from 1926 to 2016. Choose a square with the pointer or the arrow keys, and survey around it or dig its top layer. A shovel is cheap and finds only large things. A trowel finds small ones too, and can keep a jar of earth for pollen, radiocarbon, seeds, soil and DNA, as each method arrives. Publish conclusions to pay for more. In 2026 the villa is drawn from your records: in color where a laboratory found something in the floor, in sepia where you troweled it, and blank where you shoveled it. The game is saved in your browser.
+You have ten seasons, from 1926 to 2016. Choose a square with the pointer or the arrow keys, and survey around it or dig its top layer. A shovel is cheap and finds only large things. A trowel finds small ones too, and can keep a jar of earth for pollen, radiocarbon, seeds, soil and DNA, as each method arrives. Publish conclusions to pay for more. In 2026 the villa is drawn from your records: in color where a laboratory found something in the floor, in sepia where you troweled it, and blank where you shoveled it. The game is saved in your browser, and outlasts a crash.
 
-It's written in Stet, whose pages are experimental. It has been tried only in Chromium. Running it needs Node 22.15 or later, and the page's tests need Chromium.
+It's written in Stet, whose pages are experimental. It has been tried only in Chromium. Running it needs Node 22.15 or later, and the page's tests need Chromium. The crash test needs Python 3.10 or later too.
 
     stet run --watch    # serves it on port 8080
     stet prove          # proves the rules
-    stet test           # runs the tests
+    stet test           # runs the tests, and with --scripts the crash test too
     stet release        # writes the site to site/dist
 
 ## The rules, and what's proved
@@ -40,6 +40,7 @@ The compiler also checks that the page writes its save only to make a move or to
 
 - That the page makes the move that you chose, and that its figures, lists and pictures match the game. The pictures are checked at chosen pixels, and otherwise by eye.
 - That a reload or a second tab gets the same site and the same dug layers, that a tab which missed a dig can't repeat it, and that a question left open in one tab doesn't act on a field that another has begun.
+- That a game outlasts a killed browser, which test/crash.py tries for real, and that a game saved by an earlier version is carried over.
 - That three saves, kept as text in site/src/rules/saves, still play out as they did, and that no field's layout, and no clue's kind, evidence or grant, has changed. Those answers were recorded from the game, so they show a change and not a mistake.
 - That each of the 999 fields has every room and clue, with no rooms overlapping.
 - Each season's prices and shelves, each method's and instrument's year, the shared helpers above, the reason that a refusal gives, and the report's totals.

@@ -10,7 +10,7 @@ const unfinished_save: Str = embed "rules/saves/unfinished.json"
 test "the field is fixed as the page opens, and a reload or a second tab gets the same one" {
   tab = open_tab("/")
   field = tab.texts(css(".byline span"))
-  expect tab.stored(:local, "diary") is not none
+  expect tab.stored(:unsent, "diary") is not none
   tab.reload()
   expect tab.texts(css(".byline span")) == field
   expect open_tab("/").texts(css(".byline span")) == field
@@ -18,20 +18,13 @@ test "the field is fixed as the page opens, and a reload or a second tab gets th
 
 fn figures(tab: BrowserTab) -> List<Text> { tab.texts(css(".byline span, .accounts dd")) }
 
-// Only the area :unsent is sure to outlast a crash, so this opens a browser that has nothing else.
-fn figures_after_a_crash(tab: BrowserTab, browser: Str) -> List<Text> {
-  survivor = open_blank_tab(browser: browser)
-  for key in tab.stored_keys(:unsent) { survivor.store(:unsent, key, tab.stored(:unsent, key)) }
-
-  survivor.visit("/")
-  shown = figures(survivor)
-  survivor.close()
-  shown
-}
-
 test "every kind of change to the game is saved where a crash can't take it" {
   set_time_limit(120s)
   tab = open_game(List.filled(2, :end_season))
+
+  // Only the area :unsent is sure to outlast a crash, so this browser is given nothing else.
+  survivor = open_tab("/", browser: "survivor")
+  survivor.set_frame_rate(4)
   choose(tab, "F2")
   changes: List<List<Text>> = [
     ["Shovel"],
@@ -43,12 +36,13 @@ test "every kind of change to the game is saved where a crash can't take it" {
     ["On to 1956", "End the season", "Begin the season"],
     ["New field", "Abandon it"],
   ]
-  for index, clicks in changes {
+  for clicks in changes {
     before = figures(tab)
     for target in clicks { tab.click(target) }
 
-    expect figures(tab) != before
-    expect figures_after_a_crash(tab, "survivor {index}") == figures(tab)
+    for key in tab.stored_keys(:unsent) { survivor.store(:unsent, key, tab.stored(:unsent, key)) }
+
+    expect figures(tab) != before and figures(survivor) == figures(tab)
   }
 }
 
@@ -70,7 +64,27 @@ test "a whole century that an earlier version saved gets the same report" {
   expect tab.texts(css(".ending dd")) == ["29", "0", "11"]
 }
 
+test "an earlier version's save is carried over once, and never takes the place of a newer one" {
+  tab = open_blank_tab()
+  tab.store(:local, "diary", unfinished_save)
+  tab.visit("/")
+  choose(tab, "E1")
+  tab.click("Shovel")
+  tab.reload()
+  expect figures(tab) == ["Field 7", "£179", "9", "3"]
+  tab.store(:unsent, "diary", "not JSON")
+  tab.reload()
+  expect accounts(tab) == ["£80", "10", "2"]
+}
+
 test "a damaged save gives a new game" {
+  tab = open_tab("/")
+  tab.store(:unsent, "diary", each("not JSON", `{"field":0}`))
+  tab.reload()
+  expect accounts(tab) == ["£80", "10", "2"]
+}
+
+test "a damaged save from an earlier version gives a new game" {
   tab = open_blank_tab()
   tab.store(:local, "diary", each("not JSON", `{"field":0}`))
   tab.visit("/")

@@ -4,7 +4,8 @@ import ./art/plan
 import ./rules/diary { Diary }
 import ./rules/game { Move }
 
-// Opens the page on field 1, with these moves already made.
+// Opens the page on field 1, with these moves already made. They go in as an earlier version's
+// save, since a test can't write to :unsent until the page is open.
 pub fn open_game(moves: [Move] = []) -> BrowserTab {
   tab = open_blank_tab()
   tab.store(:local, "diary", json.encode(Diary { field: 1, moves: moves.list() }))

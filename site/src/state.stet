@@ -16,7 +16,11 @@ pub table Leaf | title: Str {
   finds        | "Finds"
 }
 
-live saved = storage.slot("diary", Diary { field: 1 })
+// A crash can undo a minute of saves in any other area, which would put dug layers back.
+live saved = storage.slot("diary", Diary { field: 1 }, area: :unsent)
+
+// Earlier versions kept the game here. It's only read, to carry such a game over.
+live saved_earlier = storage.slot("diary", Diary { field: 1 }, area: :local)
 
 pub live field = @saved.value.field
 pub live game = @saved.value.replay()
@@ -29,7 +33,11 @@ pub var previewed: Instrument? = none
 
 // The field is chosen and saved as the page opens, before any move can be made.
 task choose_first_field {
-  if @saved.found is none { @saved.set(Diary { field: 1 + Random.below(field_count) }) }
+  if @saved.found is not none { return }
+
+  // A damaged save had taken over from the earlier one, so going back to that would undo digs.
+  carried_over = if @saved.is_unreadable { none } else { @saved_earlier.found }
+  @saved.set(carried_over else Diary { field: 1 + Random.below(field_count) })
 }
 
 pub fn start_new_field() {

@@ -103,9 +103,9 @@ test "a tab that missed another's dig can't dig that layer again, or save over i
   choose(tab, "D3")
   ruin = Spot { square: Square { column: 3, row: 2 }, layer: :ruin }
   newer = json.encode(Diary { field: 1, moves: [:dig(ruin, :shovel)] })
-  tab.store(:local, "diary", newer, is_heard: false)
+  tab.store(:unsent, "diary", newer, is_heard: false)
   tab.click("Trowel and sample")
   expect tab.has_text(css(".toast"), "That layer has been dug already.")
-  expect tab.stored(:local, "diary") == newer
+  expect tab.stored(:unsent, "diary") == newer
   expect tab.texts(css(".record")) == ["Shoveled in 1926. Nothing was found."]
 }
