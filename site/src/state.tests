@@ -1,0 +1,56 @@
+// A tab that's frozen, or in the back/forward cache, misses what other tabs save. Until it catches
+// up, its buttons are those of a game that has moved on.
+import json
+import test_tabs { BrowserTab, css }
+import ./helpers { accounts, choose, open_game }
+
+with test_tabs
+
+fn miss(tab: BrowserTab, newer: Diary) {
+  tab.store(:unsent, "diary", json.encode(newer), is_heard: false)
+}
+
+fn newest_save(tab: BrowserTab) -> Diary {
+  json.decode<Diary>(tab.stored(:unsent, "diary") else panic("the game is always saved"))
+}
+
+test "a tab that still shows the last report doesn't throw away the dig that another has begun" {
+  tab = open_game(List.filled(10, Move.end_season))
+  newer = Diary { field: 2, moves: [:end_season] }
+  miss(tab, newer)
+  tab.click(each("Dig another", "New field"))
+  expect newest_save(tab) == newer
+}
+
+test "a dig that was chosen at one villa isn't made at another" {
+  tab = open_game()
+  choose(tab, "D3")
+  miss(tab, Diary { field: 2 })
+  tab.click("Shovel")
+  expect newest_save(tab) == Diary { field: 2 } and tab.is_visible("Field 2")
+}
+
+test "agreeing to end 1926 doesn't end 1936" {
+  tab = open_game()
+  tab.click("On to 1936")
+  miss(tab, Diary { field: 1, moves: [:end_season] })
+  tab.click("End the season")
+  expect tab.texts(css("[aria-current=step] b")) == ["1936"] and tab.count(css(".news")) == 0
+}
+
+test "weeks that were offered for £25 aren't sold for £50" {
+  tab = open_game()
+  miss(tab, Diary { field: 1, moves: [:extend_season] })
+  tab.click("Buy 2 weeks for £25")
+  expect accounts(tab) == ["£55", "12", "2"]
+}
+
+test "a laboratory that ran no tests doesn't report that it found nothing" {
+  birch = Spot { square: Square { column: 5, row: 2 }, layer: :ruin }
+  moves = List.filled(3, Move.end_season) + [Move.dig(birch, :sample)]
+  tab = open_game(moves)
+  helpers.turn_to(tab, "Store")
+  miss(tab, Diary { field: 2 })
+  tab.click("Run 2 tests for £20")
+  expect tab.count(css(".toast")) == 1 and not tab.has_text(css(".toast"), "found nothing")
+}
