@@ -38,7 +38,7 @@ view Page() {
 action start_over() {
   skip if running
 
-  abandoned = state.field
+  seen = state.shown
   is_sure = state.game.is_over
     or await dialog.confirm(
       "Abandon this dig?",
@@ -49,7 +49,7 @@ action start_over() {
     )
 
   // Another tab may have begun a new field while the question was open.
-  if is_sure and state.field == abandoned { state.start_new_field() }
+  if is_sure and state.field == seen.field { state.start_new_field(seen) }
 }
 
 view Dig() {

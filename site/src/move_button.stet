@@ -14,7 +14,7 @@ pub view MoveButton(move: Move, label: Str, icon: Drawing, hint: Str) {
     aria-label={label}
     aria-description="{@cost}. {@refusal?.reason else hint}"
     disabled={@refusal is not none}
-    on.click={state.play(move)}
+    on.click={state.play(move, state.shown)}
   >
     <Icon name={icon}/>
     <b>{label}</b>

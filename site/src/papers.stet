@@ -43,7 +43,7 @@ pub view Papers() {
 }
 
 pub view PublishButton(paper: Conclusion) {
-  <button class="primary" on.click={state.play(:publish(paper))}>
+  <button class="primary" on.click={state.play(:publish(paper), state.shown)}>
     "Publish for {pounds(paper.grant)}"
   </button>
 }

@@ -65,7 +65,7 @@ pub view Plate() {
         }
       </ul>
       <button on.click={save_picture()}><Icon name={icons.download}/>"Save picture"</button>
-      <button class="primary" on.click={state.start_new_field()}>"Dig another"</button>
+      <button class="primary" on.click={state.start_new_field(state.shown)}>"Dig another"</button>
     </figcaption>
   </figure>
 }

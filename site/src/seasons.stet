@@ -51,7 +51,7 @@ pub view SeasonButtons() {
     // A double click would otherwise buy a second, dearer extension.
     <button
       disabled={state.game.refusal(:extend_season) is not none}
-      on.click={if event.click_count <= 1 { state.play(:extend_season) }}
+      on.click={if event.click_count <= 1 { state.play(:extend_season, state.shown) }}
     >
       "Buy {extension_weeks} weeks for {pounds(state.game.price(:extend_season))}"
     </button>
@@ -84,7 +84,7 @@ fn warning(game: Game) -> Text? {
 action end_season() {
   skip if running
 
-  (field, season) = (state.field, state.game.season)
+  (seen, season) = (state.shown, state.game.season)
   if warning(state.game) is some(detail) {
     is_sure = await dialog.confirm(
       "End the {season.year} season?",
@@ -94,11 +94,11 @@ action end_season() {
     )
 
     // Another tab may have ended it, or begun a new field, while the question was open.
-    if not is_sure or state.field != field or state.game.season != season { return }
+    if not is_sure or state.field != seen.field or state.game.season != season { return }
   }
 
   donated = state.game.donated
-  state.play(:end_season)
+  state.play(:end_season, seen)
   @arrival = season.next().map(next => Arrival { season: next, gift: state.game.donated - donated })
 }
 

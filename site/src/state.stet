@@ -22,8 +22,10 @@ live saved = storage.slot("diary", Diary { field: 1 }, area: :unsent)
 // Earlier versions kept the game here. It's only read, to carry such a game over.
 live saved_earlier = storage.slot("diary", Diary { field: 1 }, area: :local)
 
-pub live field = @saved.value.field
-pub live game = @saved.value.replay()
+// The save as this tab shows it. Another tab may have written a newer one.
+pub live shown = @saved.value
+pub live field = @shown.field
+pub live game = @shown.replay()
 pub var last_dug: Spot? = none
 pub var leaf = Leaf.trench
 pub var selected: Square? = none
@@ -40,9 +42,9 @@ task choose_first_field {
   @saved.set(carried_over else Diary { field: 1 + Random.below(field_count) })
 }
 
-pub fn start_new_field() {
+pub fn start_new_field(seen: Diary) {
   choice = Random.below(field_count - 1)
-  @saved.change(diary => diary.start_over(choice))
+  @saved.change(diary => diary.start_over(choice, seen))
   @leaf = :trench
   @selected = none
   @last_dug = none
@@ -61,8 +63,8 @@ pub fn turn_to(chosen: Leaf) {
 pub fn preview(instrument: Instrument?) { @previewed = instrument }
 
 // The move is judged against the newest save, since another tab may have just moved.
-pub fn play(move: Move) {
-  @saved.change(diary => diary.add(move)) catch refusal {
+pub fn play(move: Move, seen: Diary) {
+  @saved.change(diary => diary.add(move, seen)) catch refusal {
     return toasts.show(refusal.reason, kind: :warning)
   }
 
@@ -72,7 +74,7 @@ pub fn play(move: Move) {
 // Runs some tests, and reports what they added to the evidence.
 pub fn examine(take readings: List<Reading>) {
   missing = Clue.all.filter(clue => not @game.ground.has_found(clue))
-  for reading in readings { play(:examine(reading)) }
+  for reading in readings { play(:examine(reading), @shown) }
 
   titles = missing.filter(clue => @game.ground.has_found(clue)).map(clue => "{clue.title}")
   if titles.is_empty() { return toasts.show("The laboratory found nothing new.") }

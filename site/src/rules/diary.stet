@@ -25,10 +25,12 @@ pub fn Diary.replay(self) -> Game {
   game
 }
 
-// Fails with the reason if the move is refused.
-pub fn Diary.add(edit self, move: Move) {
+// `seen` is the diary that was on show when the player chose. A choice counts only in that game,
+// since in any other it could take a different layer, season or price. Fails with the reason if the
+// move is refused.
+pub fn Diary.add(edit self, move: Move, seen: Diary) {
   claim @field == old @field
-  claim succeeds == (old @replay().refusal(move) is none)
+  claim succeeds == (old self == seen and old @replay().refusal(move) is none)
   claim @moves == if succeeds { old @moves + [move] } else { old @moves }
 
   if @replay().refusal(move) is some(refusal) { fail refusal }
@@ -36,11 +38,15 @@ pub fn Diary.add(edit self, move: Move) {
 }
 
 // Starts afresh on one of the other fields, which `choice` picks.
-pub fn Diary.start_over(edit self, choice: Int) {
+pub fn Diary.start_over(edit self, choice: Int, seen: Diary) {
   require 0 <= choice < field_count - 1
 
+  // It never throws away a dig that the player hasn't seen.
+  claim succeeds == (old self == seen)
+  claim if fails { identical(self, old self) }
+
   // On the same field, starting over would put the dug layers back.
-  claim @field != old @field and @moves.is_empty()
+  claim if succeeds { @field != old @field and @moves.is_empty() }
 
   @field = (@field + choice) % field_count + 1
   @moves.clear()

@@ -17,15 +17,15 @@ test "whatever moves a save holds, the site is the one that was buried at the st
 test "a paper that's written into a save without its evidence earns nothing" {
   var diary = Diary { field: 1, moves: [:publish(:mosaic)] }
   expect diary.replay().funds == 80
-  expect diary.add(:publish(:mosaic)) fails Refusal.unsupported
+  expect diary.add(:publish(:mosaic), copy diary) fails Refusal.unsupported
 }
 
 test "a dig still counts after a thousand moves that are refused" {
   spot = Spot { square: Square { column: 0, row: 0 }, layer: :ruin }
   var diary = Diary { field: 1, moves: List.filled(1000, Move.publish(:mosaic)) }
-  diary.add(:dig(spot, :shovel))
+  diary.add(:dig(spot, :shovel), copy diary)
   expect diary.replay().ground.cuts.keys() == [spot]
-  expect diary.add(:dig(spot, :sample)) fails Refusal.already_dug
+  expect diary.add(:dig(spot, :sample), copy diary) fails Refusal.already_dug
 }
 
 test "starting over can lead to any other field" {
@@ -33,7 +33,7 @@ test "starting over can lead to any other field" {
   var reached = Set<Int>()
   for choice in 0..998 {
     var diary = Diary { field, moves: [:end_season] }
-    diary.start_over(choice)
+    diary.start_over(choice, copy diary)
     reached.add(diary.field)
   }
 
