@@ -20,7 +20,8 @@ These are proved of the game in site/src/rules, for any moves in any order.
 - **Every find was earned.** It was really buried where it's recorded. A small find never comes from a shovel, and a trace only comes from reading a jar. A dig or a reading misses nothing that it's able to see.
 - **Grants reward new conclusions, once each.** A conclusion can be published exactly when it's new and all of its evidence has been found. It then goes in the journal, and pays exactly its grant. The only other income is the top-up described below.
 - **The site is fixed.** No move changes what's buried. A survey waits for its instrument's year, and what it says of a layer agrees with what was buried there.
-- **Loading undoes nothing.** A save is the field's number and the moves, and loading plays all of them in order, from an undug field in 1926. A move is added to a save exactly when that game accepts it. A save that has grown still has the same site, and every dug layer, reading, find and paper that it had.
+- **Loading undoes nothing.** A save is the field's number and the moves, and loading plays all of them in order, from an undug field in 1926. A save that has grown still has the same site, and every dug layer, reading, find and paper that it had.
+- **A choice counts only in the game where it was made.** A move is added to a save exactly when the rules accept it and the save is still the one that the player saw. Starting over needs that same save too. That the page passes on what it showed is only tested.
 - A move costs exactly its price and its weeks, and one that's refused changes nothing. Funds and weeks never go below zero, and there are never more jars than shelves.
 - Only ending a season moves time on, by ten years, and that's always allowed until the century ends. It ends with the 2016 season, and after that every move is refused.
 - Starting over gives a different field's number, with no moves.
@@ -39,7 +40,7 @@ The compiler also checks that the page writes its save only to make a move or to
 ## What's only tested
 
 - That the page makes the move that you chose, and that its figures, lists and pictures match the game. The pictures are checked at chosen pixels, and otherwise by eye.
-- That a reload or a second tab gets the same site and the same dug layers, that a tab which missed a dig can't repeat it, and that a question left open in one tab doesn't act on a field that another has begun.
+- That a reload or a second tab gets the same site and the same dug layers, and that a button or a question in a tab that's behind does nothing, and says why.
 - That a game outlasts a killed browser, which test/crash.py tries for real, and that a game saved by an earlier version is carried over.
 - That three saves, kept as text in site/src/rules/saves, still play out as they did, and that no field's layout, and no clue's kind, evidence or grant, has changed. Those answers were recorded from the game, so they show a change and not a mistake.
 - That each of the 999 fields has every room and clue, with no rooms overlapping.

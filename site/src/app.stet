@@ -48,8 +48,7 @@ action start_over() {
       is_destructive: true,
     )
 
-  // Another tab may have begun a new field while the question was open.
-  if is_sure and state.field == seen.field { state.start_new_field(seen) }
+  if is_sure { state.start_new_field(seen) }
 }
 
 view Dig() {

@@ -93,12 +93,11 @@ action end_season() {
       decline: "Keep working",
     )
 
-    // Another tab may have ended it, or begun a new field, while the question was open.
-    if not is_sure or state.field != seen.field or state.game.season != season { return }
+    if not is_sure { return }
   }
 
   donated = state.game.donated
-  state.play(:end_season, seen)
+  if not state.play(:end_season, seen) { return }
   @arrival = season.next().map(next => Arrival { season: next, gift: state.game.donated - donated })
 }
 

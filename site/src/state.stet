@@ -44,7 +44,10 @@ task choose_first_field {
 
 pub fn start_new_field(seen: Diary) {
   choice = Random.below(field_count - 1)
-  @saved.change(diary => diary.start_over(choice, seen))
+  @saved.change(diary => diary.start_over(choice, seen)) catch refusal {
+    return toasts.show(refusal.reason, kind: :warning)
+  }
+
   @leaf = :trench
   @selected = none
   @last_dug = none
@@ -62,19 +65,24 @@ pub fn turn_to(chosen: Leaf) {
 
 pub fn preview(instrument: Instrument?) { @previewed = instrument }
 
-// The move is judged against the newest save, since another tab may have just moved.
-pub fn play(move: Move, seen: Diary) {
+// `seen` is what was shown when the move was offered, before any question about it. If the move is
+// refused, this tells the player why, and returns false.
+pub fn play(move: Move, seen: Diary) -> ignorable Bool {
   @saved.change(diary => diary.add(move, seen)) catch refusal {
-    return toasts.show(refusal.reason, kind: :warning)
+    toasts.show(refusal.reason, kind: :warning)
+    return false
   }
 
   if move is :dig(spot, _) { @last_dug = spot }
+  true
 }
 
 // Runs some tests, and reports what they added to the evidence.
 pub fn examine(take readings: List<Reading>) {
   missing = Clue.all.filter(clue => not @game.ground.has_found(clue))
-  for reading in readings { play(:examine(reading), @shown) }
+  for reading in readings {
+    if not play(:examine(reading), @shown) { return }
+  }
 
   titles = missing.filter(clue => @game.ground.has_found(clue)).map(clue => "{clue.title}")
   if titles.is_empty() { return toasts.show("The laboratory found nothing new.") }

@@ -1,7 +1,7 @@
 // A tab that's frozen, or in the back/forward cache, misses what other tabs save. Until it catches
 // up, its buttons are those of a game that has moved on.
 import json
-import test_tabs { BrowserTab, css }
+import test_tabs { BrowserTab, css, open_tab }
 import ./helpers { accounts, choose, open_game }
 
 with test_tabs
@@ -53,4 +53,25 @@ test "a laboratory that ran no tests doesn't report that it found nothing" {
   miss(tab, Diary { field: 2 })
   tab.click("Run 2 tests for £20")
   expect tab.count(css(".toast")) == 1 and not tab.has_text(css(".toast"), "found nothing")
+}
+
+test "an answer doesn't abandon digging that another tab did while the question was open" {
+  first = open_game()
+  first.click("New field")
+  second = open_tab("/")
+  choose(second, "D3")
+  second.click("Shovel")
+  first.click("Abandon it")
+  expect first.is_visible("Field 1") and accounts(first) == ["£75", "9", "2"]
+  expect first.has_text(css(".toast"), "The game has moved on in another tab")
+}
+
+test "a tab that was refused has caught up, and can go on" {
+  tab = open_game()
+  choose(tab, "D3")
+  miss(tab, Diary { field: 1, moves: [:extend_season] })
+  tab.click("Shovel")
+  expect accounts(tab) == ["£55", "12", "2"]
+  tab.click("Shovel")
+  expect accounts(tab) == ["£50", "11", "2"]
 }

@@ -3,6 +3,7 @@
 import json { Json }
 import ./excavation
 import ./game { Game, Move }
+import ./refusal { Refusal }
 import ./site { FieldNumber, field_count }
 
 pub data Diary { field: FieldNumber, moves: List<Move> = [] }
@@ -33,6 +34,7 @@ pub fn Diary.add(edit self, move: Move, seen: Diary) {
   claim succeeds == (old self == seen and old @replay().refusal(move) is none)
   claim @moves == if succeeds { old @moves + [move] } else { old @moves }
 
+  if self != seen { fail Refusal.out_of_date }
   if @replay().refusal(move) is some(refusal) { fail refusal }
   @moves.push(move)
 }
@@ -48,6 +50,7 @@ pub fn Diary.start_over(edit self, choice: Int, seen: Diary) {
   // On the same field, starting over would put the dug layers back.
   claim if succeeds { @field != old @field and @moves.is_empty() }
 
+  if self != seen { fail Refusal.out_of_date }
   @field = (@field + choice) % field_count + 1
   @moves.clear()
 }

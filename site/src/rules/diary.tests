@@ -1,6 +1,5 @@
 import ./grid { Spot, Square }
 import ./players { follow_the_surveys }
-import ./refusal { Refusal }
 
 test "a whole century reads back as it was played" {
   player = follow_the_surveys(7)

@@ -13,4 +13,5 @@ pub table Refusal   | reason: Str {
   no_time           | "There are too few weeks left this season."
   no_money          | "There isn't enough money."
   century_over      | "The century is over."
+  out_of_date       | "The game has moved on in another tab, so nothing was done."
 }
