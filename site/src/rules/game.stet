@@ -56,6 +56,7 @@ pub fn Game.new(take site: Site) -> Game {
   claim identical(result.ground.site, site)
   claim result.ground.cuts.is_empty() and result.journal.papers.is_empty()
   claim result.season.year == 1926 and not result.is_over and result.funds == first_grant
+  claim result.weeks_left == season_weeks and result.extensions == 0 and result.surveys.is_empty()
 
   Game { ground: Excavation(site) }
 }
@@ -125,6 +126,7 @@ pub fn Game.play(edit self, move: Move) {
     bought = if move == :extend_season { extension_weeks } else { 0 }
     @funds == old @funds - old @price(move) + grant
       and @weeks_left == old @weeks_left - move.weeks() + bought
+      and @extensions == old @extensions + (if move == :extend_season { 1 } else { 0 })
       and @season == old @season
       and not @is_over
   }
@@ -194,6 +196,7 @@ spec fn follows(before: Game, after: Game) -> Bool {
   not after.is_over
     and after.season.year == before.season.year + 10
     and after.weeks_left == season_weeks
+    and after.extensions == 0
     and after.funds == max(before.funds, rescue_wages * after.season.wage)
 }
 
@@ -242,6 +245,10 @@ pub fn Game.shows(self, spot: Spot, signal: Signal) -> Bool? {
 
 // What the surveys say is still in the ground at a spot.
 pub fn Game.signals_at(self, spot: Spot) -> List<Signal> {
+  claim every signal: Signal {
+    result.has(signal) == (not @ground.cuts.has(spot) and @shows(spot, signal) == true)
+  }
+
   Signal.all.filter(signal => not @ground.cuts.has(spot) and @shows(spot, signal) == true)
 }
 
