@@ -11,6 +11,18 @@ It's written in Stet, whose pages are experimental. It has been tried only in Ch
     stet test           # runs the tests, and with --scripts the crash test too
     stet release        # writes the site to site/dist
 
+## Questions for the owner
+
+The brief doesn't settle these. Each has been tried, and says what the game does today.
+
+1. **Should a finished villa be kept?** "Dig another" and "New field" discard it in one click, and the first is beside "Save picture". They could ask first, as abandoning a dig does.
+2. **Should the top-up count papers that are ready?** It goes by funds alone, so holding a paper back pays: with £2 and a £130 paper ready, ending 1936 brings a gift of £62. Counting them would change how saves replay.
+3. **Should ending a season always ask while weeks are left?** It doesn't when the funds won't buy a week's shoveling, even if a paper that's ready would.
+4. **Should play stop when the browser can't save?** The page says so and goes on, and a reload or a second tab then has the unsaved layers undug.
+5. **Should the player be told of a save that can't be read?** A new game begins without a word, though the old text is kept in storage.
+6. **Do two tabs need a lock?** If both move within a few milliseconds, one move is lost, and its layer is undug again. It took a script to do that.
+7. **Does cheating matter?** Deleting moves from one's own save undoes them, though a move that breaks a rule is skipped. Preventing that would take a server.
+
 ## The rules, and what's proved
 
 These are proved of the game in site/src/rules, for any moves in any order.
@@ -33,7 +45,7 @@ The compiler also checks that the page writes its save only to make a move or to
 ## Where the proofs stop
 
 - They're about calls that return, and don't rule out a panic. That a field has space for all its rooms is checked each time one is laid out.
-- They stop at the rules' values. They say nothing of the views, the canvas, JSON or the browser's storage.
+- They stop at the rules' values. They say nothing of the views, the canvas, JSON or the browser's storage, so a move that the browser fails to keep is still undone.
 - They take the tables as they stand: prices, years, shelves, clues, evidence and grants. They share some helpers with the code too: which room a square is in, and what a survey covers, detects and adds to earlier ones.
 - They're about one version of the game, so only tests say that an old save means what it did.
 
@@ -54,10 +66,9 @@ The compiler also checks that the page writes its save only to make a move or to
 - Each method can read a jar once, and doesn't use it up. A jar keeps its shelf for good. DNA lasts only in jars filled from 2006 on, so some answers need ground that was left alone.
 - The reconstruction shows the villa in its prime, so it goes by the middle layer. Hurrying through the other two leaves gaps in the written story instead.
 - There's no undo, and "New field" always moves to a different villa from the one that you're on.
-- If the browser can't save, the page says so and the game goes on, but a reload then loses the unsaved moves. A save that can't be read gives a new game. Nothing stops someone from editing their own save, though any move in it that breaks a rule is skipped.
 
 ## The code
 
-In site/src, rules/ has the game, with no vars or views, and art/ has the painting. state.stet holds the saved game, and the other files are the views. A change to the prices or to how a site is laid out changes how old saves replay, so it needs a new storage key. rules/saves.tests and the price list in rules/game.tests are there to catch one.
+In site/src, rules/ has the game, with no vars or views, and art/ has the painting. state.stet holds the saved game, and the other files are the views. A change to the prices or to how a site is laid out changes how old saves replay, so it needs a new storage key, and must stop carrying over earlier versions' saves. rules/saves.tests and the price list in rules/game.tests are there to catch one.
 
 The page uses Stet's look, dialogs, tabs, toasts, icons, data table and zoomable picture. It leaves out widgets/shortcuts, since its only keys are the arrows on the field, and a dig that can't be undone shouldn't be one keystroke away. It leaves out widgets/tooltips, since prices and reasons are written on the buttons, where a phone shows them too.
