@@ -69,3 +69,43 @@ test "a question left open in one tab doesn't abandon the field that another has
   first.click("Abandon it")
   expect accounts(second) == ["£75", "9", "2"]
 }
+
+test "a finished villa is kept unless the player agrees to lose it" {
+  set_time_limit(120s)
+  button = each("Dig another", "New field")
+  tab = open_game(List.filled(10, Move.end_season))
+  save = tab.stored(:unsent, "diary")
+  tab.click(button)
+  expect tab.stored(:unsent, "diary") == save
+  expect tab.has_text(css("dialog"), "This villa and its report will be gone for good.")
+  expect tab.is_focused("Keep them")
+  tab.click("Keep them")
+  tab.reload()
+  expect tab.is_visible("Field 1") and tab.is_visible("The final report, 2026")
+
+  tab.click(button)
+  tab.press("escape")
+  expect tab.count(css("dialog")) == 0 and tab.is_visible("The final report, 2026")
+  expect tab.stored(:unsent, "diary") == save
+
+  for step in [button, "Discard them"] { tab.click(step) }
+  expect not tab.is_visible("Field 1") and tab.texts(css("[aria-current=step] b")) == ["1926"]
+  expect accounts(tab) == ["£80", "10", "2"]
+}
+
+test "agreeing to lose a finished villa doesn't discard the dig that another tab has begun" {
+  set_time_limit(120s)
+  first = open_game(List.filled(10, Move.end_season))
+  first.click(each("Dig another", "New field"))
+  expect first.is_visible("Field 1")
+  second = open_tab("/")
+  for step in ["Dig another", "Discard them"] { second.click(step) }
+  choose(second, "D3")
+  second.click("Shovel")
+  field = second.texts(css(".byline span"))
+  first.click("Discard them")
+  expect first.is_visible("The game has moved on in another tab, so nothing was done.")
+  for tab in [first, second] {
+    expect tab.texts(css(".byline span")) == field and accounts(tab) == ["£75", "9", "2"]
+  }
+}
