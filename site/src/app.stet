@@ -13,6 +13,9 @@ import ./notebook { Notebook }
 // The save is only written by making a move, or by beginning a field.
 claim never uses Storage.set except [state.play, state.start_new_field, state.choose_first_field]
 
+// No dig or finished villa is given up for a new field unless the player has said yes.
+claim before state.start_new_field(_) { dialog.confirm returned true }
+
 view Page() {
   <div class="game">
     <header class="masthead">
