@@ -15,7 +15,6 @@ It's written in Stet, whose pages are experimental. It has been tried only in Ch
 
 The brief doesn't settle these. Each has been tried, and says what the game does today.
 
-1. **Should a finished villa be kept?** "Dig another" and "New field" discard it in one click, and the first is beside "Save picture". They could ask first, as abandoning a dig does.
 2. **Should the top-up count papers that are ready?** It goes by funds alone, so holding a paper back pays: with £2 and a £130 paper ready, ending 1936 brings a gift of £62. Counting them would change how saves replay.
 3. **Should ending a season always ask while weeks are left?** It doesn't when the funds won't buy a week's shoveling, even if a paper that's ready would.
 4. **Should play stop when the browser can't save?** The page says so and goes on, and a reload or a second tab then has the unsaved layers undug.
@@ -40,7 +39,7 @@ These are proved of the game in site/src/rules, for any moves in any order.
 - A conclusion counts as lost exactly when every layer that held one of its clues was dug in a way that neither saw it nor kept it. The dig that's blamed is one of those, from the latest season, and no later move can find that clue.
 - A square counts as blank in the reconstruction exactly when its villa layer was shoveled. The rest of a room counts as drawn once any of its floor has been troweled, and as in color once a trace from that floor has been found too.
 
-The compiler also checks that the page writes its save only to make a move or to begin a field.
+The compiler also checks that the page writes its save only to make a move or to begin a field. It's proved that the page starts over only after the player has said yes to a question, and what that question says is only tested.
 
 ## Where the proofs stop
 
@@ -65,7 +64,7 @@ The compiler also checks that the page writes its save only to make a move or to
 - Money carries over between seasons, and weeks don't. More weeks can be bought, at a rising price.
 - Each method can read a jar once, and doesn't use it up. A jar keeps its shelf for good. DNA lasts only in jars filled from 2006 on, so some answers need ground that was left alone.
 - The reconstruction shows the villa in its prime, so it goes by the middle layer. Hurrying through the other two leaves gaps in the written story instead.
-- There's no undo, and "New field" always moves to a different villa from the one that you're on.
+- There's no undo, and "New field" always moves to a different villa from the one that you're on. It and "Dig another" always ask first, with the focus on the answer that keeps the villa.
 
 ## The code
 

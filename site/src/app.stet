@@ -4,6 +4,7 @@ import ./ending { Ending }
 import ./field { Field }
 import ./guide { Guide }
 import ./move_button { pounds }
+import ./new_field
 import ./seasons { Timeline }
 import ./state
 import ./surveying { Legend }
@@ -23,7 +24,7 @@ view Page() {
         <h1>"Leave Some for Later"</h1>
         <div class="byline">
           <span>"Field {state.field}"</span>
-          <button class="link" on.click={start_over()}>"New field"</button>
+          <button class="link" on.click={new_field.start_over()}>"New field"</button>
           <Guide/>
         </div>
       </div>
@@ -36,22 +37,6 @@ view Page() {
     <dialog.ConfirmDialog/>
     <toasts.ToastList/>
   </div>
-}
-
-action start_over() {
-  skip if running
-
-  seen = state.shown
-  is_sure = state.game.is_over
-    or await dialog.confirm(
-      "Abandon this dig?",
-      detail: "You'll start again in 1926, over a different villa.",
-      accept: "Abandon it",
-      decline: "Keep working",
-      is_destructive: true,
-    )
-
-  if is_sure { state.start_new_field(seen) }
 }
 
 view Dig() {

@@ -43,7 +43,7 @@ test "a perfect century tells the whole story" {
 
 test "after the report, a new field starts afresh" {
   tab = open_game(List.filled(10, Move.end_season))
-  tab.click("New field")
+  for step in ["New field", "Discard them"] { tab.click(step) }
   expect accounts(tab) == ["£80", "10", "2"] and not tab.is_visible("Field 1")
 }
 

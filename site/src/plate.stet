@@ -5,6 +5,7 @@ import extra/zoomable { Zoomable }
 import ./animation { animate }
 import ./art/pen { density, fresh_pen }
 import ./art/villa
+import ./new_field
 import ./rules/grid
 import ./rules/outcome { Detail }
 import ./state
@@ -65,7 +66,7 @@ pub view Plate() {
         }
       </ul>
       <button on.click={save_picture()}><Icon name={icons.download}/>"Save picture"</button>
-      <button class="primary" on.click={state.start_new_field(state.shown)}>"Dig another"</button>
+      <button class="primary" on.click={new_field.start_over()}>"Dig another"</button>
     </figcaption>
   </figure>
 }

@@ -63,7 +63,7 @@ test "the picture can be saved, and another field begun" {
   expect becomes_true(10s, () => tab.downloads().size == 1)
   expect tab.downloads().map(file => file.name) == ["villa-1.png"]
   expect tab.downloads()[0].body[1..4] == "PNG".bytes
-  tab.click("Dig another")
+  for step in ["Dig another", "Discard them"] { tab.click(step) }
   expect tab.is_visible("Choose a square of the field.")
 }
 

@@ -19,6 +19,7 @@ test "a tab that still shows the last report doesn't throw away the dig that ano
   newer = Diary { field: 2, moves: [:end_season] }
   miss(tab, newer)
   tab.click(each("Dig another", "New field"))
+  tab.click("Discard them")
   expect newest_save(tab) == newer
 }
 
