@@ -55,3 +55,54 @@ test "a question left open in one tab doesn't end a season of the field that ano
   first.click("End the season")
   expect year(second) == ["1926"]
 }
+
+// In field 1, the mosaic is in E2's villa layer, and nothing is buried in A6 or B6.
+fn dig(tab: BrowserTab, square: Str, technique: Str, layers: Int) {
+  choose(tab, square)
+  for _ in 0..layers { tab.click(technique) }
+}
+
+test "with no money left, ending a season asks if a ready paper would pay for its weeks" {
+  set_time_limit(120s)
+  tab = open_game()
+  dig(tab, "E2", "Shovel", 2)
+  tab.click("Buy 2 weeks for £25")
+  dig(tab, "A6", "Trowel", 3)
+  expect accounts(tab) == ["£0", "4", "2"]
+  save = tab.stored(:unsent, "diary")
+  tab.click("On to 1936")
+  expect year(tab) == ["1926"]
+  expect tab.is_visible(
+    "You have 4 weeks left. Money carries over, but weeks don't. You have 1 paper ready to publish, for £130."
+  )
+
+  if each("decline", "agree") == "decline" {
+    tab.click("Keep working")
+    expect tab.stored(:unsent, "diary") == save
+    tab.click("Publish for £130")
+    expect year(tab) == ["1926"] and accounts(tab) == ["£130", "4", "2"]
+  } else {
+    for step in ["End the season", "Begin the season"] { tab.click(step) }
+    expect year(tab) == ["1936"] and accounts(tab) == ["£48", "10", "4"]
+    expect tab.is_visible("Publish for £130")
+  }
+}
+
+test "a season with weeks, but no money and no paper, ends without a question" {
+  tab = open_game([:extend_season, :extend_season])
+  dig(tab, "A6", "Shovel", 1)
+  expect accounts(tab) == ["£0", "13", "2"]
+  for step in ["On to 1936", "Begin the season"] { tab.click(step) }
+  expect year(tab) == ["1936"] and accounts(tab)[0] == "£48"
+}
+
+test "a season with money and a paper, but no weeks, ends without a question" {
+  set_time_limit(120s)
+  tab = open_game()
+  dig(tab, "E2", "Shovel", 2)
+  dig(tab, "A6", "Trowel", 3)
+  dig(tab, "B6", "Trowel", 1)
+  expect accounts(tab) == ["£10", "0", "2"] and tab.is_visible("Publish for £130")
+  for step in ["On to 1936", "Begin the season"] { tab.click(step) }
+  expect year(tab) == ["1936"] and accounts(tab)[0] == "£48"
+}
