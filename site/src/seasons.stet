@@ -55,7 +55,7 @@ pub view SeasonButtons() {
     >
       "Buy {extension_weeks} weeks for {pounds(state.game.price(:extend_season))}"
     </button>
-    <button class.primary={not can_still_dig(state.game)} on.click={end_season()}>
+    <button class.primary={not state.game.has_usable_weeks()} on.click={end_season()}>
       if state.game.season.next() is some(next) { "On to {next.year}" } else { "See the villa" }
       <Icon name={icons.arrow_right}/>
     </button>
@@ -68,8 +68,6 @@ data Arrival { season: Season, gift: Int }
 
 var arrival: Arrival? = none
 
-fn can_still_dig(game: Game) -> Bool { game.weeks_left > 0 and game.funds >= game.season.wage }
-
 fn warning(game: Game) -> Text? {
   if game.season.next() is none {
     unpublished = game.publishable().size.with_noun("conclusion", "conclusions")
@@ -77,7 +75,7 @@ fn warning(game: Game) -> Text? {
     return "This ends the century. You have {unpublished} to publish, and {tests} to run."
   }
 
-  if not can_still_dig(game) { return none }
+  if not game.has_usable_weeks() { return none }
   "You have {game.weeks_left.with_noun("week", "weeks")} left. Money carries over, but weeks don't."
 }
 

@@ -225,6 +225,19 @@ pub fn Game.publishable(self) -> List<Conclusion> {
   Conclusion.all.filter(paper => @refusal(:publish(paper)) is none)
 }
 
+// Whether ending the season now would waste weeks, so that the player should be asked first.
+pub fn Game.has_usable_weeks(self) -> Bool {
+  spec has_a_paper = any paper: Conclusion { @deserves_grant(paper) }
+  claim result == (@weeks_left > 0 and (@funds >= @season.wage or has_a_paper))
+
+  // Weeks are only written off when there's nothing left to do but end the season.
+  claim if @weeks_left > 0 and not result {
+    every move: Move { move == :end_season or not @allows(move) }
+  }
+
+  @weeks_left > 0 and @funds >= @season.wage
+}
+
 // Whether the surveys show the signal at a spot, or none if no survey has looked for it there.
 pub fn Game.shows(self, spot: Spot, signal: Signal) -> Bool? {
   claim (result is not none) == any survey in @surveys {
