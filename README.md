@@ -16,7 +16,6 @@ It's written in Stet, whose pages are experimental. It has been tried only in Ch
 The brief doesn't settle these. Each has been tried, and says what the game does today.
 
 2. **Should the top-up count papers that are ready?** It goes by funds alone, so holding a paper back pays: with £2 and a £130 paper ready, ending 1936 brings a gift of £62. Counting them would change how saves replay.
-3. **Should ending a season always ask while weeks are left?** It doesn't when the funds won't buy a week's shoveling, even if a paper that's ready would.
 4. **Should play stop when the browser can't save?** The page says so and goes on, and a reload or a second tab then has the unsaved layers undug.
 5. **Should the player be told of a save that can't be read?** A new game begins without a word, though the old text is kept in storage.
 6. **Do two tabs need a lock?** If both move within a few milliseconds, one move is lost, and its layer is undug again. It took a script to do that.
@@ -35,6 +34,7 @@ These are proved of the game in site/src/rules, for any moves in any order.
 - **A choice counts only in the game where it was made.** A move is added to a save exactly when the rules accept it and the save is still the one that the player saw. Starting over needs that same save too. That the page passes on what it showed is only tested.
 - A move costs exactly its price and its weeks, and one that's refused changes nothing. Funds and weeks never go below zero, and there are never more jars than shelves.
 - Only ending a season moves time on, by ten years, and that's always allowed until the century ends. It ends with the 2016 season, and after that every move is refused.
+- A season's weeks count as usable exactly when one is left, and either the funds would buy a week's shoveling or a paper is ready. If weeks are left and don't count, the only move that remains is to end the season. That the page asks before they're thrown away is only tested.
 - Starting over gives a different field's number, with no moves.
 - A conclusion counts as lost exactly when every layer that held one of its clues was dug in a way that neither saw it nor kept it. The dig that's blamed is one of those, from the latest season, and no later move can find that clue.
 - A square counts as blank in the reconstruction exactly when its villa layer was shoveled. The rest of a room counts as drawn once any of its floor has been troweled, and as in color once a trace from that floor has been found too.
@@ -61,7 +61,7 @@ The compiler also checks that the page writes its save only to make a move or to
 ## Choices that the brief left open
 
 - So that nobody is stuck for a century, a county society tops up each new season's funds to eight weeks' wages. It gives nothing to a dig that has that much.
-- Money carries over between seasons, and weeks don't. More weeks can be bought, at a rising price.
+- Money carries over between seasons, and weeks don't. More weeks can be bought, at a rising price. Ending a season asks first if its weeks are usable, and always in 2016. The question counts the papers that are ready, and ending the season publishes none of them.
 - Each method can read a jar once, and doesn't use it up. A jar keeps its shelf for good. DNA lasts only in jars filled from 2006 on, so some answers need ground that was left alone.
 - The reconstruction shows the villa in its prime, so it goes by the middle layer. Hurrying through the other two leaves gaps in the written story instead.
 - There's no undo, and "New field" always moves to a different villa from the one that you're on. It and "Dig another" always ask first, with the focus on the answer that keeps the villa.

@@ -76,7 +76,12 @@ fn warning(game: Game) -> Text? {
   }
 
   if not game.has_usable_weeks() { return none }
-  "You have {game.weeks_left.with_noun("week", "weeks")} left. Money carries over, but weeks don't."
+  weeks = game.weeks_left.with_noun("week", "weeks")
+  waste = "You have {weeks} left. Money carries over, but weeks don't."
+  ready = game.publishable()
+  if ready.is_empty() { return waste }
+  grants = pounds(ready.sum(paper => paper.grant))
+  "{waste} You have {ready.size.with_noun("paper", "papers")} ready to publish, for {grants}."
 }
 
 action end_season() {

@@ -10,7 +10,9 @@ test "ending a season early asks first, and the news counts what was kept and th
   choose(tab, "D3")
   for technique in ["Shovel", "Trowel and sample", "Trowel"] { tab.click(technique) }
   tab.click("On to 1936")
-  expect tab.is_visible("You have 5 weeks left. Money carries over, but weeks don't.")
+  expect tab.is_visible(
+    "You have 5 weeks left. Money carries over, but weeks don't. You have 1 paper ready to publish, for £140."
+  )
   tab.click("Keep working")
   expect year(tab) == ["1926"]
 
@@ -86,6 +88,18 @@ test "with no money left, ending a season asks if a ready paper would pay for it
     expect year(tab) == ["1936"] and accounts(tab) == ["£48", "10", "4"]
     expect tab.is_visible("Publish for £130")
   }
+}
+
+test "the question adds up the papers that are ready, and leaves out one that's published" {
+  set_time_limit(120s)
+  tab = open_game()
+  dig(tab, "G6", "Shovel", 2)
+  for step in ["Publish for £90", "On to 1936"] { tab.click(step) }
+  expect tab.is_visible("You have 8 weeks left. Money carries over, but weeks don't.")
+  tab.click("Keep working")
+  for square in ["E2", "F2"] { dig(tab, square, "Shovel", 2) }
+  tab.click("On to 1936")
+  expect tab.has_text(css("dialog"), "You have 2 papers ready to publish, for £{130 + 80}.")
 }
 
 test "a season with weeks, but no money and no paper, ends without a question" {
