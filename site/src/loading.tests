@@ -1,5 +1,5 @@
 import test_tabs { BrowserTab, css, open_tab, wait }
-import ./helpers { accounts, choose }
+import ./helpers { accounts, choose, open_game }
 
 with test_tabs
 
@@ -23,4 +23,36 @@ test "a save that can't be read is announced until a move is made" {
   begun = field(tab)
   tab.reload()
   expect field(tab) == begun and accounts(tab)[0] == "£75" and not tab.is_visible(lost_save)
+}
+
+// The funds are what the page shows if that save is loaded.
+data Save { text: Text, funds: Text? = none }
+
+const damaged = Save { text: "not JSON" }
+
+test "whatever is saved, the game that counts is loaded, or else the player is told" {
+  set_time_limit(240s)
+  newer = each(none, some(damaged), some(Save { text: `{"field":2}`, funds: "£80" }))
+  earlier = each(
+    none,
+    some(damaged),
+    some(Save { text: `{"field":3,"moves":["extend_season"]}`, funds: "£55" }),
+  )
+  tab = open_game()
+  tab.store(:local, "diary", earlier?.text, is_heard: false)
+  tab.store(:unsent, "diary", newer?.text, is_heard: false)
+  tab.reload()
+  counts = if newer is none { earlier } else { newer }
+  expect accounts(tab)[0] == (counts?.funds else "£80")
+  expect tab.is_visible(lost_save) == (counts is some(save) and save.funds is none)
+}
+
+test "however a save is damaged, an open page keeps its game, and the next to load is told" {
+  set_time_limit(240s)
+  tab = open_game([:extend_season])
+  text = each("", "null", `{"field":0}`, `{"field":1,"moves":["dance"]}`, `{"field":1,"mo`)
+  tab.store(:unsent, "diary", text)
+  expect accounts(tab) == ["£55", "12", "2"] and not tab.is_visible(lost_save)
+  tab.reload()
+  expect accounts(tab) == ["£80", "10", "2"] and tab.is_visible(lost_save)
 }
