@@ -17,7 +17,6 @@ The brief doesn't settle these. Each has been tried, and says what the game does
 
 2. **Should the top-up count papers that are ready?** It goes by funds alone, so holding a paper back pays: with £2 and a £130 paper ready, ending 1936 brings a gift of £62. Counting them would change how saves replay.
 4. **Should play stop when the browser can't save?** The page says so and goes on, and a reload or a second tab then has the unsaved layers undug.
-5. **Should the player be told of a save that can't be read?** A new game begins without a word, though the old text is kept in storage.
 6. **Do two tabs need a lock?** If both move within a few milliseconds, one move is lost, and its layer is undug again. It took a script to do that.
 7. **Does cheating matter?** Deleting moves from one's own save undoes them, though a move that breaks a rule is skipped. Preventing that would take a server.
 
@@ -53,6 +52,7 @@ The compiler also checks that the page writes its save only to make a move or to
 - That the page makes the move that you chose, and that its figures, lists and pictures match the game. The pictures are checked at chosen pixels, and otherwise by eye.
 - That a reload or a second tab gets the same site and the same dug layers, and that a button or a question in a tab that's behind does nothing, and says why.
 - That a game outlasts a killed browser, which test/crash.py tries for real, and that a game saved by an earlier version is carried over.
+- That the player is told when a save can't be read, and at no other time.
 - That three saves, kept as text in site/src/rules/saves, still play out as they did, and that no field's layout, and no clue's kind, evidence or grant, has changed. Those answers were recorded from the game, so they show a change and not a mistake.
 - That each of the 999 fields has every room and clue, with no rooms overlapping.
 - Each season's prices and shelves, each method's and instrument's year, the shared helpers above, the reason that a refusal gives, and the report's totals.
@@ -64,6 +64,7 @@ The compiler also checks that the page writes its save only to make a move or to
 - Money carries over between seasons, and weeks don't. More weeks can be bought, at a rising price. Ending a season asks first if its weeks are usable, and always in 2016. The question counts the papers that are ready, and ending the season publishes none of them.
 - Each method can read a jar once, and doesn't use it up. A jar keeps its shelf for good. DNA lasts only in jars filled from 2006 on, so some answers need ground that was left alone.
 - The reconstruction shows the villa in its prime, so it goes by the middle layer. Hurrying through the other two leaves gaps in the written story instead.
+- A save that can't be read gives a new dig, and a message that stays until it's dismissed, a move is made or another field is begun. Its text is kept in storage. A page that's open when the save is damaged keeps its game, and saves it again at the next move.
 - There's no undo, and "New field" always moves to a different villa from the one that you're on. It and "Dig another" always ask first, with the focus on the answer that keeps the villa.
 
 ## The code

@@ -31,9 +31,12 @@ canvas { display: block; width: 100%; height: auto; }
 /* The field is as wide as it can be while it and the advice below it still fit the window. */
 .season {
   display: grid;
-  grid-template-columns: minmax(0, max(560px, calc((100dvh - 180px) * 1000 / 740))) minmax(370px, 1fr);
-  gap: 20px;
+  grid-template: "site messages" auto "site notebook" 1fr / minmax(0, max(560px, calc((100dvh - 180px) * 1000 / 740))) minmax(370px, 1fr);
+  column-gap: 20px;
 }
+
+.messages { grid-area: messages; }
+.message { display: flex; align-items: center; justify-content: space-between; gap: 8px; margin-bottom: 8px; padding: 5px 6px 5px 12px; border: 1px solid var(--clay); border-radius: 6px; background: #ffeccb; font-size: 0.9rem; line-height: 1.3; }
 
 .field { position: relative; overflow: hidden; border-radius: 6px; box-shadow: 0 2px 10px #3a2c1e44; cursor: pointer; }
 .field canvas + canvas { position: absolute; inset: 0; }
@@ -62,7 +65,7 @@ dialog.news h2 { color: var(--clay); font-size: 3.6rem; line-height: 1; }
 .figures dd { color: var(--ink); font: 700 1.8rem/1.2 var(--font-heading); }
 
 /* The notebook */
-.notebook { display: flex; flex-direction: column; border: 1px solid var(--rule); border-radius: 6px; background: var(--sheet); font-size: 0.9rem; }
+.notebook { grid-area: notebook; display: flex; flex-direction: column; border: 1px solid var(--rule); border-radius: 6px; background: var(--sheet); font-size: 0.9rem; }
 .notebook h2 { font-size: 1.3rem; line-height: 1.2; }
 .notebook h3 { font-size: 1.05rem; line-height: 1.25; }
 .notebook small { color: var(--faded); font: 400 0.78rem/1.3 var(--font-sans); }
@@ -106,7 +109,7 @@ dialog.news h2 { color: var(--clay); font-size: 3.6rem; line-height: 1; }
 .found li { display: flex; align-items: center; gap: 6px; color: var(--clay); font-weight: 600; animation: appear 0.5s; }
 
 .signals, .legend { display: flex; flex-wrap: wrap; gap: 0 12px; color: var(--faded); font-size: 0.78rem; }
-.site { display: grid; gap: 6px; align-content: start; }
+.site { grid-area: site; display: grid; gap: 6px; align-content: start; }
 .unknown { font-style: italic; }
 .signal-large, .signal-small, .signal-organic { font-weight: 700; }
 .signal-large { color: var(--ink); }
@@ -167,5 +170,6 @@ dialog.news h2 { color: var(--clay); font-size: 3.6rem; line-height: 1; }
   .accounts div { display: flex; align-items: baseline; gap: 6px; }
   .advice p { font-size: 1rem; }
   .toasts { --toasts-inset: 3rem 1rem auto 1rem; }
-  .season { grid-template-columns: minmax(0, 1fr); gap: 12px; }
+  .season { grid-template: "messages" "site" "notebook" / minmax(0, 1fr); }
+  .site { margin-bottom: 12px; }
 }

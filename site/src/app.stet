@@ -3,6 +3,7 @@ import widgets/toasts
 import ./ending { Ending }
 import ./field { Field }
 import ./guide { Guide }
+import ./messages { Messages }
 import ./move_button { pounds }
 import ./new_field
 import ./seasons { Timeline }
@@ -41,6 +42,7 @@ view Page() {
 
 view Dig() {
   <main class="season">
+    <Messages/>
     <div class="site">
       <Field/>
       <Legend/>

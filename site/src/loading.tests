@@ -56,3 +56,19 @@ test "however a save is damaged, an open page keeps its game, and the next to lo
   tab.reload()
   expect accounts(tab) == ["£80", "10", "2"] and tab.is_visible(lost_save)
 }
+
+test "the message also goes when it's dismissed, with a new field, or at another tab's move" {
+  set_time_limit(120s)
+  tab = open_game()
+  tab.store(:unsent, "diary", damaged.text)
+  tab.reload()
+  for step in ["On to 1936", "Keep working"] { tab.click(step) }
+  expect tab.is_visible(lost_save)
+  match each("dismiss", "new field", "other tab") {
+    "dismiss" => tab.click("Dismiss")
+    "new field" => for step in ["New field", "Abandon it"] { tab.click(step) }
+    else => open_tab("/").click("Buy 2 weeks for £25")
+  }
+
+  expect not tab.is_visible(lost_save)
+}

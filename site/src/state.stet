@@ -33,14 +33,28 @@ pub var selected: Square? = none
 // The instrument whose reach is outlined around the selected square.
 pub var previewed: Instrument? = none
 
+// Whether the player has yet to take in that this dig replaced a save which couldn't be read.
+pub var is_save_lost = false
+
 // The field is chosen and saved as the page opens, before any move can be made.
 task choose_first_field {
   if @saved.found is not none { return }
+
+  @is_save_lost = @saved.is_unreadable or @saved_earlier.is_unreadable
 
   // A damaged save had taken over from the earlier one, so going back to that would undo digs.
   carried_over = if @saved.is_unreadable { none } else { @saved_earlier.found }
   @saved.set(carried_over else Diary { field: 1 + Random.below(field_count) })
 }
+
+// A move counts whichever tab made it, and so does a game that comes back after a crash.
+task notice_first_move {
+  run while not @shown.moves.is_empty()
+
+  dismiss_lost_save()
+}
+
+pub fn dismiss_lost_save() { @is_save_lost = false }
 
 pub fn start_new_field(seen: Diary) {
   choice = Random.below(field_count - 1)
@@ -51,6 +65,7 @@ pub fn start_new_field(seen: Diary) {
   @leaf = :trench
   @selected = none
   @last_dug = none
+  dismiss_lost_save()
 }
 
 pub fn select(square: Square) {
