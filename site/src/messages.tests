@@ -1,6 +1,9 @@
+import json
 import test_tabs { BrowserTab, css }
 import ./helpers { accounts, choose, open_game, turn_to }
+import ./rules/diary { Diary }
 import ./rules/game { Move }
+import ./rules/grid { Spot, Square }
 
 with test_tabs
 
@@ -18,4 +21,72 @@ test "only the newest laboratory result shows, and the field can be clicked at o
   expect tab.texts(css(any_message)) == ["The laboratory found nothing new."]
   choose(tab, "B1")
   expect tab.is_visible("B1 · Unexplored")
+}
+
+// Every message is in the window, and clear of the field and of all the buttons but its own.
+fn expect_a_clear_view(tab: BrowserTab, window_height: Int) {
+  controls = tab.bounding_boxes(css(".field, button:not(:is({any_message}) *)"))
+  for message in tab.bounding_boxes(css(any_message)) {
+    expect message.y >= 0.0 and message.y + message.height <= F64(window_height)
+    expect controls.filter(control => control.overlaps(message)) == []
+  }
+}
+
+fn with_five_jars() -> BrowserTab {
+  var moves = List<Move>()
+  for column in 0..5 {
+    moves.push(:dig(Spot { square: Square { column, row: 0 }, layer: :ruin }, :sample))
+    moves.push(:end_season)
+  }
+
+  // The mosaic pays for the tests.
+  square = Square { column: 4, row: 1 }
+  moves.push(:dig(Spot { square, layer: :ruin }, :shovel))
+  moves.push(:dig(Spot { square, layer: :villa }, :shovel))
+  open_game(moves + [Move.publish(:mosaic)])
+}
+
+type Occasion = one_test | all_tests | refusal | refusal_on_the_report | lost_save | full_storage
+
+test "no kind of message hides a square or a button, on a desktop or a phone" {
+  set_time_limit(300s)
+  (width, height) = each((1366, 800), (390, 800))
+  occasion = each(Occasion.all)
+  tab = if occasion == :refusal_on_the_report {
+    open_game(List.filled(10, Move.end_season))
+  } else {
+    with_five_jars()
+  }
+
+  tab.resize(width, height)
+  match occasion {
+    :one_test => {
+      turn_to(tab, "Store")
+      tab.click("Read pollen in A1 ruin layer")
+    }
+    :all_tests => {
+      turn_to(tab, "Store")
+      tab.click("Run 15 tests for £225")
+    }
+    :refusal => {
+      tab.store(:unsent, "diary", `{"field":2}`, is_heard: false)
+      for step in ["On to 1986", "End the season"] { tab.click(step) }
+    }
+    :refusal_on_the_report => {
+      newer = Diary { field: 2, moves: List.filled(10, Move.end_season) }
+      tab.store(:unsent, "diary", json.encode(newer), is_heard: false)
+      for step in ["Dig another", "Discard them"] { tab.click(step) }
+    }
+    :lost_save => {
+      tab.store(:unsent, "diary", "not JSON")
+      tab.reload()
+    }
+    :full_storage => {
+      tab.set_storage_full(true)
+      choose(tab, "D3")
+      tab.click("Shovel")
+    }
+  }
+
+  expect_a_clear_view(tab, height)
 }
