@@ -35,8 +35,9 @@ canvas { display: block; width: 100%; height: auto; }
   column-gap: 20px;
 }
 
-.messages { grid-area: messages; }
-.message { display: flex; align-items: center; justify-content: space-between; gap: 8px; margin-bottom: 8px; padding: 5px 6px 5px 12px; border: 1px solid var(--clay); border-radius: 6px; background: #ffeccb; font-size: 0.9rem; line-height: 1.3; }
+.season > .messages { grid-area: messages; }
+.messages:empty { display: none; }
+.message, .notices > * { display: flex; align-items: center; justify-content: space-between; gap: 8px; margin-bottom: 8px; padding: 5px 6px 5px 12px; border: 1px solid var(--clay); border-radius: 6px; background: #ffeccb; font-size: 0.9rem; line-height: 1.3; }
 
 .field { position: relative; overflow: hidden; border-radius: 6px; box-shadow: 0 2px 10px #3a2c1e44; cursor: pointer; }
 .field canvas + canvas { position: absolute; inset: 0; }
@@ -95,7 +96,7 @@ dialog.news h2 { color: var(--clay); font-size: 3.6rem; line-height: 1; }
 .tests { display: flex; flex-wrap: wrap; align-items: center; gap: 4px 10px; }
 .jars { outline: none; }
 .catalog td { white-space: normal; }
-.toasts { --toasts-inset: 5rem auto auto 2rem; }
+.leaf .message { margin: 0; border-color: var(--leaf); background: #eef3df; animation: appear 0.4s; }
 
 .strata { border: 1px solid var(--rule); border-top: 5px solid #c7a443; outline: none; }
 .stratum { display: grid; gap: 4px; padding: 7px 10px 8px; border-left: 14px solid var(--earth); background: color-mix(in srgb, var(--earth) 16%, var(--sheet)); }
@@ -153,7 +154,7 @@ dialog.news h2 { color: var(--clay); font-size: 3.6rem; line-height: 1; }
 .lost small { color: var(--clay); }
 
 @media (prefers-reduced-motion: reduce) {
-  .found li, .has-paper { animation: none; }
+  .found li, .has-paper, .leaf .message { animation: none; }
 }
 
 @keyframes appear { from { opacity: 0; translate: 0 6px; } }
@@ -163,13 +164,13 @@ dialog.news h2 { color: var(--clay); font-size: 3.6rem; line-height: 1; }
   .leaf { flex: none; }
 
   /* The accounts stay in view while the notebook is scrolled. */
+  html { scroll-padding-block: 48px 8px; }
   .masthead { display: contents; }
   .masthead h1 { padding-top: 10px; }
   .timeline { margin-top: 8px; font-size: 0.58rem; }
   .accounts { position: sticky; top: 0; z-index: 5; justify-content: space-between; gap: 8px; padding-block: 8px; background: var(--paper); }
   .accounts div { display: flex; align-items: baseline; gap: 6px; }
   .advice p { font-size: 1rem; }
-  .toasts { --toasts-inset: 3rem 1rem auto 1rem; }
   .season { grid-template: "messages" "site" "notebook" / minmax(0, 1fr); }
   .site { margin-bottom: 12px; }
 }

@@ -1,5 +1,4 @@
 import widgets/dialog
-import widgets/toasts
 import ./ending { Ending }
 import ./field { Field }
 import ./guide { Guide }
@@ -36,7 +35,6 @@ view Page() {
     </header>
     if state.game.is_over { <Ending/> } else { <Dig/> }
     <dialog.ConfirmDialog/>
-    <toasts.ToastList/>
   </div>
 }
 

@@ -1,4 +1,5 @@
 // The report at the end of the century: what was learned, and what became of the rest.
+import ./messages { Messages }
 import ./plate { Plate }
 import ./rules/calendar { final_year }
 import ./rules/conclusions { Chapter, Conclusion }
@@ -10,6 +11,7 @@ pub view Ending() {
   live tally = outcome.tally(state.game)
 
   <main class="ending">
+    <Messages/>
     <header>
       <hgroup>
         <p>"The final report, {final_year}"</p>

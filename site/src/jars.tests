@@ -34,7 +34,7 @@ test "a jar waits for its method, and what it gives up can be published" {
   go_on_to(tab, 1946)
   tab.click("Read pollen in F2 villa layer")
   expect tab.texts(css(".found li")) == ["Meadowsweet pollen"] and tab.is_visible("✓ pollen")
-  expect tab.has_text(css(".toast"), "New evidence: Meadowsweet pollen.")
+  expect tab.has_text(css(".message"), "New evidence: Meadowsweet pollen.")
   tab.click("Publish for £180")
   expect accounts(tab) == ["£{80 - 5 - 20 + 80 - 8 + 180}", "10", "5"]
 }
@@ -50,7 +50,7 @@ test "all the tests can be run at once, for the price on the button" {
 test "a test that finds nothing says so" {
   tab = with_a_jar(3)
   tab.click("Read radiocarbon in F2 villa layer")
-  expect tab.has_text(css(".toast"), "The laboratory found nothing new.")
+  expect tab.has_text(css(".message"), "The laboratory found nothing new.")
 }
 
 test "the catalog lists each find, newest first, under the year that it was recorded" {

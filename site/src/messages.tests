@@ -7,7 +7,8 @@ import ./rules/grid { Spot, Square }
 
 with test_tabs
 
-const any_message = ".toast, [role=alert]"
+// Toasts and Stet's own notices aren't drawn today, and are here so that they'd be caught.
+const any_message = ".message, .toast, [role=alert]"
 
 test "only the newest laboratory result shows, and the field can be clicked at once" {
   set_time_limit(120s)
@@ -32,17 +33,15 @@ fn expect_a_clear_view(tab: BrowserTab, window_height: Int) {
   }
 }
 
+// It's 1976, and the mosaic has paid for the tests.
 fn with_five_jars() -> BrowserTab {
-  var moves = List<Move>()
+  mosaic = Spot { square: Square { column: 4, row: 1 }, layer: :villa }
+  var moves: List<Move> = [:dig(Spot { ..mosaic, layer: :ruin }, :shovel), :dig(mosaic, :shovel)]
   for column in 0..5 {
     moves.push(:dig(Spot { square: Square { column, row: 0 }, layer: :ruin }, :sample))
     moves.push(:end_season)
   }
 
-  // The mosaic pays for the tests.
-  square = Square { column: 4, row: 1 }
-  moves.push(:dig(Spot { square, layer: :ruin }, :shovel))
-  moves.push(:dig(Spot { square, layer: :villa }, :shovel))
   open_game(moves + [Move.publish(:mosaic)])
 }
 
@@ -89,4 +88,36 @@ test "no kind of message hides a square or a button, on a desktop or a phone" {
   }
 
   expect_a_clear_view(tab, height)
+}
+
+test "a refusal stays until it's dismissed or a move is made" {
+  tab = open_game()
+  tab.store(:unsent, "diary", `{"field":2}`, is_heard: false)
+  tab.click("Buy 2 weeks for £25")
+  expect tab.texts(css(any_message))
+    == ["The game has moved on in another tab, so nothing was done."]
+  tab.click(each("Dismiss", "Buy 2 weeks for £25"))
+  expect tab.count(css(any_message)) == 0
+}
+
+test "a laboratory result goes at the next move, or when another leaf is turned to" {
+  set_time_limit(120s)
+  tab = with_five_jars()
+  turn_to(tab, "Store")
+  tab.click("Read pollen in A1 ruin layer")
+  expect tab.count(css(any_message)) == 1
+  if each(true, false) {
+    tab.click("Buy 2 weeks for £75")
+  } else {
+    for leaf in ["Papers", "Store"] { turn_to(tab, leaf) }
+  }
+
+  expect tab.count(css(any_message)) == 0
+}
+
+test "a browser that can't save still says so on the report" {
+  tab = open_game(List.filled(9, Move.end_season))
+  tab.set_storage_full(true)
+  for step in ["Buy 2 weeks for £150", "See the villa", "End the season"] { tab.click(step) }
+  expect tab.has_text(css(".ending [role=alert]"), "couldn't be saved")
 }

@@ -1,12 +1,12 @@
 // The game that's being played. It's kept in the browser, and is the same in every tab.
 import storage
-import widgets/toasts
 import ./rules/surveys { Instrument }
 import ./rules/clues { Clue }
 import ./rules/excavation { Reading }
 import ./rules/game { Move }
 import ./rules/grid { Spot, Square }
 import ./rules/diary { Diary }
+import ./rules/refusal { Refusal }
 import ./rules/site { field_count }
 
 pub table Leaf | title: Str {
@@ -15,6 +15,9 @@ pub table Leaf | title: Str {
   papers       | "Papers"
   finds        | "Finds"
 }
+
+// What some tests found, and the save that they led to. `jar` is none if all were run at once.
+pub data LabResult { evidence: List<Clue>, jar: Spot?, save: Diary }
 
 // A crash can undo a minute of saves in any other area, which would put dug layers back.
 live saved = storage.slot("diary", Diary { field: 1 }, area: :unsent)
@@ -36,6 +39,10 @@ pub var previewed: Instrument? = none
 // Whether the player has yet to take in that this dig replaced a save which couldn't be read.
 pub var is_save_lost = false
 
+// Why the player's last choice did nothing.
+pub var refused: Refusal? = none
+pub var lab_result: LabResult? = none
+
 // The field is chosen and saved as the page opens, before any move can be made.
 task choose_first_field {
   if @saved.found is not none { return }
@@ -55,13 +62,16 @@ task notice_first_move {
 }
 
 pub fn dismiss_lost_save() { @is_save_lost = false }
+pub fn dismiss_refusal() { @refused = none }
 
 pub fn start_new_field(seen: Diary) {
   choice = Random.below(field_count - 1)
   @saved.change(diary => diary.start_over(choice, seen)) catch refusal {
-    return toasts.show(refusal.reason, kind: :warning)
+    @refused = refusal
+    return
   }
 
+  @refused = none
   @leaf = :trench
   @selected = none
   @last_dug = none
@@ -76,6 +86,7 @@ pub fn select(square: Square) {
 pub fn turn_to(chosen: Leaf) {
   @leaf = chosen
   @previewed = none
+  @lab_result = none
 }
 
 pub fn preview(instrument: Instrument?) { @previewed = instrument }
@@ -84,22 +95,22 @@ pub fn preview(instrument: Instrument?) { @previewed = instrument }
 // refused, this tells the player why, and returns false.
 pub fn play(move: Move, seen: Diary) -> ignorable Bool {
   @saved.change(diary => diary.add(move, seen)) catch refusal {
-    toasts.show(refusal.reason, kind: :warning)
+    @refused = refusal
     return false
   }
 
+  @refused = none
   if move is :dig(spot, _) { @last_dug = spot }
   true
 }
 
 // Runs some tests, and reports what they added to the evidence.
-pub fn examine(take readings: List<Reading>) {
+pub fn examine(take readings: List<Reading>, jar: Spot?) {
   missing = Clue.all.filter(clue => not @game.ground.has_found(clue))
   for reading in readings {
     if not play(:examine(reading), @shown) { return }
   }
 
-  titles = missing.filter(clue => @game.ground.has_found(clue)).map(clue => "{clue.title}")
-  if titles.is_empty() { return toasts.show("The laboratory found nothing new.") }
-  toasts.show("New evidence: {titles.join("; ")}.", kind: :success)
+  evidence = missing.filter(clue => @game.ground.has_found(clue))
+  @lab_result = LabResult { evidence, jar, save: @shown }
 }

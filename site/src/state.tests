@@ -53,7 +53,7 @@ test "a laboratory that ran no tests doesn't report that it found nothing" {
   helpers.turn_to(tab, "Store")
   miss(tab, Diary { field: 2 })
   tab.click("Run 2 tests for £20")
-  expect tab.count(css(".toast")) == 1 and not tab.has_text(css(".toast"), "found nothing")
+  expect tab.count(css(".message")) == 1 and not tab.has_text(css(".message"), "found nothing")
 }
 
 test "an answer doesn't abandon digging that another tab did while the question was open" {
@@ -64,7 +64,7 @@ test "an answer doesn't abandon digging that another tab did while the question 
   second.click("Shovel")
   first.click("Abandon it")
   expect first.is_visible("Field 1") and accounts(first) == ["£75", "9", "2"]
-  expect first.has_text(css(".toast"), "The game has moved on in another tab")
+  expect first.has_text(css(".message"), "The game has moved on in another tab")
 }
 
 test "a tab that was refused has caught up, and can go on" {

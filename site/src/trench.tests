@@ -105,7 +105,7 @@ test "a tab that missed another's dig can't dig that layer again, or save over i
   newer = json.encode(Diary { field: 1, moves: [:dig(ruin, :shovel)] })
   tab.store(:unsent, "diary", newer, is_heard: false)
   tab.click("Trowel and sample")
-  expect tab.has_text(css(".toast"), "The game has moved on in another tab, so nothing was done.")
+  expect tab.has_text(css(".message"), "The game has moved on in another tab, so nothing was done.")
   expect tab.stored(:unsent, "diary") == newer
   expect tab.texts(css(".record")) == ["Shoveled in 1926. Nothing was found."]
 }
