@@ -11,15 +11,6 @@ It's written in Stet, whose pages are experimental. It has been tried only in Ch
     stet test           # runs the tests, and with --scripts the crash test too
     stet release        # writes the site to site/dist
 
-## Questions for the owner
-
-The brief doesn't settle these. Each has been tried, and says what the game does today.
-
-2. **Should the top-up count papers that are ready?** It goes by funds alone, so holding a paper back pays: with £2 and a £130 paper ready, ending 1936 brings a gift of £62. Counting them would change how saves replay.
-4. **Should play stop when the browser can't save?** The page says so and goes on, and a reload or a second tab then has the unsaved layers undug.
-6. **Do two tabs need a lock?** If both move within a few milliseconds, one move is lost, and its layer is undug again. It took a script to do that.
-7. **Does cheating matter?** Deleting moves from one's own save undoes them, though a move that breaks a rule is skipped. Preventing that would take a server.
-
 ## The rules, and what's proved
 
 These are proved of the game in site/src/rules, for any moves in any order.
@@ -61,13 +52,26 @@ The compiler also checks that the page writes its save only to make a move or to
 
 ## Choices that the brief left open
 
-- So that nobody is stuck for a century, a county society tops up each new season's funds to eight weeks' wages. It gives nothing to a dig that has that much.
+- So that nobody is stuck for a century, a county society tops up each new season's funds to eight weeks' wages. It goes by funds alone, even when a paper is held back, and gives nothing to a dig that has that much.
 - Money carries over between seasons, and weeks don't. More weeks can be bought, at a rising price. Ending a season asks first if its weeks are usable, and always in 2016. The question counts the papers that are ready, and ending the season publishes none of them.
 - Each method can read a jar once, and doesn't use it up. A jar keeps its shelf for good. DNA lasts only in jars filled from 2006 on, so some answers need ground that was left alone.
 - The reconstruction shows the villa in its prime, so it goes by the middle layer. Hurrying through the other two leaves gaps in the written story instead.
 - A save that can't be read gives a new dig, and a message that stays until it's dismissed, a move is made or another field is begun. Its text is kept in storage. A page that's open when the save is damaged keeps its game, and saves it again at the next move.
 - Apart from dialogs, a message takes up room of its own, and covers nothing. A refusal stays until it's dismissed or a move is made. Only the newest laboratory result shows, in the store by the button that asked for it, until the next move or a turn to another leaf.
 - There's no undo, and "New field" always moves to a different villa from the one that you're on. It and "Dig another" always ask first, with the focus on the answer that keeps the villa.
+- Play goes on when the browser can't save, and the page says so. A reload or a second tab then has the unsaved layers undug.
+
+## Limits
+
+- Two tabs get no lock. If both move within a few milliseconds, one move is lost, and its layer is undug again.
+- Editing one's own save isn't prevented. Deleting moves from it undoes them, though a move that breaks a rule is skipped.
+
+## What the page shows
+
+- On a phone, room names and grid letters are at least 10 pixels high. The chosen square's dig buttons are just under the field, so that both are in view together.
+- A dash on an undug square says that a survey looked there for that kind of thing. Only a card's ■, ▲ and ● say that something is there.
+- Papers groups its open questions under the report's chapters, and leaves out a chapter that has none.
+- From the report, you can look back at the dug field, each square's record and the finds. That offers no move, changes nothing, and shows only what you found or surveyed.
 
 ## The code
 
