@@ -1,6 +1,7 @@
 // The field, as it's seen from the air. It's a stack of canvases, so that each is painted only when
 // what it shows has changed.
 import browser
+import viewport
 import ./animation { animate }
 import ./art/pen { Pen, at, density, fresh_pen }
 import ./art/plan
@@ -53,16 +54,22 @@ pub view Field() {
   }
 
   task paint_cursor {
-    restart on state.game, state.selected, state.previewed, @hovered
+    restart on state.game,
+      state.selected,
+      state.previewed,
+      @hovered,
+      viewport.width,
+      viewport.height
 
     await next_draw()
-    pen = fresh_pen(document.element("canvas#cursor")) else return
+    canvas = document.element("canvas#cursor")
+    pen = fresh_pen(canvas) else return
     if state.selected is some(center) and state.previewed is some(instrument) {
       works.paint_reach(pen, Survey { instrument, center })
     }
 
     works.paint_cursor(pen, state.selected, @hovered)
-    works.paint_names(pen, state.game)
+    works.paint_names(pen, state.game, F64(plan.width) / F64(canvas.client_width))
   }
 
   <div

@@ -96,13 +96,16 @@ pub fn write(pen: Pen, text: Str, center: Point, color: Str, style: Str = "bold 
   pen.fill_text(text, center.x, center.y)
 }
 
-// Words on a slip of paper.
-pub fn tag(pen: Pen, text: Str, center: Point) {
-  style = "italic 15px"
-  pen.font = "{style} {typeface}"
-  width = pen.measure_text(text).width + 12.0
-  slip = box(center.x - width / 2.0, center.y - 9.5, width, 19.0)
+// Words on a slip of paper that lies along the top of an area, and are squeezed to fit its width.
+pub fn tag(pen: Pen, text: Str, area: Area, size: F64) {
+  pen.font = "italic {size}px {typeface}"
+  width = min(pen.measure_text(text).width + 12.0, area.width)
+  center = area.point(0.5, 0.0).plus(0.0, 12.0)
+  slip = box(center.x - width / 2.0, center.y - size / 2.0 - 2.0, width, size + 4.0)
   fill_area(pen, slip, "#fffaf0ee")
   frame(pen, slip, "#3a2c1e66", 0.8)
-  write(pen, text, center.plus(0.0, 1.0), ink, style: style)
+  pen.text_align = :center
+  pen.text_baseline = :middle
+  pen.fill_style = ink
+  pen.fill_text(text, center.x, center.y + 1.0, width - 6.0)
 }

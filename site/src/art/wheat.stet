@@ -3,7 +3,7 @@ import browser
 import random { Rng }
 import ../rules/grid
 import ../rules/site { Site }
-import ./pen { Area, Pen, Point, at, box, disc, fill_area, frame, ink, line, write }
+import ./pen { Area, Pen, Point, at, box, disc, fill_area, frame, line }
 import ./plan
 
 pub const lane_top = 668.0
@@ -121,13 +121,5 @@ fn paint_hedge(pen: Pen, edit rng: Rng) {
 }
 
 fn paint_pegs(pen: Pen) {
-  for square in grid.all_squares() {
-    area = plan.area_of(square)
-    frame(pen, area, "#4a351422", 1.0)
-    if square.row == 0 {
-      write(pen, "{grid.column_letter(square.column)}", area.point(0.5, -0.13), ink)
-    }
-
-    if square.column == 0 { write(pen, "{square.row + 1}", area.point(-0.16, 0.5), ink) }
-  }
+  for square in grid.all_squares() { frame(pen, plan.area_of(square), "#4a351422", 1.0) }
 }
