@@ -45,6 +45,7 @@ The compiler also checks that the page writes its save only to make a move or to
 - That a game outlasts a killed browser, which test/crash.py tries for real, and that a game saved by an earlier version is carried over.
 - That the player is told when a save can't be read, and at no other time.
 - That no message hides a square or a button, at 1366 × 800 and 390 × 800.
+- That at 390 × 800 the lettering is large enough, and the field and the dig buttons are in view together.
 - That three saves, kept as text in site/src/rules/saves, still play out as they did, and that no field's layout, and no clue's kind, evidence or grant, has changed. Those answers were recorded from the game, so they show a change and not a mistake.
 - That each of the 999 fields has every room and clue, with no rooms overlapping.
 - Each season's prices and shelves, each method's and instrument's year, the shared helpers above, the reason that a refusal gives, and the report's totals.

@@ -68,8 +68,8 @@ dialog.news h2 { color: var(--clay); font-size: 3.6rem; line-height: 1; }
 /* The notebook */
 .notebook { grid-area: notebook; display: flex; flex-direction: column; border: 1px solid var(--rule); border-radius: 6px; background: var(--sheet); font-size: 0.9rem; }
 .notebook h2 { font-size: 1.3rem; line-height: 1.2; }
-.notebook h3 { font-size: 1.05rem; line-height: 1.25; }
-.notebook small { color: var(--faded); font: 400 0.78rem/1.3 var(--font-sans); }
+.notebook h3, .dig-panel h3 { font-size: 1.05rem; line-height: 1.25; }
+.notebook small, .dig-panel small { color: var(--faded); font: 400 0.78rem/1.3 var(--font-sans); }
 
 .notebook [role="tablist"] { flex: none; padding-inline: 14px; }
 .leaf { display: grid; flex: 1 1 0; gap: 8px; align-content: start; margin: 0; padding: 12px 14px; overflow-y: auto; }
@@ -102,6 +102,9 @@ dialog.news h2 { color: var(--clay); font-size: 3.6rem; line-height: 1; }
 .stratum { display: grid; gap: 4px; padding: 7px 10px 8px; border-left: 14px solid var(--earth); background: color-mix(in srgb, var(--earth) 16%, var(--sheet)); }
 .stratum + .stratum { box-shadow: 0 -1px var(--rule); }
 .stratum.dug { background: none; border-image: repeating-linear-gradient(135deg, var(--earth) 0 1.5px, transparent 1.5px 6px) 14; }
+.dig-panel { outline: none; font-size: 0.9rem; }
+.dig-panel > :is(.stratum, p) { margin-top: 6px; }
+.dig-panel .stratum { gap: 2px; border-radius: 6px; }
 .layer-ruin { --earth: #a5825a; }
 .layer-villa { --earth: #a9603f; }
 .layer-farm { --earth: #5c4733; }

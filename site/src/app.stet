@@ -8,6 +8,7 @@ import ./new_field
 import ./seasons { Timeline }
 import ./state
 import ./surveying { Legend }
+import ./trench { DigPanel }
 import ./advice { Advice }
 import ./notebook { Notebook }
 
@@ -42,7 +43,10 @@ view Dig() {
   <main class="season">
     <Messages/>
     <div class="site">
-      <Field/>
+      <div id="workface">
+        <Field/>
+        if state.is_narrow and state.selected is some(square) { <DigPanel square={square}/> }
+      </div>
       <Legend/>
       <Advice/>
     </div>

@@ -1,6 +1,8 @@
 // What can be read and reached on a phone of 390 × 800.
 import test_tabs { BrowserTab, css }
-import ./helpers { choose, open_game }
+import ./helpers { accounts, choose, open_game }
+import ./rules/game { Move }
+import ./rules/grid { Spot, Square }
 
 with test_tabs
 
@@ -26,4 +28,65 @@ test "room names and grid labels are at least 10 pixels high" {
   expect 10 <= ink_height(tab, 331, 0, 4, 18) <= 14
   expect 10 <= ink_height(tab, 7, 28, 6, 18) <= 14
   expect 10 <= ink_height(tab, 134, 89, 28, 16) <= 14
+}
+
+// They're in the window, and not under the accounts, which stay at its top.
+fn expect_field_and_buttons_in_view(tab: BrowserTab) {
+  bar = tab.bounding_box(css(".accounts"))
+  for target in [css(".field"), "Shovel", "Trowel", "Trowel and sample"] {
+    box = tab.bounding_box(target)
+    expect bar.y + bar.height <= box.y and box.y + box.height <= 800.0
+  }
+}
+
+test "the whole field and the dig buttons are in view together, whichever layer is on top" {
+  set_time_limit(120s)
+  tab = open_game()
+  tab.resize(390, 800)
+  choose(tab, "E2")
+  expect_field_and_buttons_in_view(tab)
+  panels: List<List<Text>> = [
+    ["E2 villa layer", "The ruin layer gave:", "Fallen wall painting"],
+    ["E2 farm layer", "The villa layer gave:", "Mosaic floor"],
+  ]
+  for panel in panels {
+    tab.click("Shovel")
+    expect_field_and_buttons_in_view(tab)
+    expect tab.texts(css(".dig-panel :is(h3, p, .found li)")) == panel
+  }
+
+  tab.click("Shovel")
+  expect accounts(tab) == ["£65", "7", "2"] and not tab.is_visible("Shovel")
+  expect tab.texts(css(".dig-panel")) == ["The farm layer gave nothing."]
+}
+
+test "choosing a square brings back a field that was partly scrolled away" {
+  set_time_limit(120s)
+  tab = open_game()
+  tab.resize(390, 800)
+  if each(true, false) { choose(tab, "E6") }
+  tab.scroll_by(css(".legend"), 0.0, 250.0)
+  expect tab.bounding_box(css(".field")).y < 0.0
+  choose(tab, "E6")
+  expect_field_and_buttons_in_view(tab)
+}
+
+test "they're in view under a message, and with a note about a jar" {
+  set_time_limit(120s)
+  jar = Spot { square: Square { column: 5, row: 2 }, layer: :ruin }
+  tab = open_game([Move.dig(jar, :sample)] + List.filled(8, Move.end_season))
+  tab.resize(390, 800)
+  tab.set_storage_full(true)
+  tab.click("Buy 2 weeks for £130")
+  choose(tab, "G4")
+  expect tab.is_visible(css("[role=alert]")) and tab.is_visible(css(".dig-panel .stored"))
+  expect_field_and_buttons_in_view(tab)
+}
+
+test "a double tap digs one layer" {
+  tab = open_game()
+  tab.resize(390, 800)
+  choose(tab, "C1")
+  tab.double_click(each("Shovel", "Trowel and sample"))
+  expect tab.count(css(".record")) == 1
 }

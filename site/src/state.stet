@@ -1,5 +1,6 @@
 // The game that's being played. It's kept in the browser, and is the same in every tab.
 import storage
+import viewport
 import ./rules/surveys { Instrument }
 import ./rules/clues { Clue }
 import ./rules/excavation { Reading }
@@ -32,6 +33,9 @@ pub live game = @shown.replay()
 pub var last_dug: Spot? = none
 pub var leaf = Leaf.trench
 pub var selected: Square? = none
+
+// Whether the notebook is under the field, and not beside it. style.css has the same width.
+pub live is_narrow = viewport.width <= 900
 
 // The instrument whose reach is outlined around the selected square.
 pub var previewed: Instrument? = none
@@ -81,6 +85,7 @@ pub fn start_new_field(seen: Diary) {
 pub fn select(square: Square) {
   @selected = square
   @leaf = :trench
+  if @is_narrow { Window.scroll_into_view("workface") }
 }
 
 pub fn turn_to(chosen: Leaf) {

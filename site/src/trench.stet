@@ -23,11 +23,42 @@ view Stratum(spot: Spot) {
     if @cut is some(cut) {
       <Record spot={spot} cut={cut}/>
     } else {
-      <Signals spot={spot}/>
-      if state.game.ground.sample_like(spot) is some(jar) { <StoredNote jar={jar}/> }
-      if state.game.ground.top_layer(spot.square) == spot.layer { <Techniques spot={spot}/> }
+      <Prospects spot={spot}/>
+      if state.game.ground.top_layer(spot.square) == spot.layer and not state.is_narrow {
+        <Techniques spot={spot}/>
+      }
     }
   </li>
+}
+
+// In a narrow window the notebook is too far down to see with the field, so this goes just under it.
+pub view DigPanel(square: Square) {
+  live top = state.game.ground.top_layer(square)
+  live last_dug = Layer.all.last_where(layer => state.game.ground.cuts.has(Spot { square, layer }))
+
+  <section class="dig-panel" aria-label="Dig {square.label()}" tabindex="-1">
+    if @top is some(layer) {
+      spot = Spot { square, layer }
+      // The key makes new buttons for each layer, so that a double tap digs only one.
+      <div class="stratum layer-{layer.name}" key={spot}>
+        <h3>{spot.label()}</h3>
+        <Prospects spot={spot}/>
+        <Techniques spot={spot}/>
+      </div>
+    }
+    if @last_dug is some(layer) {
+      finds = finds_at(Spot { square, layer })
+      <p class="muted">
+        "The {layer.name} layer gave" if finds.is_empty() { " nothing." } else { ":" }
+      </p>
+      <Found finds={finds}/>
+    }
+  </section>
+}
+
+view Prospects(spot: Spot) {
+  <Signals spot={spot}/>
+  if state.game.ground.sample_like(spot) is some(jar) { <StoredNote jar={jar}/> }
 }
 
 // Once there's a freezer, an older jar is no reason not to fill another.
@@ -69,8 +100,10 @@ table past_tense(technique: Technique) -> Str {
   :sample => "Sampled"
 }
 
+fn finds_at(spot: Spot) -> List<Find> { state.game.ground.finds.filter(find => find.spot == spot) }
+
 view Record(spot: Spot, cut: Cut) {
-  live finds = state.game.ground.finds.filter(find => find.spot == spot)
+  live finds = finds_at(spot)
 
   <p class="record">
     "{past_tense(cut.technique)} in {cut.year}."
