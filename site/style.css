@@ -31,7 +31,7 @@ canvas { display: block; width: 100%; height: auto; }
 /* The field is as wide as it can be while it and the advice below it still fit the window. */
 .season {
   display: grid;
-  grid-template: "site messages" auto "site notebook" 1fr / minmax(0, max(560px, calc((100dvh - 180px) * 1000 / 740))) minmax(370px, 1fr);
+  grid-template: "site messages" auto "site notebook" 1fr / minmax(0, max(560px, calc((100dvh - 198px) * 1000 / 740))) minmax(370px, 1fr);
   column-gap: 20px;
 }
 
@@ -112,7 +112,7 @@ dialog.news h2 { color: var(--clay); font-size: 3.6rem; line-height: 1; }
 .found:empty { display: none; }
 .found li { display: flex; align-items: center; gap: 6px; color: var(--clay); font-weight: 600; animation: appear 0.5s; }
 
-.signals, .legend { display: flex; flex-wrap: wrap; gap: 0 12px; color: var(--faded); font-size: 0.78rem; }
+.signals, .legend p { display: flex; flex-wrap: wrap; gap: 0 12px; color: var(--faded); font-size: 0.78rem; }
 .site { grid-area: site; display: grid; gap: 6px; align-content: start; }
 .unknown { font-style: italic; }
 .signal-large, .signal-small, .signal-organic { font-weight: 700; }
@@ -122,6 +122,8 @@ dialog.news h2 { color: var(--clay); font-size: 3.6rem; line-height: 1; }
 .signal-large::before { content: "■ "; }
 .signal-small::before { content: "▲ "; }
 .signal-organic::before { content: "● "; }
+.looked-for { font-weight: 400; }
+.looked-for::before { content: ""; display: inline-block; width: 15px; margin-inline-end: 4px; border-top: 2px solid; vertical-align: middle; }
 
 .techniques, .surveys { display: grid; gap: 4px; }
 .surveys > div { display: grid; }

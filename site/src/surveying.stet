@@ -53,10 +53,19 @@ pub view Signals(spot: Spot) {
 }
 
 pub view Legend() {
-  <p class="legend">
-    "Survey cards have a band for each layer, from the top down."
-    for signal in Signal.all {
-      <span class="signal-{signal.name}">{title_of(signal)}</span>
-    }
-  </p>
+  <div class="legend">
+    <p>
+      "Found here:"
+      for signal in Signal.all {
+        <span class="signal-{signal.name}">{title_of(signal)}</span>
+      }
+      "Survey cards have a band for each layer, from the top down."
+    </p>
+    <p>
+      "Looked for here:"
+      for signal in Signal.all {
+        <span class="signal-{signal.name} looked-for">{title_of(signal)}</span>
+      }
+    </p>
+  </div>
 }

@@ -1,4 +1,4 @@
-import test_tabs { TestColor, css }
+import test_tabs { BrowserTab, TestColor, css }
 import ./helpers { accounts, choose, color_in, open_game }
 
 with test_tabs
@@ -50,4 +50,26 @@ test "a card's bands run from the top layer down" {
   tab.click("Probe")
   expect [190.0, 204.0, 218.0].map(y => color_in(tab, "#works", 486.0, y).r < 100)
     == [true, true, false]
+}
+
+fn is_solid(tab: BrowserTab, x: F64, y: F64) -> Bool { color_in(tab, "#works", x, y).a > 200 }
+
+test "a square where a survey found nothing has a thin dash for what it looked for, and no card" {
+  tab = open_game()
+  choose(tab, "B2")
+  tab.click("Probe")
+  expect [267.0, 274.0, 281.0].all(x => is_solid(tab, x, 234.0))
+  expect not is_solid(tab, 274.0, 230.0) and not is_solid(tab, 274.0, 238.0)
+
+  // Nothing has looked for small finds or rich earth.
+  expect not is_solid(tab, 300.0, 234.0) and not is_solid(tab, 326.0, 234.0)
+  expect not is_solid(tab, 286.0, 204.0)
+}
+
+test "the legend tells what was found from what was looked for" {
+  tab = open_game()
+  expect tab.texts(css(".legend p")) == [
+    "Found here: large finds small finds rich earth Survey cards have a band for each layer, from the top down.",
+    "Looked for here: large finds small finds rich earth",
+  ]
 }

@@ -31,7 +31,8 @@ view Stratum(spot: Spot) {
   </li>
 }
 
-// In a narrow window the notebook is too far down to see with the field, so this goes just under it.
+// In a narrow window the notebook is too far down to see with the field, so this goes just under
+// it.
 pub view DigPanel(square: Square) {
   live top = state.game.ground.top_layer(square)
   live last_dug = Layer.all.last_where(layer => state.game.ground.cuts.has(Spot { square, layer }))

@@ -3,7 +3,7 @@
 import ../rules/game { Game }
 import ../rules/grid { Layer, Spot, Square }
 import ../rules/surveys { Signal }
-import ./pen { Pen, Point, box, disc, fill_area, frame, ink, polygon }
+import ./pen { Pen, Point, box, disc, fill_area, frame, ink, line, polygon }
 import ./plan
 
 const band_height = 14.0
@@ -35,13 +35,17 @@ pub fn paint(pen: Pen, game: Game, square: Square) {
   }
 }
 
-// Faint symbols say what has been looked for in a square, whether or not it was there.
+// Dashes say what has been looked for in a square, whether or not it was there. They're nothing like
+// a card's symbols, which say that it was.
 fn paint_coverage(pen: Pen, game: Game, square: Square) {
   area = plan.area_of(square)
   checked = Signal.all.filter(signal => surveys.have_checked(game.surveys, square, signal))
   if not checked.is_empty() { fill_area(pen, area.inset(1.0), "#5a3a1026") }
   for signal in checked {
-    paint_symbol(pen, signal, area.point(0.38 + 0.12 * F64(Int(signal)), 0.83), 3.0, "#3a2c1e66")
+    start = area.point(0.14 + 0.26 * F64(Int(signal)), 0.84)
+    dash = [start, start.plus(20.0, 0.0)]
+    line(pen, dash, "#fffaf088", 5.5)
+    line(pen, dash, color_of(signal), 2.5)
   }
 }
 
