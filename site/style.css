@@ -85,6 +85,7 @@ dialog.news h2 { color: var(--clay); font-size: 3.6rem; line-height: 1; }
 .has-paper { border-color: var(--clay); background: #ffeccb; animation: appear 0.4s; }
 .has-paper p { font-style: normal; font-weight: 700; }
 
+.leaf h4 { margin: 4px 0 -4px; color: var(--clay); font: 700 1rem/1.25 var(--font-heading); }
 .papers { outline: none; }
 .papers li { display: grid; grid-template-columns: 1fr auto; align-items: center; gap: 1px 12px; padding-block: 6px; border-top: 1px solid var(--rule); line-height: 1.3; }
 .papers small { grid-column: 1 / -1; }

@@ -1,7 +1,7 @@
 // The questions about the villa: those that can be answered now, later, or have been already.
 import ./move_button { pounds }
 import ./rules/clues { Clue }
-import ./rules/conclusions { Conclusion }
+import ./rules/conclusions { Chapter, Conclusion }
 import ./rules/outcome { loss_of }
 import ./state
 import ./story { answer, explain, question }
@@ -28,9 +28,14 @@ pub view Papers() {
   }
   if @open.size > @leads.size {
     <h3>"Open questions"</h3>
-    <ul class="papers questions">
-      for paper in @open.filter(one => not @leads.has(one)) { <Question paper={paper}/> }
-    </ul>
+    for chapter in Chapter.all {
+      questions = @open.filter(paper => paper.chapter == chapter and not @leads.has(paper))
+      if questions.is_empty() { continue }
+      <h4>{chapter.title}</h4>
+      <ul class="papers questions" aria-label={chapter.title}>
+        for paper in questions { <Question paper={paper}/> }
+      </ul>
+    }
   }
   if not state.game.journal.papers.is_empty() {
     <h3>"Published"</h3>

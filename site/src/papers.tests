@@ -1,5 +1,6 @@
 import test_tabs { BrowserTab, css }
 import ./helpers { accounts, choose, open_game, turn_to }
+import ./rules/players { dig_with_foresight }
 
 with test_tabs
 
@@ -53,4 +54,31 @@ test "a lead that's safe in a jar says when it can be read" {
   for step in ["Shovel", "Trowel and sample"] { tab.click(step) }
   turn_to(tab, "Papers")
   expect tab.is_visible("Needs pollen (from 1946): Shrine, villa layer")
+}
+
+test "the open questions are grouped under the report's chapters, in its order" {
+  tab = with_the_altar_found()
+  turn_to(tab, "Papers")
+  chapters = tab.texts(css(".leaf h4"))
+  expect chapters == ["Before the villa", "The house", "The estate", "How it ended"]
+
+  // The shrine is ready, and the garlands and the goddess are leads.
+  expect chapters.map(title => tab.count(css("h4 + [aria-label='{title}'] li")))
+    == [6, 15 - 2, 12, 7 - 1]
+  expect tab.texts(css("h4 + ul li:first-child span:first-child")) == [
+    "What stood here before the courtyard?",
+    "How grand was the dining room?",
+    "What paid for it all?",
+    "When did the money stop?",
+  ]
+}
+
+test "a chapter with no open question is left out" {
+  moves = dig_with_foresight(1).moves
+  last = moves.find_last_where(move => move == :publish(:wildwood)) else panic("it's published")
+  tab = open_game(moves[..last + 1])
+  turn_to(tab, "Papers")
+
+  // Only the first chapter has no question that waits for DNA.
+  expect tab.texts(css(".leaf h4")) == ["The house", "The estate", "How it ended"]
 }
