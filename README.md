@@ -46,6 +46,7 @@ The compiler also checks that the page writes its save only to make a move or to
 - That the player is told when a save can't be read, and at no other time.
 - That no message hides a square or a button, at 1366 × 800 and 390 × 800.
 - That at 390 × 800 the lettering is large enough, and the field and the dig buttons are in view together.
+- That looking back from the report offers no move, leaves the save alone, and shows nothing that wasn't found or surveyed.
 - That three saves, kept as text in site/src/rules/saves, still play out as they did, and that no field's layout, and no clue's kind, evidence or grant, has changed. Those answers were recorded from the game, so they show a change and not a mistake.
 - That each of the 999 fields has every room and clue, with no rooms overlapping.
 - Each season's prices and shelves, each method's and instrument's year, the shared helpers above, the reason that a refusal gives, and the report's totals.
@@ -69,7 +70,7 @@ The compiler also checks that the page writes its save only to make a move or to
 
 ## What the page shows
 
-- On a phone, room names and grid letters are at least 10 pixels high. The chosen square's dig buttons are just under the field, so that both are in view together.
+- On a phone, the field's room names and grid letters are at least 10 pixels high. The chosen square's dig buttons are just under the field, so that both are in view together.
 - A dash on an undug square says that a survey looked there for that kind of thing. Only a card's ■, ▲ and ● say that something is there.
 - Papers groups its open questions under the report's chapters, and leaves out a chapter that has none.
 - From the report, you can look back at the dug field, each square's record and the finds. That offers no move, changes nothing, and shows only what you found or surveyed.

@@ -141,6 +141,7 @@ dialog.news h2 { color: var(--clay); font-size: 3.6rem; line-height: 1; }
 /* The final report */
 .ending { display: grid; gap: 12px; max-width: max(900px, calc((100dvh - 200px) * 1000 / 600)); margin-inline: auto; padding-bottom: 32px; }
 .ending > header { display: flex; flex-wrap: wrap; align-items: end; justify-content: space-between; gap: 12px; }
+.ending hgroup { flex: auto; }
 .ending hgroup p { color: var(--clay); font-size: 0.85rem; }
 .ending h2 { outline: none; font-size: 2.1rem; line-height: 1.1; }
 .ending .figures { gap: 28px; padding: 0; border: 0; }
@@ -151,6 +152,9 @@ dialog.news h2 { color: var(--clay); font-size: 3.6rem; line-height: 1; }
 .key-painted::before { background: linear-gradient(135deg, #cf6a3e 50%, #9dba62 50%); }
 .key-sketched::before { background: #e6d6b6; }
 .key-buried::before { background: #dcbd68; }
+.looking-back { display: flex; align-items: center; justify-content: space-between; gap: 12px; min-height: 60px; }
+.looking-back h2 { outline: none; font-size: 1.3rem; line-height: 1.2; }
+.looking-back button { flex: none; }
 .chapters { columns: 3 280px; column-gap: 36px; }
 .chapters h3 { padding: 16px 0 4px; border-bottom: 2px solid var(--ink); font-size: 1.3rem; break-after: avoid; }
 .chapters li { padding-block: 7px; border-bottom: 1px solid var(--rule); font: 1.05rem/1.3 var(--font-heading); break-inside: avoid; }

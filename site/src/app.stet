@@ -2,6 +2,7 @@ import widgets/dialog
 import ./ending { Ending }
 import ./field { Field }
 import ./guide { Guide }
+import ./look_back { LookBack }
 import ./messages { Messages }
 import ./move_button { pounds }
 import ./new_field
@@ -34,7 +35,7 @@ view Page() {
         <Accounts/>
       }
     </header>
-    if state.game.is_over { <Ending/> } else { <Dig/> }
+    if state.game.is_over { <Afterward/> } else { <Dig/> }
     <dialog.ConfirmDialog/>
   </div>
 }
@@ -52,6 +53,21 @@ view Dig() {
     </div>
     <Notebook/>
   </main>
+}
+
+view Afterward() {
+  var is_looking_back = false
+
+  if @is_looking_back {
+    <LookBack on.close={@is_looking_back = false}/>
+  } else {
+    <Ending
+      on.look_back={
+        state.clear_view()
+        @is_looking_back = true
+      }
+    />
+  }
 }
 
 view Accounts() {

@@ -1,4 +1,5 @@
 // The report at the end of the century: what was learned, and what became of the rest.
+import icons { Icon }
 import ./messages { Messages }
 import ./plate { Plate }
 import ./rules/calendar { final_year }
@@ -7,7 +8,7 @@ import ./rules/outcome { Tally }
 import ./state
 import ./story { answer, explain, question }
 
-pub view Ending() {
+pub view Ending(on.look_back) {
   live tally = outcome.tally(state.game)
 
   <main class="ending">
@@ -17,6 +18,7 @@ pub view Ending() {
         <p>"The final report, {final_year}"</p>
         <h2 tabindex="-1" autofocus>{verdict(@tally)}</h2>
       </hgroup>
+      <button on.click={on.look_back()}><Icon name={icons.map}/>"See the dug field"</button>
       <dl class="figures">
         <div><dt>"Published"</dt><dd>{@tally.published}</dd></div>
         <div><dt>"Left for later"</dt><dd>{@tally.left}</dd></div>

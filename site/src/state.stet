@@ -76,10 +76,14 @@ pub fn start_new_field(seen: Diary) {
   }
 
   @refused = none
-  @leaf = :trench
+  dismiss_lost_save()
+  clear_view()
+}
+
+pub fn clear_view() {
+  turn_to(:trench)
   @selected = none
   @last_dug = none
-  dismiss_lost_save()
 }
 
 pub fn select(square: Square) {

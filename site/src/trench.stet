@@ -7,28 +7,31 @@ import ./state
 import ./surveying { Signals, Surveys }
 
 pub view Trench(square: Square) {
-  <h2>"{square.label()} · {state.game.place_name(square)}"</h2>
-  <ol class="strata" tabindex="-1">
-    for layer in Layer.all { <Stratum spot={Spot { square, layer }}/> }
-  </ol>
+  <Strata square={square}>
+    view undug(spot) {
+      <Prospects spot={spot}/>
+      if state.game.ground.top_layer(square) == spot.layer and not state.is_narrow {
+        <Techniques spot={spot}/>
+      }
+    }
+  </Strata>
   <h3>"Survey around {square.label()} " <small>"destroys nothing"</small></h3>
   <Surveys center={square}/>
 }
 
-view Stratum(spot: Spot) {
-  live cut = state.game.ground.cuts.get(spot)
-
-  <li class="stratum layer-{spot.layer.name}" class.dug={@cut is not none}>
-    <h3>"{spot.layer.title} " <small>{spot.layer.period}</small></h3>
-    if @cut is some(cut) {
-      <Record spot={spot} cut={cut}/>
-    } else {
-      <Prospects spot={spot}/>
-      if state.game.ground.top_layer(spot.square) == spot.layer and not state.is_narrow {
-        <Techniques spot={spot}/>
-      }
+// A square's record. `undug` draws a layer that's still in the ground.
+pub view Strata(square: Square, undug: view(Spot)) {
+  <h2>"{square.label()} · {state.game.place_name(square)}"</h2>
+  <ol class="strata" tabindex="-1">
+    for layer in Layer.all {
+      spot = Spot { square, layer }
+      dug = state.game.ground.cuts.get(spot)
+      <li class="stratum layer-{layer.name}" class.dug={dug is not none}>
+        <h3>"{layer.title} " <small>{layer.period}</small></h3>
+        if dug is some(cut) { <Record spot={spot} cut={cut}/> } else { undug(spot) }
+      </li>
     }
-  </li>
+  </ol>
 }
 
 // In a narrow window the notebook is too far down to see with the field, so this goes just under
