@@ -35,8 +35,8 @@ pub fn paint(pen: Pen, game: Game, square: Square) {
   }
 }
 
-// Dashes say what has been looked for in a square, whether or not it was there. They're nothing like
-// a card's symbols, which say that it was.
+// Dashes say what has been looked for in a square, whether or not it was there. They're nothing
+// like a card's symbols, which say that it was.
 fn paint_coverage(pen: Pen, game: Game, square: Square) {
   area = plan.area_of(square)
   checked = Signal.all.filter(signal => surveys.have_checked(game.surveys, square, signal))

@@ -232,7 +232,9 @@ pub fn Game.has_usable_weeks(self) -> Bool {
 
   // Weeks are only written off when there's nothing left to do but end the season.
   claim if @weeks_left > 0 and not result {
-    every move: Move { if @refusal(move) returns none { move == :end_season } }
+    every move: Move {
+      if @refusal(move) returns none { move == :end_season }
+    }
   }
 
   @weeks_left > 0 and (@funds >= @season.wage or not @publishable().is_empty())
