@@ -11,6 +11,22 @@ It's written in Stet, whose pages are experimental. It has been tried only in Ch
     stet test           # runs the tests, and with --scripts the crash test too
     stet release        # writes the site to site/dist
 
+## Threats
+
+Three threats come to each dig. N is the field's number, and column A is column 1.
+
+| Threat | Announced | Strikes | Path | Layers |
+|-|-|-|-|-|
+| The plow | 1936 | 1946 | three rows, from row 1 + (N mod 4) | ruin |
+| The gas main | 1956 | 1966 | two columns, from column 2 + (N mod 7) | ruin and villa |
+| The bypass | 1986 | 1996 | two rows, from row 1 + (N mod 5) | all three |
+
+- A threat is announced in its season's news, and its path isn't shown sooner. It strikes as the later season ends, and destroys those of its layers that are still in the ground, in every unprotected square of its path. Ending that season asks first if it would destroy any, and the next news says how many it did.
+- A destroyed layer gives nothing, can't be dug, shows in no survey, and isn't among the layers thrown away. The next one that's left is on top. A strike names no room, and draws no remains.
+- A strike can lose a conclusion, and the blame goes to whatever took the last of the clue. In the reconstruction, a room's square is blank if its villa layer was destroyed and none of that room's floor was troweled.
+- A square can be protected when an announced threat would take a layer from it. A game's first costs 3 weeks' wages, its second 6, and so on, and none takes any weeks. It's then spared by every threat, but can't be dug before 2006. There's no undo or refund.
+- A game that was saved before there were threats has none. Every dig that's begun now has them.
+
 ## The rules, and what's proved
 
 These are proved of the game in site/src/rules, for any moves in any order.
