@@ -4,7 +4,6 @@ import codec
 import json
 import random { Rng }
 import sha256 { sha256 }
-import ./rules/clues { Trace }
 import ./rules/diary { Diary }
 import ./rules/excavation { Reading, Technique }
 import ./rules/game { Game, Move }

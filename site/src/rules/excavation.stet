@@ -4,6 +4,7 @@ import ./clues { Clue, Kind, Trace }
 import ./grid { Layer, Spot, Square }
 import ./refusal { Refusal }
 import ./site { Deposit, Site }
+import ./threats { Threat }
 
 // Samples are frozen from this year on.
 pub const freezer_year = 2006
@@ -26,11 +27,15 @@ pub type Excavation {
   pub readonly cuts: Map<Spot, Cut> = Map(),
   pub readonly readings: List<Reading> = [],
   pub readonly finds: List<Find> = [],
+  pub readonly destroyed: Map<Spot, Threat> = Map(),
 }
-  // The site never changes, and a layer that's been dug stays dug, just as it was.
+  // The site never changes, and a layer that's been dug or destroyed stays so, just as it was.
   claim every method { continues(old self, self) }
   // No layer has been dug from under another.
-  claim every spot, _ in @cuts { is_exposed(spot, @cuts) }
+  claim every spot, _ in @cuts { is_exposed(spot, @cuts, @destroyed) }
+  // A destroyed layer was never dug, before or since, and has given no find.
+  claim every spot, _ in @destroyed { not @cuts.has(spot) }
+  claim every find in @finds { not @destroyed.has(find.spot) }
   // Only a sample that was stored has ever been read.
   claim every reading in @readings { @cuts.get(reading.spot)?.technique == :sample }
   // DNA has only been read in a jar that was frozen.
@@ -46,18 +51,20 @@ pub type Excavation {
 pub spec fn continues(before: Excavation, after: Excavation) -> Bool {
   identical(after.site, before.site)
     and (every spot, cut in before.cuts { after.cuts.get(spot) == cut })
+    and (every spot, threat in before.destroyed { after.destroyed.get(spot) == threat })
     and (every reading in before.readings { after.readings.has(reading) })
     and (every find in before.finds { after.finds.has(find) })
 }
 
-spec fn is_exposed(spot: Spot, cuts: Map<Spot, Cut>) -> Bool {
+spec fn is_exposed(spot: Spot, cuts: Map<Spot, Cut>, destroyed: Map<Spot, Threat>) -> Bool {
   every layer: Layer {
-    if Int(layer) < Int(spot.layer) { cuts.has(Spot { ..spot, layer }) }
+    above = Spot { ..spot, layer }
+    if Int(layer) < Int(spot.layer) { cuts.has(above) or destroyed.has(above) }
   }
 }
 
 pub spec fn Excavation.allows_dig(self, spot: Spot) -> Bool {
-  is_exposed(spot, @cuts) and not @cuts.has(spot)
+  is_exposed(spot, @cuts, @destroyed) and not @cuts.has(spot) and not @destroyed.has(spot)
 }
 
 pub spec fn Excavation.allows_reading(self, reading: Reading, year: Int) -> Bool {
@@ -98,13 +105,24 @@ spec fn was_earned(find: Find, cuts: Map<Spot, Cut>, readings: [Reading]) -> Boo
 
 pub fn Excavation.new(take site: Site) -> Excavation { Excavation { site } }
 
+// Whether a layer is still in the ground.
+pub fn Excavation.is_left(self, spot: Spot) -> Bool {
+  not @cuts.has(spot) and not @destroyed.has(spot)
+}
+
+// Whether the diggers have taken any layer out of a square.
+pub fn Excavation.is_opened(self, square: Square) -> Bool {
+  Layer.all.any(layer => @cuts.has(Spot { square, layer }))
+}
+
 // The highest layer that's left in a square.
 pub fn Excavation.top_layer(self, square: Square) -> Layer? {
-  Layer.all.first_where(layer => not @cuts.has(Spot { square, layer }))
+  Layer.all.first_where(layer => @is_left(Spot { square, layer }))
 }
 
 pub fn Excavation.dig_refusal(self, spot: Spot) -> Refusal? {
   if @cuts.has(spot) { return :already_dug }
+  if @destroyed.has(spot) { return :destroyed }
   if @top_layer(spot.square) != spot.layer { return :covered }
   none
 }
@@ -113,7 +131,7 @@ pub fn Excavation.dig(edit self, spot: Spot, cut: Cut) {
   claim succeeds == old @allows_dig(spot)
   claim if fails { identical(self, old self) } else { @cuts.get(spot) == cut }
   claim every other: Spot { other == spot or @cuts.has(other) == (old @cuts).has(other) }
-  claim @readings == old @readings
+  claim @readings == old @readings and identical(@destroyed, old @destroyed)
   claim if succeeds {
     @jar_count() == old @jar_count() + if cut.technique == :sample { 1 } else { 0 }
   }
@@ -124,6 +142,16 @@ pub fn Excavation.dig(edit self, spot: Spot, cut: Cut) {
   found = uncover(@site, spot, cut.year, kind => notices(cut.technique, kind))
   @cuts[spot] = cut
   @finds.append(found)
+}
+
+pub fn Excavation.destroy(edit self, spots: [Spot], threat: Threat) {
+  proved require every spot in spots { @is_left(spot) }
+  claim identical(self, Excavation { ..old self, destroyed: @destroyed })
+  claim every spot: Spot {
+    @destroyed.get(spot) == if spots.has(spot) { some(threat) } else { (old @destroyed).get(spot) }
+  }
+
+  for spot in spots { @destroyed[spot] = threat }
 }
 
 pub fn Excavation.reading_refusal(self, reading: Reading, year: Int) -> Refusal? {
@@ -143,7 +171,7 @@ pub fn survives(trace: Trace, cut: Cut) -> Bool { trace != :dna or cut.year >= f
 pub fn Excavation.examine(edit self, reading: Reading, year: Int) {
   claim succeeds == old @allows_reading(reading, year)
   claim if fails { identical(self, old self) } else { @readings == old @readings + [reading] }
-  claim identical(@cuts, old @cuts)
+  claim identical(@cuts, old @cuts) and identical(@destroyed, old @destroyed)
   claim if succeeds { @has_all_read(reading, year) }
 
   if @reading_refusal(reading, year) is some(refusal) { fail refusal }

@@ -8,6 +8,7 @@ import ./journal { Journal }
 import ./refusal { Refusal }
 import ./site { Plot, Site }
 import ./surveys { Signal, Survey }
+import ./threats { Paths, Threat }
 
 pub const first_grant = 80
 pub const extension_weeks = 2
@@ -25,6 +26,8 @@ pub type Move =
 
 pub type Game {
   pub readonly ground: Excavation,
+  // This is none in a game that has no threats.
+  pub readonly paths: Paths?,
   pub readonly journal: Journal = Journal(),
   pub readonly surveys: List<Survey> = [],
   pub readonly season: Season = :first,
@@ -45,6 +48,11 @@ pub type Game {
   claim every reading in @ground.readings { reading.trace.year <= @season.year }
   claim every find in @ground.finds { find.year <= @season.year }
   claim every survey in @surveys { survey.instrument.year <= @season.year }
+  // The paths never move, and a threat has taken nothing outside its own, or before its time.
+  claim every method { @paths == old @paths }
+  claim every spot, threat in @ground.destroyed {
+    @paths is some(paths) and paths.reaches(threat, spot) and threat.strikes < @season.year
+  }
   claim every paper in @journal.papers { journal.rests_on(paper, @ground.finds) }
   // The journal has each conclusion at most once, so each is paid at most once.
   claim @funds == first_grant + @journal.papers.sum(paper => paper.grant) + @donated - @spent
@@ -52,13 +60,13 @@ pub type Game {
   claim @ground.jar_count() <= @season.shelves
   claim 0 <= @weeks_left <= season_weeks + extension_weeks * @extensions
 
-pub fn Game.new(take site: Site) -> Game {
-  claim identical(result.ground.site, site)
+pub fn Game.new(take site: Site, paths: Paths? = none) -> Game {
+  claim identical(result.ground.site, site) and result.paths == paths
   claim result.ground.cuts.is_empty() and result.journal.papers.is_empty()
   claim result.season.year == 1926 and not result.is_over and result.funds == first_grant
   claim result.weeks_left == season_weeks and result.extensions == 0 and result.surveys.is_empty()
 
-  Game { ground: Excavation(site) }
+  Game { ground: Excavation(site), paths }
 }
 
 pub fn Move.weeks(self) -> Int {
@@ -154,6 +162,16 @@ pub fn Game.play(edit self, move: Move) {
     @ground.readings == old @ground.readings
   }
 
+  // A threat strikes as its season ends, takes all that it can, and is the only thing that does.
+  claim every spot: Spot {
+    every threat: Threat {
+      is_due = succeeds and move == :end_season and threat.strikes == old @season.year
+      (@ground.destroyed.get(spot) == threat)
+        == ((old @ground.destroyed).get(spot) == threat
+          or (is_due and old @would_take(threat, spot)))
+    }
+  }
+
   if @refusal(move) is some(refusal) { fail refusal }
   price = @price(move)
   match move {
@@ -182,6 +200,7 @@ fn Game.end_season(edit self) {
     return
   }
 
+  if @striking() is some(threat) { @ground.destroy(@threatened_spots(), threat) }
   gift = max(0, rescue_wages * next.wage - @funds)
   @season = next
   @weeks_left = season_weeks
@@ -219,6 +238,44 @@ spec fn Game.deserves_grant(self, paper: Conclusion) -> Bool {
   not @is_over and journal.rests_on(paper, @ground.finds) and not @journal.papers.has(paper)
 }
 
+spec fn Game.would_take(self, threat: Threat, spot: Spot) -> Bool {
+  paths = @paths else return false
+  threat.announced <= @season.year <= threat.strikes
+    and paths.reaches(threat, spot)
+    and not @ground.cuts.has(spot)
+    and not @ground.destroyed.has(spot)
+}
+
+// The threat that has been announced, and hasn't struck yet.
+pub fn Game.coming(self) -> Threat? {
+  claim every threat: Threat {
+    (result == threat)
+      == (@paths is not none and threat.announced <= @season.year <= threat.strikes)
+  }
+
+  if @paths is none { none } else { threats.coming_in(@season.year) }
+}
+
+// The threat that strikes as this season ends.
+pub fn Game.striking(self) -> Threat? {
+  threat = try @coming()
+  if threat.strikes == @season.year { threat } else { none }
+}
+
+// Whether the coming threat would take this layer, if it struck now.
+pub fn Game.is_threatened(self, spot: Spot) -> Bool {
+  claim result == any threat: Threat { @would_take(threat, spot) }
+
+  (some(paths), some(threat)) = (@paths, @coming()) else return false
+  paths.reaches(threat, spot) and @ground.is_left(spot)
+}
+
+pub fn Game.threatened_spots(self) -> List<Spot> {
+  claim every spot: Spot { result.has(spot) == @is_threatened(spot) }
+
+  grid.all_spots().filter(spot => @is_threatened(spot))
+}
+
 pub fn Game.publishable(self) -> List<Conclusion> {
   claim every paper: Conclusion { result.has(paper) == @deserves_grant(paper) }
 
@@ -240,11 +297,14 @@ pub fn Game.has_usable_weeks(self) -> Bool {
   @weeks_left > 0 and (@funds >= @season.wage or not @publishable().is_empty())
 }
 
-// Whether the surveys show the signal at a spot, or none if no survey has looked for it there.
+// Whether the surveys show the signal at a spot, or none if no survey has looked for it there, or
+// the layer has been destroyed.
 pub fn Game.shows(self, spot: Spot, signal: Signal) -> Bool? {
-  claim (result is not none) == any survey in @surveys {
+  spec was_checked = any survey in @surveys {
     survey.covers(spot.square) and surveys.detects(survey.instrument, signal)
   }
+
+  claim (result is not none) == (was_checked and not @ground.destroyed.has(spot))
 
   claim if result is some(is_there) {
     is_there == any deposit in @ground.site.deposits {
@@ -252,6 +312,7 @@ pub fn Game.shows(self, spot: Spot, signal: Signal) -> Bool? {
     }
   }
 
+  if @ground.destroyed.has(spot) { return none }
   if not surveys.have_checked(@surveys, spot.square, signal) { return none }
   @ground.site.deposits.any(
     deposit => deposit.spot == spot and surveys.signal_of(deposit.clue.kind) == signal
@@ -267,13 +328,13 @@ pub fn Game.signals_at(self, spot: Spot) -> List<Signal> {
   Signal.all.filter(signal => not @ground.cuts.has(spot) and @shows(spot, signal) == true)
 }
 
-// A room is recognized once any square of it has been surveyed or opened.
+// A room is recognized once any square of it has been surveyed or opened. A strike does neither.
 pub fn Game.recognizes(self, plot: Plot) -> Bool {
   plot.squares.any(square => @has_explored(square))
 }
 
 fn Game.has_explored(self, square: Square) -> Bool {
-  @ground.top_layer(square) != :ruin or @surveys.any(survey => survey.covers(square))
+  @ground.is_opened(square) or @surveys.any(survey => survey.covers(square))
 }
 
 pub fn Game.place_name(self, square: Square) -> Str {

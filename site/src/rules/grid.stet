@@ -37,6 +37,12 @@ pub fn block(left: Int, top: Int, width: Int, height: Int) -> List<Square> {
 
 pub fn all_squares() -> List<Square> { block(0, 0, columns, rows) }
 
+pub fn all_spots() -> List<Spot> {
+  claim every spot: Spot { result.has(spot) }
+
+  all_squares().flat_map(square => Layer.all.map(layer => Spot { square, layer }))
+}
+
 pub fn column_letter(column: Column) -> Char { Char(u8(column) + 'A') }
 
 pub fn Square.label(self) -> Text { "{column_letter(@column)}{@row + 1}" }

@@ -1,7 +1,9 @@
 import ./clues { Clue }
 import ./excavation { Technique }
 import ./game { Game }
-import ./grid { Spot }
+import ./grid { Layer, Spot, Square }
+import ./site { FieldNumber }
+import ./threats { Paths }
 
 // The first spot that holds the clue.
 pub fn spot_of(game: Game, clue: Clue) -> Spot {
@@ -26,3 +28,14 @@ pub fn dig_up(edit game: Game, clue: Clue, technique: Technique) {
 pub fn wait_until(edit game: Game, year: Int) {
   while game.season.year < year and not game.is_over { game.play(:end_season) }
 }
+
+pub fn threatened_game(field: FieldNumber = 1) -> Game {
+  Game(site.bury(field), paths: Paths { field })
+}
+
+// The square with a label such as "D3".
+pub fn square_named(label: Str) -> Square {
+  grid.all_squares().first_where(square => square.label() == label) else panic("no such square")
+}
+
+pub fn spot_at(label: Str, layer: Layer) -> Spot { Spot { square: square_named(label), layer } }

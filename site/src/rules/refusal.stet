@@ -1,6 +1,7 @@
 // Why a move can't be made. A move that's refused changes nothing.
 pub table Refusal   | reason: Str {
   already_dug       | "That layer has been dug already."
+  destroyed         | "That layer has been destroyed."
   covered           | "The layer above it has to come off first."
   no_sample         | "No sample was kept from that layer."
   not_invented      | "That method hasn't been invented yet."
