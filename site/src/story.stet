@@ -1,6 +1,7 @@
 // The words for each conclusion: its question, its answer, and how its evidence was lost.
 import ./rules/conclusions { Conclusion }
 import ./rules/outcome { Loss }
+import ./rules/threats { Threat }
 
 pub table question(conclusion: Conclusion) -> Str {
   :roundhouse  => "What stood here before the courtyard?"
@@ -90,9 +91,14 @@ pub table answer(conclusion: Conclusion) -> Str {
 
 pub fn explain(loss: Loss) -> Text {
   what = "The {loss.clue.kind.title()} in {loss.spot.square.label()}'s {loss.spot.layer.name} layer"
-  match loss.cut.technique {
-    :shovel => "{what} went out on a shovel in {loss.cut.year}."
-    :trowel => "{what} went unsampled in {loss.cut.year}."
-    :sample => "{what} decayed in a jar from {loss.cut.year}."
+  match loss.cause {
+    :dug(cut) => match cut.technique {
+      :shovel => "{what} went out on a shovel in {cut.year}."
+      :trowel => "{what} went unsampled in {cut.year}."
+      :sample => "{what} decayed in a jar from {cut.year}."
+    }
+    :struck(threat) => "{what} was destroyed by {strike(threat)}."
   }
 }
+
+pub fn strike(threat: Threat) -> Text { "the {threat.title} in {threat.strikes}" }

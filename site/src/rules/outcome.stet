@@ -6,14 +6,26 @@ import ./game { Game }
 import ./grid { Spot, Square }
 import ./journal
 import ./site { Deposit, Plot }
+import ./threats { Threat }
 
-// The cut that destroyed the last of a clue.
-pub data Loss { clue: Clue, spot: Spot, cut: Cut }
+// What took a layer out of the ground.
+pub type Cause = dug(Cut) | struck(Threat)
+
+// What destroyed the last of a clue.
+pub data Loss { clue: Clue, spot: Spot, cause: Cause }
 
 pub type Fate = published | unpublished | waiting | lost(Loss)
 
 // How a square appears in the reconstruction.
 pub type Detail = buried | blank | sketched | painted
+
+// Causes are put in order by this. A strike comes after all of its season's digs.
+fn Cause.time(self) -> (Int, Int) {
+  match self {
+    :dug(cut) => (cut.year, 0)
+    :struck(threat) => (threat.strikes, 1)
+  }
+}
 
 pub fn fate(game: Game, conclusion: Conclusion) -> Fate {
   claim (result == :published) == game.journal.papers.has(conclusion)
@@ -26,7 +38,7 @@ pub fn fate(game: Game, conclusion: Conclusion) -> Fate {
   if game.journal.papers.has(conclusion) { return :published }
   if conclusion.evidence.all(clue => game.ground.has_found(clue)) { return :unpublished }
   losses = conclusion.evidence.filter_map(clue => loss_of(game.ground, clue))
-  :lost(losses.min_by(loss => loss.cut.year) else return :waiting)
+  :lost(losses.min_by(loss => loss.cause.time()) else return :waiting)
 }
 
 // Returns none if the clue has been found, or if any of it is left in the ground or in a jar.
@@ -46,15 +58,17 @@ pub fn loss_of(ground: Excavation, clue: Clue) -> Loss? {
     if deposit.clue == clue { losses.push(try destruction(ground, deposit)) }
   }
 
-  losses.max_by(loss => loss.cut.year)
+  losses.max_by(loss => loss.cause.time())
 }
 
-// Every layer that held the clue has been dug in a way that neither saw it nor kept it.
+// Every layer that held the clue has been destroyed by a threat, or dug in a way that neither saw
+// it nor kept it.
 spec fn is_lost(ground: Excavation, clue: Clue) -> Bool {
   (any deposit in ground.site.deposits { deposit.clue == clue })
     and every deposit in ground.site.deposits {
       if deposit.clue == clue {
-        ground.cuts.get(deposit.spot) is some(cut) and destroys(cut, clue)
+        ground.destroyed.has(deposit.spot)
+          or (ground.cuts.get(deposit.spot) is some(cut) and destroys(cut, clue))
       }
     }
 }
@@ -68,17 +82,27 @@ spec fn destroys(cut: Cut, clue: Clue) -> Bool {
 }
 
 spec fn happened(ground: Excavation, loss: Loss) -> Bool {
-  ground.site.deposits.has(Deposit { clue: loss.clue, spot: loss.spot })
-    and ground.cuts.get(loss.spot) == loss.cut
-    and destroys(loss.cut, loss.clue)
+  ground.site.deposits.has(Deposit { clue: loss.clue, spot: loss.spot }) and match loss.cause {
+    :dug(cut) => ground.cuts.get(loss.spot) == cut and destroys(cut, loss.clue)
+    :struck(threat) => ground.destroyed.get(loss.spot) == threat
+  }
 }
 
-// The cut was really made where the clue lay, and none of the clue was dug in a later season.
+// The cause really took a layer where the clue lay, and none of the clue outlasted it.
 spec fn explains(ground: Excavation, loss: Loss) -> Bool {
   is_lost(ground, loss.clue) and happened(ground, loss) and every deposit in ground.site.deposits {
-    if deposit.clue == loss.clue and ground.cuts.get(deposit.spot) is some(cut) {
-      cut.year <= loss.cut.year
-    }
+    if deposit.clue == loss.clue { not outlasted(ground, deposit.spot, loss.cause) }
+  }
+}
+
+// The layer was dug in a later season, or was struck as that season or a later one ended.
+spec fn outlasted(ground: Excavation, spot: Spot, cause: Cause) -> Bool {
+  (dug, struck) = (ground.cuts.get(spot)?.year, ground.destroyed.get(spot)?.strikes)
+  match cause {
+    :dug(cut) =>
+      (dug is some(year) and year > cut.year) or (struck is some(end) and end >= cut.year)
+    :struck(threat) => (dug is some(year) and year > threat.strikes)
+      or (struck is some(end) and end > threat.strikes)
   }
 }
 
@@ -89,9 +113,14 @@ pub proof fn lost_for_good(now: Excavation, later: Excavation, clue: Clue) {
 }
 
 fn destruction(ground: Excavation, deposit: Deposit) -> Loss? {
-  cut = try ground.cuts.get(deposit.spot)
-  if saves(cut, deposit.clue) { return none }
-  Loss { clue: deposit.clue, spot: deposit.spot, cut }
+  (clue, spot) = (deposit.clue, deposit.spot)
+  if ground.destroyed.get(spot) is some(threat) {
+    return Loss { clue, spot, cause: :struck(threat) }
+  }
+
+  cut = try ground.cuts.get(spot)
+  if saves(cut, clue) { return none }
+  Loss { clue, spot, cause: :dug(cut) }
 }
 
 pub fn saves(cut: Cut, clue: Clue) -> Bool {
@@ -106,12 +135,16 @@ fn floor_technique(ground: Excavation, square: Square) -> excavation.Technique? 
 }
 
 // The picture is of the villa in its prime, so it goes by how the villa layer was dug. One careful
-// square is enough to draw the rest of its room, apart from any of it that was shoveled.
+// square is enough to draw the rest of its room, apart from any of it that was shoveled. Without
+// one, whatever a threat took of the room's floor is blank too.
 pub fn detail(ground: Excavation, square: Square) -> Detail {
   spec technique = ground.cuts.get(Spot { square, layer: :villa })?.technique
-  claim (result == :blank) == (technique == :shovel)
+  spec went_unrecorded = ground.destroyed.has(Spot { square, layer: :villa })
+    and ground.site.plot_at(square) is some(room)
+    and room_detail(ground, room) == :buried
+  claim (result == :blank) == (technique == :shovel or went_unrecorded)
   claim if result == :buried { technique is none }
-  claim if technique != :shovel {
+  claim if result != :blank {
     result == match ground.site.plot_at(square) {
       some(its_plot) => room_detail(ground, its_plot)
       none => if technique is none { :buried } else { :sketched }
@@ -123,7 +156,10 @@ pub fn detail(ground: Excavation, square: Square) -> Detail {
     return if is_recorded(ground, square) { :sketched } else { :buried }
   }
 
-  if not plot.squares.any(other => is_recorded(ground, other)) { return :buried }
+  if not plot.squares.any(other => is_recorded(ground, other)) {
+    return if ground.destroyed.has(Spot { square, layer: :villa }) { :blank } else { :buried }
+  }
+
   if has_been_read(ground, plot) { :painted } else { :sketched }
 }
 

@@ -1,6 +1,6 @@
 import ./clues { Room }
 import ./excavation { Reading }
-import ./helpers { dig_down, dig_up, spot_of, wait_until }
+import ./helpers { dig_down, dig_up, spot_at, spot_of, square_named, threatened_game, wait_until }
 
 fn new_game() -> Game { Game(site.bury(1)) }
 
@@ -40,7 +40,7 @@ test "a trace is lost only with the last square that held it" {
   wait_until(edit game, 1956)
   dig_down(edit game, floor[0], :shovel)
   cut = Cut { technique: :shovel, year: 1956 }
-  expect loss_of(game.ground, :figs) == Loss { clue: :figs, spot: floor[0], cut }
+  expect loss_of(game.ground, :figs) == Loss { clue: :figs, spot: floor[0], cause: :dug(cut) }
 }
 
 test "care sketches a room, the laboratory paints it, and a shovel leaves a hole in it" {
@@ -58,4 +58,44 @@ test "care sketches a room, the laboratory paints it, and a shovel leaves a hole
 
 test "every room has a trace in its floor, so every room can be painted" (room: Room) {
   expect Clue.all.any(clue => clue.room == room and clue.layer == :villa and clue.kind is :trace(_))
+}
+
+test "a field that's left to its threats loses 25 conclusions, and the floors in their paths" {
+  var game = threatened_game()
+  wait_until(edit game, 2026)
+  expect tally(game) == Tally { published: 0, left: 15, lost: 25 }
+  expect fate(game, :mosaic)
+    == :lost(Loss { clue: :mosaic, spot: spot_at("E2", :villa), cause: :struck(:bypass) })
+  expect grid.all_squares().count(square => detail(game.ground, square) == :blank) == 15
+
+  // The bypass took this too, but it's in no room.
+  expect detail(game.ground, square_named("I3")) == :buried
+}
+
+test "a strike is blamed over its own season's digs, whichever square it took" {
+  courtyard = ["E3", "F3", "G3", "E4", "F4", "G4"].map(label => spot_at(label, :ruin))
+  last = each(courtyard)
+  var game = threatened_game()
+  wait_until(edit game, 1946)
+  for spot in courtyard.filter(one => one != last) { game.play(:dig(spot, :shovel)) }
+  expect fate(game, :forest) == :waiting
+  game.play(:end_season)
+  expect fate(game, :forest) == :lost(Loss { clue: :birch, spot: last, cause: :struck(:plow) })
+}
+
+test "a dig is blamed if it took what a strike had left" {
+  var game = threatened_game()
+  wait_until(edit game, 2006)
+  for label in ["E4", "F4", "G4"] { game.play(:dig(spot_at(label, :villa), :shovel)) }
+  expect loss_of(game.ground, :roses)?.cause == :dug(Cut { technique: :shovel, year: 2006 })
+}
+
+test "a destroyed floor is drawn with its room if any of that was troweled, even afterward" {
+  var game = threatened_game()
+  wait_until(edit game, 2006)
+  expect detail(game.ground, square_named("E3")) == :blank
+  game.play(:dig(spot_at("E4", :villa), :shovel))
+  expect detail(game.ground, square_named("E3")) == :blank
+  game.play(:dig(spot_at("F4", :villa), :trowel))
+  expect detail(game.ground, square_named("E3")) == :sketched
 }
