@@ -9,6 +9,9 @@ import ./threats { Threat }
 // Samples are frozen from this year on.
 pub const freezer_year = 2006
 
+// A protected square can be dug from this year on.
+pub const reopening_year = 2006
+
 // Sampling is troweling, and keeping a jar of the earth as well.
 pub type Technique = shovel | trowel | sample
 
@@ -28,9 +31,11 @@ pub type Excavation {
   pub readonly readings: List<Reading> = [],
   pub readonly finds: List<Find> = [],
   pub readonly destroyed: Map<Spot, Threat> = Map(),
+  pub readonly protected: List<Square> = [],
 }
   // The site never changes, and a layer that's been dug or destroyed stays so, just as it was.
   claim every method { continues(old self, self) }
+  claim every method { spares_protected(old self, self) }
   // No layer has been dug from under another.
   claim every spot, _ in @cuts { is_exposed(spot, @cuts, @destroyed) }
   // A destroyed layer was never dug, before or since, and has given no find.
@@ -56,6 +61,17 @@ pub spec fn continues(before: Excavation, after: Excavation) -> Bool {
     and (every find in before.finds { after.finds.has(find) })
 }
 
+// A protected square stays protected. It loses nothing to a threat, or to a dig before 2006.
+pub spec fn spares_protected(before: Excavation, after: Excavation) -> Bool {
+  (every square in before.protected { after.protected.has(square) })
+    and (every spot, _ in after.destroyed {
+      before.destroyed.has(spot) or not before.protected.has(spot.square)
+    })
+    and (every spot, cut in after.cuts {
+      before.cuts.has(spot) or not before.protected.has(spot.square) or cut.year >= 2006
+    })
+}
+
 spec fn is_exposed(spot: Spot, cuts: Map<Spot, Cut>, destroyed: Map<Spot, Threat>) -> Bool {
   every layer: Layer {
     above = Spot { ..spot, layer }
@@ -63,8 +79,11 @@ spec fn is_exposed(spot: Spot, cuts: Map<Spot, Cut>, destroyed: Map<Spot, Threat
   }
 }
 
-pub spec fn Excavation.allows_dig(self, spot: Spot) -> Bool {
-  is_exposed(spot, @cuts, @destroyed) and not @cuts.has(spot) and not @destroyed.has(spot)
+pub spec fn Excavation.allows_dig(self, spot: Spot, year: Int) -> Bool {
+  is_exposed(spot, @cuts, @destroyed)
+    and not @cuts.has(spot)
+    and not @destroyed.has(spot)
+    and (year >= 2006 or not @protected.has(spot.square))
 }
 
 pub spec fn Excavation.allows_reading(self, reading: Reading, year: Int) -> Bool {
@@ -120,32 +139,36 @@ pub fn Excavation.top_layer(self, square: Square) -> Layer? {
   Layer.all.first_where(layer => @is_left(Spot { square, layer }))
 }
 
-pub fn Excavation.dig_refusal(self, spot: Spot) -> Refusal? {
+pub fn Excavation.dig_refusal(self, spot: Spot, year: Int) -> Refusal? {
   if @cuts.has(spot) { return :already_dug }
   if @destroyed.has(spot) { return :destroyed }
   if @top_layer(spot.square) != spot.layer { return :covered }
+  if year < reopening_year and @protected.has(spot.square) { return :fenced_off }
   none
 }
 
 pub fn Excavation.dig(edit self, spot: Spot, cut: Cut) {
-  claim succeeds == old @allows_dig(spot)
+  claim succeeds == old @allows_dig(spot, cut.year)
   claim if fails { identical(self, old self) } else { @cuts.get(spot) == cut }
   claim every other: Spot { other == spot or @cuts.has(other) == (old @cuts).has(other) }
   claim @readings == old @readings and identical(@destroyed, old @destroyed)
+  claim @protected == old @protected
   claim if succeeds {
     @jar_count() == old @jar_count() + if cut.technique == :sample { 1 } else { 0 }
   }
 
   claim if succeeds { @has_all_dug_up(spot, cut) }
 
-  if @dig_refusal(spot) is some(refusal) { fail refusal }
+  if @dig_refusal(spot, cut.year) is some(refusal) { fail refusal }
   found = uncover(@site, spot, cut.year, kind => notices(cut.technique, kind))
   @cuts[spot] = cut
   @finds.append(found)
 }
 
+pub fn Excavation.protect(edit self, square: Square) { @protected.push(square) }
+
 pub fn Excavation.destroy(edit self, spots: [Spot], threat: Threat) {
-  proved require every spot in spots { @is_left(spot) }
+  proved require every spot in spots { @is_left(spot) and not @protected.has(spot.square) }
   claim identical(self, Excavation { ..old self, destroyed: @destroyed })
   claim every spot: Spot {
     @destroyed.get(spot) == if spots.has(spot) { some(threat) } else { (old @destroyed).get(spot) }
@@ -172,6 +195,7 @@ pub fn Excavation.examine(edit self, reading: Reading, year: Int) {
   claim succeeds == old @allows_reading(reading, year)
   claim if fails { identical(self, old self) } else { @readings == old @readings + [reading] }
   claim identical(@cuts, old @cuts) and identical(@destroyed, old @destroyed)
+  claim @protected == old @protected
   claim if succeeds { @has_all_read(reading, year) }
 
   if @reading_refusal(reading, year) is some(refusal) { fail refusal }

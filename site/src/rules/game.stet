@@ -3,7 +3,7 @@ import ./calendar { Season, season_weeks }
 import ./clues { Trace }
 import ./conclusions { Conclusion }
 import ./excavation { Cut, Excavation, Reading, Technique }
-import ./grid { Spot, Square }
+import ./grid { Layer, Spot, Square }
 import ./journal { Journal }
 import ./refusal { Refusal }
 import ./site { Plot, Site }
@@ -23,6 +23,7 @@ pub type Move =
   | publish(Conclusion)
   | extend_season
   | end_season
+  | protect(Square)
 
 pub type Game {
   pub readonly ground: Excavation,
@@ -39,6 +40,7 @@ pub type Game {
   pub readonly spent: Int = 0,
 }
   claim every method { excavation.continues(old @ground, @ground) }
+  claim every method { excavation.spares_protected(old @ground, @ground) }
   claim every method { @journal.papers.starts_with(old @journal.papers) }
   // Time never runs backward, and nothing is dug, read, found or surveyed ahead of its year.
   claim every method {
@@ -53,6 +55,9 @@ pub type Game {
   claim every spot, threat in @ground.destroyed {
     @paths is some(paths) and paths.reaches(threat, spot) and threat.strikes < @season.year
   }
+  claim if @paths is none {
+    @ground.destroyed.is_empty() and @ground.protected.is_empty()
+  }
   claim every paper in @journal.papers { journal.rests_on(paper, @ground.finds) }
   // The journal has each conclusion at most once, so each is paid at most once.
   claim @funds == first_grant + @journal.papers.sum(paper => paper.grant) + @donated - @spent
@@ -63,6 +68,7 @@ pub type Game {
 pub fn Game.new(take site: Site, paths: Paths? = none) -> Game {
   claim identical(result.ground.site, site) and result.paths == paths
   claim result.ground.cuts.is_empty() and result.journal.papers.is_empty()
+  claim result.ground.destroyed.is_empty() and result.ground.protected.is_empty()
   claim result.season.year == 1926 and not result.is_over and result.funds == first_grant
   claim result.weeks_left == season_weeks and result.extensions == 0 and result.surveys.is_empty()
 
@@ -73,7 +79,7 @@ pub fn Move.weeks(self) -> Int {
   match self {
     :survey(_) | :dig(_, :shovel) => 1
     :dig(_, :trowel) | :dig(_, :sample) => 2
-    :examine(_) | :publish(_) | :extend_season | :end_season => 0
+    :examine(_) | :publish(_) | :extend_season | :end_season | :protect(_) => 0
   }
 }
 
@@ -84,6 +90,7 @@ fn Game.wages_for(self, move: Move) -> Int {
     :dig(_, :trowel) => 3
     :dig(_, :sample) => 4
     :extend_season => 5 * (@extensions + 1)
+    :protect(_) => 3 * (@ground.protected.size + 1)
     :publish(_) | :end_season => 0
   }
 }
@@ -109,9 +116,10 @@ fn Game.obstacle(self, move: Move) -> Refusal? {
     :survey(survey) if @season.year < survey.instrument.year => :not_invented
     :survey(survey) => if survey.adds_to(@surveys) { none } else { :already_surveyed }
     :dig(_, :sample) if @free_shelves() <= 0 => :store_full
-    :dig(spot, _) => @ground.dig_refusal(spot)
+    :dig(spot, _) => @ground.dig_refusal(spot, @season.year)
     :examine(reading) => @ground.reading_refusal(reading, @season.year)
     :publish(conclusion) => @journal.refusal(conclusion, @ground.finds)
+    :protect(square) => if @threatened_layers(square).is_empty() { :not_threatened } else { none }
     :extend_season | :end_season => none
   }
 }
@@ -123,7 +131,7 @@ pub fn Game.play(edit self, move: Move) {
     match move {
       :publish(paper) => @funds == old @funds + paper.grant and not (old @journal.papers).has(paper)
       :end_season => old @funds <= @funds <= max(old @funds, rescue_wages * @season.wage)
-      :survey(_) | :dig(_, _) | :examine(_) | :extend_season => @funds < old @funds
+      :survey(_) | :dig(_, _) | :examine(_) | :extend_season | :protect(_) => @funds < old @funds
     }
   }
 
@@ -144,7 +152,11 @@ pub fn Game.play(edit self, move: Move) {
     == old @journal.papers + if succeeds and move is :publish(paper) { [paper] } else { [] }
   claim @surveys == old @surveys + if succeeds and move is :survey(survey) { [survey] } else { [] }
 
-  // A dig is recorded as it was chosen, and no other move takes out a layer.
+  // So is each protected square.
+  claim @ground.protected
+    == old @ground.protected + if succeeds and move is :protect(square) { [square] } else { [] }
+
+  // A dig is recorded as it was chosen, and no other move digs a layer.
   claim if succeeds and move is :dig(spot, technique) {
     cut = Cut { technique, year: @season.year }
     @ground.cuts.get(spot) == cut and @ground.has_all_dug_up(spot, cut)
@@ -187,6 +199,7 @@ pub fn Game.play(edit self, move: Move) {
       @weeks_left += extension_weeks
     }
     :end_season => @end_season()
+    :protect(square) => @ground.protect(square)
   }
 
   @weeks_left -= move.weeks()
@@ -223,10 +236,13 @@ spec fn Game.allows(self, move: Move) -> Bool {
   can_afford = not @is_over and move.weeks() <= @weeks_left and @price(move) <= @funds
   has_a_shelf = @ground.jar_count() < @season.shelves
   match move {
+    :protect(square) => can_afford and any threat: Threat {
+      any layer: Layer { @would_take(threat, Spot { square, layer }) }
+    }
     :survey(survey) =>
       can_afford and survey.instrument.year <= @season.year and survey.adds_to(@surveys)
-    :dig(spot, :sample) => can_afford and @ground.allows_dig(spot) and has_a_shelf
-    :dig(spot, _) => can_afford and @ground.allows_dig(spot)
+    :dig(spot, :sample) => can_afford and @ground.allows_dig(spot, @season.year) and has_a_shelf
+    :dig(spot, _) => can_afford and @ground.allows_dig(spot, @season.year)
     :examine(reading) => can_afford and @ground.allows_reading(reading, @season.year)
     :publish(paper) => @deserves_grant(paper)
     :extend_season => can_afford
@@ -244,6 +260,7 @@ spec fn Game.would_take(self, threat: Threat, spot: Spot) -> Bool {
     and paths.reaches(threat, spot)
     and not @ground.cuts.has(spot)
     and not @ground.destroyed.has(spot)
+    and not @ground.protected.has(spot.square)
 }
 
 // The threat that has been announced, and hasn't struck yet.
@@ -267,7 +284,11 @@ pub fn Game.is_threatened(self, spot: Spot) -> Bool {
   claim result == any threat: Threat { @would_take(threat, spot) }
 
   (some(paths), some(threat)) = (@paths, @coming()) else return false
-  paths.reaches(threat, spot) and @ground.is_left(spot)
+  paths.reaches(threat, spot) and @ground.is_left(spot) and not @ground.protected.has(spot.square)
+}
+
+pub fn Game.threatened_layers(self, square: Square) -> List<Layer> {
+  Layer.all.filter(layer => @is_threatened(Spot { square, layer }))
 }
 
 pub fn Game.threatened_spots(self) -> List<Spot> {

@@ -38,6 +38,7 @@ test "each season has its year, its shelves and its prices" {
     (:examine(Reading { spot: topsoil(0), trace: each(Trace.all) }), 1, 0),
     (:publish(:mosaic), 0, 0),
     (:extend_season, 5, 0),
+    (:protect(topsoil(0).square), 3, 0),
   ]
   var game = new_game()
   for decade in 0..10 {

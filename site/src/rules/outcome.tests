@@ -83,6 +83,17 @@ test "a strike is blamed over its own season's digs, whichever square it took" {
   expect fate(game, :forest) == :lost(Loss { clue: :birch, spot: last, cause: :struck(:plow) })
 }
 
+test "protecting the last of a clue leaves its question for later" {
+  is_protected = each(false, true)
+  var game = threatened_game()
+  wait_until(edit game, 1946)
+  for label in ["E3", "F3", "G3", "E4", "F4"] { game.play(:dig(spot_at(label, :ruin), :shovel)) }
+  if is_protected { game.play(:protect(square_named("G4"))) }
+  wait_until(edit game, 2026)
+  expect (fate(game, :forest) == :waiting) == is_protected
+  expect tally(game).lost == if is_protected { 24 } else { 25 }
+}
+
 test "a dig is blamed if it took what a strike had left" {
   var game = threatened_game()
   wait_until(edit game, 2006)

@@ -3,6 +3,8 @@ pub table Refusal   | reason: Str {
   already_dug       | "That layer has been dug already."
   destroyed         | "That layer has been destroyed."
   covered           | "The layer above it has to come off first."
+  fenced_off        | "It's protected until 2006."
+  not_threatened    | "No announced threat would take a layer here."
   no_sample         | "No sample was kept from that layer."
   not_invented      | "That method hasn't been invented yet."
   already_read      | "That sample has been read that way already."

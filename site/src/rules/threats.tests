@@ -1,5 +1,5 @@
 // On field 1 the plow takes rows 2 to 4, the gas main columns C and D, and the bypass rows 2 and 3.
-import ./excavation { Reading }
+import ./excavation { Reading, Technique }
 import ./game { Game }
 import ./helpers { spot_at, square_named, threatened_game, wait_until }
 import ./refusal { Refusal }
@@ -63,10 +63,59 @@ test "no survey shows anything in a destroyed layer, whether it came before or a
   expect Layer.all.map(layer => game.signals_at(spot_at("E2", layer)).size) == [0, 1, 0]
 }
 
-test "a game with no threats loses nothing" {
+test "each protection costs three weeks' wages more than the last, in whichever season" {
+  var game = threatened_game()
+  wait_until(edit game, 1936)
+  for label in ["F2", "G2"] { game.play(:protect(square_named(label))) }
+  expect (game.funds, game.weeks_left) == (80 - 18 - 36, 10)
+  expect game.price(:protect(square_named("H2"))) == 54
+  expect game.play(:protect(square_named("H2"))) fails Refusal.no_money
+  wait_until(edit game, 1956)
+  expect game.price(:protect(square_named("C1"))) == 90
+}
+
+test "a square can't be protected unless an announced threat would take a layer from it" {
+  var game = threatened_game()
+  expect game.play(:protect(square_named("E3"))) fails Refusal.not_threatened
+  wait_until(edit game, 1946)
+  game.play(:dig(spot_at("E3", :ruin), :shovel))
+  game.play(:protect(square_named("F2")))
+
+  // The gas main will cross C1, but hasn't been announced.
+  for label in ["E3", "F2", "E6", "C1"] {
+    expect game.play(:protect(square_named(label))) fails Refusal.not_threatened
+  }
+}
+
+test "a protected square is spared by every threat, and can be surveyed but not dug until 2006" {
+  var game = threatened_game()
+  wait_until(edit game, 1936)
+  game.play(:protect(square_named("D3")))
+  game.play(:survey(Survey { instrument: :probe, center: square_named("D3") }))
+  technique = each(Technique.all)
+  while game.season.year < 2006 {
+    expect game.play(:dig(spot_at("D3", :ruin), technique)) fails Refusal.fenced_off
+    game.play(:end_season)
+  }
+
+  for layer in Layer.all { game.play(:dig(spot_at("D3", layer), :shovel)) }
+  expect game.ground.has_found(:strongbox)
+}
+
+test "a protected square's jar can be read" {
+  var game = threatened_game()
+  game.play(:dig(spot_at("E3", :ruin), :sample))
+  wait_until(edit game, 1986)
+  game.play(:protect(square_named("E3")))
+  game.play(:examine(Reading { spot: spot_at("E3", :ruin), trace: :pollen }))
+  expect game.ground.has_found(:birch)
+}
+
+test "a game with no threats loses nothing, and has nothing to protect" {
   var game = Game(site.bury(1))
   while not game.is_over {
     expect game.coming() is none
+    expect grid.all_squares().all(square => game.refusal(:protect(square)) == :not_threatened)
     game.play(:end_season)
   }
 
