@@ -66,7 +66,14 @@ The compiler also checks that the page writes its save only to make a move or to
 - That three saves, kept as text in site/src/rules/saves, still play out as they did, and that no field's layout, and no clue's kind, evidence or grant, has changed. Those answers were recorded from the game, so they show a change and not a mistake.
 - That each of the 999 fields has every room and clue, with no rooms overlapping.
 - Each season's prices and shelves, each method's and instrument's year, the shared helpers above, the reason that a refusal gives, and the report's totals.
-- The balance, by scripted players on five fields. Shoveling everything gets 13 of the 40 conclusions, following the surveys gets at least 25, waiting until 1996 gets at most 15, and perfect foresight gets them all.
+- The balance, by scripted players on fields 1 to 5. These are their scores, out of 40 conclusions. Only the last answers a threat, by digging first and by protecting.
+
+| Player | With threats, on each field | Without |
+|-|-|-|
+| Shovels everything | 13, 11, 12, 11, 11 | 13 |
+| Follows the surveys | 26, 27, 28, 26, 28 | at least 25 |
+| Waits until 1996, and then follows them | 3, 4, 5, 7, 9 | at most 15 |
+| Has perfect foresight | 40, 40, 40, 40, 40 | 40 |
 
 ## Choices that the brief left open
 

@@ -30,3 +30,21 @@ test "following the surveys does well, but not for someone who waits for the bes
 test "perfect foresight can reach every conclusion" {
   expect tally(dig_with_foresight(each(1..=5)).game).published == 40
 }
+
+fn scores(play: fn(FieldNumber) -> Player) -> List<Int> {
+  fields: List<FieldNumber> = [1, 2, 3, 4, 5]
+  fields.map(field => tally(play(field).game).published)
+}
+
+test "with threats, perfect foresight can still reach every conclusion" {
+  expect scores(field => dig_with_foresight(field, has_threats: true)) == [40, 40, 40, 40, 40]
+}
+
+// README.md gives these scores. None of these players takes any notice of a threat.
+test "threats cost most to someone who waits" {
+  expect scores(field => clear_the_site(field, [:shovel], has_threats: true))
+    == [13, 11, 12, 11, 11]
+  expect scores(field => follow_the_surveys(field, has_threats: true)) == [26, 27, 28, 26, 28]
+  expect scores(field => follow_the_surveys(field, from_year: 1996, has_threats: true))
+    == [3, 4, 5, 7, 9]
+}

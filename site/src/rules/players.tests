@@ -7,9 +7,14 @@ import ./grid { Layer, Spot }
 import ./outcome
 import ./site { FieldNumber }
 import ./surveys { Instrument, Signal, Survey }
+import ./threats { Paths }
 
 // A game, with the moves that led to it.
 pub data Player { game: Game, moves: List<Move> = [] }
+
+fn Player.new(field: FieldNumber, has_threats: Bool) -> Player {
+  Player { game: Game(site.bury(field), paths: if has_threats { Paths { field } } else { none }) }
+}
 
 fn Player.attempt(edit self, move: Move) -> Bool {
   @game.play(move) catch _ { return false }
@@ -30,8 +35,12 @@ fn Player.read_samples(edit self) {
 }
 
 // Digs the rooms out one after another, with the first of the techniques that can be afforded.
-pub fn clear_the_site(field: FieldNumber, techniques: [Technique]) -> Player {
-  var player = Player { game: Game(site.bury(field)) }
+pub fn clear_the_site(
+  field: FieldNumber,
+  techniques: [Technique],
+  has_threats: Bool = false,
+) -> Player {
+  var player = Player(field, has_threats)
   squares = player.game.ground.site.plots.flat_map(plot => plot.squares)
   while not player.game.is_over {
     for square in squares {
@@ -54,16 +63,19 @@ pub fn clear_the_site(field: FieldNumber, techniques: [Technique]) -> Player {
 }
 
 // Knows where everything is, as perfect surveys would, and never destroys the last of a clue.
-pub fn dig_with_foresight(field: FieldNumber, from_year: Int = 1926) -> Player {
-  var player = Player { game: Game(site.bury(field)) }
+pub fn dig_with_foresight(
+  field: FieldNumber,
+  from_year: Int = 1926,
+  has_threats: Bool = false,
+) -> Player {
+  var player = Player(field, has_threats)
   wanted =
     Conclusion.all.sorted_by(paper => (first_possible(paper), paper.evidence.size, -paper.grant))
-  deposits = player.game.ground.site.deposits.list()
   while not player.game.is_over {
-    for clue in wanted.flat_map(paper => paper.evidence) {
-      for deposit in deposits.filter(deposit => deposit.clue == clue) {
-        if player.game.season.year >= from_year { player.dig_toward(clue, deposit.spot) }
-      }
+    if player.game.season.year >= from_year {
+      clues = wanted.flat_map(paper => paper.evidence)
+      player.rescue(clues)
+      for clue in clues { player.seek(clue) }
     }
 
     player.read_samples()
@@ -77,8 +89,38 @@ fn first_possible(paper: Conclusion) -> Int {
   paper.evidence.map(clue => if clue.kind is :trace(trace) { trace.year } else { 0 }).max() else 0
 }
 
+// The layers that hold a clue, and are still in the ground.
+fn spots_with(game: Game, clue: Clue) -> List<Spot> {
+  game.ground.site.deposits
+    .filter(deposit => deposit.clue == clue and game.ground.is_left(deposit.spot))
+    .map(deposit => deposit.spot)
+}
+
+fn Player.seek(edit self, clue: Clue) {
+  for spot in spots_with(@game, clue) { @dig_toward(clue, spot) }
+}
+
+fn is_endangered(game: Game, clue: Clue) -> Bool {
+  not is_safe(game, clue) and spots_with(game, clue).all(spot => game.is_threatened(spot))
+}
+
+// Digs out what the coming threat would take the last of, and protects what can't be dug in time.
+fn Player.rescue(edit self, clues: [Clue]) {
+  for clue in clues {
+    if is_endangered(@game, clue) { @seek(clue) }
+  }
+
+  if @game.striking() is none { return }
+  @read_samples()
+  for clue in clues {
+    if is_endangered(@game, clue) and spots_with(@game, clue).first() is some(spot) {
+      _ = @attempt(:protect(spot.square))
+    }
+  }
+}
+
 fn Player.dig_toward(edit self, clue: Clue, goal: Spot) {
-  while not is_safe(@game, clue) and not @game.ground.cuts.has(goal) {
+  while not is_safe(@game, clue) and @game.ground.is_left(goal) {
     spot = Spot { square: goal.square, layer: @game.ground.top_layer(goal.square) else return }
     technique =
       Technique.all.first_where(choice => is_harmless(@game, spot, choice, clue)) else return
@@ -99,8 +141,7 @@ fn is_harmless(game: Game, spot: Spot, technique: Technique, wanted: Clue) -> Bo
   cut = Cut { technique, year: game.season.year }
   deposits = game.ground.site.deposits
   deposits.filter(deposit => deposit.spot == spot).all(deposit => {
-    left =
-      deposits.count(other => other.clue == deposit.clue and not game.ground.cuts.has(other.spot))
+    left = spots_with(game, deposit.clue).size
     outcome.saves(cut, deposit.clue)
       or is_safe(game, deposit.clue)
       or (left > 1 and deposit.clue != wanted)
@@ -108,8 +149,12 @@ fn is_harmless(game: Game, spot: Spot, technique: Technique, wanted: Clue) -> Bo
 }
 
 // Goes only by what the page shows: it surveys, and digs toward the signals.
-pub fn follow_the_surveys(field: FieldNumber, from_year: Int = 1926) -> Player {
-  var player = Player { game: Game(site.bury(field)) }
+pub fn follow_the_surveys(
+  field: FieldNumber,
+  from_year: Int = 1926,
+  has_threats: Bool = false,
+) -> Player {
+  var player = Player(field, has_threats)
   while not player.game.is_over {
     if player.game.season.year >= from_year { player.work_a_season() }
     _ = player.attempt(:end_season)
@@ -138,9 +183,8 @@ fn Player.survey_new_ground(edit self) -> Bool {
 fn Player.dig_toward_a_signal(edit self) -> Bool {
   for signal in [Signal.large, Signal.organic, Signal.small] {
     for square in grid.all_squares() {
-      left = Layer.all
-        .map(layer => Spot { square, layer })
-        .filter(spot => not @game.ground.cuts.has(spot))
+      left =
+        Layer.all.map(layer => Spot { square, layer }).filter(spot => @game.ground.is_left(spot))
       if not left.any(spot => is_promising(@game, spot, signal)) { continue }
       if @attempt(:dig(left[0], technique_for(@game, left[0]))) {
         @publish_all()
