@@ -5,17 +5,24 @@ import ./excavation
 import ./game { Game, Move }
 import ./refusal { Refusal }
 import ./site { FieldNumber, field_count }
+import ./threats { Paths }
 
-pub data Diary { field: FieldNumber, moves: List<Move> = [] }
+// A save from before there were threats doesn't mention them, and so has none.
+pub data Diary { field: FieldNumber, moves: List<Move> = [], has_threats: Bool = false }
 pub Diary is Json
+
+fn Diary.opening(self) -> Game {
+  Game(site.bury(@field), paths: if @has_threats { Paths { field: @field } } else { none })
+}
 
 // A move that's refused can only come from a save that was edited, and is skipped.
 pub fn Diary.replay(self) -> Game {
   // It plays every move, once and in order, and no other.
-  claim identical(some(result), played(Game(site.bury(@field)), @moves))
+  claim identical(some(result), played(@opening(), @moves))
   claim identical(result.ground.site, site.bury(@field))
+  claim if @has_threats { result.paths == Paths { field: @field } } else { result.paths is none }
 
-  var game = Game(site.bury(@field))
+  var game = @opening()
   spec start = game
   for at, move in @moves {
     invariant identical(some(game), played(start, @moves[..at]))
@@ -30,7 +37,7 @@ pub fn Diary.replay(self) -> Game {
 // since in any other it could take a different layer, season or price. Fails with the reason if the
 // move is refused.
 pub fn Diary.add(edit self, move: Move, seen: Diary) {
-  claim @field == old @field
+  claim @field == old @field and @has_threats == old @has_threats
   claim succeeds == (old self == seen and old @replay().refusal(move) is none)
   claim @moves == if succeeds { old @moves + [move] } else { old @moves }
 
@@ -68,16 +75,18 @@ fn after_move(game: Game, move: Move) -> Game? {
 }
 
 // However a save grows, loading it never moves the villa, puts a layer back, or forgets a reading,
-// a find or a paper.
+// a find or a paper. Nor does it take a layer from a protected square before 2006.
 pub proof fn later_saves_undo_nothing(earlier: Diary, later: Diary) {
-  require later.field == earlier.field and later.moves.starts_with(earlier.moves)
+  require later.field == earlier.field and later.has_threats == earlier.has_threats
+  require later.moves.starts_with(earlier.moves)
   claim if earlier.replay() returns was and later.replay() returns now { undoes_nothing(was, now) }
 
-  later_moves_undo_nothing(Game(site.bury(later.field)), later.moves, earlier.moves.size)
+  later_moves_undo_nothing(later.opening(), later.moves, earlier.moves.size)
 }
 
 spec fn undoes_nothing(earlier: Game, later: Game) -> Bool {
   excavation.continues(earlier.ground, later.ground)
+    and excavation.spares_protected(earlier.ground, later.ground)
     and later.journal.papers.starts_with(earlier.journal.papers)
 }
 

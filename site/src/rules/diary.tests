@@ -2,8 +2,9 @@ import ./grid { Spot, Square }
 import ./players { follow_the_surveys }
 
 test "a whole century reads back as it was played" {
-  player = follow_the_surveys(7)
-  saved = json.encode(Diary { field: 7, moves: player.moves })
+  has_threats = each(false, true)
+  player = follow_the_surveys(7, has_threats: has_threats)
+  saved = json.encode(Diary { field: 7, moves: player.moves, has_threats })
   expect json.decode<Diary>(saved).replay() == player.game
 }
 
@@ -37,4 +38,14 @@ test "starting over can lead to any other field" {
   }
 
   expect reached.size == 998 and not reached.has(field)
+}
+
+test "a protected square is saved, and counts only in a save that has threats" {
+  moves = `"moves":["end_season",{"protect":{"column":5,"row":1}},"end_season","end_season"]`
+  ground = json.decode<Diary>(`{"field":1,"has_threats":true,` + moves + "}").replay().ground
+  expect ground.protected.map(square => square.label()) == ["F2"] and ground.destroyed.size == 26
+
+  earlier = json.decode<Diary>(`{"field":1,` + moves + "}").replay()
+  expect earlier == Diary { field: 1, moves: List.filled(3, Move.end_season) }.replay()
+  expect earlier.ground.protected.is_empty() and earlier.ground.destroyed.is_empty()
 }
