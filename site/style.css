@@ -10,6 +10,7 @@
   --faded: #6f604b;
   --rule: #dccfb0;
   --clay: #a4431f;
+  --danger: #a3161b;
   --leaf: #47652c;
   --radius: 5px;
   --font-heading: "Iowan Old Style", "Palatino Linotype", Georgia, "Liberation Serif", serif;
@@ -61,6 +62,7 @@ dialog { background: var(--sheet); color: var(--ink); }
 .news > * { margin: 0; }
 dialog.news h2 { color: var(--clay); font-size: 3.6rem; line-height: 1; }
 .lead { font: 1.2rem/1.4 var(--font-heading); }
+.threat { color: var(--danger); font-weight: 600; }
 .figures { display: flex; justify-content: space-around; gap: 12px; padding-block: 10px; border-block: 1px solid var(--rule); text-align: center; }
 .figures dt { color: var(--faded); font-size: 0.78rem; font-weight: 400; }
 .figures dd { color: var(--ink); font: 700 1.8rem/1.2 var(--font-heading); }

@@ -6,12 +6,17 @@ import ./rules/game { Move }
 
 // Opens the page on field 1, with these moves already made. They go in as an earlier version's
 // save, since a test can't write to :unsent until the page is open.
-pub fn open_game(moves: [Move] = []) -> BrowserTab {
+pub fn open_game(moves: [Move] = [], has_threats: Bool = false) -> BrowserTab {
   tab = open_blank_tab()
-  tab.store(:local, "diary", json.encode(Diary { field: 1, moves: moves.list() }))
+  tab.store(:local, "diary", json.encode(Diary { field: 1, moves: moves.list(), has_threats }))
   tab.visit("/")
   tab.set_frame_rate(4)
   tab
+}
+
+// The moves that only end the seasons from one year until another.
+pub fn idle(from: Int, until: Int) -> List<Move> {
+  List.filled((until - from) / 10, Move.end_season)
 }
 
 // The color at a point of a drawing that's 1000 units wide, whatever size it's shown at.

@@ -4,7 +4,9 @@ import widgets/dialog
 import ./move_button { pounds }
 import ./rules/calendar { Season }
 import ./rules/game { Game, extension_weeks }
+import ./rules/threats { Threat }
 import ./state
+import ./story
 
 table novelty(season: Season) -> Str {
   :first   => "Probe"
@@ -63,12 +65,24 @@ pub view SeasonButtons() {
   if @arrival is some(arrival) and arrival.season == state.game.season { <News arrival={arrival}/> }
 }
 
-// A season that has just begun, and what the county society gave toward it.
-data Arrival { season: Season, gift: Int }
+// A season that has just begun, what the county society gave toward it, and what struck before it.
+data Arrival { season: Season, gift: Int, struck: Threat? }
 
 var arrival: Arrival? = none
 
 fn warning(game: Game) -> Text? {
+  warnings = [strike_warning(game), waste_warning(game)].filter_map(one => one)
+  if warnings.is_empty() { none } else { warnings.join(" ") }
+}
+
+fn strike_warning(game: Game) -> Text? {
+  threat = try game.striking()
+  count = game.threatened_spots().size
+  if count == 0 { return none }
+  "The {threat.title} will destroy {count.with_noun("layer", "layers")}."
+}
+
+fn waste_warning(game: Game) -> Text? {
   if game.season.next() is none {
     unpublished = game.publishable().size.with_noun("conclusion", "conclusions")
     tests = game.possible_readings().size.with_noun("test", "tests")
@@ -99,9 +113,10 @@ action end_season() {
     if not is_sure { return }
   }
 
-  donated = state.game.donated
+  (donated, struck) = (state.game.donated, state.game.striking())
   if not state.play(:end_season, seen) { return }
-  @arrival = season.next().map(next => Arrival { season: next, gift: state.game.donated - donated })
+  @arrival =
+    season.next().map(next => Arrival { season: next, gift: state.game.donated - donated, struck })
 }
 
 view News(arrival: Arrival) {
@@ -110,6 +125,15 @@ view News(arrival: Arrival) {
   <dialog.Dialog class="news" aria-label="News of {arrival.season.year}" on.close={@arrival = none}>
     <h2>{arrival.season.year}</h2>
     <p class="lead">{news(arrival.season)}</p>
+    if arrival.struck is some(threat) {
+      count = state.game.ground.destroyed.count((_, cause) => cause == threat)
+      <p class="threat">
+        "The {threat.title} destroyed {count.with_noun("layer", "layers")} in {threat.strikes}."
+      </p>
+    }
+    if state.game.coming() is some(threat) and state.game.paths is some(paths) {
+      <p class="threat">"{story.announcement(threat, paths)} Rescue it, protect it or lose it."</p>
+    }
     <dl class="figures">
       <div><dt>"Layers kept in jars"</dt><dd>{@jars}</dd></div>
       <div><dt>"Layers thrown away"</dt><dd>{state.game.ground.cuts.size - @jars}</dd></div>

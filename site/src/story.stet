@@ -1,7 +1,9 @@
-// The words for each conclusion: its question, its answer, and how its evidence was lost.
+// The words for each conclusion: its question, its answer, and how its evidence was lost. The words
+// for each threat are here too.
 import ./rules/conclusions { Conclusion }
+import ./rules/grid { column_letter }
 import ./rules/outcome { Loss }
-import ./rules/threats { Threat }
+import ./rules/threats { Paths, Threat }
 
 pub table question(conclusion: Conclusion) -> Str {
   :roundhouse  => "What stood here before the courtyard?"
@@ -102,3 +104,21 @@ pub fn explain(loss: Loss) -> Text {
 }
 
 pub fn strike(threat: Threat) -> Text { "the {threat.title} in {threat.strikes}" }
+
+table layers_taken(threat: Threat) -> Str {
+  :plow     => "the ruin layer"
+  :gas_main => "the ruin and villa layers"
+  :bypass   => "all three layers"
+}
+
+pub fn announcement(threat: Threat, paths: Paths) -> Text {
+  squares = paths.squares(threat)
+  (first, last) = (squares[0], squares[squares.size - 1])
+  route = match threat {
+    :plow => "rows {first.row + 1} to {last.row + 1}"
+    :gas_main => "columns {column_letter(first.column)} and {column_letter(last.column)}"
+    :bypass => "rows {first.row + 1} and {last.row + 1}"
+  }
+
+  "The {threat.title} will destroy {layers_taken(threat)} in {route}, as the {threat.strikes} season ends."
+}

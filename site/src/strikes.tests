@@ -1,0 +1,98 @@
+// On field 1 the plow takes rows 2 to 4, the gas main columns C and D, and the bypass rows 2 and 3.
+import test_tabs { BrowserTab, css }
+import ./helpers { accounts, idle, open_game }
+import ./rules/game { Move }
+import ./rules/grid { Layer }
+import ./rules/helpers as rules { spot_at }
+import ./rules/threats { Paths, Threat }
+import ./story
+
+with test_tabs
+
+const ten_weeks = "You have 10 weeks left. Money carries over, but weeks don't."
+
+fn announced(threat: Str) -> Text {
+  "The {threat} season ends. Rescue it, protect it or lose it."
+}
+
+test "the news announces each threat, the question counts its layers, and so does the next news" {
+  set_time_limit(180s)
+  plow = announced("plow will destroy the ruin layer in rows 2 to 4, as the 1946")
+  gas_main =
+    announced("gas main will destroy the ruin and villa layers in columns C and D, as the 1966")
+  bypass = announced("bypass will destroy all three layers in rows 2 and 3, as the 1996")
+  seasons: List<(Int, Text, List<Text>)> = [
+    (1936, "", [plow]),
+    (1946, "", [plow]),
+    (
+      1956,
+      "The plow will destroy 27 layers. ",
+      ["The plow destroyed 27 layers in 1946.", gas_main],
+    ),
+    (1966, "", [gas_main]),
+    (1976, "The gas main will destroy 18 layers. ", ["The gas main destroyed 18 layers in 1966."]),
+    (1986, "", [bypass]),
+    (1996, "", [bypass]),
+    (2006, "The bypass will destroy 32 layers. ", ["The bypass destroyed 32 layers in 1996."]),
+    (2016, "", []),
+  ]
+  tab = open_game(has_threats: true)
+  for (year, question, news) in seasons {
+    tab.click("On to {year}")
+    expect tab.is_visible(question + ten_weeks)
+    tab.click("End the season")
+    expect tab.texts(css(".news .threat")) == news
+    expect tab.texts(css(".news dd"))[..2] == ["0", "0"]
+    tab.click("Begin the season")
+  }
+}
+
+test "an announcement names its own field's path" {
+  expect Threat.all.map(threat => story.announcement(threat, Paths { field: 999 })) == [
+    "The plow will destroy the ruin layer in rows 4 to 6, as the 1946 season ends.",
+    "The gas main will destroy the ruin and villa layers in columns G and H, as the 1966 season ends.",
+    "The bypass will destroy all three layers in rows 5 and 6, as the 1996 season ends.",
+  ]
+}
+
+fn shovel(label: Str, layers: Int) -> List<Move> {
+  Layer.all[..layers].map(layer => Move.dig(spot_at(label, layer), :shovel))
+}
+
+test "a strike is asked about even with no weeks, no money and no paper" {
+  set_time_limit(120s)
+  digs = ["A5", "B5", "D5"].flat_map(label => shovel(label, 3)) + shovel("E5", 1)
+  tab = open_game(idle(1926, 1946) + digs, has_threats: true)
+  expect accounts(tab) == ["£0", "0", "6"]
+  save = tab.stored(:unsent, "diary")
+  tab.click("On to 1956")
+  expect tab.is_visible("The plow will destroy 27 layers.")
+  tab.click("Keep working")
+  expect tab.stored(:unsent, "diary") == save
+
+  for step in ["On to 1956", "End the season"] { tab.click(step) }
+  tab.reload()
+  expect tab.texts(css("[aria-current=step] b")) == ["1956"] and accounts(tab)[0] == "£80"
+}
+
+test "a strike that would destroy nothing isn't asked about" {
+  set_time_limit(120s)
+
+  // The mosaic and the strongbox pay for it, and each season skips the digs that it can't make.
+  digs = Paths { field: 1 }.squares(:plow).flat_map(square => shovel(square.label(), 1))
+  grants = shovel("E2", 2) + shovel("D3", 2) + [Move.publish(:mosaic), Move.publish(:treasure)]
+  season = digs + [Move.end_season]
+  tab = open_game(grants + season + season + digs + shovel("A1", 1), has_threats: true)
+  expect accounts(tab)[1] == "0"
+  tab.click("On to 1956")
+  expect tab.texts(css(".news .threat"))[0] == "The plow destroyed 0 layers in 1946."
+}
+
+test "the report blames the strike that took the last of a clue" {
+  set_time_limit(120s)
+  tab = open_game(idle(1926, 2026), has_threats: true)
+  expect tab.texts(css(".ending dd")) == ["0", "15", "25"]
+  expect tab.texts(css(".lost:has(s)", showing: "How grand was the dining room?")) == [
+    "How grand was the dining room? The large find in E2's villa layer was destroyed by the bypass in 1996.",
+  ]
+}
