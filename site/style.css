@@ -104,14 +104,18 @@ dialog.news h2 { color: var(--clay); font-size: 3.6rem; line-height: 1; }
 .strata { border: 1px solid var(--rule); border-top: 5px solid #c7a443; outline: none; }
 .stratum { display: grid; gap: 4px; padding: 7px 10px 8px; border-left: 14px solid var(--earth); background: color-mix(in srgb, var(--earth) 16%, var(--sheet)); }
 .stratum + .stratum { box-shadow: 0 -1px var(--rule); }
-.stratum.dug { background: none; border-image: repeating-linear-gradient(135deg, var(--earth) 0 1.5px, transparent 1.5px 6px) 14; }
+.stratum.gone { background: none; border-image: repeating-linear-gradient(135deg, var(--earth) 0 1.5px, transparent 1.5px 6px) 14; }
 .dig-panel { outline: none; font-size: 0.9rem; }
 .dig-panel > :is(.stratum, p) { margin-top: 6px; }
+.dig-panel .stratum > .move { margin-top: 2px; }
 .dig-panel .stratum { gap: 2px; border-radius: 6px; }
 .layer-ruin { --earth: #a5825a; }
 .layer-villa { --earth: #a9603f; }
 .layer-farm { --earth: #5c4733; }
 .record { color: var(--faded); font-size: 0.8rem; }
+.record.threat { color: var(--danger); font-weight: 400; }
+.standing { font-size: 0.8rem; font-weight: 600; }
+.protected { color: var(--leaf); }
 .found:empty { display: none; }
 .found li { display: flex; align-items: center; gap: 6px; color: var(--clay); font-weight: 600; animation: appear 0.5s; }
 

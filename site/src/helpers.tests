@@ -48,5 +48,16 @@ pub fn go_on_to(tab: BrowserTab, year: Int) {
   tab.click("Begin the season")
 }
 
+// Ends a season, and returns what the question about it said.
+pub fn end_season(tab: BrowserTab, next_year: Int) -> Text {
+  tab.click("On to {next_year}")
+  question = tab.texts(css("dialog")).join("")
+  for step in ["End the season", "Begin the season"] { tab.click(step) }
+  question
+}
+
+// What the chosen square's record says of each layer that's gone.
+pub fn records(tab: BrowserTab) -> List<Text> { tab.texts(css(".record")) }
+
 // A tab's name may have a count after it.
 pub fn turn_to(tab: BrowserTab, leaf: Str) { tab.click(css("[role=tab]", showing: leaf)) }

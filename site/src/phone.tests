@@ -1,6 +1,6 @@
 // What can be read and reached on a phone of 390 × 800.
 import test_tabs { BrowserTab, css }
-import ./helpers { accounts, choose, open_game }
+import ./helpers { accounts, choose, idle, open_game }
 import ./rules/game { Move }
 import ./rules/grid { Spot, Square }
 
@@ -31,9 +31,10 @@ test "room names and grid labels are at least 10 pixels high" {
 }
 
 // They're in the window, and not under the accounts, which stay at its top.
-fn expect_field_and_buttons_in_view(tab: BrowserTab) {
+fn expect_field_and_buttons_in_view(tab: BrowserTab, also: [Text] = []) {
   bar = tab.bounding_box(css(".accounts"))
-  for target in [css(".field"), "Shovel", "Trowel", "Trowel and sample"] {
+  targets: List<Text> = [css(".field"), "Shovel", "Trowel", "Trowel and sample"]
+  for target in targets + also {
     box = tab.bounding_box(target)
     expect bar.y + bar.height <= box.y and box.y + box.height <= 800.0
   }
@@ -89,4 +90,33 @@ test "a double tap digs one layer" {
   choose(tab, "C1")
   tab.double_click(each("Shovel", "Trowel and sample"))
   expect tab.count(css(".record")) == 1
+}
+
+test "Protect is in view with them, even under a message and with a note about a jar" {
+  set_time_limit(120s)
+  jar = Spot { square: Square { column: 5, row: 2 }, layer: :villa }
+  tab = open_game(idle(1926, 1956) + [Move.dig(jar, :sample)] + idle(1956, 1986), has_threats: true)
+  tab.resize(390, 800)
+  if each(false, true) {
+    tab.set_storage_full(true)
+    tab.click("Buy 2 weeks for £90")
+  }
+
+  choose(tab, "G3")
+  expect tab.is_visible(css(".dig-panel .stored"))
+  expect tab.texts(css(".dig-panel p")) == [
+    "Threatened by the bypass in 1996: villa, farm.",
+    "The ruin layer was destroyed by the plow in 1946.",
+  ]
+  expect_field_and_buttons_in_view(tab, also: ["Protect"])
+  tab.click("Shovel")
+  expect_field_and_buttons_in_view(tab, also: ["Protect"])
+}
+
+test "a double tap protects a square, and does nothing else" {
+  tab = open_game(idle(1926, 1936), has_threats: true)
+  tab.resize(390, 800)
+  choose(tab, "F2")
+  tab.double_click("Protect")
+  expect accounts(tab) == ["£62", "10", "4"] and tab.count(css(".message")) == 0
 }

@@ -1,9 +1,10 @@
 // On field 1 the plow takes rows 2 to 4, the gas main columns C and D, and the bypass rows 2 and 3.
 import test_tabs { BrowserTab, css }
-import ./helpers { accounts, idle, open_game }
+import ./helpers { accounts, choose, end_season, idle, open_game, records, turn_to }
 import ./rules/game { Move }
 import ./rules/grid { Layer }
-import ./rules/helpers as rules { spot_at }
+import ./rules/helpers as rules { spot_at, square_named }
+import ./rules/surveys { Survey }
 import ./rules/threats { Paths, Threat }
 import ./story
 
@@ -68,11 +69,14 @@ test "a strike is asked about even with no weeks, no money and no paper" {
   tab.click("On to 1956")
   expect tab.is_visible("The plow will destroy 27 layers.")
   tab.click("Keep working")
-  expect tab.stored(:unsent, "diary") == save
+  choose(tab, "E2")
+  expect tab.stored(:unsent, "diary") == save and records(tab) == []
 
   for step in ["On to 1956", "End the season"] { tab.click(step) }
   tab.reload()
   expect tab.texts(css("[aria-current=step] b")) == ["1956"] and accounts(tab)[0] == "£80"
+  choose(tab, "E2")
+  expect records(tab) == ["Destroyed by the plow in 1946."]
 }
 
 test "a strike that would destroy nothing isn't asked about" {
@@ -92,7 +96,61 @@ test "the report blames the strike that took the last of a clue" {
   set_time_limit(120s)
   tab = open_game(idle(1926, 2026), has_threats: true)
   expect tab.texts(css(".ending dd")) == ["0", "15", "25"]
-  expect tab.texts(css(".lost:has(s)", showing: "How grand was the dining room?")) == [
+  expect tab.texts(css(".lost", showing: "How grand was the dining room?")) == [
     "How grand was the dining room? The large find in E2's villa layer was destroyed by the bypass in 1996.",
   ]
+}
+
+test "looking back, a square that only threats have touched is unexplored" {
+  set_time_limit(120s)
+  tab = open_game(idle(1926, 2026), has_threats: true)
+  tab.click("See the dug field")
+  choose(tab, "E2")
+  expect tab.is_visible("E2 · Unexplored") and tab.count(css(".signals")) == 0
+  expect records(tab) == [
+    "Destroyed by the plow in 1946.",
+    "Destroyed by the bypass in 1996.",
+    "Destroyed by the bypass in 1996.",
+  ]
+  turn_to(tab, "Finds")
+  expect tab.is_visible("0 finds recorded")
+}
+
+test "a rescued jar is read, and a shovel takes the layer under the plowed one" {
+  set_time_limit(120s)
+  tab = open_game(idle(1926, 1946), has_threats: true)
+  choose(tab, "E3")
+  expect not tab.is_disabled("Protect")
+  tab.click("Trowel and sample")
+  expect accounts(tab)[0] == "£48" and tab.count(css(".standing")) == 0
+  expect tab.is_disabled("Protect")
+    and tab.is_visible("No announced threat would take a layer here.")
+  expect end_season(tab, 1956).contains("The plow will destroy 26 layers.")
+  turn_to(tab, "Store")
+  tab.click("Read pollen in E3 ruin layer")
+  expect tab.texts(css(".found li")) == ["Birch and hazel pollen"]
+  choose(tab, "G2")
+  tab.click("Shovel")
+  expect records(tab) == ["Destroyed by the plow in 1946.", "Shoveled in 1956."]
+  expect tab.texts(css(".found li")) == ["Pillars of a heated floor"]
+  expect accounts(tab)[..2] == ["£60", "9"]
+}
+
+test "a record drops what a survey showed in a layer once that's destroyed" {
+  set_time_limit(120s)
+  probe = Move.survey(Survey { instrument: :probe, center: square_named("E2") })
+  tab = open_game([probe] + idle(1926, 1946), has_threats: true)
+  choose(tab, "E2")
+  expect tab.texts(css(".strata li:has(.signal-large) h3 small"))
+    == ["after the roof fell", "the Roman floors"]
+  _ = end_season(tab, 1956)
+  expect tab.texts(css(".strata li:has(.signal-large) h3 small")) == ["the Roman floors"]
+}
+
+test "the plow is blamed for the last of the pollen, though the rest was shoveled that season" {
+  set_time_limit(120s)
+  digs = ["E3", "F3", "G3", "E4", "F4"].flat_map(label => shovel(label, 1))
+  tab = open_game(idle(1926, 1946) + digs + idle(1946, 2026), has_threats: true)
+  expect tab.texts(css(".lost", showing: "What came after?"))
+    == ["What came after? The pollen in G4's ruin layer was destroyed by the plow in 1946."]
 }

@@ -1,9 +1,11 @@
 // The chosen square, a layer at a time, with the ways to dig the one that's on top.
 import icons { Icon }
 import ./move_button { MoveButton }
+import ./protecting { ProtectButton, Standing }
 import ./rules/excavation { Cut, Find, Technique, freezer_year }
 import ./rules/grid { Layer, Spot, Square }
 import ./state
+import ./story
 import ./surveying { Signals, Surveys }
 
 pub view Trench(square: Square) {
@@ -15,6 +17,7 @@ pub view Trench(square: Square) {
       }
     }
   </Strata>
+  if not state.is_narrow { <ProtectButton square={square}/> }
   <h3>"Survey around {square.label()} " <small>"destroys nothing"</small></h3>
   <Surveys center={square}/>
 }
@@ -22,13 +25,19 @@ pub view Trench(square: Square) {
 // A square's record. `undug` draws a layer that's still in the ground.
 pub view Strata(square: Square, undug: view(Spot)) {
   <h2>"{square.label()} · {state.game.place_name(square)}"</h2>
+  <Standing square={square}/>
   <ol class="strata" tabindex="-1">
     for layer in Layer.all {
       spot = Spot { square, layer }
-      dug = state.game.ground.cuts.get(spot)
-      <li class="stratum layer-{layer.name}" class.dug={dug is not none}>
+      <li class="stratum layer-{layer.name}" class.gone={not state.game.ground.is_left(spot)}>
         <h3>"{layer.title} " <small>{layer.period}</small></h3>
-        if dug is some(cut) { <Record spot={spot} cut={cut}/> } else { undug(spot) }
+        if state.game.ground.cuts.get(spot) is some(cut) {
+          <Record spot={spot} cut={cut}/>
+        } else if state.game.ground.destroyed.get(spot) is some(threat) {
+          <p class="record threat">"Destroyed by {story.strike(threat)}."</p>
+        } else {
+          undug(spot)
+        }
       </li>
     }
   </ol>
@@ -38,7 +47,8 @@ pub view Strata(square: Square, undug: view(Spot)) {
 // it.
 pub view DigPanel(square: Square) {
   live top = state.game.ground.top_layer(square)
-  live last_dug = Layer.all.last_where(layer => state.game.ground.cuts.has(Spot { square, layer }))
+  live last_gone =
+    Layer.all.last_where(layer => not state.game.ground.is_left(Spot { square, layer }))
 
   <section class="dig-panel" aria-label="Dig {square.label()}" tabindex="-1">
     if @top is some(layer) {
@@ -46,18 +56,27 @@ pub view DigPanel(square: Square) {
       // The key makes new buttons for each layer, so that a double tap digs only one.
       <div class="stratum layer-{layer.name}" key={spot}>
         <h3>{spot.label()}</h3>
+        <Standing square={square}/>
         <Prospects spot={spot}/>
         <Techniques spot={spot}/>
+        <ProtectButton square={square}/>
       </div>
     }
-    if @last_dug is some(layer) {
-      finds = finds_at(Spot { square, layer })
-      <p class="muted">
-        "The {layer.name} layer gave" if finds.is_empty() { " nothing." } else { ":" }
-      </p>
-      <Found finds={finds}/>
-    }
+    if @last_gone is some(layer) { <Yield spot={Spot { square, layer }}/> }
   </section>
+}
+
+view Yield(spot: Spot) {
+  live finds = finds_at(spot)
+
+  if state.game.ground.destroyed.get(spot) is some(threat) {
+    <p class="muted">"The {spot.layer.name} layer was destroyed by {story.strike(threat)}."</p>
+  } else {
+    <p class="muted">
+      "The {spot.layer.name} layer gave" if @finds.is_empty() { " nothing." } else { ":" }
+    </p>
+    <Found finds={@finds}/>
+  }
 }
 
 view Prospects(spot: Spot) {

@@ -279,6 +279,12 @@ pub fn Game.striking(self) -> Threat? {
   if threat.strikes == @season.year { threat } else { none }
 }
 
+// The squares that the coming threat will cross, if there is one.
+pub fn Game.coming_path(self) -> List<Square> {
+  (some(paths), some(threat)) = (@paths, @coming()) else return []
+  paths.squares(threat)
+}
+
 // Whether the coming threat would take this layer, if it struck now.
 pub fn Game.is_threatened(self, spot: Spot) -> Bool {
   claim result == any threat: Threat { @would_take(threat, spot) }

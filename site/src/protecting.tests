@@ -1,0 +1,101 @@
+// On field 1 the plow takes rows 2 to 4, the gas main columns C and D, and the bypass rows 2 and 3.
+import json
+import test_tabs { BrowserTab, css, open_tab }
+import ./helpers { accounts, choose, end_season, idle, open_game }
+import ./rules/diary { Diary }
+import ./rules/game { Move }
+import ./rules/helpers as rules { spot_at, square_named }
+
+with test_tabs
+
+fn standing(tab: BrowserTab) -> List<Text> { tab.texts(css(".standing")) }
+
+fn can_dig(tab: BrowserTab) -> Bool {
+  ["Shovel", "Trowel", "Trowel and sample"].any(label => not tab.is_disabled(label))
+}
+
+test "nothing is threatened, or can be protected, before the plow is announced" {
+  tab = open_game(has_threats: true)
+  choose(tab, "F2")
+  expect standing(tab) == [] and not tab.is_visible("Protect")
+  _ = end_season(tab, 1936)
+  expect standing(tab) == ["Threatened by the plow in 1946: ruin."]
+  expect tab.texts(css("[aria-label=Protect] :is(.cost, small)"))
+    == ["£18, 0 weeks", "Spared by every threat, but can't be dug before 2006."]
+}
+
+test "protected squares are paid for at a rising price, are spared, and open again in 2006" {
+  set_time_limit(180s)
+  tab = open_game(idle(1926, 1936), has_threats: true)
+  choose(tab, "E6")
+  expect standing(tab) == [] and not tab.is_visible("Protect")
+  for (label, funds) in [("F2", "£62"), ("G2", "£26")] {
+    choose(tab, label)
+    tab.click("Protect")
+    expect accounts(tab) == [funds, "10", "4"] and not tab.is_visible("Protect")
+  }
+
+  choose(tab, "H2")
+  expect tab.is_disabled("Protect")
+  expect tab.texts(css("[aria-label=Protect] :is(.cost, small)"))
+    == ["£54, 0 weeks", "There isn't enough money."]
+
+  tab.reload()
+  choose(tab, "F2")
+  var questions = Map<Int, Text>()
+  for year in 1936..=1996 by 10 {
+    expect standing(tab) == ["Protected from every threat. It can't be dug before 2006."]
+    expect not can_dig(tab)
+    questions[year] = end_season(tab, year + 10)
+  }
+
+  for (year, count) in [(1946, 25), (1966, 18), (1996, 28)] {
+    expect questions.get(year)?.contains("will destroy {count} layers.") == true
+  }
+
+  expect standing(tab) == ["Protected from every threat."]
+  tab.click("Shovel")
+  expect tab.texts(css(".found li")) == ["Headless goddess"] and accounts(tab)[0] == "£182"
+}
+
+test "protecting the last of the pollen leaves its question for later" {
+  set_time_limit(120s)
+  digs = ["E3", "F3", "G3", "E4", "F4"].map(label => Move.dig(spot_at(label, :ruin), :shovel))
+  tab = open_game(idle(1926, 1946) + digs, has_threats: true)
+  choose(tab, "G4")
+  tab.click("Protect")
+  expect accounts(tab)[0] == "£{80 - 5 * 8 - 24}"
+  for year in 1956..=2016 by 10 { _ = end_season(tab, year) }
+  for step in ["See the villa", "End the season"] { tab.click(step) }
+  expect tab.texts(css(".ending dd")) == ["0", "16", "24"]
+  expect tab.count(css(".left"), showing: "What came after?") == 1
+  tab.click("See the dug field")
+  choose(tab, "G4")
+  expect standing(tab) == ["Protected from every threat."] and not tab.is_visible("Protect")
+}
+
+test "a protection that was offered for £18 isn't sold for £36" {
+  tab = open_game(idle(1926, 1936), has_threats: true)
+  choose(tab, "F2")
+  moves: List<Move> = [:end_season, :protect(square_named("G2"))]
+  tab.store(
+    :unsent,
+    "diary",
+    json.encode(Diary { field: 1, moves, has_threats: true }),
+    is_heard: false,
+  )
+  tab.click("Protect")
+  expect accounts(tab)[0] == "£62" and standing(tab) == ["Threatened by the plow in 1946: ruin."]
+}
+
+test "a question about a strike is asked again if another tab protects a square meanwhile" {
+  set_time_limit(120s)
+  first = open_game(idle(1926, 1946), has_threats: true)
+  first.click("On to 1956")
+  second = open_tab("/")
+  choose(second, "F2")
+  second.click("Protect")
+  first.click("End the season")
+  expect first.has_text(css(".message"), "The game has moved on in another tab")
+  expect end_season(first, 1956).contains("The plow will destroy 26 layers.")
+}
