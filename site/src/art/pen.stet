@@ -96,6 +96,11 @@ pub fn write(pen: Pen, text: Str, center: Point, color: Str, style: Str = "bold 
   pen.fill_text(text, center.x, center.y)
 }
 
+pub fn width_of(pen: Pen, text: Str, style: Str) -> F64 {
+  pen.font = "{style} {typeface}"
+  pen.measure_text(text).width
+}
+
 // Words on a slip of paper that lies along the top of an area, and are squeezed to fit its width.
 pub fn tag(pen: Pen, text: Str, area: Area, size: F64) {
   pen.font = "italic {size}px {typeface}"

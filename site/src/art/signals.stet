@@ -12,12 +12,13 @@ const card_width = 46.0
 pub fn paint(pen: Pen, game: Game, square: Square) {
   area = plan.area_of(square)
   top = game.ground.top_layer(square) else return
-  if top == :ruin { paint_coverage(pen, game, square) }
+  is_opened = game.ground.is_opened(square)
+  if not is_opened { paint_coverage(pen, game, square) }
   bands = Layer.all.map(layer => game.signals_at(Spot { square, layer }))
   if bands.all(signals => signals.is_empty()) { return }
 
   // In an open pit the card moves to a corner, to leave the floor in view.
-  corner = if top == :ruin { area.point(0.27, 0.33) } else { area.point(0.5, 0.54) }
+  corner = if is_opened { area.point(0.5, 0.54) } else { area.point(0.27, 0.33) }
   for depth, signals in bands {
     band = box(corner.x, corner.y + F64(depth) * band_height, card_width, band_height)
     if depth < Int(top) { continue }

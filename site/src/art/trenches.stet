@@ -15,9 +15,12 @@ table earth(layer: Layer) -> Str {
 }
 
 pub fn paint(pen: Pen, ground: Excavation, square: Square) {
-  layer = Layer.all.last_where(layer => ground.cuts.has(Spot { square, layer })) else return
+  layer = Layer.all.last_where(layer => not ground.is_left(Spot { square, layer })) else return
   spot = Spot { square, layer }
-  is_hurried = ground.cuts.get(spot)?.technique == :shovel
+
+  // A threat that went deeper than the pit has left only its scar.
+  cut = ground.cuts.get(spot) else return
+  is_hurried = cut.technique == :shovel
   pit = plan.area_of(square).inset(3.0)
   var rng = random.stream(square.column, square.row)
 

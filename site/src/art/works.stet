@@ -1,7 +1,8 @@
-// All that the diggers have done to the field. It's painted on a clear canvas over the wheat.
+// All that has been done to the field. It's painted on a clear canvas over the wheat.
 import ../rules/game { Game }
 import ../rules/grid { Square }
 import ./camp
+import ./hazards
 import ./pen { Pen, around, disc, fill_area, frame, ink, tag, write }
 import ./plan
 import ./signals
@@ -9,7 +10,10 @@ import ../rules/surveys { Survey }
 import ./trenches
 
 pub fn paint(pen: Pen, game: Game) {
+  for square in grid.all_squares() { hazards.paint_scars(pen, game.ground, square) }
   for square in grid.all_squares() { trenches.paint(pen, game.ground, square) }
+  hazards.paint_path(pen, game)
+  for square in game.ground.protected { hazards.paint_fence(pen, square) }
   for square in grid.all_squares() { signals.paint(pen, game, square) }
   camp.paint(pen, game)
 }
@@ -24,6 +28,7 @@ pub fn paint_names(pen: Pen, game: Game, pixel: F64) {
   }
 
   paint_grid_labels(pen, max(17.0, 16.0 * pixel))
+  hazards.paint_sign(pen, game, max(20.0, 13.0 * pixel))
 }
 
 fn paint_grid_labels(pen: Pen, size: F64) {
