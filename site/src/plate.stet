@@ -10,11 +10,12 @@ import ./rules/grid
 import ./rules/outcome { Detail }
 import ./state
 
-table meaning(detail: Detail) -> Str {
-  :painted  => "in color, read by a laboratory"
-  :sketched => "in sepia, known from the trowel alone"
-  :blank    => "blank, where the floor was shoveled"
-  :buried   => "still under the wheat"
+table meaning(detail: Detail, has_threats: Bool) -> Str {
+  :painted  | _     => "in color, read by a laboratory"
+  :sketched | _     => "in sepia, known from the trowel alone"
+  :blank    | false => "blank, where the floor was shoveled"
+  :blank    | true  => "blank, where the floor was shoveled, or destroyed with none of its room's floor troweled"
+  :buried   | _     => "still under the wheat"
 }
 
 action save_picture() {
@@ -61,7 +62,7 @@ pub view Plate() {
         for detail in Detail.all.reversed() {
           count = @details.count(one => one == detail)
           <li class="key-{detail.name}">
-            "{count.with_noun("square", "squares")} {meaning(detail)}"
+            "{count.with_noun("square", "squares")} {meaning(detail, state.shown.has_threats)}"
           </li>
         }
       </ul>

@@ -1,8 +1,9 @@
 import test_tabs { BrowserTab, TestColor, becomes_true, css, wait }
-import ./helpers { color_in, open_game }
+import ./helpers { color_in, idle, open_game }
 import ./rules/excavation { Reading, Technique }
 import ./rules/game { Move }
 import ./rules/grid { Column, Row, Spot, Square }
+import ./rules/surveys { Survey }
 
 with test_tabs
 
@@ -71,4 +72,43 @@ test "a sketched room's walls have lost their red" {
   tab = finish(dig_to(floor_at(3, 1), :trowel))
   dado = color_in(tab, "#villa", 564.0, 209.0)
   expect 10 < dado.r - dado.g < 20
+}
+
+const blank =
+  "blank, where the floor was shoveled, or destroyed with none of its room's floor troweled"
+
+// Whether anything is written in the middle of a blank square.
+fn has_note(tab: BrowserTab, column: Int, row: Int) -> Bool {
+  (x, y) = (404.0 + 64.0 * F64(column - row), 99.0 + 33.0 * F64(column + row))
+  List
+    .filled_by(12, step => color_in(tab, "#villa", x - 12.0 + 2.0 * F64(step), y))
+    .any(color => color != bare_paper)
+}
+
+test "a floor that a threat took is blank, and is named only if its room was recognized" {
+  set_time_limit(120s)
+  is_surveyed = each(false, true)
+  probe = Move.survey(Survey { instrument: :probe, center: Square { column: 4, row: 1 } })
+  surveys: List<Move> = if is_surveyed { [probe] } else { [] }
+  tab = open_game(surveys + idle(1926, 2026), has_threats: true)
+  wait(3s)
+  expect floor_color(tab, 4, 1) == bare_paper and has_note(tab, 4, 1) == is_surveyed
+  expect tab.texts(css(".key li"))[2..]
+    == ["15 squares {blank}", "39 squares still under the wheat"]
+}
+
+test "one troweled square draws its room, though the bypass took the rest" {
+  set_time_limit(120s)
+  floor = floor_at(3, 1)
+  moves: List<Move> = [
+    :survey(Survey { instrument: :probe, center: Square { column: 4, row: 1 } }),
+    :dig(Spot { ..floor, layer: :ruin }, :trowel),
+    :dig(floor, :trowel),
+  ]
+  tab = open_game(moves + idle(1926, 2026), has_threats: true)
+  wait(3s)
+  sepia = TestColor { r: 230, g: 214, b: 182, a: 255 }
+  expect floor_color(tab, 3, 1) == sepia and floor_color(tab, 4, 1) == sepia
+  expect tab.texts(css(".key li"))[1..3]
+    == ["2 squares in sepia, known from the trowel alone", "13 squares {blank}"]
 }

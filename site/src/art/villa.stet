@@ -46,9 +46,14 @@ fn is_drawn(game: Game, square: Square) -> Bool {
 
 fn paint_ground(brush: Brush, game: Game, square: Square) {
   site = game.ground.site
-  room = site.plot_at(square)?.room
+  plot = site.plot_at(square)
+  room = plot?.room
   match detail(game.ground, square) {
-    :blank => return landscape.paint_blank(brush, room.map(known => "{known.title}?") else "")
+    :blank => {
+      // A threat can leave a blank in a room that nobody has seen.
+      note = if plot is some(its) and game.recognizes(its) { "{its.room.title}?" } else { "" }
+      return landscape.paint_blank(brush, note)
+    }
     :sketched => brush.flat(1.01, 1.01, 0xe6d6b6)
     :painted => if room is some(known) { brush.flat(1.01, 1.01, buildings.floor_color(known)) }
     :buried => {
