@@ -30,9 +30,10 @@ canvas { display: block; width: 100%; height: auto; }
 .byline button { font-size: inherit; }
 
 /* The field is as wide as it can be while it and the advice below it still fit the window. */
+.season:has(.threat-marks) { --around-field: 216px; }
 .season {
   display: grid;
-  grid-template: "site messages" auto "site notebook" 1fr / minmax(0, max(560px, calc((100dvh - 198px) * 1000 / 740))) minmax(370px, 1fr);
+  grid-template: "site messages" auto "site notebook" 1fr / minmax(0, max(560px, calc((100dvh - var(--around-field, 198px)) * 1000 / 740))) minmax(370px, 1fr);
   column-gap: 20px;
 }
 
@@ -131,6 +132,12 @@ dialog.news h2 { color: var(--clay); font-size: 3.6rem; line-height: 1; }
 .signal-organic::before { content: "● "; }
 .looked-for { font-weight: 400; }
 .looked-for::before { content: ""; display: inline-block; width: 15px; margin-inline-end: 4px; border-top: 2px solid; vertical-align: middle; }
+.threat-marks span::before { content: ""; display: inline-block; box-sizing: border-box; width: 16px; height: 12px; margin-inline-end: 4px; vertical-align: -1px; }
+.mark-path::before { border: 1px solid var(--danger); background: repeating-linear-gradient(135deg, #c8161b 0 1px, #d9a04a 1px 4px); }
+.mark-fence::before { border: 3px dotted #fff; outline: 1px solid #24501c; background: linear-gradient(#c7a443 0 0) padding-box, #24501c; }
+.mark-plow::before { background: repeating-linear-gradient(#b8963c 0 2px, #6f4f27 2px 4px); }
+.mark-gas_main::before { background: linear-gradient(90deg, #a9b0b0 5px, #f2c200 5px 11px, #a9b0b0 11px); }
+.mark-bypass::before { background: linear-gradient(#fff 0 0) center / 8px 2px no-repeat #45484e; }
 
 .techniques, .surveys { display: grid; gap: 4px; }
 .surveys > div { display: grid; }

@@ -105,7 +105,7 @@ test "Protect is in view with them, even under a message and with a note about a
   choose(tab, "G3")
   expect tab.is_visible(css(".dig-panel .stored"))
   expect tab.texts(css(".dig-panel p")) == [
-    "Threatened by the bypass in 1996: villa, farm.",
+    "Threatened by the bypass in 1996: the villa and farm layers.",
     "The ruin layer was destroyed by the plow in 1946.",
   ]
   expect_field_and_buttons_in_view(tab, also: ["Protect"])

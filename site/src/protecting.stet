@@ -16,7 +16,7 @@ pub view Standing(square: Square) {
     </p>
   } else if state.game.coming() is some(threat) and not @layers.is_empty() {
     <p class="standing threat">
-      "Threatened by {story.strike(threat)}: {@layers.map(layer => layer.name).join(", ")}."
+      "Threatened by {story.strike(threat)}: {story.name_layers(@layers)}."
     </p>
   }
 }

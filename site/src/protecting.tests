@@ -19,7 +19,7 @@ test "nothing is threatened, or can be protected, before the plow is announced" 
   choose(tab, "F2")
   expect standing(tab) == [] and not tab.is_visible("Protect")
   _ = end_season(tab, 1936)
-  expect standing(tab) == ["Threatened by the plow in 1946: ruin."]
+  expect standing(tab) == ["Threatened by the plow in 1946: the ruin layer."]
   expect tab.texts(css("[aria-label=Protect] :is(.cost, small)"))
     == ["£18, 0 weeks", "Spared by every threat, but can't be dug before 2006."]
 }
@@ -85,7 +85,8 @@ test "a protection that was offered for £18 isn't sold for £36" {
     is_heard: false,
   )
   tab.click("Protect")
-  expect accounts(tab)[0] == "£62" and standing(tab) == ["Threatened by the plow in 1946: ruin."]
+  expect accounts(tab)[0] == "£62"
+    and standing(tab) == ["Threatened by the plow in 1946: the ruin layer."]
 }
 
 test "a question about a strike is asked again if another tab protects a square meanwhile" {

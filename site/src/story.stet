@@ -1,7 +1,7 @@
 // The words for each conclusion: its question, its answer, and how its evidence was lost. The words
 // for each threat are here too.
 import ./rules/conclusions { Conclusion }
-import ./rules/grid { column_letter }
+import ./rules/grid { Layer, column_letter }
 import ./rules/outcome { Loss }
 import ./rules/threats { Paths, Threat }
 
@@ -105,10 +105,10 @@ pub fn explain(loss: Loss) -> Text {
 
 pub fn strike(threat: Threat) -> Text { "the {threat.title} in {threat.strikes}" }
 
-table layers_taken(threat: Threat) -> Str {
-  :plow     => "the ruin layer"
-  :gas_main => "the ruin and villa layers"
-  :bypass   => "all three layers"
+pub fn name_layers(layers: [Layer]) -> Text {
+  if layers.size == Layer.all.size { return "all three layers" }
+  names = layers.map(layer => layer.name).join(" and ")
+  if layers.size == 1 { "the {names} layer" } else { "the {names} layers" }
 }
 
 pub fn announcement(threat: Threat, paths: Paths) -> Text {
@@ -120,5 +120,6 @@ pub fn announcement(threat: Threat, paths: Paths) -> Text {
     :bypass => "rows {first.row + 1} and {last.row + 1}"
   }
 
-  "The {threat.title} will destroy {layers_taken(threat)} in {route}, as the {threat.strikes} season ends."
+  layers = name_layers(Layer.all[..=Int(threat.deepest)])
+  "The {threat.title} will destroy {layers} in {route}, as the {threat.strikes} season ends."
 }

@@ -1,8 +1,10 @@
 // The surveys that can be made around the chosen square, and what they say about a layer.
 import icons { Drawing }
 import ./move_button { MoveButton }
+import ./rules/excavation { reopening_year }
 import ./rules/grid { Spot, Square }
 import ./rules/surveys { Instrument, Signal, Survey }
+import ./rules/threats { Threat }
 import ./state
 
 table purpose(instrument: Instrument) -> Str {
@@ -67,5 +69,14 @@ pub view Legend() {
         <span class="signal-{signal.name} looked-for">{title_of(signal)}</span>
       }
     </p>
+    if state.shown.has_threats {
+      <p class="threat-marks">
+        "Threats:"
+        <span class="mark-path">"threatened"</span>
+        <span class="mark-fence">"protected, no digging before {reopening_year}"</span>
+        "Scars:"
+        for threat in Threat.all { <span class="mark-{threat.name}">{threat.title}</span> }
+      </p>
+    }
   </div>
 }
