@@ -185,6 +185,7 @@ dialog.news h2 { color: var(--clay); font-size: 3.6rem; line-height: 1; }
 @media (max-width: 900px) {
   .game { padding-inline: 10px; }
   .leaf { flex: none; }
+  .field { border-top: 6px solid #44602f; }
 
   /* The accounts stay in view while the notebook is scrolled. */
   html { scroll-padding-block: 48px 8px; }

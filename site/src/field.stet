@@ -27,11 +27,11 @@ pub view Field() {
   var hovered: Square? = none
 
   task paint_wheat {
-    restart on state.field
+    restart on state.field, state.is_narrow
 
     await next_draw()
     pen = fresh_pen(document.element("canvas#wheat")) else return
-    wheat.paint(pen, state.game.ground.site, state.field)
+    wheat.paint(pen, state.game.ground.site, state.field, state.is_narrow)
   }
 
   task paint_works {

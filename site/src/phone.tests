@@ -120,3 +120,18 @@ test "a double tap protects a square, and does nothing else" {
   tab.double_click("Protect")
   expect accounts(tab) == ["£62", "10", "4"] and tab.count(css(".message")) == 0
 }
+
+test "the column letters are clear of the hedge" {
+  set_time_limit(240s)
+  tab = open_game()
+  tab.resize(390, 800)
+
+  // The letters' ink begins 5 pixels down. Wheat is redder than it's green, and a hedge isn't.
+  expect ink_height(tab, 31, 0, 12, 5) == 0
+  for column in 0..9 {
+    for right in [-5.0, 0.0, 5.0] {
+      color = tab.color_at(css("#wheat"), 37.0 * F64(column + 1) + right, 4.5)
+      expect color.r > color.g
+    }
+  }
+}

@@ -14,13 +14,15 @@ const shades: List<Text> = [
   "#edd997", "#f6e9bb", "#fdf6dc",
 ]
 
-pub fn paint(pen: Pen, site: Site, seed: Int) {
+// On a phone the column letters fill the top margin, so the hedge stands back to clear them, and
+// style.css carries it on above the picture.
+pub fn paint(pen: Pen, site: Site, seed: Int, is_narrow: Bool) {
   var rng = random.new(seed)
   fill_area(pen, box(0.0, 0.0, F64(plan.width), lane_top), "#b8963c")
   paint_stalks(pen, site, edit rng)
   paint_poppies(pen, edit rng)
   paint_lane(pen, edit rng)
-  paint_hedge(pen, edit rng)
+  paint_hedge(pen, if is_narrow { -15.0 } else { 0.0 }, edit rng)
   paint_pegs(pen)
 }
 
@@ -107,12 +109,12 @@ fn paint_lane(pen: Pen, edit rng: Rng) {
   }
 }
 
-fn paint_hedge(pen: Pen, edit rng: Rng) {
+fn paint_hedge(pen: Pen, top: F64, edit rng: Rng) {
   for (color, size) in [("#3a2c1e33", 17.0), ("#44602f", 13.0), ("#5d7a3a", 8.0)] {
     for step in 0..72 {
       disc(
         pen,
-        at(F64(step) * 14.0 + rng.float() * 8.0, rng.float() * 5.0),
+        at(F64(step) * 14.0 + rng.float() * 8.0, top + rng.float() * 5.0),
         size + rng.float() * 5.0,
         color,
       )
