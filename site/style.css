@@ -108,7 +108,7 @@ dialog.news h2 { color: var(--clay); font-size: 3.6rem; line-height: 1; }
 .stratum.gone { background: none; border-image: repeating-linear-gradient(135deg, var(--earth) 0 1.5px, transparent 1.5px 6px) 14; }
 .dig-panel { outline: none; font-size: 0.9rem; }
 .dig-panel > :is(.stratum, p) { margin-top: 6px; }
-.dig-panel .stratum > .move { margin-top: 2px; }
+.dig-panel .protection { margin-top: 2px; }
 .dig-panel .stratum { gap: 2px; border-radius: 6px; }
 .layer-ruin { --earth: #a5825a; }
 .layer-villa { --earth: #a9603f; }
@@ -139,7 +139,7 @@ dialog.news h2 { color: var(--clay); font-size: 3.6rem; line-height: 1; }
 .mark-gas_main::before { background: linear-gradient(90deg, #a9b0b0 5px, #f2c200 5px 11px, #a9b0b0 11px); }
 .mark-bypass::before { background: linear-gradient(#fff 0 0) center / 8px 2px no-repeat #45484e; }
 
-.techniques, .surveys { display: grid; gap: 4px; }
+.techniques, .surveys, .protection { display: grid; gap: 4px; }
 .surveys > div { display: grid; }
 .surveys:has(> :nth-child(2)) { grid-template-columns: 1fr 1fr; }
 .surveys:has(> :nth-child(2)) .move { grid-template-columns: auto 1fr; align-content: start; }

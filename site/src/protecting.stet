@@ -26,11 +26,13 @@ pub view ProtectButton(square: Square) {
   live is_in_path = state.game.coming_path().has(square)
 
   if @is_in_path and not state.game.ground.protected.has(square) {
-    <MoveButton
-      move={:protect(square)}
-      label="Protect"
-      icon={icons.fence}
-      hint="Spared by every threat, but can't be dug before {reopening_year}."
-    />
+    <div class="protection">
+      <MoveButton
+        move={:protect(square)}
+        label="Protect"
+        icon={icons.fence}
+        hint="Spared by every threat, but can't be dug before {reopening_year}."
+      />
+    </div>
   }
 }

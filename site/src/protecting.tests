@@ -100,3 +100,10 @@ test "a question about a strike is asked again if another tab protects a square 
   expect first.has_text(css(".message"), "The game has moved on in another tab")
   expect end_season(first, 1956).contains("The plow will destroy 26 layers.")
 }
+
+test "the button keeps its height in a notebook that has to scroll" {
+  tab = open_game(idle(1926, 1996), has_threats: true)
+  tab.resize(1366, 800)
+  choose(tab, "E3")
+  expect tab.bounding_box("Protect").height == tab.bounding_box("Shovel").height
+}
