@@ -102,8 +102,9 @@ test "the game goes on when the browser can't save it, and says so" {
 
 test "every screen fits a phone" {
   set_time_limit(120s)
-  moves = follow_the_surveys(1).moves
-  tab = open_game(moves[..moves.size - 1])
+  has_threats = each(false, true)
+  moves = follow_the_surveys(1, has_threats: has_threats).moves
+  tab = open_game(moves[..moves.size - 1], has_threats: has_threats)
   tab.resize(360, 740)
   choose(tab, "I1")
   expect tab.is_visible("I1 · Open field")
@@ -118,7 +119,9 @@ test "every screen fits a phone" {
 
 test "clicking at random breaks nothing" {
   set_time_limit(120s)
-  tab = open_game(follow_the_surveys(1).moves[..100])
+  has_threats = each(false, true)
+  moves = follow_the_surveys(1, has_threats: has_threats).moves
+  tab = open_game(moves[..100], has_threats: has_threats)
   choose(tab, "G3")
   tab.run_random_steps(40)
   expect tab.is_visible("Leave Some for Later")

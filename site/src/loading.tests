@@ -1,5 +1,5 @@
 import test_tabs { BrowserTab, css, open_tab, wait }
-import ./helpers { accounts, choose, open_game }
+import ./helpers { accounts, choose, color_in, open_game }
 
 with test_tabs
 
@@ -71,4 +71,46 @@ test "the message also goes when it's dismissed, with a new field, or at another
   }
 
   expect not tab.is_visible(lost_save)
+}
+
+fn announces_the_plow(tab: BrowserTab) -> Bool {
+  for step in ["On to 1936", "End the season"] { tab.click(step) }
+  tab.has_text(css(".news"), "The plow will destroy the ruin layer")
+}
+
+test "a first dig has threats, and so does one that replaces a damaged save" {
+  set_time_limit(120s)
+  tab = open_tab("/")
+  tab.set_frame_rate(4)
+  if each(false, true) { tab.store(:unsent, "diary", damaged.text) }
+  tab.reload()
+  expect announces_the_plow(tab)
+}
+
+test "a game that was saved before there were threats has none, and the next dig has them" {
+  set_time_limit(180s)
+  tab = open_game()
+  earlier = `{"field":1,"moves":["end_season"]}`
+  is_carried_over = each(false, true)
+  tab.store(:local, "diary", earlier, is_heard: false)
+  tab.store(:unsent, "diary", if is_carried_over { none } else { some(earlier) }, is_heard: false)
+  tab.reload()
+  choose(tab, "E2")
+  for year in [1946, 1956] {
+    expect not tab.is_visible("Protect") and color_in(tab, "#works", 800.0, 150.0).a == 0
+    tab.click("On to {year}")
+    expect tab.is_visible("You have 10 weeks left. Money carries over, but weeks don't.")
+    tab.click("End the season")
+    expect tab.count(css(".threat, .threat-marks")) == 0
+    tab.click("Begin the season")
+  }
+
+  tab.reload()
+  choose(tab, "E2")
+  tab.click("Shovel")
+  expect tab.texts(css(".found li")) == ["Fallen wall painting"] and accounts(tab)[0] == "£70"
+
+  for step in ["New field", "Abandon it"] { tab.click(step) }
+  tab.reload()
+  expect announces_the_plow(tab)
 }

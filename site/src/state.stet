@@ -21,7 +21,7 @@ pub table Leaf | title: Str {
 pub data LabResult { evidence: List<Clue>, jar: Spot?, save: Diary }
 
 // A crash can undo a minute of saves in any other area, which would put dug layers back.
-live saved = storage.slot("diary", Diary { field: 1 }, area: :unsent)
+live saved = storage.slot("diary", Diary { field: 1, has_threats: true }, area: :unsent)
 
 // Earlier versions kept the game here. It's only read, to carry such a game over.
 live saved_earlier = storage.slot("diary", Diary { field: 1 }, area: :local)
@@ -55,7 +55,7 @@ task choose_first_field {
 
   // A damaged save had taken over from the earlier one, so going back to that would undo digs.
   carried_over = if @saved.is_unreadable { none } else { @saved_earlier.found }
-  @saved.set(carried_over else Diary { field: 1 + Random.below(field_count) })
+  @saved.set(carried_over else Diary { field: 1 + Random.below(field_count), has_threats: true })
 }
 
 // A move counts whichever tab made it, and so does a game that comes back after a crash.

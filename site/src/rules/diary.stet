@@ -46,7 +46,7 @@ pub fn Diary.add(edit self, move: Move, seen: Diary) {
   @moves.push(move)
 }
 
-// Starts afresh on one of the other fields, which `choice` picks.
+// Starts afresh on one of the other fields, which `choice` picks. Every new dig has threats.
 pub fn Diary.start_over(edit self, choice: Int, seen: Diary) {
   require 0 <= choice < field_count - 1
 
@@ -56,10 +56,12 @@ pub fn Diary.start_over(edit self, choice: Int, seen: Diary) {
 
   // On the same field, starting over would put the dug layers back.
   claim if succeeds { @field != old @field and @moves.is_empty() }
+  claim if succeeds { @has_threats }
 
   if self != seen { fail Refusal.out_of_date }
   @field = (@field + choice) % field_count + 1
   @moves.clear()
+  @has_threats = true
 }
 
 spec fn played(start: Game, moves: [Move]) -> Game? {
