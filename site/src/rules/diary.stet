@@ -11,18 +11,19 @@ import ./threats { Paths }
 pub data Diary { field: FieldNumber, moves: List<Move> = [], has_threats: Bool = false }
 pub Diary is Json
 
-fn Diary.opening(self) -> Game {
-  Game(site.bury(@field), paths: if @has_threats { Paths { field: @field } } else { none })
+fn opening(field: FieldNumber, has_threats: Bool) -> Game {
+  Game(site.bury(field), paths: if has_threats { Paths { field } } else { none })
 }
 
 // A move that's refused can only come from a save that was edited, and is skipped.
 pub fn Diary.replay(self) -> Game {
   // It plays every move, once and in order, and no other.
-  claim identical(some(result), played(@opening(), @moves))
+  claim opening(@field, @has_threats) returns _
+  claim identical(some(result), played(opening(@field, @has_threats), @moves))
   claim identical(result.ground.site, site.bury(@field))
   claim if @has_threats { result.paths == Paths { field: @field } } else { result.paths is none }
 
-  var game = @opening()
+  var game = opening(@field, @has_threats)
   spec start = game
   for at, move in @moves {
     invariant identical(some(game), played(start, @moves[..at]))
@@ -83,7 +84,7 @@ pub proof fn later_saves_undo_nothing(earlier: Diary, later: Diary) {
   require later.moves.starts_with(earlier.moves)
   claim if earlier.replay() returns was and later.replay() returns now { undoes_nothing(was, now) }
 
-  later_moves_undo_nothing(later.opening(), later.moves, earlier.moves.size)
+  later_moves_undo_nothing(opening(later.field, later.has_threats), later.moves, earlier.moves.size)
 }
 
 spec fn undoes_nothing(earlier: Game, later: Game) -> Bool {

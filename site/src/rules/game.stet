@@ -281,6 +281,16 @@ pub fn Game.striking(self) -> Threat? {
 
 // The squares that the coming threat will cross, if there is one.
 pub fn Game.coming_path(self) -> List<Square> {
+  // Nothing is threatened outside the path that's shown, and no path is shown before it's
+  // announced.
+  claim every spot: Spot {
+    if @is_threatened(spot) { result.has(spot.square) }
+  }
+
+  claim every square in result {
+    @coming() is some(threat) and @paths is some(paths) and paths.crosses(threat, square)
+  }
+
   (some(paths), some(threat)) = (@paths, @coming()) else return []
   paths.squares(threat)
 }
@@ -294,6 +304,8 @@ pub fn Game.is_threatened(self, spot: Spot) -> Bool {
 }
 
 pub fn Game.threatened_layers(self, square: Square) -> List<Layer> {
+  claim every layer: Layer { result.has(layer) == @is_threatened(Spot { square, layer }) }
+
   Layer.all.filter(layer => @is_threatened(Spot { square, layer }))
 }
 

@@ -35,7 +35,11 @@ pub fn block(left: Int, top: Int, width: Int, height: Int) -> List<Square> {
   squares
 }
 
-pub fn all_squares() -> List<Square> { block(0, 0, columns, rows) }
+pub fn all_squares() -> List<Square> {
+  claim every square: Square { result.has(square) }
+
+  block(0, 0, columns, rows)
+}
 
 pub fn all_spots() -> List<Spot> {
   claim every spot: Spot { result.has(spot) }

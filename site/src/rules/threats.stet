@@ -39,10 +39,20 @@ pub fn Paths.crosses(self, threat: Threat, square: Square) -> Bool {
 }
 
 pub fn Paths.reaches(self, threat: Threat, spot: Spot) -> Bool {
+  spec is_shallow_enough = match threat {
+    :plow => spot.layer == :ruin
+    :gas_main => spot.layer != :farm
+    :bypass => true
+  }
+
+  claim result == (@crosses(threat, spot.square) and is_shallow_enough)
+
   @crosses(threat, spot.square) and Int(spot.layer) <= Int(threat.deepest)
 }
 
 // A rectangle, from its top left to its bottom right.
 pub fn Paths.squares(self, threat: Threat) -> List<Square> {
+  claim every square: Square { result.has(square) == @crosses(threat, square) }
+
   grid.all_squares().filter(square => @crosses(threat, square))
 }

@@ -1,6 +1,6 @@
 // On field 1 the plow takes rows 2 to 4, the gas main columns C and D, and the bypass rows 2 and 3.
 import ./excavation { Reading, Technique }
-import ./game { Game }
+import ./game { Game, Move }
 import ./helpers { spot_at, square_named, threatened_game, wait_until }
 import ./refusal { Refusal }
 import ./surveys { Survey }
@@ -120,4 +120,23 @@ test "a game with no threats loses nothing, and has nothing to protect" {
   }
 
   expect game.ground.destroyed.is_empty()
+}
+
+test "a strike destroys as many layers as were threatened, whatever was dug or protected first" (
+  field: FieldNumber,
+  choices: List<(Square, Bool)>,
+) {
+  var game = threatened_game(field)
+  while not game.is_over {
+    for (square, is_dug) in choices {
+      layer = game.ground.top_layer(square) else continue
+      move: Move = if is_dug { :dig(Spot { square, layer }, :shovel) } else { :protect(square) }
+      if game.refusal(move) is none { game.play(move) }
+    }
+
+    due = if game.striking() is none { 0 } else { game.threatened_spots().size }
+    before = game.ground.destroyed.size
+    game.play(:end_season)
+    expect game.ground.destroyed.size == before + due
+  }
 }
