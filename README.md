@@ -2,7 +2,7 @@
 
 A game about a century of digging at one Roman villa, drawn on a 2D canvas. Digging wins grants today, and destroys what later methods could have read.
 
-You have ten seasons, from 1926 to 2016. Choose a square with the pointer or the arrow keys, and survey around it or dig its top layer. A shovel is cheap and finds only large things. A trowel finds small ones too, and can keep a jar of earth for pollen, radiocarbon, seeds, soil and DNA, as each method arrives. Publish conclusions to pay for more. In 2026 the villa is drawn from your records: in color where a laboratory found something in the floor, in sepia where you troweled it, and blank where you shoveled it. The game is saved in your browser, and outlasts a crash.
+You have ten seasons, from 1926 to 2016. Choose a square with the pointer or the arrow keys, and survey around it or dig its top layer. A shovel is cheap and finds only large things. A trowel finds small ones too, and can keep a jar of earth for pollen, radiocarbon, seeds, soil and DNA, as each method arrives. Publish conclusions to pay for more. A plow, a gas main and a bypass are coming, so dig what lies in their paths, protect it or lose it. In 2026 the villa is drawn from your records: in color where a laboratory found something in the floor, in sepia where you troweled it, and blank where you shoveled it or a threat took it unrecorded. The game is saved in your browser, and outlasts a crash.
 
 It's written in Stet, whose pages are experimental. It has been tried only in Chromium. Running it needs Node 22.15 or later, and the page's tests need Chromium. The crash test needs Python 3.10 or later too.
 
@@ -31,19 +31,22 @@ Three threats come to each dig. N is the field's number, and column A is column 
 
 These are proved of the game in site/src/rules, for any moves in any order.
 
-- **A dug layer never returns.** It can't be dug again, and the record of how it was dug never changes. A layer can be dug exactly when it's on top, the money and weeks are there, and a sample would have a shelf. It's recorded with the chosen technique and the season's year, and no other move takes a layer out.
+- **A dug layer never returns.** It can't be dug again, and the record of how it was dug never changes. A layer can be dug exactly when it's on top, the money and weeks are there, a sample would have a shelf, and the square isn't protected or it's 2006 or later. It's recorded with the chosen technique and the season's year, and no other move digs a layer.
+- **A threat takes nothing but undug, unprotected layers in the path that was announced.** It takes all of those, down to its depth, as its season ends, and nothing else destroys a layer. The paths and depths are those in the table above, and a path is given out only from its announcement until its strike. A destroyed layer never returns, can't be dug, gives no find or jar, and shows in no survey.
+- **A protected square loses nothing before 2006,** to a threat or to a dig. It stays protected. A square can be protected exactly when an announced threat would take a layer from it, and the money is there.
+- **A game without threats** never has a layer destroyed or a square protected, and no move gives it threats or takes them away. That an earlier version's save is read as such a game is only tested.
 - **Only a stored sample can be reexamined.** A jar can be read exactly when the method has arrived by the season's year, hasn't read that jar yet, and can be paid for. DNA also needs a jar from 2006 or later. The list of waiting tests has just those readings, whether or not they can be paid for.
 - **Every find was earned.** It was really buried where it's recorded. A small find never comes from a shovel, and a trace only comes from reading a jar. A dig or a reading misses nothing that it's able to see.
 - **Grants reward new conclusions, once each.** A conclusion can be published exactly when it's new and all of its evidence has been found. It then goes in the journal, and pays exactly its grant. The only other income is the top-up described below.
 - **The site is fixed.** No move changes what's buried. A survey waits for its instrument's year, and what it says of a layer agrees with what was buried there.
-- **Loading undoes nothing.** A save is the field's number and the moves, and loading plays all of them in order, from an undug field in 1926. A save that has grown still has the same site, and every dug layer, reading, find and paper that it had.
+- **Loading undoes nothing.** A save is the field's number, whether it has threats, and the moves, and loading plays all of them in order, from an undug field in 1926. A save that has grown still has the same site, and every dug or destroyed layer, protected square, reading, find and paper that it had.
 - **A choice counts only in the game where it was made.** A move is added to a save exactly when the rules accept it and the save is still the one that the player saw. Starting over needs that same save too. That the page passes on what it showed is only tested.
 - A move costs exactly its price and its weeks, and one that's refused changes nothing. Funds and weeks never go below zero, and there are never more jars than shelves.
 - Only ending a season moves time on, by ten years, and that's always allowed until the century ends. It ends with the 2016 season, and after that every move is refused.
 - A season's weeks count as usable exactly when one is left, and either the funds would buy a week's shoveling or a paper is ready. If weeks are left and don't count, the only move that remains is to end the season. That the page asks before they're thrown away is only tested.
-- Starting over gives a different field's number, with no moves.
-- A conclusion counts as lost exactly when every layer that held one of its clues was dug in a way that neither saw it nor kept it. The dig that's blamed is one of those, from the latest season, and no later move can find that clue.
-- A square counts as blank in the reconstruction exactly when its villa layer was shoveled. The rest of a room counts as drawn once any of its floor has been troweled, and as in color once a trace from that floor has been found too.
+- Starting over gives a different field's number, with threats and no moves.
+- A conclusion counts as lost exactly when every layer that held one of its clues was destroyed, or dug in a way that neither saw it nor kept it. The dig or strike that's blamed is one of those, from the latest season, and a strike counts as later than its own season's digs. No later move can find that clue.
+- A square counts as blank in the reconstruction exactly when its villa layer was shoveled, or was destroyed in a room that has had none of its floor troweled. The rest of a room counts as drawn once any of its floor has been troweled, and as in color once a trace from that floor has been found too.
 
 The compiler also checks that the page writes its save only to make a move or to begin a field. It's proved that the page starts over only after the player has said yes to a question, and what that question says is only tested.
 
@@ -51,7 +54,7 @@ The compiler also checks that the page writes its save only to make a move or to
 
 - They're about calls that return, and don't rule out a panic. That a field has space for all its rooms is checked each time one is laid out.
 - They stop at the rules' values. They say nothing of the views, the canvas, JSON or the browser's storage, so a move that the browser fails to keep is still undone.
-- They take the tables as they stand: prices, years, shelves, clues, evidence and grants. They share some helpers with the code too: which room a square is in, and what a survey covers, detects and adds to earlier ones.
+- They take the tables as they stand: prices (a protection's too), years (the threats' too), shelves, clues, evidence and grants. They share some helpers with the code too: which room a square is in, and what a survey covers, detects and adds to earlier ones.
 - They're about one version of the game, so only tests say that an old save means what it did.
 
 ## What's only tested
@@ -59,13 +62,16 @@ The compiler also checks that the page writes its save only to make a move or to
 - That the page makes the move that you chose, and that its figures, lists and pictures match the game. The pictures are checked at chosen pixels, and otherwise by eye.
 - That a reload or a second tab gets the same site and the same dug layers, and that a button or a question in a tab that's behind does nothing, and says why.
 - That a game outlasts a killed browser, which test/crash.py tries for real, and that a game saved by an earlier version is carried over.
+- That the news announces each threat, that ending a season asks before a strike, and the numbers of layers that they give.
+- That a strike names no room, on the field or in the reconstruction, and draws no remains.
+- That a first dig has threats, and that a game saved before there were any plays out as it did. Twelve careless games were recorded from the last version without them, season by season.
 - That the player is told when a save can't be read, and at no other time.
 - That no message hides a square or a button, at 1366 × 800 and 390 × 800.
-- That at 390 × 800 the lettering is large enough, and the field and the dig buttons are in view together.
+- That at 390 × 800 the lettering is large enough and clear of the hedge, and the field, the dig buttons and "Protect" are in view together.
 - That looking back from the report offers no move, leaves the save alone, and shows nothing that wasn't found or surveyed.
 - That three saves, kept as text in site/src/rules/saves, still play out as they did, and that no field's layout, and no clue's kind, evidence or grant, has changed. Those answers were recorded from the game, so they show a change and not a mistake.
 - That each of the 999 fields has every room and clue, with no rooms overlapping.
-- Each season's prices and shelves, each method's and instrument's year, the shared helpers above, the reason that a refusal gives, and the report's totals.
+- Each season's prices and shelves, each method's, instrument's and threat's years, the shared helpers above, the reason that a refusal gives, and the report's totals.
 - The balance, by scripted players on fields 1 to 5. These are their scores, out of 40 conclusions. Only the last answers a threat, by digging first and by protecting.
 
 | Player | With threats, on each field | Without |
@@ -80,6 +86,7 @@ The compiler also checks that the page writes its save only to make a move or to
 - So that nobody is stuck for a century, a county society tops up each new season's funds to eight weeks' wages. It goes by funds alone, even when a paper is held back, and gives nothing to a dig that has that much.
 - Money carries over between seasons, and weeks don't. More weeks can be bought, at a rising price. Ending a season asks first if its weeks are usable, and always in 2016. The question counts the papers that are ready, and ending the season publishes none of them.
 - Each method can read a jar once, and doesn't use it up. A jar keeps its shelf for good. DNA lasts only in jars filled from 2006 on, so some answers need ground that was left alone.
+- A survey names the rooms that it covers, even where a threat has left nothing of them, and a name that's known stays. If several digs in one season took the last of a clue, any one of them may be blamed.
 - The reconstruction shows the villa in its prime, so it goes by the middle layer. Hurrying through the other two leaves gaps in the written story instead.
 - A save that can't be read gives a new dig, and a message that stays until it's dismissed, a move is made or another field is begun. Its text is kept in storage. A page that's open when the save is damaged keeps its game, and saves it again at the next move.
 - Apart from dialogs, a message takes up room of its own, and covers nothing. A refusal stays until it's dismissed or a move is made. Only the newest laboratory result shows, in the store by the button that asked for it, until the next move or a turn to another leaf.
@@ -89,17 +96,21 @@ The compiler also checks that the page writes its save only to make a move or to
 ## Limits
 
 - Two tabs get no lock. If both move within a few milliseconds, one move is lost, and its layer is undug again.
+- A version from before there were threats doesn't know of them. If a tab that still runs one makes a move in a newer game, it saves that game without its threats. It can't read a save that has a protected square.
 - Editing one's own save isn't prevented. Deleting moves from it undoes them, though a move that breaks a rule is skipped.
 
 ## What the page shows
 
-- On a phone, the field's room names and grid letters are at least 10 pixels high. The chosen square's dig buttons are just under the field, so that both are in view together.
+- On a phone, the field's room names and grid letters are at least 10 pixels high. The column letters are clear of the hedge. The chosen square's dig buttons and "Protect" are just under the field, so that all are in view together.
 - A dash on an undug square says that a survey looked there for that kind of thing. Only a card's ■, ▲ and ● say that something is there.
+- A coming threat's path is outlined in red, with its name and year at one end, and a square is hatched if it stands to lose a layer. "Protect" is offered on the path's unprotected squares. The news gives the warning again in the season of the strike.
+- A protected square has a fence. A square that lost a layer has that threat's scar: furrows, a pipe or a road. Where there's a trench too, whichever went deeper is on top.
+- A game without threats says nothing of them, in its legend, its guide or its report.
 - Papers groups its open questions under the report's chapters, and leaves out a chapter that has none.
 - From the report, you can look back at the dug field, each square's record and the finds. That offers no move, changes nothing, and shows only what you found or surveyed.
 
 ## The code
 
-In site/src, rules/ has the game, with no vars or views, and art/ has the painting. state.stet holds the saved game, and the other files are the views. A change to the prices or to how a site is laid out changes how old saves replay, so it needs a new storage key, and must stop carrying over earlier versions' saves. rules/saves.tests and the price list in rules/game.tests are there to catch one.
+In site/src, rules/ has the game, with no vars or views, and art/ has the painting. state.stet holds the saved game, and the other files are the views. A change to the prices, the threats or how a site is laid out changes how old saves replay, so it needs a new storage key, and must stop carrying over earlier versions' saves. rules/saves.tests, rules/threats.tests, story.tests and the price list in rules/game.tests are there to catch one.
 
 The page uses Stet's look, dialogs, tabs, icons, data table and zoomable picture. It leaves out widgets/toasts, since they float over the squares and buttons, and stack up. It leaves out widgets/shortcuts, since its only keys are the arrows on the field, and a dig that can't be undone shouldn't be one keystroke away. It leaves out widgets/tooltips, since prices and reasons are written on the buttons, where a phone shows them too.

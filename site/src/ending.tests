@@ -37,7 +37,8 @@ test "shoveling everything gets the verdict that it deserves" {
 }
 
 test "a perfect century tells the whole story" {
-  tab = open_game(dig_with_foresight(1).moves)
+  has_threats = each(false, true)
+  tab = open_game(dig_with_foresight(1, has_threats: has_threats).moves, has_threats: has_threats)
   expect summary(tab) == ["You can almost hear them.", "40", "0", "0"]
 }
 
