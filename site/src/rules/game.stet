@@ -387,8 +387,12 @@ pub fn Game.possible_readings(self) -> List<Reading> {
     result.has(reading) == @ground.allows_reading(reading, @season.year)
   }
 
-  readings_of(@ground.samples())
-    .filter(reading => @ground.reading_refusal(reading, @season.year) is none)
+  candidates = readings_of(@ground.samples())
+  prove every reading: Reading {
+    if @ground.cuts.get(reading.spot)?.technique == :sample { candidates.has(reading) }
+  }
+
+  candidates.filter(reading => @ground.reading_refusal(reading, @season.year) is none)
 }
 
 fn readings_of(jars: [Spot]) -> List<Reading> {
