@@ -27,6 +27,15 @@ Three threats come to each dig. N is the field's number, and column A is column 
 - A square can be protected when an announced threat would take a layer from it. A game's first costs 3 weeks' wages, its second 6, and so on, and none takes any weeks. It's then spared by every threat, but can't be dug before 2006. There's no undo or refund.
 - A game that was saved before there were threats has none. Every dig that's begun now has them.
 
+## Choosing a field
+
+"Choose a field" opens a box for a field's number, so that friends can dig the same villa. "New field" and "Dig another" pick at random.
+
+- A number is from 1 to 999, in the digits 0 to 9 alone. Spaces around it and leading zeros are ignored. A refused entry gets its reason in the box, which stays open, and nothing else changes.
+- An accepted entry closes the box, and leads to the same question as "New field", which names the field. No dig or finished villa is given up unless the player says yes, to the game that they saw.
+- The dig then begins in 1926, with the same villa and the same threats as when that field comes up by chance.
+- The field that you're on is refused once a layer there has been dug or destroyed, or a square protected, since beginning it again would undo that. Until then it's accepted like any other.
+
 ## The rules, and what's proved
 
 These are proved of the game in site/src/rules, for any moves in any order.
@@ -81,6 +90,8 @@ The compiler also checks that the page writes its save only to make a move or to
 | Waits until 1996, and then follows them | 3, 4, 5, 7, 9 | at most 15 |
 | Has perfect foresight | 40, 40, 40, 40, 40 | 40 |
 
+Foresight has to reach 40 only on those five fields.
+
 ## Choices that the brief left open
 
 - So that nobody is stuck for a century, a county society tops up each new season's funds to eight weeks' wages. It goes by funds alone, even when a paper is held back, and gives nothing to a dig that has that much.
@@ -106,6 +117,8 @@ The compiler also checks that the page writes its save only to make a move or to
 - A coming threat's path is outlined in red, with its name and year at one end, and a square is hatched if it stands to lose a layer. "Protect" is offered on the path's unprotected squares. The news gives the warning again in the season of the strike.
 - A protected square has a fence. A square that lost a layer has that threat's scar: furrows, a pipe or a road. Where there's a trench too, whichever went deeper is on top.
 - A game without threats says nothing of them, in its legend, its guide or its report.
+- Where the report would say "The story went on the spoil heap.", and it blames a threat for more than half of the lost conclusions, it says "The machines got there first."
+- In a game with threats, the picture's key calls its wheat "in wheat, where no floor was dug", since a threat may have been through it.
 - Papers groups its open questions under the report's chapters, and leaves out a chapter that has none.
 - From the report, you can look back at the dug field, each square's record and the finds. That offers no move, changes nothing, and shows only what you found or surveyed.
 
