@@ -15,7 +15,8 @@ table meaning(detail: Detail, has_threats: Bool) -> Str {
   :sketched | _     => "in sepia, known from the trowel alone"
   :blank    | false => "blank, where the floor was shoveled"
   :blank    | true  => "blank, where the floor was shoveled, or destroyed with none of its room's floor troweled"
-  :buried   | _     => "still under the wheat"
+  :buried   | false => "still under the wheat"
+  :buried   | true  => "in wheat, where no floor was dug"
 }
 
 action save_picture() {

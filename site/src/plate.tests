@@ -94,7 +94,7 @@ test "a floor that a threat took is blank, and is named only if its room was rec
   wait(3s)
   expect floor_color(tab, 4, 1) == bare_paper and has_note(tab, 4, 1) == is_surveyed
   expect tab.texts(css(".key li"))[2..]
-    == ["15 squares {blank}", "39 squares still under the wheat"]
+    == ["15 squares {blank}", "39 squares in wheat, where no floor was dug"]
 }
 
 test "one troweled square draws its room, though the bypass took the rest" {
