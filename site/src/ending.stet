@@ -44,7 +44,11 @@ pub view Ending(on.look_back) {
 fn verdict(tally: Tally) -> Str {
   if tally.published >= 35 { return "You can almost hear them." }
   if tally.published >= 24 { return "The house has people in it again." }
-  if tally.lost > max(tally.published, tally.left) { return "The story went on the spoil heap." }
+  if tally.lost > max(tally.published, tally.left) {
+    if 2 * tally.struck > tally.lost { return "The machines got there first." }
+    return "The story went on the spoil heap."
+  }
+
   if tally.published >= 12 { return "A few rooms have come to light." }
   "The wheat keeps its secret."
 }

@@ -1,6 +1,7 @@
 import test_tabs { BrowserTab, css, open_tab }
-import ./helpers { accounts, choose, go_on_to, open_game }
+import ./helpers { accounts, choose, go_on_to, idle, open_game }
 import ./rules/game { Move }
+import ./rules/helpers as rules { spot_at }
 import ./rules/players { clear_the_site, dig_with_foresight }
 
 with test_tabs
@@ -34,6 +35,42 @@ test "a century is played to its report, which says where and when each answer w
 test "shoveling everything gets the verdict that it deserves" {
   tab = open_game(clear_the_site(1, [:shovel]).moves)
   expect summary(tab) == ["The story went on the spoil heap.", "13", "0", "27"]
+}
+
+test "a field that's left to its threats isn't said to have gone on the spoil heap" {
+  tab = open_game(idle(1926, 2026), has_threats: true)
+  expect summary(tab) == ["The machines got there first.", "0", "15", "25"]
+}
+
+fn shovel_twice(labels: [Text]) -> List<Move> {
+  labels.flat_map(label => [
+    Move.dig(spot_at(label, :ruin), :shovel),
+    Move.dig(spot_at(label, :villa), :shovel),
+  ])
+}
+
+test "the spoil heap keeps the blame when the threats took just half of what was lost" {
+  moves = shovel_twice(["A2", "B1", "D3", "E2", "G6"])
+    + idle(1926, 1936)
+    + shovel_twice(["A4", "F2", "F3", "G2"])
+    + idle(1936, 2026)
+  tab = open_game(moves, has_threats: true)
+  expect summary(tab) == ["The story went on the spoil heap.", "0", "18", "22"]
+  expect tab.count(css(".lost small"), showing: "was destroyed by") == 11
+}
+
+test "the machines take over from the spoil heap above half, and from no other verdict" {
+  (published, lost, struck, expected) = each(
+    (0, 22, 12, "The machines got there first."),
+    (0, 23, 12, "The machines got there first."),
+    (0, 23, 11, "The story went on the spoil heap."),
+    (12, 15, 8, "The machines got there first."),
+    (12, 14, 14, "A few rooms have come to light."),
+    (0, 20, 20, "The wheat keeps its secret."),
+    (24, 16, 16, "The house has people in it again."),
+    (35, 5, 5, "You can almost hear them."),
+  )
+  expect verdict(Tally { published, left: 40 - published - lost, lost, struck }) == expected
 }
 
 test "a perfect century tells the whole story" {

@@ -187,8 +187,9 @@ fn has_been_read(ground: Excavation, plot: Plot) -> Bool {
   )
 }
 
-// `left` counts the conclusions that someone could still reach.
-pub data Tally { published: Int, left: Int, lost: Int }
+// `left` counts the conclusions that someone could still reach, and `struck` the lost ones that are
+// blamed on a threat.
+pub data Tally { published: Int, left: Int, lost: Int, struck: Int = 0 }
 
 pub fn tally(game: Game) -> Tally {
   fates = Conclusion.all.map(conclusion => fate(game, conclusion))
@@ -196,5 +197,6 @@ pub fn tally(game: Game) -> Tally {
     published: fates.count(one => one is :published),
     left: fates.count(one => one is :unpublished | :waiting),
     lost: fates.count(one => one is :lost(_)),
+    struck: fates.count(one => one is :lost(Loss { cause: :struck(_), .. })),
   }
 }

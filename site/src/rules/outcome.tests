@@ -63,7 +63,7 @@ test "every room has a trace in its floor, so every room can be painted" (room: 
 test "a field that's left to its threats loses 25 conclusions, and the floors in their paths" {
   var game = threatened_game()
   wait_until(edit game, 2026)
-  expect tally(game) == Tally { published: 0, left: 15, lost: 25 }
+  expect tally(game) == Tally { published: 0, left: 15, lost: 25, struck: 25 }
   expect fate(game, :mosaic)
     == :lost(Loss { clue: :mosaic, spot: spot_at("E2", :villa), cause: :struck(:bypass) })
   expect grid.all_squares().count(square => detail(game.ground, square) == :blank) == 15
