@@ -47,7 +47,29 @@ pub fn Diary.add(edit self, move: Move, seen: Diary) {
   @moves.push(move)
 }
 
-// Starts afresh on one of the other fields, which `choice` picks. Every new dig has threats.
+// Whether beginning that field would put back this game's layers, or take down its fences.
+pub fn Diary.would_undo(self, field: FieldNumber) -> Bool {
+  if field != @field { return false }
+  ground = @replay().ground
+  not (ground.cuts.is_empty() and ground.destroyed.is_empty() and ground.protected.is_empty())
+}
+
+// Starts afresh on a field, however it was picked. Every new dig has threats.
+pub fn Diary.start_at(edit self, field: FieldNumber, seen: Diary) {
+  spec was = (old self).replay().ground
+  spec is_untouched = was.cuts.is_empty() and was.destroyed.is_empty() and was.protected.is_empty()
+
+  // It never throws away a dig that the player hasn't seen.
+  claim succeeds == (old self == seen and (field != old @field or is_untouched))
+  claim if fails { identical(self, old self) }
+  claim if succeeds { @field == field and @has_threats and @moves.is_empty() }
+
+  if self != seen { fail Refusal.out_of_date }
+  if @would_undo(field) { fail Refusal.no_going_back }
+  self = Diary { field, has_threats: true }
+}
+
+// Starts afresh on one of the other fields, which `choice` picks.
 pub fn Diary.start_over(edit self, choice: Int, seen: Diary) {
   require 0 <= choice < field_count - 1
 
@@ -59,10 +81,7 @@ pub fn Diary.start_over(edit self, choice: Int, seen: Diary) {
   claim if succeeds { @field != old @field and @moves.is_empty() }
   claim if succeeds { @has_threats }
 
-  if self != seen { fail Refusal.out_of_date }
-  @field = (@field + choice) % field_count + 1
-  @moves.clear()
-  @has_threats = true
+  @start_at((@field + choice) % field_count + 1, seen)
 }
 
 spec fn played(start: Game, moves: [Move]) -> Game? {

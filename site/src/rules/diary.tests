@@ -1,4 +1,5 @@
 import ./grid { Spot, Square }
+import ./helpers { spot_at, square_named }
 import ./players { follow_the_surveys }
 
 test "a whole century reads back as it was played" {
@@ -38,6 +39,46 @@ test "starting over can lead to any other field" {
   }
 
   expect reached.size == 998 and not reached.has(field)
+}
+
+test "a field that's chosen by number is the game that it would be by chance" {
+  before = Diary { field: 1, moves: [:end_season], has_threats: each(false, true) }
+  var by_chance = copy before, by_number = copy before
+  by_chance.start_over(138, before)
+  by_number.start_at(140, before)
+  expect by_number == Diary { field: 140, has_threats: true } and by_number == by_chance
+}
+
+test "a field isn't begun again once a layer has been dug or destroyed, or a square protected" {
+  histories: List<List<Move>> = [
+    [:dig(spot_at("E2", :ruin), :shovel)],
+    List.filled(3, Move.end_season),
+    [:end_season, :protect(square_named("F2"))],
+  ]
+  before = Diary { field: 1, moves: each(histories), has_threats: true }
+  var diary = copy before
+  expect diary.start_at(1, before) fails Refusal.no_going_back
+  expect diary == before
+  diary.start_at(2, before)
+  expect diary == Diary { field: 2, has_threats: true }
+}
+
+test "a field whose ground is untouched can be begun again" {
+  seasons = each(0, 2)
+  var diary = Diary {
+    field: 1,
+    moves: List.filled(seasons, Move.end_season),
+    has_threats: each(false, true),
+  }
+
+  diary.start_at(1, copy diary)
+  expect diary == Diary { field: 1, has_threats: true }
+}
+
+test "a chosen field doesn't take the place of a game that wasn't seen" {
+  var diary = Diary { field: 1, moves: [:end_season] }
+  expect diary.start_at(140, Diary { field: 1 }) fails Refusal.out_of_date
+  expect diary == Diary { field: 1, moves: [:end_season] }
 }
 
 test "a protected square is saved, and counts only in a save that has threats" {

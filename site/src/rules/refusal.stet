@@ -1,4 +1,4 @@
-// Why a move can't be made. A move that's refused changes nothing.
+// Why a move can't be made, or a field begun. What's refused changes nothing.
 pub table Refusal   | reason: Str {
   already_dug       | "That layer has been dug already."
   destroyed         | "That layer has been destroyed."
@@ -16,5 +16,7 @@ pub table Refusal   | reason: Str {
   no_time           | "There are too few weeks left this season."
   no_money          | "There isn't enough money."
   century_over      | "The century is over."
+  no_such_field     | "Enter a number from 1 to 999, in digits alone."
+  no_going_back     | "You're on that field, and what's been done to it can't be undone. Choose another."
   out_of_date       | "The game has moved on in another tab, so nothing was done."
 }

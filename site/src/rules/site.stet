@@ -1,6 +1,7 @@
 // Lays out the buried villa. A field's number decides all of it, and nothing here is random in
 // any other way.
 import random { Rng }
+import unicode
 import ./clues { Clue, Room }
 import ./grid { Spot, Square }
 
@@ -17,6 +18,16 @@ pub data Plot { room: Room, squares: List<Square> }
 pub data Deposit { clue: Clue, spot: Spot }
 
 pub data Site { plots: List<Plot>, deposits: List<Deposit>, track: List<Square> }
+
+// Reads a field's number as a player types it: digits alone, with any spaces around them.
+pub fn parse_field(entry: Str) -> FieldNumber? {
+  spec digits = unicode.trim(entry).bytes
+  spec number = value_of_digits(digits, 10)
+  claim (result is not none) == ((every c in digits { '0' <= c <= '9' }) and 1 <= number <= 999)
+  claim if result is some(field) { field == number }
+
+  FieldNumber.of(try unicode.trim(entry).parse_digits(10))
+}
 
 pub fn bury(field: FieldNumber) -> Site {
   var rng = random.new(field)
