@@ -48,7 +48,7 @@ canvas { display: block; width: 100%; height: auto; }
 .accounts dt { color: var(--faded); font-size: 0.72rem; font-weight: 400; }
 .accounts dd { color: var(--ink); font: 700 1.45rem/1.1 var(--font-heading); font-variant-numeric: lining-nums; }
 
-.timeline { display: flex; flex: 1 1 440px; color: var(--faded); font-size: 0.68rem; line-height: 1.25; text-align: center; }
+.timeline { display: flex; flex: 1 1 394px; color: var(--faded); font-size: 0.68rem; line-height: 1.25; text-align: center; }
 .timeline li { display: grid; flex: 1 1 0; min-width: 0; margin-inline: 1px; padding-top: 4px; border-top: 4px solid var(--rule); }
 .timeline b { font-size: 0.8rem; }
 .timeline .past { border-color: var(--faded); }
@@ -59,6 +59,8 @@ canvas { display: block; width: 100%; height: auto; }
 dialog { background: var(--sheet); color: var(--ink); }
 .guide { display: grid; gap: 12px; font-size: 0.95rem; }
 .guide > * { margin: 0; outline: none; }
+.number-box { width: 24rem; font-size: 0.95rem; }
+.number-box .message { margin-bottom: 0; }
 .news { display: grid; gap: 18px; text-align: center; }
 .news > * { margin: 0; }
 dialog.news h2 { color: var(--clay); font-size: 3.6rem; line-height: 1; }

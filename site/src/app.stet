@@ -5,7 +5,7 @@ import ./guide { Guide }
 import ./look_back { LookBack }
 import ./messages { Messages }
 import ./move_button { pounds }
-import ./new_field
+import ./new_field { ChooseField }
 import ./seasons { Timeline }
 import ./state
 import ./surveying { Legend }
@@ -17,7 +17,7 @@ import ./notebook { Notebook }
 claim never uses Storage.set except [state.play, state.start_new_field, state.choose_first_field]
 
 // No dig or finished villa is given up for a new field unless the player has said yes.
-claim before state.start_new_field(_) { dialog.confirm returned true }
+claim before state.start_new_field(_, _) { dialog.confirm returned true }
 
 view Page() {
   <div class="game">
@@ -27,6 +27,7 @@ view Page() {
         <div class="byline">
           <span>"Field {state.field}"</span>
           <button class="link" on.click={new_field.start_over()}>"New field"</button>
+          <ChooseField/>
           <Guide/>
         </div>
       </div>

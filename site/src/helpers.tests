@@ -61,3 +61,10 @@ pub fn records(tab: BrowserTab) -> List<Text> { tab.texts(css(".record")) }
 
 // A tab's name may have a count after it.
 pub fn turn_to(tab: BrowserTab, leaf: Str) { tab.click(css("[role=tab]", showing: leaf)) }
+
+// Opens the box for a field's number, and sends an entry.
+pub fn enter_field(tab: BrowserTab, entry: Str) {
+  tab.click("Choose a field")
+  tab.type(css("input"), entry)
+  tab.click("Dig there")
+}

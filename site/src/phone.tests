@@ -1,6 +1,6 @@
 // What can be read and reached on a phone of 390 × 800.
 import test_tabs { BrowserTab, css }
-import ./helpers { accounts, choose, idle, open_game }
+import ./helpers { accounts, choose, enter_field, go_on_to, idle, open_game }
 import ./rules/game { Move }
 import ./rules/grid { Spot, Square }
 
@@ -110,6 +110,30 @@ test "Protect is in view with them, even under a message and with a note about a
   ]
   expect_field_and_buttons_in_view(tab, also: ["Protect"])
   tab.click("Shovel")
+  expect_field_and_buttons_in_view(tab, also: ["Protect"])
+}
+
+test "the box for a field's number fits, even with its longest reason" {
+  set_time_limit(120s)
+  tab = open_game(idle(1926, 1956), has_threats: true)
+  tab.resize(390, 800)
+  enter_field(tab, "1")
+  expect tab.is_visible(css("dialog .message"))
+    and not tab.overflows_horizontally(css("html, dialog"))
+  for box in tab.bounding_boxes(css("dialog, dialog :is(input, .message, button)")) {
+    expect 0.0 <= box.x and box.x + box.width <= 390.0
+    expect 0.0 <= box.y and box.y + box.height <= 800.0
+  }
+}
+
+test "the field, the dig buttons and Protect are in view together on a chosen field" {
+  set_time_limit(120s)
+  tab = open_game(has_threats: true)
+  tab.resize(390, 800)
+  enter_field(tab, "140")
+  tab.click("Abandon it")
+  go_on_to(tab, 1936)
+  choose(tab, "E1")
   expect_field_and_buttons_in_view(tab, also: ["Protect"])
 }
 

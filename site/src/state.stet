@@ -8,7 +8,7 @@ import ./rules/game { Move }
 import ./rules/grid { Spot, Square }
 import ./rules/diary { Diary }
 import ./rules/refusal { Refusal }
-import ./rules/site { field_count }
+import ./rules/site { FieldNumber, field_count }
 
 pub table Leaf | title: Str {
   trench       | "Trench"
@@ -68,9 +68,13 @@ task notice_first_move {
 pub fn dismiss_lost_save() { @is_save_lost = false }
 pub fn dismiss_refusal() { @refused = none }
 
-pub fn start_new_field(seen: Diary) {
+// If no field was chosen, one of the others is picked at random.
+pub fn start_new_field(chosen: FieldNumber?, seen: Diary) {
   choice = Random.below(field_count - 1)
-  @saved.change(diary => diary.start_over(choice, seen)) catch refusal {
+  @saved.change(diary => match chosen {
+    some(number) => diary.start_at(number, seen)
+    none => diary.start_over(choice, seen)
+  }) catch refusal {
     @refused = refusal
     return
   }

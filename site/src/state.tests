@@ -2,7 +2,7 @@
 // up, its buttons are those of a game that has moved on.
 import json
 import test_tabs { BrowserTab, css, open_tab }
-import ./helpers { accounts, choose, open_game }
+import ./helpers { accounts, choose, enter_field, open_game }
 
 with test_tabs
 
@@ -21,6 +21,17 @@ test "a tab that still shows the last report doesn't throw away the dig that ano
   tab.click(each("Dig another", "New field"))
   tab.click("Discard them")
   expect newest_save(tab) == newer
+}
+
+test "a tab that still shows untouched ground doesn't begin again a field that another has dug" {
+  tab = open_game(has_threats: true)
+  spot = Spot { square: Square { column: 4, row: 1 }, layer: :ruin }
+  newer = Diary { field: 1, moves: [:dig(spot, :shovel)], has_threats: true }
+  miss(tab, newer)
+  enter_field(tab, each("1", "140"))
+  tab.click("Abandon it")
+  expect newest_save(tab) == newer
+  expect tab.has_text(css(".message"), "The game has moved on in another tab")
 }
 
 test "a dig that was chosen at one villa isn't made at another" {

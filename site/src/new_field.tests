@@ -1,0 +1,166 @@
+import test_tabs { BrowserTab, css, open_blank_tab, open_tab }
+import ./helpers { accounts, choose, enter_field, go_on_to, idle, open_game, records }
+
+with test_tabs
+
+fn figures(tab: BrowserTab) -> List<Text> {
+  tab.texts(css(".byline span, [aria-current=step] b")) + accounts(tab)[..2]
+}
+
+// Shovels a square's top layer, and returns what that found.
+fn shovel(tab: BrowserTab, label: Str) -> List<Text> {
+  choose(tab, label)
+  tab.click("Shovel")
+  tab.texts(css(".found li"))
+}
+
+fn with_e2_shoveled() -> BrowserTab {
+  tab = open_game(has_threats: true)
+  _ = shovel(tab, "E2")
+  tab
+}
+
+test "a chosen field is named in the question, and begins in 1926 with its own villa and threats" {
+  set_time_limit(120s)
+  tab = with_e2_shoveled()
+  enter_field(tab, "140")
+  expect tab.count(css("dialog")) == 1 and tab.is_visible("Abandon this dig?")
+  expect tab.is_visible("You'll start again in 1926, on field 140.")
+  expect tab.is_focused("Keep working")
+  tab.click("Abandon it")
+  expect figures(tab) == ["Field 140", "1926", "£80", "10"]
+  expect shovel(tab, "E1") == ["Headless goddess"]
+  expect figures(tab) == ["Field 140", "1926", "£75", "9"]
+  tab.reload()
+  choose(tab, "E1")
+  expect tab.texts(css(".found li")) == ["Headless goddess"]
+  expect figures(tab) == ["Field 140", "1926", "£75", "9"]
+  for step in ["On to 1936", "End the season"] { tab.click(step) }
+  expect tab.has_text(css(".news"), "The plow will destroy the ruin layer in rows 1 to 3,")
+}
+
+test "declining, or closing the box, keeps the dig" {
+  set_time_limit(240s)
+  tab = with_e2_shoveled()
+  tab.click("Choose a field")
+  expect tab.is_focused(css("input"))
+  tab.type(css("input"), "140")
+  match each("decline", "enter twice", "cancel", "escape") {
+    "decline" => for step in ["Dig there", "Keep working"] { tab.click(step) }
+    "enter twice" => for _ in 0..2 { tab.press("enter") }
+    "cancel" => tab.click("Cancel")
+    else => tab.press("escape")
+  }
+
+  expect tab.count(css("dialog")) == 0 and tab.is_focused("Choose a field")
+  for _ in 0..2 {
+    choose(tab, "E2")
+    expect figures(tab) == ["Field 1", "1926", "£75", "9"] and records(tab) == ["Shoveled in 1926."]
+    tab.reload()
+  }
+}
+
+test "an entry that's no field's number gets a reason, and can be put right" {
+  set_time_limit(120s)
+  tab = open_game(has_threats: true)
+  save = tab.stored(:unsent, "diary")
+  tab.click("Choose a field")
+  entries: List<Text> = ["", "0", "1000", "-5", "+5", "2.5", "1e2", "12a", "1 2", "9".repeat(40)]
+  for entry in entries {
+    tab.type(css("input"), entry)
+    expect tab.count(css(".message")) == 0
+    tab.press("enter")
+    expect tab.texts(css("dialog .message")) == ["Enter a number from 1 to 999, in digits alone."]
+    expect tab.count(css("dialog")) == 1 and tab.value(css("input")) == entry
+    expect tab.stored(:unsent, "diary") == save
+  }
+
+  tab.type(css("input"), " 007 ")
+  tab.click("Dig there")
+  expect tab.is_visible("You'll start again in 1926, on field 7.")
+  tab.click("Abandon it")
+  expect tab.is_visible("Field 7") and shovel(tab, "E1") == ["Fallen wall painting"]
+}
+
+test "a finished villa is kept unless the player agrees to leave it for the chosen field" {
+  set_time_limit(120s)
+  tab = open_game(idle(1926, 2026), has_threats: true)
+  if each(false, true) { tab.click("See the dug field") }
+  before = tab.screen()
+  enter_field(tab, "999")
+  expect tab.is_visible("Discard this villa?") and tab.is_focused("Keep them")
+  expect tab.has_text(css("dialog"), "gone for good. You'll start again in 1926, on field 999.")
+  tab.click("Keep them")
+  expect tab.screen() == before
+  enter_field(tab, "999")
+  tab.click("Discard them")
+  expect figures(tab) == ["Field 999", "1926", "£80", "10"]
+  expect shovel(tab, "E1") == ["Fallen wall painting"]
+}
+
+// Only ends the seasons, and returns the report's verdict and its totals.
+fn wait_for_the_report(tab: BrowserTab) -> List<Text> {
+  for year in 1936..=2016 by 10 { go_on_to(tab, year) }
+  for step in ["See the villa", "End the season"] { tab.click(step) }
+  tab.texts(css(".ending h2, .ending dd"))
+}
+
+test "a field that's chosen from a game without threats has them" {
+  set_time_limit(120s)
+  tab = open_blank_tab()
+  tab.store(:local, "diary", `{"field":1,"moves":["end_season"]}`)
+  tab.visit("/")
+  tab.set_frame_rate(4)
+  enter_field(tab, "140")
+  tab.click("Abandon it")
+  tab.reload()
+  expect wait_for_the_report(tab) == ["The machines got there first.", "0", "11", "29"]
+}
+
+test "the wheat keeps its secret on a chosen field that the threats mostly miss" {
+  set_time_limit(120s)
+  tab = open_game(has_threats: true)
+  enter_field(tab, "7")
+  tab.click("Abandon it")
+  expect wait_for_the_report(tab) == ["The wheat keeps its secret.", "0", "27", "13"]
+}
+
+test "agreeing to a chosen field doesn't abandon digging that another tab did meanwhile" {
+  set_time_limit(120s)
+  first = open_game(has_threats: true)
+  enter_field(first, "140")
+  second = open_tab("/")
+  _ = shovel(second, "E2")
+  first.click("Abandon it")
+  expect first.is_visible("The game has moved on in another tab, so nothing was done.")
+  for tab in [first, second] { expect figures(tab) == ["Field 1", "1926", "£75", "9"] }
+}
+
+test "choosing the field that you're on doesn't put its layers back" {
+  set_time_limit(120s)
+  is_over = each(false, true)
+  tab = if is_over { open_game(idle(1926, 2026), has_threats: true) } else { with_e2_shoveled() }
+  save = tab.stored(:unsent, "diary")
+  enter_field(tab, "001")
+  expect tab.texts(css("dialog .message"))
+    == ["You're on that field, and what's been done to it can't be undone. Choose another."]
+  expect tab.count(css("dialog")) == 1 and tab.stored(:unsent, "diary") == save
+}
+
+test "the field that you're on can be chosen while its ground is untouched" {
+  set_time_limit(120s)
+  tab = open_game(idle(1926, 1936), has_threats: true)
+  enter_field(tab, "1")
+  tab.click("Abandon it")
+  expect figures(tab) == ["Field 1", "1926", "£80", "10"]
+}
+
+test "a new field is still picked at random after one was entered" {
+  set_time_limit(120s)
+  tab = open_game(has_threats: true)
+  enter_field(tab, "140")
+  for step in ["Keep working", "New field"] { tab.click(step) }
+  expect tab.is_visible("You'll start again in 1926, over a different villa.")
+  tab.click("Abandon it")
+  expect not tab.is_visible("Field 1") and not tab.is_visible("Field 140")
+}
