@@ -3,6 +3,7 @@
 import json { Json }
 import ./excavation
 import ./game { Game, Move }
+import ./journal
 import ./refusal { Refusal }
 import ./site { FieldNumber, field_count }
 import ./threats { Paths }
@@ -64,8 +65,19 @@ pub fn Diary.start_at(edit self, field: FieldNumber, seen: Diary) {
   claim if fails { identical(self, old self) }
   claim if succeeds { @field == field and @has_threats and @moves.is_empty() }
 
+  // The number alone decides the villa and the threats.
+  claim if succeeds and @replay() returns begun {
+    identical(begun.ground.site, site.bury(field)) and begun.paths == Paths { field }
+  }
+
+  // Staying on the same field never puts back a layer, or forgets a fence, a find or a paper.
+  claim if succeeds and field == old @field and @replay() returns begun {
+    undoes_nothing((old self).replay(), begun)
+  }
+
   if self != seen { fail Refusal.out_of_date }
   if @would_undo(field) { fail Refusal.no_going_back }
+  proof no_papers_before_digging(@replay())
   self = Diary { field, has_threats: true }
 }
 
@@ -104,6 +116,16 @@ pub proof fn later_saves_undo_nothing(earlier: Diary, later: Diary) {
   claim if earlier.replay() returns was and later.replay() returns now { undoes_nothing(was, now) }
 
   later_moves_undo_nothing(opening(later.field, later.has_threats), later.moves, earlier.moves.size)
+}
+
+proof fn no_papers_before_digging(game: Game) {
+  claim if game.ground.cuts.is_empty() { game.journal.papers.is_empty() }
+
+  if game.ground.cuts.is_empty() and game.journal.papers.first() is some(paper) {
+    prove game.ground.finds.is_empty()
+    prove paper.evidence.size > 0
+    prove not journal.rests_on(paper, game.ground.finds)
+  }
 }
 
 spec fn undoes_nothing(earlier: Game, later: Game) -> Bool {
