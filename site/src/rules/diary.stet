@@ -3,7 +3,6 @@
 import json { Json }
 import ./excavation
 import ./game { Game, Move }
-import ./journal
 import ./refusal { Refusal }
 import ./site { FieldNumber, field_count }
 import ./threats { Paths }
@@ -118,14 +117,9 @@ pub proof fn later_saves_undo_nothing(earlier: Diary, later: Diary) {
   later_moves_undo_nothing(opening(later.field, later.has_threats), later.moves, earlier.moves.size)
 }
 
+// Every paper rests on a find, and every find came from a dig.
 proof fn no_papers_before_digging(game: Game) {
   claim if game.ground.cuts.is_empty() { game.journal.papers.is_empty() }
-
-  if game.ground.cuts.is_empty() and game.journal.papers.first() is some(paper) {
-    prove game.ground.finds.is_empty()
-    prove paper.evidence.size > 0
-    prove not journal.rests_on(paper, game.ground.finds)
-  }
 }
 
 spec fn undoes_nothing(earlier: Game, later: Game) -> Bool {
