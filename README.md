@@ -49,11 +49,14 @@ These are proved of the game in site/src/rules, for any moves in any order.
 - **Grants reward new conclusions, once each.** A conclusion can be published exactly when it's new and all of its evidence has been found. It then goes in the journal, and pays exactly its grant. The only other income is the top-up described below.
 - **The site is fixed.** No move changes what's buried. A survey waits for its instrument's year, and what it says of a layer agrees with what was buried there.
 - **Loading undoes nothing.** A save is the field's number, whether it has threats, and the moves, and loading plays all of them in order, from an undug field in 1926. A save that has grown still has the same site, and every dug or destroyed layer, protected square, reading, find and paper that it had.
-- **A choice counts only in the game where it was made.** A move is added to a save exactly when the rules accept it and the save is still the one that the player saw. Starting over needs that same save too. That the page passes on what it showed is only tested.
+- **A choice counts only in the game where it was made.** A move is added to a save exactly when the rules accept it and the save is still the one that the player saw. Starting over needs that same save too, whether the field is chosen or picked at random. That the page passes on what it showed is only tested.
 - A move costs exactly its price and its weeks, and one that's refused changes nothing. Funds and weeks never go below zero, and there are never more jars than shelves.
 - Only ending a season moves time on, by ten years, and that's always allowed until the century ends. It ends with the 2016 season, and after that every move is refused.
 - A season's weeks count as usable exactly when one is left, and either the funds would buy a week's shoveling or a paper is ready. If weeks are left and don't count, the only move that remains is to end the season. That the page asks before they're thrown away is only tested.
-- Starting over gives a different field's number, with threats and no moves.
+- Starting over at random gives a different field's number, with threats and no moves.
+- **A chosen field is the same as it is by chance.** Either way the save is that number, with threats and no moves, and the number alone decides the villa and the paths.
+- **Choosing the field that you're on undoes no digging.** It's refused exactly when a layer has been dug or destroyed, or a square protected, so it never takes back one of those, a find or a paper. Any other field is accepted.
+- An entry reads as a field's number exactly when, once it's trimmed, it's digits alone and from 1 to 999, and it then reads as that number. Which spaces are trimmed is only tested.
 - A conclusion counts as lost exactly when every layer that held one of its clues was destroyed, or dug in a way that neither saw it nor kept it. The dig or strike that's blamed is one of those, from the latest season, and a strike counts as later than its own season's digs. No later move can find that clue.
 - A square counts as blank in the reconstruction exactly when its villa layer was shoveled, or was destroyed in a room that has had none of its floor troweled. The rest of a room counts as drawn once any of its floor has been troweled, and as in color once a trace from that floor has been found too.
 
@@ -70,17 +73,18 @@ The compiler also checks that the page writes its save only to make a move or to
 
 - That the page makes the move that you chose, and that its figures, lists and pictures match the game. The pictures are checked at chosen pixels, and otherwise by eye.
 - That a reload or a second tab gets the same site and the same dug layers, and that a button or a question in a tab that's behind does nothing, and says why.
+- That the box for a field's number gives its reasons and leaves the save alone, and that the field that's entered is the one that the question names and the page begins.
 - That a game outlasts a killed browser, which test/crash.py tries for real, and that a game saved by an earlier version is carried over.
 - That the news announces each threat, that ending a season asks before a strike, and the numbers of layers that they give.
 - That a strike names no room, on the field or in the reconstruction, and draws no remains.
 - That a first dig has threats, and that a game saved before there were any plays out as it did. Twelve careless games were recorded from the last version without them, season by season.
 - That the player is told when a save can't be read, and at no other time.
 - That no message hides a square or a button, at 1366 × 800 and 390 × 800.
-- That at 390 × 800 the lettering is large enough and clear of the hedge, and the field, the dig buttons and "Protect" are in view together.
+- That at 390 × 800 the lettering is large enough and clear of the hedge, the box for a field's number fits, and the field, the dig buttons and "Protect" are in view together.
 - That looking back from the report offers no move, leaves the save alone, and shows nothing that wasn't found or surveyed.
 - That three saves, kept as text in site/src/rules/saves, still play out as they did, and that no field's layout, and no clue's kind, evidence or grant, has changed. Those answers were recorded from the game, so they show a change and not a mistake.
 - That each of the 999 fields has every room and clue, with no rooms overlapping.
-- Each season's prices and shelves, each method's, instrument's and threat's years, the shared helpers above, the reason that a refusal gives, and the report's totals.
+- Each season's prices and shelves, each method's, instrument's and threat's years, the shared helpers above, the reason that a refusal gives, and the report's totals and verdict.
 - The balance, by scripted players on fields 1 to 5. These are their scores, out of 40 conclusions. Only the last answers a threat, by digging first and by protecting.
 
 | Player | With threats, on each field | Without |
@@ -101,13 +105,14 @@ Foresight has to reach 40 only on those five fields.
 - The reconstruction shows the villa in its prime, so it goes by the middle layer. Hurrying through the other two leaves gaps in the written story instead.
 - A save that can't be read gives a new dig, and a message that stays until it's dismissed, a move is made or another field is begun. Its text is kept in storage. A page that's open when the save is damaged keeps its game, and saves it again at the next move.
 - Apart from dialogs, a message takes up room of its own, and covers nothing. A refusal stays until it's dismissed or a move is made. Only the newest laboratory result shows, in the store by the button that asked for it, until the next move or a turn to another leaf.
-- There's no undo, and "New field" always moves to a different villa from the one that you're on. It and "Dig another" always ask first, with the focus on the answer that keeps the villa.
+- There's no undo, and "New field" always moves to a different villa from the one that you're on. It, "Dig another" and "Choose a field" always ask first, with the focus on the answer that keeps the villa.
 - Play goes on when the browser can't save, and the page says so. A reload or a second tab then has the unsaved layers undug.
 
 ## Limits
 
 - Two tabs get no lock. If both move within a few milliseconds, one move is lost, and its layer is undug again.
 - A version from before there were threats doesn't know of them. If a tab that still runs one makes a move in a newer game, it saves that game without its threats. It can't read a save that has a protected square.
+- Only the current game is remembered. Someone who gives it up for another field can then choose the first one again, and gets a new, undug game there.
 - Editing one's own save isn't prevented. Deleting moves from it undoes them, though a move that breaks a rule is skipped.
 
 ## What the page shows
@@ -126,4 +131,4 @@ Foresight has to reach 40 only on those five fields.
 
 In site/src, rules/ has the game, with no vars or views, and art/ has the painting. state.stet holds the saved game, and the other files are the views. A change to the prices, the threats or how a site is laid out changes how old saves replay, so it needs a new storage key, and must stop carrying over earlier versions' saves. rules/saves.tests, rules/threats.tests, story.tests and the price list in rules/game.tests are there to catch one.
 
-The page uses Stet's look, dialogs, tabs, icons, data table and zoomable picture. It leaves out widgets/toasts, since they float over the squares and buttons, and stack up. It leaves out widgets/shortcuts, since its only keys are the arrows on the field, and a dig that can't be undone shouldn't be one keystroke away. It leaves out widgets/tooltips, since prices and reasons are written on the buttons, where a phone shows them too.
+The page uses Stet's look, dialogs, tabs, icons, data table and zoomable picture. It leaves out widgets/toasts, since they float over the squares and buttons, and stack up. It leaves out widgets/shortcuts, since its only keys are the arrows on the field, and a dig that can't be undone shouldn't be one keystroke away. It leaves out widgets/tooltips, since prices and reasons are written on the buttons, where a phone shows them too. It leaves out widgets/combobox, since a field's number is typed as a friend gave it, and a list of 999 numbers has nothing to pick by.
