@@ -38,35 +38,36 @@ Three threats come to each dig. N is the field's number, and column A is column 
 
 ## The rules, and what's proved
 
-These are proved of the game in site/src/rules, for any moves in any order.
+These are proved of the rules in site/src/rules, for any moves in any order. They hold within one game: someone who leaves a field and chooses it again finds it undug.
 
 - **A dug layer never returns.** It can't be dug again, and the record of how it was dug never changes. A layer can be dug exactly when it's on top, the money and weeks are there, a sample would have a shelf, and the square isn't protected or it's 2006 or later. It's recorded with the chosen technique and the season's year, and no other move digs a layer.
-- **A threat takes nothing but undug, unprotected layers in the path that was announced.** It takes all of those, down to its depth, as its season ends, and nothing else destroys a layer. The paths and depths are those in the table above, and a path is given out only from its announcement until its strike. A destroyed layer never returns, can't be dug, gives no find or jar, and shows in no survey.
+- **A threat takes nothing but undug, unprotected layers in the path that was announced.** It takes all of those, down to its depth, as its season ends, and nothing else destroys a layer. The paths and depths are those in the table above, and the field is given a path to draw only from its announcement until its strike. A destroyed layer never returns, can't be dug, gives no find or jar, and shows in no survey.
 - **A protected square loses nothing before 2006,** to a threat or to a dig. It stays protected. A square can be protected exactly when an announced threat would take a layer from it, and the money is there.
 - **A game without threats** never has a layer destroyed or a square protected, and no move gives it threats or takes them away. That an earlier version's save is read as such a game is only tested.
 - **Only a stored sample can be reexamined.** A jar can be read exactly when the method has arrived by the season's year, hasn't read that jar yet, and can be paid for. DNA also needs a jar from 2006 or later. The list of waiting tests has just those readings, whether or not they can be paid for.
 - **Every find was earned.** It was really buried where it's recorded. A small find never comes from a shovel, and a trace only comes from reading a jar. A dig or a reading misses nothing that it's able to see.
 - **Grants reward new conclusions, once each.** A conclusion can be published exactly when it's new and all of its evidence has been found. It then goes in the journal, and pays exactly its grant. The only other income is the top-up described below.
 - **The site is fixed.** No move changes what's buried. A survey waits for its instrument's year, and what it says of a layer agrees with what was buried there.
-- **Loading undoes nothing.** A save is the field's number, whether it has threats, and the moves, and loading plays all of them in order, from an undug field in 1926. A save that has grown still has the same site, and every dug or destroyed layer, protected square, reading, find and paper that it had.
+- **Replaying a save undoes nothing.** A save holds the field's number, whether it has threats, and the moves, which are all replayed in order. A later save of the same game has the same site, and every dug or destroyed layer, protected square, reading, find and paper of an earlier one. That the replay starts from an undug field in 1926 is only tested.
 - **A choice counts only in the game where it was made.** A move is added to a save exactly when the rules accept it and the save is still the one that the player saw. Starting over needs that same save too, whether the field is chosen or picked at random. That the page passes on what it showed is only tested.
 - A move costs exactly its price and its weeks, and one that's refused changes nothing. Funds and weeks never go below zero, and there are never more jars than shelves.
 - Only ending a season moves time on, by ten years, and that's always allowed until the century ends. It ends with the 2016 season, and after that every move is refused.
-- A season's weeks count as usable exactly when one is left, and either the funds would buy a week's shoveling or a paper is ready. If weeks are left and don't count, the only move that remains is to end the season. That the page asks before they're thrown away is only tested.
+- Leftover weeks count as usable exactly when the funds would buy a week's shoveling, or a paper is ready. If they aren't usable, the only move left is to end the season. That the page asks before usable weeks are thrown away is only tested.
 - Starting over at random gives a different field's number, with threats and no moves.
 - **A chosen field is the same as it is by chance.** Either way the save is that number, with threats and no moves, and the number alone decides the villa and the paths.
-- **Choosing the field that you're on undoes no digging.** It's refused exactly when a layer has been dug or destroyed, or a square protected, so it never takes back one of those, a find or a paper. Any other field is accepted.
-- An entry reads as a field's number exactly when, once it's trimmed, it's digits alone and from 1 to 999, and it then reads as that number. Which spaces are trimmed is only tested.
-- A conclusion counts as lost exactly when every layer that held one of its clues was destroyed, or dug in a way that neither saw it nor kept it. The dig or strike that's blamed is one of those, from the latest season, and a strike counts as later than its own season's digs. No later move can find that clue.
+- **Choosing the field that you're on undoes no digging.** It's refused exactly when a layer has been dug or destroyed, or a square protected, so it never takes back one of those, a find or a paper. It can take back surveys, their cost and the seasons that have passed. Any other field is accepted.
+- An entry is read as a field's number exactly when it's a number from 1 to 999 in digits alone, apart from spaces around it. It then means that number. What counts as a space is only tested.
+- A clue is lost exactly when every layer that held it was destroyed, or dug in a way that neither saw it nor kept it. No later move can find it. The blame goes to the last of those digs and strikes, going by season, and a strike comes after its own season's digs.
+- A conclusion is lost exactly when one of its clues is, and what lost that clue is blamed. If several are lost, the one that went first counts. That choice can decide the verdict, and is only tested.
 - A square counts as blank in the reconstruction exactly when its villa layer was shoveled, or was destroyed in a room that has had none of its floor troweled. The rest of a room counts as drawn once any of its floor has been troweled, and as in color once a trace from that floor has been found too.
 
-The compiler also checks that the page writes its save only to make a move or to begin a field. It's proved that the page starts over only after the player has said yes to a question, and what that question says is only tested.
+Two things are proved of the page itself. It writes its save only as it opens, to make a move or to start over. And "New field", "Dig another" and "Choose a field" start over only after the player has said yes to a question. What the question says is only tested. So is the rule that opening the page keeps a saved game, and begins a new one only if there's none that it can read.
 
 ## Where the proofs stop
 
 - They're about calls that return, and don't rule out a panic. That a field has space for all its rooms is checked each time one is laid out.
-- They stop at the rules' values. They say nothing of the views, the canvas, JSON or the browser's storage, so a move that the browser fails to keep is still undone.
-- They take the tables as they stand: prices (a protection's too), years (the threats' too), shelves, clues, evidence and grants. They share some helpers with the code too: which room a square is in, and what a survey covers, detects and adds to earlier ones.
+- Apart from those two about the page, they stop at the rules. They say nothing of the views, the canvas, JSON or the browser's storage, so a move that the browser fails to keep is still undone.
+- They take the tables as they stand: prices (a protection's too), the weeks that each move takes, years (the threats' too), shelves, clues, evidence and grants. They share some helpers with the code too: which room a square is in, and what a survey covers, detects and adds to earlier ones.
 - They're about one version of the game, so only tests say that an old save means what it did.
 
 ## What's only tested
@@ -84,7 +85,7 @@ The compiler also checks that the page writes its save only to make a move or to
 - That looking back from the report offers no move, leaves the save alone, and shows nothing that wasn't found or surveyed.
 - That three saves, kept as text in site/src/rules/saves, still play out as they did, and that no field's layout, and no clue's kind, evidence or grant, has changed. Those answers were recorded from the game, so they show a change and not a mistake.
 - That each of the 999 fields has every room and clue, with no rooms overlapping.
-- Each season's prices and shelves, each method's, instrument's and threat's years, the shared helpers above, the reason that a refusal gives, and the report's totals and verdict.
+- Each season's prices and shelves, each move's weeks, each method's, instrument's and threat's years, the shared helpers above, the reason that a refusal gives, and the report's totals and verdict.
 - The balance, by scripted players on fields 1 to 5. These are their scores, out of 40 conclusions. Only the last answers a threat, by digging first and by protecting.
 
 | Player | With threats, on each field | Without |
