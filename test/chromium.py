@@ -85,8 +85,8 @@ class Browser:
         os.close(self.replies)
 
 
-def becomes_true(condition):
-    deadline = time.monotonic() + 20
+def becomes_true(condition, seconds=20):
+    deadline = time.monotonic() + seconds
     while not condition():
         if time.monotonic() > deadline:
             return False

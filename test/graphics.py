@@ -10,15 +10,19 @@ import time
 
 from chromium import becomes_true, doomed_browser
 
+# Chromium would otherwise give up the GPU at the third crash, and quit at the sixth.
+KEEP_RESTARTING = "--disable-gpu-process-crash-limit"
+
 FLAGS = [
     "--enable-gpu",
     "--use-angle=swiftshader",
     "--enable-unsafe-swiftshader",
     "--ignore-gpu-blocklist",
     "--enable-gpu-rasterization",
-    # Chromium would otherwise give up the GPU at the third crash, and quit at the sixth.
-    "--disable-gpu-process-crash-limit",
     "--window-size=1366,900",
+    # A part of the window that's painted again alone can differ by a shade from the whole.
+    "--disable-partial-raster",
+    KEEP_RESTARTING,
 ]
 
 failures = []
@@ -29,15 +33,15 @@ def dig(layer, technique):
     return {"dig": [{"square": {"column": 4, "row": 1}, "layer": layer}, technique]}
 
 
-def open_game(browser, moves):
-    """Loads field 1, with threats, and with these moves already made."""
+def open_game(browser, moves, field=1):
+    """Loads a game with threats, and with these moves already made."""
     key = "Object.keys(localStorage).find(key => key.endsWith('unsent/diary'))"
     assert becomes_true(lambda: browser.evaluate(key))
-    save = json.dumps({"field": 1, "moves": moves, "has_threats": True})
+    save = json.dumps({"field": field, "moves": moves, "has_threats": True})
     browser.evaluate(f"localStorage[{key}] = {json.dumps(save)}; window.isOld = true")
     browser.call("Page.reload")
     assert becomes_true(lambda: not browser.evaluate("window.isOld") and browser.shown())
-    browser.evaluate("addEventListener('contextrestored', () => window.wasRestored = true, true)")
+    browser.evaluate("addEventListener('contextlost', () => window.wasLost = true, true)")
 
 
 def press(browser, key):
@@ -58,34 +62,35 @@ def picture(browser):
     return browser.call("Page.captureScreenshot", optimizeForSpeed=True)["data"]
 
 
-def still_picture(browser):
-    """The window, once its animations have ended."""
+def at_rest(look):
+    """What `look` gives, once the page's animations have ended."""
     pictures = []
 
     def is_still():
         time.sleep(0.2)
-        pictures.append(picture(browser))
+        pictures.append(look())
         return pictures[-3:].count(pictures[-1]) == 3
 
-    assert becomes_true(is_still), "the page never came to rest"
+    # A software GPU takes about ten seconds over its first picture.
+    assert becomes_true(is_still, seconds=90), "the page never came to rest"
     return pictures[-1]
 
 
 def crash(browser):
-    browser.evaluate("window.wasRestored = false")
+    browser.evaluate("window.wasLost = false")
     browser.call("Browser.crashGpuProcess")
-    assert becomes_true(lambda: browser.evaluate("wasRestored")), "no canvas was lost"
+    assert becomes_true(lambda: browser.evaluate("wasLost")), "no canvas was lost"
 
 
 def expect_picture(browser, name, expected):
-    is_kept = becomes_true(lambda: picture(browser) == expected)
+    is_kept = becomes_true(lambda: picture(browser) == expected, seconds=40)
     print(f"{name}: {'looks as it did' if is_kept else 'has changed'}")
     if not is_kept:
         failures.append(name)
 
 
 def expect_to_outlast_a_crash(browser, name):
-    before = still_picture(browser)
+    before = at_rest(lambda: picture(browser))
     crash(browser)
     expect_picture(browser, name, before)
 
@@ -95,7 +100,7 @@ def check_the_field(browser):
     for key in ["ArrowUp", "ArrowUp"]:
         press(browser, key)
     browser.use("Shovel")
-    before = still_picture(browser)
+    before = at_rest(lambda: picture(browser))
     for count in ["first", "second"]:
         crash(browser)
         expect_picture(browser, f"The field, after a {count} crash", before)
@@ -111,9 +116,10 @@ def check_the_report(browser):
     expect_to_outlast_a_crash(browser, "The dug field")
 
 
-with tempfile.TemporaryDirectory(ignore_cleanup_errors=True) as profile:
-    with doomed_browser(profile, FLAGS) as browser:
-        check_the_field(browser)
-        check_the_report(browser)
+if __name__ == "__main__":
+    with tempfile.TemporaryDirectory(ignore_cleanup_errors=True) as profile:
+        with doomed_browser(profile, FLAGS) as browser:
+            check_the_field(browser)
+            check_the_report(browser)
 
-sys.exit(1 if failures else 0)
+    sys.exit(1 if failures else 0)
