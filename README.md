@@ -4,11 +4,11 @@ A game about a century of digging at one Roman villa, drawn on a 2D canvas. Digg
 
 You have ten seasons, from 1926 to 2016. Choose a square with the pointer or the arrow keys, and survey around it or dig its top layer. A shovel is cheap and finds only large things. A trowel finds small ones too, and can keep a jar of earth for pollen, radiocarbon, seeds, soil and DNA, as each method arrives. Publish conclusions to pay for more. A plow, a gas main and a bypass are coming, so dig what lies in their paths, protect it or lose it. In 2026 the villa is drawn from your records: in color where a laboratory found something in the floor, in sepia where you troweled it, and blank where you shoveled it or a threat took it unrecorded. The game is saved in your browser, and outlasts a crash.
 
-It's written in Stet, whose pages are experimental. It has been tried only in Chromium. Running it needs Node 22.15 or later, and the page's tests need Chromium. The crash test needs Python 3.10 or later too.
+It's written in Stet, whose pages are experimental. It has been tried only in Chromium. Running it needs Node 22.15 or later, and the page's tests need Chromium. The crash tests need Python 3.10 or later too.
 
     stet run --watch    # serves it on port 8080
     stet prove          # proves the rules
-    stet test           # runs the tests, and with --scripts the crash test too
+    stet test           # runs the tests, and with --scripts the crash tests too
     stet release        # writes the site to site/dist
 
 ## Threats
@@ -76,6 +76,7 @@ Two things are proved of the page itself. It writes its save only as it opens, t
 - That a reload or a second tab gets the same site and the same dug layers, and that a button or a question in a tab that's behind does nothing, and says why.
 - That the box for a field's number gives its reasons and leaves the save alone, and that the field that's entered is the one that the question names and the page begins.
 - That a game outlasts a killed browser, which test/crash.py tries for real, and that a game saved by an earlier version is carried over.
+- That the pictures come back as they were after the browser's graphics crash, which test/graphics.py and test/graphics_at_random.py try for real, without a hardware GPU.
 - That the news announces each threat, that ending a season asks before a strike, and the numbers of layers that they give.
 - That a strike names no room, on the field or in the reconstruction, and draws no remains.
 - That a first dig has threats, and that a game saved before there were any plays out as it did. Twelve careless games were recorded from the last version without them, season by season.
@@ -119,6 +120,7 @@ Foresight has to reach 40 only on those five fields.
 ## What the page shows
 
 - On a phone, the field's room names and grid letters are at least 10 pixels high. The column letters are clear of the hedge. The chosen square's dig buttons and "Protect" are just under the field, so that all are in view together.
+- When the browser restarts its graphics, every picture is painted again as it was, with no move or reload. The villa doesn't rise a second time.
 - A dash on an undug square says that a survey looked there for that kind of thing. Only a card's ■, ▲ and ● say that something is there.
 - A coming threat's path is outlined in red, with its name and year at one end, and a square is hatched if it stands to lose a layer. "Protect" is offered on the path's unprotected squares. The news gives the warning again in the season of the strike.
 - A protected square has a fence. A square that lost a layer has that threat's scar: furrows, a pipe or a road. Where there's a trench too, whichever went deeper is on top.

@@ -1,5 +1,5 @@
 // The field, as it's seen from the air. It's a stack of canvases, so that each is painted only when
-// what it shows has changed.
+// what it shows has changed, or when the browser has restarted its graphics, which wipes it.
 import browser
 import viewport
 import ./animation { animate }
@@ -82,14 +82,26 @@ pub view Field() {
     on.keydown.up.prevent={move_selection(0, -1)}
     on.keydown.down.prevent={move_selection(0, 1)}
   >
-    <canvas id="wheat" width={plan.width * density} height={plan.height * density}></canvas>
-    <canvas id="works" width={plan.width * density} height={plan.height * density}></canvas>
+    <canvas
+      id="wheat"
+      width={plan.width * density}
+      height={plan.height * density}
+      on.mount={element.on_contextrestored(_ => paint_wheat.restart())}
+    ></canvas>
+    <canvas
+      id="works"
+      width={plan.width * density}
+      height={plan.height * density}
+      on.mount={element.on_contextrestored(_ => paint_works.restart())}
+    ></canvas>
+    // Dust is painted on every frame until it has gone, so a wipe takes nothing from it.
     <canvas id="dust" width={plan.width * density} height={plan.height * density}></canvas>
     <canvas
       id="cursor"
       width={plan.width * density}
       height={plan.height * density}
       role="presentation"
+      on.mount={element.on_contextrestored(_ => paint_cursor.restart())}
       on.click={if square_under(event) is some(square) { state.select(square) }}
       on.pointermove={@hovered = square_under(event)}
       on.pointerleave={@hovered = none}

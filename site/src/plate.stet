@@ -19,13 +19,17 @@ table meaning(detail: Detail, has_threats: Bool) -> Str {
   :buried   | true  => "in wheat, where no floor was dug"
 }
 
+fn paint_villa(canvas: HTMLCanvasElement, progress: F64) {
+  villa.paint(fresh_pen(canvas) else return, state.game, progress)
+}
+
 action save_picture() {
   skip if running
 
   canvas = document.element("canvas#villa")
 
   // The buildings may still be rising.
-  villa.paint(fresh_pen(canvas) else return, state.game, 1.0)
+  paint_villa(canvas, 1.0)
   snapshot = OffscreenCanvas(canvas.width, canvas.height)
   pen = snapshot.get_context("2d") else return
   pen.draw_image(canvas, 0, 0)
@@ -42,10 +46,7 @@ pub view Plate() {
 
     await next_draw()
     canvas = document.element("canvas#villa")
-    await animate(
-      2400.0,
-      progress => villa.paint(fresh_pen(canvas) else return, state.game, progress),
-    )
+    await animate(2400.0, progress => paint_villa(canvas, progress))
   }
 
   <figure class="plate">
@@ -56,6 +57,8 @@ pub view Plate() {
         height={villa.height * density}
         role="img"
         aria-label="The villa, drawn from your records"
+        // The browser wipes a canvas when it restarts its graphics.
+        on.mount={element.on_contextrestored(_ => paint_villa(element, 1.0))}
       ></canvas>
     </Zoomable>
     <figcaption>
