@@ -1,5 +1,5 @@
 import test_tabs { BrowserTab, css, open_tab, wait }
-import ./helpers { accounts, choose, color_in, open_game }
+import ./helpers { accounts, choose, color_in, enter_field, open_game }
 
 with test_tabs
 
@@ -71,6 +71,54 @@ test "the message also goes when it's dismissed, with a new field, or at another
   }
 
   expect not tab.is_visible(lost_save)
+}
+
+fn begin_field(tab: BrowserTab, number: Int) {
+  enter_field(tab, "{number}")
+  tab.click("Abandon it")
+}
+
+fn dig_on_field_140() -> BrowserTab {
+  tab = open_game(has_threats: true)
+  begin_field(tab, 140)
+  choose(tab, "E1")
+  tab.click("Shovel")
+  tab
+}
+
+fn cut_the_save_short(tab: BrowserTab) {
+  text = tab.stored(:unsent, "diary") else panic("the game is always saved")
+  tab.store(:unsent, "diary", text.first_bytes(text.size / 2))
+}
+
+// The field, the funds and the weeks that are left, and then any messages.
+fn standing(tab: BrowserTab) -> List<Text> {
+  field(tab) + accounts(tab)[..2] + tab.texts(css(".message p"))
+}
+
+test "a tab whose damaged save gives way to another tab's new dig says why, until a move" {
+  set_time_limit(180s)
+  first = dig_on_field_140()
+  cut_the_save_short(first)
+  expect standing(first) == ["Field 140", "£75", "9"]
+  second = open_tab("/")
+  expect standing(second)[1..] == ["£80", "10", lost_save]
+  expect standing(first) == standing(second)
+  mover = if each(true, false) { first } else { second }
+  mover.click("Buy 2 weeks for £25")
+  for tab in [first, second] { expect standing(tab)[1..] == ["£55", "12"] }
+}
+
+test "a damaged save that a move has mended is never announced" {
+  set_time_limit(180s)
+  first = dig_on_field_140()
+  second = open_tab("/")
+  cut_the_save_short(first)
+  first.click("Shovel")
+  third = open_tab("/")
+  for tab in [first, second, third] { expect standing(tab) == ["Field 140", "£70", "8"] }
+  begin_field(third, 7)
+  for tab in [first, second, third] { expect standing(tab) == ["Field 7", "£80", "10"] }
 }
 
 fn announces_the_plow(tab: BrowserTab) -> Bool {
