@@ -1,5 +1,8 @@
+import json
+import random
 import test_tabs { BrowserTab, css, open_tab, wait }
-import ./helpers { accounts, choose, color_in, enter_field, open_game }
+import ./helpers { accounts, choose, color_in, enter_field, go_on_to, open_game }
+import ./rules/diary { Diary }
 
 with test_tabs
 
@@ -119,6 +122,74 @@ test "a damaged save that a move has mended is never announced" {
   for tab in [first, second, third] { expect standing(tab) == ["Field 140", "£70", "8"] }
   begin_field(third, 7)
   for tab in [first, second, third] { expect standing(tab) == ["Field 7", "£80", "10"] }
+}
+
+type Step = damage | reload | move | new_field | dismiss
+
+test "whatever two tabs do, each says that a save was lost just when it has lost a game that way" {
+  set_time_limit(300s)
+  var rng = random.new(each(1, 2, 3))
+  tabs = [open_game(), open_tab("/")]
+  tabs[1].set_frame_rate(4)
+  var year = 1926, is_damaged = false, is_told = [false, false], losses = 0
+  for count in 0..24 {
+    actor = rng.below(2)
+    tab = tabs[actor]
+    before = standing(tab)[..3].list()
+    step = if count % 3 == 0 { Step.damage } else { Step.all[rng.below(Step.all.size)] }
+    match step {
+      :damage => cut_the_save_short(tab)
+      :reload => tab.reload()
+      :move => go_on_to(tab, year + 10)
+      :new_field => begin_field(tab, 200 + count)
+      :dismiss => if is_told[actor] { tab.click("Dismiss") }
+    }
+
+    is_replaced = step == :new_field or (step == :reload and is_damaged)
+    if is_damaged and is_replaced and standing(tab)[..3] != before {
+      is_told[1 - actor] = true
+      losses += 1
+    }
+
+    if step is :reload | :new_field | :dismiss { is_told[actor] = step == :reload and is_damaged }
+    if step == :move { (year, is_told) = (year + 10, [false, false]) }
+    if is_replaced { year = 1926 }
+    if step != :dismiss { is_damaged = step == :damage }
+    for index, one in tabs { expect one.is_visible(lost_save) == is_told[index] }
+  }
+
+  expect losses > 0
+}
+
+// A tab that was frozen may hear of a new dig only once it has moves.
+test "whatever takes a damaged save's place, the tab says so unless that has all of its game" {
+  set_time_limit(300s)
+  tab = open_game([:extend_season], has_threats: true)
+  cut_the_save_short(tab)
+  (newer, is_lost) = each(
+    (Diary { field: 1, moves: [:extend_season], has_threats: true }, false),
+    (Diary { field: 1, moves: [:extend_season, :end_season], has_threats: true }, false),
+    (Diary { field: 1, has_threats: true }, true),
+    (Diary { field: 1, moves: [:end_season, :extend_season], has_threats: true }, true),
+    (Diary { field: 2, moves: [:extend_season], has_threats: true }, true),
+  )
+  tab.store(:unsent, "diary", json.encode(newer))
+  expect tab.is_visible(lost_save) == is_lost
+  choose(tab, "A6")
+  tab.click("Shovel")
+  expect not tab.is_visible(lost_save)
+}
+
+test "a tab that couldn't save a move keeps its game when another replaces the damaged save" {
+  set_time_limit(120s)
+  tab = open_game()
+  cut_the_save_short(tab)
+  tab.set_storage_full(true)
+  tab.click("Buy 2 weeks for £25")
+  tab.set_storage_full(false)
+  expect open_tab("/").is_visible(lost_save)
+  expect standing(tab) == ["Field 1", "£55", "12"]
+  expect tab.has_text(css("[role=alert]"), "couldn't be saved")
 }
 
 fn announces_the_plow(tab: BrowserTab) -> Bool {
