@@ -80,7 +80,7 @@ Two things are proved of the page itself. It writes its save only as it opens, t
 - That the news announces each threat, that ending a season asks before a strike, and the numbers of layers that they give.
 - That a strike names no room, on the field or in the reconstruction, and draws no remains.
 - That a first dig has threats, and that a game saved before there were any plays out as it did. Twelve careless games were recorded from the last version without them, season by season.
-- That the player is told when a save can't be read, and at no other time.
+- That the player is told when a save can't be read, in the tab that loads it and in an open one that saw the damage and lost its game, and at no other time.
 - That no message hides a square or a button, at 1366 × 800 and 390 × 800.
 - That at 390 × 800 the lettering is large enough and clear of the hedge, the box for a field's number fits, and the field, the dig buttons and "Protect" are in view together.
 - That looking back from the report offers no move, leaves the save alone, and shows nothing that wasn't found or surveyed.
@@ -105,7 +105,7 @@ Foresight has to reach 40 only on those five fields.
 - Each method can read a jar once, and doesn't use it up. A jar keeps its shelf for good. DNA lasts only in jars filled from 2006 on, so some answers need ground that was left alone.
 - A survey names the rooms that it covers, even where a threat has left nothing of them, and a name that's known stays. If several digs in one season took the last of a clue, any one of them may be blamed.
 - The reconstruction shows the villa in its prime, so it goes by the middle layer. Hurrying through the other two leaves gaps in the written story instead.
-- A save that can't be read gives a new dig, and a message that stays until it's dismissed, a move is made or another field is begun. Its text is kept in storage. A page that's open when the save is damaged keeps its game, and saves it again at the next move.
+- A save that can't be read gives a new dig, and a message that stays until it's dismissed, a move is made or another field is begun. Its text is kept in storage. A page that's open when the save is damaged keeps its game, and saves it again at the next move. If a new dig from another tab takes that game's place first, the page shows the same message.
 - Apart from dialogs, a message takes up room of its own, and covers nothing. A refusal stays until it's dismissed or a move is made. Only the newest laboratory result shows, in the store by the button that asked for it, until the next move or a turn to another leaf.
 - There's no undo, and "New field" always moves to a different villa from the one that you're on. It, "Dig another" and "Choose a field" always ask first, with the focus on the answer that keeps the villa.
 - Play goes on when the browser can't save, and the page says so. A reload or a second tab then has the unsaved layers undug.
@@ -113,6 +113,7 @@ Foresight has to reach 40 only on those five fields.
 ## Limits
 
 - Two tabs get no lock. If both move within a few milliseconds, one move is lost, and its layer is undug again.
+- An open page keeps a game whose save is damaged only until another tab loads, or begins a field. It then has that tab's new dig, and says why if it had seen the damage. A frozen tab may not have.
 - A version from before there were threats doesn't know of them. If a tab that still runs one makes a move in a newer game, it saves that game without its threats. It can't read a save that has a protected square.
 - Only the current game is remembered. Someone who gives it up for another field can then choose the first one again, and gets a new, undug game there.
 - Editing one's own save isn't prevented. Deleting moves from it undoes them, though a move that breaks a rule is skipped.

@@ -43,6 +43,9 @@ pub var previewed: Instrument? = none
 // Whether the player has yet to take in that this dig replaced a save which couldn't be read.
 pub var is_save_lost = false
 
+// The game that this tab is keeping, for as long as its save can't be read.
+var endangered: Diary? = none
+
 // Why the player's last choice did nothing.
 pub var refused: Refusal? = none
 pub var lab_result: LabResult? = none
@@ -59,10 +62,19 @@ task choose_first_field {
 }
 
 // A move counts whichever tab made it, and so does a game that comes back after a crash.
-task notice_first_move {
+task notice_move {
   run while not @shown.moves.is_empty()
+  restart on @shown
 
   dismiss_lost_save()
+}
+
+// This comes after `notice_move`, since a tab that was frozen may find moves in the new dig already.
+task notice_lost_game {
+  restart on @shown, @saved.is_unreadable
+
+  if @endangered is some(kept) and not @shown.continues(kept) { @is_save_lost = true }
+  @endangered = if @saved.is_unreadable { @shown } else { none }
 }
 
 pub fn dismiss_lost_save() { @is_save_lost = false }
@@ -80,6 +92,7 @@ pub fn start_new_field(chosen: FieldNumber?, seen: Diary) {
   }
 
   @refused = none
+  @endangered = none
   dismiss_lost_save()
   clear_view()
 }

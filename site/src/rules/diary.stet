@@ -41,10 +41,17 @@ pub fn Diary.add(edit self, move: Move, seen: Diary) {
   claim @field == old @field and @has_threats == old @has_threats
   claim succeeds == (old self == seen and old @replay().refusal(move) is none)
   claim @moves == if succeeds { old @moves + [move] } else { old @moves }
+  claim @continues(old self)
 
   if self != seen { fail Refusal.out_of_date }
   if @replay().refusal(move) is some(refusal) { fail refusal }
   @moves.push(move)
+}
+
+// Whether this is the earlier save's game, with any moves that have been made since.
+pub fn Diary.continues(self, earlier: Diary) -> Bool {
+  @field == earlier.field and @has_threats == earlier.has_threats
+    and @moves.starts_with(earlier.moves)
 }
 
 // Whether beginning that field would put back this game's layers, or take down its fences.
