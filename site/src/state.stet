@@ -69,7 +69,8 @@ task notice_move {
   dismiss_lost_save()
 }
 
-// This comes after `notice_move`, since a tab that was frozen may find moves in the new dig already.
+// This comes after `notice_move`, since a tab that was frozen may find moves in the new dig
+// already.
 task notice_lost_game {
   restart on @shown, @saved.is_unreadable
 

@@ -50,7 +50,8 @@ pub fn Diary.add(edit self, move: Move, seen: Diary) {
 
 // Whether this is the earlier save's game, with any moves that have been made since.
 pub fn Diary.continues(self, earlier: Diary) -> Bool {
-  @field == earlier.field and @has_threats == earlier.has_threats
+  @field == earlier.field
+    and @has_threats == earlier.has_threats
     and @moves.starts_with(earlier.moves)
 }
 
