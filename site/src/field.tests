@@ -1,5 +1,5 @@
-import test_tabs { BrowserTab }
-import ./helpers { choose, color_in, open_game }
+import test_tabs { BrowserTab, css }
+import ./helpers { choose, color_in, middle_of, open_game }
 
 with test_tabs
 
@@ -32,4 +32,38 @@ test "pointing at a survey outlines the squares that it would cover" {
     == [false, true, true, false]
   tab.hover("Shovel")
   expect color_in(tab, "#cursor", 300.0, 400.0).a == 0
+}
+
+// Presses a key on the field, and returns the square that's then chosen, such as "E3".
+fn press_arrow(tab: BrowserTab, key: Str) -> Text {
+  tab.press(key)
+  tab.texts(css(".field [aria-live]")).join("").first_bytes(2)
+}
+
+// The square is in the window, and nothing of the funds' bar is over it.
+fn expect_in_view(tab: BrowserTab, label: Str, window_height: Int) {
+  field = tab.bounding_box(css("#wheat"))
+  scale = field.width / 1000.0
+  (x, y) = middle_of(label)
+  square = test_tabs.BoundingBox {
+    x: field.x + (x - 50.0) * scale,
+    y: field.y + (y - 50.0) * scale,
+    width: 100.0 * scale,
+    height: 100.0 * scale,
+  }
+
+  expect 0.0 <= square.y and square.y + square.height <= F64(window_height)
+  expect not tab.bounding_boxes(css(".accounts")).any(bar => bar.overlaps(square))
+}
+
+test "a short window follows the arrow keys down the field and up again" {
+  set_time_limit(120s)
+  (width, height) = each((683, 400), (800, 390))
+  tab = open_game(has_threats: true)
+  tab.resize(width, height)
+  tab.focus(css(".field"))
+  for index, label in ["E3", "E4", "E5", "E6", "E5", "E4", "E3", "E2", "E1"] {
+    expect press_arrow(tab, if index < 4 { "down" } else { "up" }) == label
+    expect_in_view(tab, label, height)
+  }
 }

@@ -72,6 +72,16 @@ test "choosing a square brings back a field that was partly scrolled away" {
   expect_field_and_buttons_in_view(tab)
 }
 
+test "the arrow keys leave the field and the dig buttons in view together" {
+  set_time_limit(120s)
+  tab = open_game(has_threats: true)
+  tab.resize(390, 800)
+  for key in List.filled(4, "down") + List.filled(5, "up") {
+    tab.press_in(css(".field"), key)
+    expect_field_and_buttons_in_view(tab)
+  }
+}
+
 test "they're in view under a message, and with a note about a jar" {
   set_time_limit(120s)
   jar = Spot { square: Square { column: 5, row: 2 }, layer: :ruin }
