@@ -1,5 +1,6 @@
+import random
 import test_tabs { BrowserTab, css }
-import ./helpers { choose, color_in, middle_of, open_game }
+import ./helpers { choose, color_in, idle, middle_of, open_game }
 
 with test_tabs
 
@@ -65,5 +66,23 @@ test "a short window follows the arrow keys down the field and up again" {
   for index, label in ["E3", "E4", "E5", "E6", "E5", "E4", "E3", "E2", "E1"] {
     expect press_arrow(tab, if index < 4 { "down" } else { "up" }) == label
     expect_in_view(tab, label, height)
+  }
+}
+
+test "in any window, however it's scrolled, the square that a key chooses is in view" {
+  set_time_limit(300s)
+  var rng = random.new(1)
+  is_looking_back = each(false, true)
+  tab = open_game(idle(1926, if is_looking_back { 2026 } else { 1936 }), has_threats: true)
+  if is_looking_back { tab.click("See the dug field") }
+  for width in [273, 320, 455, 683, 900, 901, 1366] {
+    height = 180 + rng.below(250)
+    tab.resize(width, height)
+    tab.focus(css(".field"))
+    for _ in 0..3 {
+      tab.scroll_by(css("body"), 0.0, F64(rng.below(1200) - 600))
+      key = ["up", "down", "up", "down", "left", "right"][rng.below(6)]
+      for _ in 0..=rng.below(5) { expect_in_view(tab, press_arrow(tab, key), height) }
+    }
   }
 }
