@@ -83,6 +83,7 @@ Two things are proved of the page itself. It writes its save only as it opens, t
 - That the player is told when a save can't be read, in the tab that loads it and in an open one that saw the damage and lost its game, and at no other time.
 - That no message hides a square or a button, at 1366 × 800 and 390 × 800.
 - That at 390 × 800 the lettering is large enough and clear of the hedge, the box for a field's number fits, and the field, the dig buttons and "Protect" are in view together.
+- That the square that the arrow keys choose is in view, in windows from 273 to 1366 pixels wide and as little as 180 high.
 - That looking back from the report offers no move, leaves the save alone, and shows nothing that wasn't found or surveyed.
 - That three saves, kept as text in site/src/rules/saves, still play out as they did, and that no field's layout, and no clue's kind, evidence or grant, has changed. Those answers were recorded from the game, so they show a change and not a mistake.
 - That each of the 999 fields has every room and clue, with no rooms overlapping.
@@ -121,6 +122,7 @@ Foresight has to reach 40 only on those five fields.
 ## What the page shows
 
 - On a phone, the field's room names and grid letters are at least 10 pixels high. The column letters are clear of the hedge. The chosen square's dig buttons and "Protect" are just under the field, so that all are in view together.
+- The page scrolls so that a square that's chosen by the arrow keys is wholly in view, and clear of the funds.
 - When the browser restarts its graphics, every picture is painted again as it was, with no move or reload. The villa doesn't rise a second time.
 - A dash on an undug square says that a survey looked there for that kind of thing. Only a card's ■, ▲ and ● say that something is there.
 - A coming threat's path is outlined in red, with its name and year at one end, and a square is hatched if it stands to lose a layer. "Protect" is offered on the path's unprotected squares. The news gives the warning again in the season of the strike.

@@ -43,6 +43,7 @@ canvas { display: block; width: 100%; height: auto; }
 
 .field { position: relative; overflow: hidden; border-radius: 6px; box-shadow: 0 2px 10px #3a2c1e44; cursor: pointer; }
 .field canvas + canvas { position: absolute; inset: 0; }
+#chosen-square { position: absolute; scroll-margin: 4px; pointer-events: none; }
 
 .accounts { display: flex; gap: 22px; margin-inline-start: auto; }
 .accounts dt { color: var(--faded); font-size: 0.72rem; font-weight: 400; }
@@ -196,6 +197,9 @@ dialog.news h2 { color: var(--clay); font-size: 3.6rem; line-height: 1; }
   .timeline { margin-top: 8px; font-size: 0.58rem; }
   .accounts { position: sticky; top: 0; z-index: 5; justify-content: space-between; gap: 8px; padding-block: 8px; background: var(--paper); }
   .accounts div { display: flex; align-items: baseline; gap: 6px; }
+
+  /* With their labels wrapped, the accounts are 2.6rem + 16px high, and outgrow the 48px above. */
+  #chosen-square { scroll-margin-top: calc(2.6rem + 20px - 48px); }
   .advice p { font-size: 1rem; }
   .season { grid-template: "messages" "site" "notebook" / minmax(0, 1fr); }
   .site { margin-bottom: 12px; }

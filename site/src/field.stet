@@ -19,8 +19,8 @@ fn square_under(event: PointerEvent) -> Square? {
 }
 
 fn move_selection(right: Int, down: Int) {
-  square = state.selected else return state.select(middle)
-  state.select(square.moved(right, down) else square)
+  state.select(state.selected.map(square => square.moved(right, down) else square) else middle)
+  Window.scroll_into_view("chosen-square")
 }
 
 pub view Field() {
@@ -106,8 +106,23 @@ pub view Field() {
       on.pointermove={@hovered = square_under(event)}
       on.pointerleave={@hovered = none}
     ></canvas>
+    if state.selected is some(square) { <ScrollTarget square={square}/> }
     <p class="sr-only" aria-live="polite">
       if state.selected is some(square) { "{square.label()}, {state.game.place_name(square)}" }
     </p>
   </div>
+}
+
+// An empty box over a square, since the page can't be scrolled to a part of a canvas.
+view ScrollTarget(square: Square) {
+  area = plan.area_of(square)
+  (across, down) = (100.0 / F64(plan.width), 100.0 / F64(plan.height))
+
+  <div
+    id="chosen-square"
+    style.left="{area.x * across}%"
+    style.top="{area.y * down}%"
+    style.width="{area.width * across}%"
+    style.height="{area.height * down}%"
+  ></div>
 }

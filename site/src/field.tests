@@ -41,7 +41,7 @@ fn press_arrow(tab: BrowserTab, key: Str) -> Text {
   tab.texts(css(".field [aria-live]")).join("").first_bytes(2)
 }
 
-// The square is in the window, and nothing of the funds' bar is over it.
+// The square is in the window, and clear of the funds, which show until the century ends.
 fn expect_in_view(tab: BrowserTab, label: Str, window_height: Int) {
   field = tab.bounding_box(css("#wheat"))
   scale = field.width / 1000.0
@@ -54,7 +54,9 @@ fn expect_in_view(tab: BrowserTab, label: Str, window_height: Int) {
   }
 
   expect 0.0 <= square.y and square.y + square.height <= F64(window_height)
-  expect not tab.bounding_boxes(css(".accounts")).any(bar => bar.overlaps(square))
+  if tab.is_visible(css(".accounts")) {
+    expect not tab.bounding_box(css(".accounts")).overlaps(square)
+  }
 }
 
 test "a short window follows the arrow keys down the field and up again" {

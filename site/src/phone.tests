@@ -76,8 +76,10 @@ test "the arrow keys leave the field and the dig buttons in view together" {
   set_time_limit(120s)
   tab = open_game(has_threats: true)
   tab.resize(390, 800)
+  tab.focus(css(".field"))
+  tab.scroll_by(css(".legend"), 0.0, each(0.0, 250.0))
   for key in List.filled(4, "down") + List.filled(5, "up") {
-    tab.press_in(css(".field"), key)
+    tab.press(key)
     expect_field_and_buttons_in_view(tab)
   }
 }
