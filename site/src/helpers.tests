@@ -68,3 +68,9 @@ pub fn enter_field(tab: BrowserTab, entry: Str) {
   tab.type(css("input"), entry)
   tab.click("Dig there")
 }
+
+// Gives up a dig for the field that has this number.
+pub fn begin_field(tab: BrowserTab, number: Int) {
+  enter_field(tab, "{number}")
+  tab.click("Abandon it")
+}

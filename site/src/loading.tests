@@ -1,7 +1,7 @@
 import json
 import random
 import test_tabs { BrowserTab, css, open_tab, wait }
-import ./helpers { accounts, choose, color_in, enter_field, go_on_to, open_game }
+import ./helpers { accounts, begin_field, choose, color_in, go_on_to, open_game }
 import ./rules/diary { Diary }
 
 with test_tabs
@@ -74,11 +74,6 @@ test "the message also goes when it's dismissed, with a new field, or at another
   }
 
   expect not tab.is_visible(lost_save)
-}
-
-fn begin_field(tab: BrowserTab, number: Int) {
-  enter_field(tab, "{number}")
-  tab.click("Abandon it")
 }
 
 fn dig_on_field_140() -> BrowserTab {

@@ -1,5 +1,5 @@
 import test_tabs { BrowserTab, css, open_tab }
-import ./helpers { accounts, choose, go_on_to, open_game }
+import ./helpers { accounts, begin_field, choose, go_on_to, open_game }
 
 with test_tabs
 
@@ -56,6 +56,39 @@ test "a question left open in one tab doesn't end a season of the field that ano
   for step in ["New field", "Abandon it"] { second.click(step) }
   first.click("End the season")
   expect year(second) == ["1926"]
+}
+
+const gift_of_43 = "The county society has collected £43 to keep you going."
+
+fn leave_the_news_open() -> BrowserTab {
+  tab = open_game(has_threats: true)
+  for step in ["Buy 2 weeks for £25", "Buy 2 weeks for £50", "On to 1936", "End the season"] {
+    tab.click(step)
+  }
+
+  expect tab.is_visible(gift_of_43) and accounts(tab)[0] == "£48"
+  tab
+}
+
+test "news that was left open doesn't come back for a game that another tab has begun" {
+  set_time_limit(120s)
+  first = leave_the_news_open()
+  second = open_tab("/")
+  field = each(140, 1)
+  begin_field(second, field)
+  for step in ["On to 1936", "End the season"] { second.click(step) }
+  expect second.is_visible(css(".news")) and second.count(css(".gift")) == 0
+  expect first.count(css(".news")) == 0
+  expect first.is_visible("Field {field}")
+    and year(first) == ["1936"]
+    and accounts(first)[0] == "£80"
+}
+
+test "the news stays open while another tab digs on in the same game" {
+  set_time_limit(120s)
+  first = leave_the_news_open()
+  dig(open_tab("/"), "E2", "Shovel", 1)
+  expect first.is_visible(gift_of_43) and accounts(first)[0] == "£42"
 }
 
 // In field 1, the mosaic is in E2's villa layer, and nothing is buried in A6 or B6.
