@@ -1,5 +1,8 @@
+import json
+import random
 import test_tabs { BrowserTab, css, open_tab }
-import ./helpers { accounts, begin_field, choose, go_on_to, open_game }
+import ./helpers { accounts, begin_field, choose, go_on_to, idle, open_game }
+import ./rules/diary { Diary }
 
 with test_tabs
 
@@ -89,6 +92,39 @@ test "the news stays open while another tab digs on in the same game" {
   first = leave_the_news_open()
   dig(open_tab("/"), "E2", "Shovel", 1)
   expect first.is_visible(gift_of_43) and accounts(first)[0] == "£42"
+}
+
+// What another tab may do. With two fields and few moves, a new game often repeats an old one.
+type Step = buy_weeks | end_season | end_the_century | begin_field_1 | begin_field_2
+
+fn take_step(edit save: Diary, step: Step) {
+  match step {
+    :buy_weeks => save.moves.push(:extend_season)
+    :end_season => save.moves.push(:end_season)
+    :end_the_century => save.moves += idle(save.replay().season.year, 2026)
+    :begin_field_1 => save = Diary { field: 1 }
+    :begin_field_2 => save = Diary { field: 2 }
+  }
+}
+
+test "whatever another tab does, news shows only in the game and season that this tab went on to" {
+  set_time_limit(300s)
+  var rng = random.new(each(1, 2))
+  tab = open_game()
+  for _ in 0..4 {
+    var save = Diary { field: 1 }
+    tab.store(:unsent, "diary", json.encode(save))
+    for step in ["On to 1936", "End the season"] { tab.click(step) }
+    take_step(edit save, :end_season)
+    var is_current = true
+    for count in 0..9 {
+      expect tab.is_visible(css(".news")) == is_current
+      step = if count % 3 == 2 { Step.end_season } else { Step.all[rng.below(Step.all.size)] }
+      take_step(edit save, step)
+      tab.store(:unsent, "diary", json.encode(save))
+      is_current = is_current and step == :buy_weeks
+    }
+  }
 }
 
 // In field 1, the mosaic is in E2's villa layer, and nothing is buried in A6 or B6.

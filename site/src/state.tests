@@ -2,7 +2,7 @@
 // up, its buttons are those of a game that has moved on.
 import json
 import test_tabs { BrowserTab, css, open_tab }
-import ./helpers { accounts, choose, enter_field, open_game }
+import ./helpers { accounts, choose, color_in, enter_field, idle, open_game }
 
 with test_tabs
 
@@ -86,4 +86,26 @@ test "a tab that was refused has caught up, and can go on" {
   expect accounts(tab) == ["£55", "12", "2"]
   tab.click("Shovel")
   expect accounts(tab) == ["£50", "11", "2"]
+}
+
+test "a game that another tab has begun shows no dust or laboratory result from the last one" {
+  set_time_limit(120s)
+  tab = open_game(idle(1926, 1956))
+  choose(tab, "F3")
+  tab.click("Trowel and sample")
+  expect color_in(tab, "#dust", 600.0, 300.0).a > 0
+  helpers.turn_to(tab, "Store")
+  tab.click("Run 2 tests for £20")
+  expect tab.count(css(".message")) == 1
+  first = newest_save(tab)
+  for save in [Diary { field: 1, moves: first.moves + idle(1956, 2026) }, Diary { field: 2 }] {
+    tab.store(:unsent, "diary", json.encode(save))
+  }
+
+  if each("dust", "result") == "dust" {
+    expect color_in(tab, "#dust", 600.0, 300.0).a == 0
+  } else {
+    tab.store(:unsent, "diary", json.encode(first))
+    expect tab.count(css(".message")) == 0
+  }
 }
