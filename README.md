@@ -53,6 +53,7 @@ These are proved of the rules in site/src/rules, for any moves in any order. The
 - A move costs exactly its price and its weeks, and one that's refused changes nothing. Funds and weeks never go below zero, and there are never more jars than shelves.
 - Only ending a season moves time on, by ten years, and that's always allowed until the century ends. It ends with the 2016 season, and after that every move is refused.
 - Leftover weeks count as usable exactly when the funds would buy a week's shoveling, or a paper is ready. If they aren't usable, the only move left is to end the season. That the page asks before usable weeks are thrown away is only tested.
+- A save still counts as the same game after a move, and never after starting over, unless it had no moves. What the page does with that is only tested.
 - Starting over at random gives a different field's number, with threats and no moves.
 - **A chosen field is the same as it is by chance.** Either way the save is that number, with threats and no moves, and the number alone decides the villa and the paths.
 - **Choosing the field that you're on undoes no digging.** It's refused exactly when a layer has been dug or destroyed, or a square protected, so it never takes back one of those, a find or a paper. It can take back surveys, their cost and the seasons that have passed. Any other field is accepted.
@@ -78,6 +79,7 @@ Two things are proved of the page itself. It writes its save only as it opens, t
 - That a game outlasts a killed browser, which test/crash.py tries for real, and that a game saved by an earlier version is carried over.
 - That the pictures come back as they were after the browser's graphics crash, which test/graphics.py and test/graphics_at_random.py try for real, without a hardware GPU.
 - That the news announces each threat, that ending a season asks before a strike, and the numbers of layers that they give.
+- That a game's news, dust and laboratory result go when another tab gives that game up.
 - That a strike names no room, on the field or in the reconstruction, and draws no remains.
 - That a first dig has threats, and that a game saved before there were any plays out as it did. Twelve careless games were recorded from the last version without them, season by season.
 - That the player is told when a save can't be read, in the tab that loads it and in an open one that saw the damage and lost its game, and at no other time.
@@ -116,6 +118,7 @@ Foresight has to reach 40 only on those five fields.
 - Two tabs get no lock. If both move within a few milliseconds, one move is lost, and its layer is undug again.
 - An open page keeps a game whose save is damaged only until another tab loads, or begins a field. It then has that tab's new dig, and says why if it had seen the damage. A frozen tab may not have.
 - A version from before there were threats doesn't know of them. If a tab that still runs one makes a move in a newer game, it saves that game without its threats. It can't read a save that has a protected square.
+- Games are told apart by their field, threats and moves. So a tab that's frozen while its game is begun again, and all of the same moves are made, takes it for the same game.
 - Only the current game is remembered. Someone who gives it up for another field can then choose the first one again, and gets a new, undug game there.
 - Editing one's own save isn't prevented. Deleting moves from it undoes them, though a move that breaks a rule is skipped.
 
@@ -123,6 +126,7 @@ Foresight has to reach 40 only on those five fields.
 
 - On a phone, the field's room names and grid letters are at least 10 pixels high. The column letters are clear of the hedge. The chosen square's dig buttons and "Protect" are just under the field, so that all are in view together.
 - The page scrolls so that a square that's chosen by the arrow keys is wholly in view, and clear of the funds.
+- A season's news shows in the tab that ended the season before, and belongs to that game. It stays open while another tab plays on in the season, and closes for good once the season ends or the game is given up.
 - When the browser restarts its graphics, every picture is painted again as it was, with no move or reload. The villa doesn't rise a second time.
 - A dash on an undug square says that a survey looked there for that kind of thing. Only a card's ■, ▲ and ● say that something is there.
 - A coming threat's path is outlined in red, with its name and year at one end, and a square is hatched if it stands to lose a layer. "Protect" is offered on the path's unprotected squares. The news gives the warning again in the season of the strike.

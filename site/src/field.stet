@@ -45,8 +45,11 @@ pub view Field() {
     restart on state.last_dug
 
     await next_draw()
-    spot = state.last_dug else return
     canvas = document.element("canvas#dust")
+
+    // The last cloud may not have blown away yet.
+    _ = fresh_pen(canvas)
+    spot = state.last_dug else return
     await animate(
       600.0,
       progress => works.paint_dust(fresh_pen(canvas) else return, spot.square, progress),

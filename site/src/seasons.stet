@@ -62,13 +62,18 @@ pub view SeasonButtons() {
       <Icon name={icons.arrow_right}/>
     </button>
   </footer>
-  if @arrival is some(arrival) and arrival.season == state.game.season { <News arrival={arrival}/> }
+  if @arrival is some(arrival) and is_current(arrival) { <News arrival={arrival}/> }
 }
 
 // A season that has just begun, what the county society gave toward it, and what struck before it.
-data Arrival { season: Season, gift: Int, struck: Threat? }
+data Arrival { games_given_up: Int, season: Season, gift: Int, struck: Threat? }
 
 var arrival: Arrival? = none
+
+// Another tab may have ended that season, or begun another game.
+fn is_current(arrival: Arrival) -> Bool {
+  arrival.games_given_up == state.games_given_up and arrival.season == state.game.season
+}
 
 fn warning(game: Game) -> Text? {
   warnings = [strike_warning(game), waste_warning(game)].filter_map(one => one)
@@ -115,8 +120,8 @@ action end_season() {
 
   (donated, struck) = (state.game.donated, state.game.striking())
   if not state.play(:end_season, seen) { return }
-  @arrival =
-    season.next().map(next => Arrival { season: next, gift: state.game.donated - donated, struck })
+  (games_given_up, gift) = (state.games_given_up, state.game.donated - donated)
+  @arrival = season.next().map(next => Arrival { games_given_up, season: next, gift, struck })
 }
 
 view News(arrival: Arrival) {

@@ -43,8 +43,12 @@ pub var previewed: Instrument? = none
 // Whether the player has yet to take in that this dig replaced a save which couldn't be read.
 pub var is_save_lost = false
 
-// The game that this tab is keeping, for as long as its save can't be read.
-var endangered: Diary? = none
+// The save as it was before its latest change, and whether its text was damaged then.
+var last_shown = @shown
+var was_damaged = false
+
+// How many times this tab has seen its game give way to another, which tells those games apart.
+pub var games_given_up = 0
 
 // Why the player's last choice did nothing.
 pub var refused: Refusal? = none
@@ -69,13 +73,20 @@ task notice_move {
   dismiss_lost_save()
 }
 
-// This comes after `notice_move`, since a tab that was frozen may find moves in the new dig
-// already.
-task notice_lost_game {
+// What a tab remembers of a game goes with that game, whichever tab gave it up. This comes after
+// `notice_move`, since a tab that was frozen may find that the new dig already has moves.
+task notice_new_game {
   restart on @shown, @saved.is_unreadable
 
-  if @endangered is some(kept) and not @shown.continues(kept) { @is_save_lost = true }
-  @endangered = if @saved.is_unreadable { @shown } else { none }
+  if not @shown.continues(@last_shown) {
+    @games_given_up += 1
+    @last_dug = none
+    @lab_result = none
+    if @was_damaged { @is_save_lost = true }
+  }
+
+  @last_shown = @shown
+  @was_damaged = @saved.is_unreadable
 }
 
 pub fn dismiss_lost_save() { @is_save_lost = false }
@@ -92,8 +103,9 @@ pub fn start_new_field(chosen: FieldNumber?, seen: Diary) {
     return
   }
 
+  // The player chose to give this game up, so it wasn't lost.
+  @was_damaged = false
   @refused = none
-  @endangered = none
   dismiss_lost_save()
   clear_view()
 }

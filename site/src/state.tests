@@ -1,7 +1,7 @@
 // A tab that's frozen, or in the back/forward cache, misses what other tabs save. Until it catches
 // up, its buttons are those of a game that has moved on.
 import json
-import test_tabs { BrowserTab, css, open_tab }
+import test_tabs { BrowserTab, css, open_tab, wait }
 import ./helpers { accounts, choose, color_in, enter_field, idle, open_game }
 
 with test_tabs
@@ -108,4 +108,14 @@ test "a game that another tab has begun shows no dust or laboratory result from 
     tab.store(:unsent, "diary", json.encode(first))
     expect tab.count(css(".message")) == 0
   }
+}
+
+test "dust that's still rising when another tab begins a field doesn't hang over that field" {
+  tab = open_game()
+  choose(tab, "F3")
+  tab.click("Shovel")
+  expect color_in(tab, "#dust", 600.0, 300.0).a > 0
+  tab.store(:unsent, "diary", json.encode(Diary { field: 2 }))
+  wait(1s)
+  expect color_in(tab, "#dust", 600.0, 300.0).a == 0
 }

@@ -72,6 +72,9 @@ pub fn Diary.start_at(edit self, field: FieldNumber, seen: Diary) {
   claim if fails { identical(self, old self) }
   claim if succeeds { @field == field and @has_threats and @moves.is_empty() }
 
+  // A game with any move in it is never taken for the one that replaces it, even on the same field.
+  claim if succeeds and not (old @moves).is_empty() { not @continues(old self) }
+
   // The number alone decides the villa and the threats.
   claim if succeeds and @replay() returns begun {
     identical(begun.ground.site, site.bury(field)) and begun.paths == Paths { field }
