@@ -85,7 +85,7 @@ Two things are proved of the page itself. It writes its save only as it opens, t
 - That the player is told when a save can't be read, in the tab that loads it and in an open one that saw the damage and lost its game, and at no other time.
 - That no message hides a square or a button, at 1366 × 800 and 390 × 800.
 - That at 390 × 800 the lettering is large enough and clear of the hedge, the box for a field's number fits, and the field, the dig buttons and "Protect" are in view together.
-- That the square that the arrow keys choose is in view, in windows from 273 to 1366 pixels wide and as little as 180 high.
+- That the square that the arrow keys choose is in view, in short windows from 273 to 1366 pixels wide.
 - That looking back from the report offers no move, leaves the save alone, and shows nothing that wasn't found or surveyed.
 - That three saves, kept as text in site/src/rules/saves, still play out as they did, and that no field's layout, and no clue's kind, evidence or grant, has changed. Those answers were recorded from the game, so they show a change and not a mistake.
 - That each of the 999 fields has every room and clue, with no rooms overlapping.
@@ -116,7 +116,7 @@ Foresight has to reach 40 only on those five fields.
 ## Limits
 
 - Two tabs get no lock. If both move within a few milliseconds, one move is lost, and its layer is undug again.
-- An open page keeps a game whose save is damaged only until another tab loads, or begins a field. It then has that tab's new dig, and says why if it had seen the damage. A frozen tab may not have.
+- An open page keeps a game whose save is damaged only until another tab loads, or begins a field. It then has that tab's new dig, and says why if it had seen the damage. A frozen tab may not have, and nor has one whose own console did the damage.
 - A version from before there were threats doesn't know of them. If a tab that still runs one makes a move in a newer game, it saves that game without its threats. It can't read a save that has a protected square.
 - Games are told apart by their field, threats and moves. So a tab that's frozen while its game is begun again, and all of the same moves are made, takes it for the same game.
 - Only the current game is remembered. Someone who gives it up for another field can then choose the first one again, and gets a new, undug game there.
