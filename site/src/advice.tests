@@ -1,5 +1,5 @@
 import test_tabs { BrowserTab, css }
-import ./helpers { choose, go_on_to, open_game }
+import ./helpers { accounts, choose, go_on_to, open_game, refusal_on }
 import ./rules/game { Move }
 
 with test_tabs
@@ -44,4 +44,22 @@ test "the guide opens and closes" {
   expect tab.is_visible(css(".guide"))
   tab.click("Back to the field")
   expect not tab.is_visible(css(".guide"))
+}
+
+test "the advice and the buttons say when the weeks have run out, and then the money" {
+  set_time_limit(120s)
+  tab = open_game(has_threats: true)
+  for (label, layers) in [("A6", 3), ("B6", 3), ("C6", 3), ("D6", 1)] {
+    choose(tab, label)
+    for _ in 0..layers { tab.click("Shovel") }
+  }
+
+  expect accounts(tab)[..2] == ["£30", "0"]
+  expect advice(tab) == "The weeks have run out. Move on, or buy more if you can afford them."
+  expect refusal_on(tab, "Shovel") == "There are too few weeks left this season."
+  tab.click("Buy 2 weeks for £25")
+  expect accounts(tab)[0] == "£5" and refusal_on(tab, "Trowel") == "There isn't enough money."
+  tab.click("Shovel")
+  expect accounts(tab)[..2] == ["£0", "1"]
+  expect advice(tab) == "The money has run out, so it's time to move on."
 }

@@ -1,5 +1,5 @@
-import test_tabs { BrowserTab, css, open_tab }
-import ./helpers { accounts, choose, go_on_to, idle, open_game }
+import test_tabs { BrowserTab, becomes_true, css, open_tab }
+import ./helpers { accounts, begin_field, choose, go_on_to, idle, open_game, refusal_on, turn_to }
 import ./rules/game { Move }
 import ./rules/helpers as rules { spot_at }
 import ./rules/players { clear_the_site, dig_with_foresight }
@@ -146,4 +146,23 @@ test "agreeing to lose a finished villa doesn't discard the dig that another tab
   for tab in [first, second] {
     expect tab.texts(css(".byline span")) == field and accounts(tab) == ["£75", "9", "2"]
   }
+}
+
+test "a century with one probe in it has nothing to publish, and its picture names its field" {
+  set_time_limit(120s)
+  tab = open_game(has_threats: true)
+  begin_field(tab, 140)
+  choose(tab, "E2")
+  tab.click("Probe")
+  expect accounts(tab)[..2] == ["£70", "9"] and refusal_on(tab, "Probe") == "That's been done here."
+  turn_to(tab, "Finds")
+  expect tab.is_visible("Nothing has been found yet.")
+  for year in 1936..=2016 by 10 { go_on_to(tab, year) }
+  tab.click("See the villa")
+  expect tab.is_visible(
+    "This ends the century. You have 0 conclusions to publish, and 0 tests to run."
+  )
+  for step in ["End the season", "Save picture"] { tab.click(step) }
+  expect becomes_true(10s, () => tab.downloads().size == 1)
+  expect tab.downloads().map(file => file.name) == ["villa-140.png"]
 }

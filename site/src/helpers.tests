@@ -74,3 +74,8 @@ pub fn begin_field(tab: BrowserTab, number: Int) {
   enter_field(tab, "{number}")
   tab.click("Abandon it")
 }
+
+// The reason that a move's button gives for being disabled. It's empty if the button can be used.
+pub fn refusal_on(tab: BrowserTab, label: Str) -> Text {
+  tab.texts(css("[aria-label='{label}']:disabled small")).join("")
+}

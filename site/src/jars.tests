@@ -1,5 +1,5 @@
-import test_tabs { BrowserTab, css }
-import ./helpers { accounts, choose, go_on_to, open_game, turn_to }
+import test_tabs { BrowserTab, css, open_tab }
+import ./helpers { accounts, choose, go_on_to, idle, open_game, turn_to }
 import ./rules/game { Move }
 import ./rules/grid { Spot, Square }
 
@@ -71,4 +71,39 @@ test "tests that can't all be afforded can still be run one at a time" {
   expect tab.is_disabled("Run 4 tests for £120")
   for method in ["pollen", "seeds", "soil"] { tab.click("Read {method} in F2 villa layer") }
   expect accounts(tab)[0] == "£0" and tab.is_disabled("Read radiocarbon in F2 villa layer")
+}
+
+test "a jar from 2006 is frozen, and gives up its DNA in 2016" {
+  set_time_limit(120s)
+  tab = open_game(idle(1926, 2006), has_threats: true)
+  choose(tab, "G6")
+  tab.click("Trowel and sample")
+  expect accounts(tab)[..2] == ["£104", "8"]
+  turn_to(tab, "Store")
+  expect tab.texts(css(".jar h3")) == ["Tomb G6 ruin layer, 2006, frozen"]
+  expect tab.is_visible("DNA in 2016")
+  go_on_to(tab, 2016)
+  tab.click("Read DNA in G6 ruin layer")
+  expect accounts(tab)[0] == "£210"
+  expect tab.texts(css(".message")) == ["New evidence: Plague DNA from a late grave."]
+  tab.click("Publish for £600")
+  expect accounts(tab)[0] == "£810"
+}
+
+test "a result shows only in the tab that asked for it, and goes at another tab's move" {
+  set_time_limit(120s)
+  first = open_game(idle(1926, 1946), has_threats: true)
+  choose(first, "E3")
+  first.click("Trowel and sample")
+  turn_to(first, "Store")
+  first.click("Read pollen in E3 ruin layer")
+  result: List<Text> = ["New evidence: Birch and hazel pollen."]
+  expect accounts(first)[..2] == ["£40", "8"] and first.texts(css(".message")) == result
+  second = open_tab("/")
+  turn_to(second, "Store")
+  expect second.count(css(".message")) == 0 and first.texts(css(".message")) == result
+  choose(second, "A6")
+  second.click("Shovel")
+  expect accounts(first)[..2] == ["£32", "7"] and first.count(css(".message")) == 0
+  expect first.texts(css(".jar .found li")) == ["Birch and hazel pollen"]
 }

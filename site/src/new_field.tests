@@ -1,5 +1,7 @@
 import test_tabs { BrowserTab, css, open_blank_tab, open_tab }
-import ./helpers { accounts, choose, enter_field, go_on_to, idle, open_game, records }
+import ./helpers {
+  accounts, begin_field, choose, enter_field, go_on_to, idle, open_game, records, turn_to,
+}
 
 with test_tabs
 
@@ -163,4 +165,20 @@ test "a new field is still picked at random after one was entered" {
   expect tab.is_visible("You'll start again in 1926, over a different villa.")
   tab.click("Abandon it")
   expect not tab.is_visible("Field 1") and not tab.is_visible("Field 140")
+}
+
+test "beginning a field clears the square and the leaf in that tab, and not in another" {
+  set_time_limit(120s)
+  (first, second) = (open_game(has_threats: true), open_tab("/"))
+  for tab in [first, second] {
+    choose(tab, "E2")
+    turn_to(tab, "Papers")
+  }
+
+  begin_field(second, 140)
+  expect second.texts(css("[role=tab][aria-selected=true]")) == ["Trench"]
+  expect second.is_visible("Choose a square of the field.")
+  expect first.is_visible("Field 140") and first.is_visible("0 of 40 conclusions published")
+  turn_to(first, "Trench")
+  expect first.is_visible("E2 · Unexplored")
 }

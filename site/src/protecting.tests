@@ -1,7 +1,9 @@
 // On field 1 the plow takes rows 2 to 4, the gas main columns C and D, and the bypass rows 2 and 3.
 import json
 import test_tabs { BrowserTab, css, open_tab }
-import ./helpers { accounts, choose, end_season, idle, open_game }
+import ./helpers {
+  accounts, begin_field, choose, end_season, go_on_to, idle, open_game, refusal_on,
+}
 import ./rules/diary { Diary }
 import ./rules/game { Move }
 import ./rules/helpers as rules { spot_at, square_named }
@@ -106,4 +108,22 @@ test "the button keeps its height in a notebook that has to scroll" {
   tab.resize(1366, 800)
   choose(tab, "E3")
   expect tab.bounding_box("Protect").height == tab.bounding_box("Shovel").height
+}
+
+// On field 4 the plow takes rows 1 to 3, the gas main columns F and G, and the bypass rows 5 and 6.
+test "a square says which of its layers the bypass would take, and a fenced one can't be dug" {
+  set_time_limit(120s)
+  tab = open_game(has_threats: true)
+  begin_field(tab, 4)
+  for year in 1936..=1986 by 10 { go_on_to(tab, year) }
+  expect accounts(tab)[0] == "£144"
+  choose(tab, "A6")
+  expect standing(tab) == ["Threatened by the bypass in 1996: all three layers."]
+  tab.click("Protect")
+  expect accounts(tab)[..2] == ["£90", "10"]
+  expect refusal_on(tab, "Shovel") == "It's protected until 2006."
+  choose(tab, "F6")
+  expect standing(tab) == ["Threatened by the bypass in 1996: the farm layer."]
+  expect tab.texts(css("[aria-label=Protect] .cost")) == ["£108, 0 weeks"]
+  expect tab.is_disabled("Protect")
 }

@@ -189,3 +189,23 @@ test "a season with money and a paper, but no weeks, ends without a question" {
   for step in ["On to 1936", "Begin the season"] { tab.click(step) }
   expect year(tab) == ["1936"] and accounts(tab)[0] == "£48"
 }
+
+test "the timeline names what each decade brings" {
+  tab = open_game(has_threats: true)
+  expect tab.texts(css(".timeline span"))
+    == ["Probe", "Auger", "Pollen", "Carbon", "Magnet", "Seeds", "Soil", "Radar", "Freezer", "DNA"]
+}
+
+test "the news tells of each new method, and goes with Escape or a reload" {
+  set_time_limit(120s)
+  tab = open_game(has_threats: true)
+  for step in ["On to 1936", "End the season"] { tab.click(step) }
+  expect tab.has_text(css(".news"), "A geologist lends you an auger.")
+  tab.press("escape")
+  expect tab.count(css(".news")) == 0
+  for step in ["On to 1946", "End the season"] { tab.click(step) }
+  expect tab.has_text(css(".news"), "Botanists have learned to count the pollen in old earth.")
+  tab.reload()
+  expect year(tab) == ["1946"] and accounts(tab)[..2] == ["£80", "10"]
+  expect tab.count(css(".news")) == 0
+}
