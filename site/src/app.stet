@@ -2,11 +2,13 @@ import widgets/dialog
 import ./ending { Ending }
 import ./field { Field }
 import ./guide { Guide }
+import ./layout
 import ./look_back { LookBack }
 import ./messages { Messages }
 import ./move_button { pounds }
 import ./new_field { ChooseField }
 import ./seasons { Timeline }
+import ./selection
 import ./state
 import ./surveying { Legend }
 import ./trench { DigPanel }
@@ -47,7 +49,7 @@ view Dig() {
     <div class="site">
       <div id="workface">
         <Field/>
-        if state.is_narrow and state.selected is some(square) { <DigPanel square={square}/> }
+        if layout.is_narrow and selection.square is some(square) { <DigPanel square={square}/> }
       </div>
       <Legend/>
       <Advice/>
@@ -64,7 +66,7 @@ view Afterward() {
   } else {
     <Ending
       on.look_back={
-        state.clear_view()
+        selection.clear()
         @is_looking_back = true
       }
     />

@@ -2,13 +2,15 @@
 // what it shows has changed, or when the browser has restarted its graphics, which wipes it.
 import browser
 import viewport
-import ./animation { animate }
-import ./art/pen { Pen, at, density, fresh_pen }
+import ./art/pen { at, density, fresh_pen }
 import ./art/plan
 import ./art/wheat
 import ./art/works
+import ./dust { Dust }
+import ./layout
 import ./rules/grid { Square }
 import ./rules/surveys { Survey }
+import ./selection
 import ./state
 
 const middle = Square { column: 4, row: 2 }
@@ -19,7 +21,9 @@ fn square_under(event: PointerEvent) -> Square? {
 }
 
 fn move_selection(right: Int, down: Int) {
-  state.select(state.selected.map(square => square.moved(right, down) else square) else middle)
+  selection.choose(
+    selection.square.map(square => square.moved(right, down) else square) else middle
+  )
   Window.scroll_into_view("chosen-square")
 }
 
@@ -27,11 +31,11 @@ pub view Field() {
   var hovered: Square? = none
 
   task paint_wheat {
-    restart on state.field, state.is_narrow
+    restart on state.field, layout.is_narrow
 
     await next_draw()
     pen = fresh_pen(document.element("canvas#wheat")) else return
-    wheat.paint(pen, state.game.ground.site, state.field, state.is_narrow)
+    wheat.paint(pen, state.game.ground.site, state.field, layout.is_narrow)
   }
 
   task paint_works {
@@ -41,25 +45,10 @@ pub view Field() {
     works.paint(fresh_pen(document.element("canvas#works")) else return, state.game)
   }
 
-  task raise_dust {
-    restart on state.last_dug
-
-    await next_draw()
-    canvas = document.element("canvas#dust")
-
-    // The last cloud may not have blown away yet.
-    _ = fresh_pen(canvas)
-    spot = state.last_dug else return
-    await animate(
-      600.0,
-      progress => works.paint_dust(fresh_pen(canvas) else return, spot.square, progress),
-    )
-  }
-
   task paint_cursor {
     restart on state.game,
-      state.selected,
-      state.previewed,
+      selection.square,
+      selection.previewed,
       @hovered,
       viewport.width,
       viewport.height
@@ -67,11 +56,11 @@ pub view Field() {
     await next_draw()
     canvas = document.element("canvas#cursor")
     pen = fresh_pen(canvas) else return
-    if state.selected is some(center) and state.previewed is some(instrument) {
+    if selection.square is some(center) and selection.previewed is some(instrument) {
       works.paint_reach(pen, Survey { instrument, center })
     }
 
-    works.paint_cursor(pen, state.selected, @hovered)
+    works.paint_cursor(pen, selection.square, @hovered)
     works.paint_names(pen, state.game, F64(plan.width) / F64(canvas.client_width))
   }
 
@@ -97,21 +86,20 @@ pub view Field() {
       height={plan.height * density}
       on.mount={element.on_contextrestored(_ => paint_works.restart())}
     ></canvas>
-    // Dust is painted on every frame until it has gone, so a wipe takes nothing from it.
-    <canvas id="dust" width={plan.width * density} height={plan.height * density}></canvas>
+    <Dust/>
     <canvas
       id="cursor"
       width={plan.width * density}
       height={plan.height * density}
       role="presentation"
       on.mount={element.on_contextrestored(_ => paint_cursor.restart())}
-      on.click={if square_under(event) is some(square) { state.select(square) }}
+      on.click={if square_under(event) is some(square) { selection.choose(square) }}
       on.pointermove={@hovered = square_under(event)}
       on.pointerleave={@hovered = none}
     ></canvas>
-    if state.selected is some(square) { <ScrollTarget square={square}/> }
+    if selection.square is some(square) { <ScrollTarget square={square}/> }
     <p class="sr-only" aria-live="polite">
-      if state.selected is some(square) { "{square.label()}, {state.game.place_name(square)}" }
+      if selection.square is some(square) { "{square.label()}, {state.game.place_name(square)}" }
     </p>
   </div>
 }

@@ -1,6 +1,6 @@
-// The stored samples, and the laboratory that reads them.
+// The stored samples, and the tests that each one is waiting for.
 import icons { Icon }
-import ./messages { Message }
+import ./laboratory { LabMessage, examine }
 import ./move_button { pounds }
 import ./rules/clues { Trace }
 import ./rules/excavation { Reading, freezer_year }
@@ -26,7 +26,7 @@ pub view Jars() {
     <button
       class="primary"
       disabled={price_of(@readings) > state.game.funds}
-      on.click={state.examine(@readings, none)}
+      on.click={examine(@readings, none)}
     >
       "Run {@readings.size.with_noun("test", "tests")} for {pounds(price_of(@readings))}"
     </button>
@@ -69,7 +69,7 @@ view Test(reading: Reading) {
         class="small"
         aria-label="Read {trace.title} in {reading.spot.label()}"
         disabled={state.game.refusal(move) is not none}
-        on.click={state.examine([reading], reading.spot)}
+        on.click={examine([reading], reading.spot)}
       >
         "{trace.title} {pounds(state.game.price(move))}"
       </button>
@@ -77,18 +77,5 @@ view Test(reading: Reading) {
     some(:not_frozen) => <small>"too old for {trace.title}"</small>
     some(:not_invented) => <small>"{trace.title} in {trace.year}"</small>
     some(_) => <small>"✓ {trace.title}"</small>
-  }
-}
-
-// A result is shown by the button that asked for it, until the game moves on.
-view LabMessage(jar: Spot?) {
-  if state.lab_result is some(newest) and newest.jar == jar and newest.save == state.shown {
-    <Message key={newest.save}>
-      if newest.evidence.is_empty() {
-        "The laboratory found nothing new."
-      } else {
-        "New evidence: {newest.evidence.map(clue => "{clue.title}").join("; ")}."
-      }
-    </Message>
   }
 }

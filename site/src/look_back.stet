@@ -4,7 +4,8 @@ import widgets/tabs
 import ./catalog { Catalog }
 import ./field { Field }
 import ./messages { Messages }
-import ./state { Leaf }
+import ./selection { Leaf }
+import ./state
 import ./surveying { Legend, Signals }
 import ./trench { Strata }
 
@@ -24,20 +25,20 @@ pub view LookBack(on.close) {
         id="records"
         aria-label="Notebook"
         items={[Leaf.trench, Leaf.finds]}
-        selected={state.leaf}
-        on.select={state.turn_to(value)}
+        selected={selection.leaf}
+        on.select={selection.turn_to(value)}
       >
         view label(leaf) { {leaf.title} }
       </tabs.Tabs>
-      <tabs.Panel id="records" class="leaf" key={state.leaf}>
-        if state.leaf == :finds { <Catalog/> } else { <SquareRecord/> }
+      <tabs.Panel id="records" class="leaf" key={selection.leaf}>
+        if selection.leaf == :finds { <Catalog/> } else { <SquareRecord/> }
       </tabs.Panel>
     </section>
   </main>
 }
 
 view SquareRecord() {
-  if state.selected is some(square) {
+  if selection.square is some(square) {
     <Strata square={square}>
       view undug(spot) { <p class="record">"Undug."</p><Signals spot={spot}/> }
     </Strata>

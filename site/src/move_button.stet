@@ -5,7 +5,7 @@ import ./state
 
 pub fn pounds(amount: Int) -> Text { "£{amount.with_commas()}" }
 
-pub view MoveButton(move: Move, label: Str, icon: Drawing, hint: Str) {
+pub view MoveButton(move: Move, label: Str, icon: Drawing, hint: Str, on.made) {
   live refusal = state.game.refusal(move)
   live cost = "{pounds(state.game.price(move))}, {move.weeks().with_noun("week", "weeks")}"
 
@@ -14,7 +14,7 @@ pub view MoveButton(move: Move, label: Str, icon: Drawing, hint: Str) {
     aria-label={label}
     aria-description="{@cost}. {@refusal?.reason else hint}"
     disabled={@refusal is not none}
-    on.click={state.play(move, state.shown)}
+    on.click={if state.play(move, state.shown) { on.made() }}
   >
     <Icon name={icon}/>
     <b>{label}</b>

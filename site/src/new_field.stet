@@ -2,6 +2,7 @@
 import widgets/dialog
 import ./rules/refusal { Refusal }
 import ./rules/site { FieldNumber, parse_field }
+import ./selection
 import ./state
 
 pub action start_over(chosen: FieldNumber? = none) {
@@ -31,7 +32,7 @@ pub action start_over(chosen: FieldNumber? = none) {
     )
   }
 
-  if is_sure { state.start_new_field(chosen, seen) }
+  if is_sure and state.start_new_field(chosen, seen) { selection.clear() }
 }
 
 pub view ChooseField() {

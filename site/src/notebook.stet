@@ -4,7 +4,8 @@ import ./catalog { Catalog }
 import ./jars { Jars }
 import ./papers { Papers }
 import ./seasons { SeasonButtons }
-import ./state { Leaf }
+import ./selection { Leaf }
+import ./state
 import ./trench { Trench }
 
 pub view Notebook() {
@@ -13,8 +14,8 @@ pub view Notebook() {
       id="notebook"
       aria-label="Notebook"
       items={Leaf.all}
-      selected={state.leaf}
-      on.select={state.turn_to(value)}
+      selected={selection.leaf}
+      on.select={selection.turn_to(value)}
     >
       view label(leaf) {
         {leaf.title}
@@ -22,9 +23,9 @@ pub view Notebook() {
         if count > 0 { <span class="badge primary">{count}</span> }
       }
     </tabs.Tabs>
-    <tabs.Panel id="notebook" class="leaf" key={state.leaf}>
-      match state.leaf {
-        :trench => if state.selected is some(square) {
+    <tabs.Panel id="notebook" class="leaf" key={selection.leaf}>
+      match selection.leaf {
+        :trench => if selection.square is some(square) {
           <Trench square={square}/>
         } else {
           <Welcome/>

@@ -1,6 +1,7 @@
 // The passing of the century: where it's got to, how to move on, and each decade's news.
 import icons { Icon }
 import widgets/dialog
+import ./memory
 import ./move_button { pounds }
 import ./rules/calendar { Season }
 import ./rules/game { Game, extension_weeks }
@@ -62,18 +63,17 @@ pub view SeasonButtons() {
       <Icon name={icons.arrow_right}/>
     </button>
   </footer>
-  if @arrival is some(arrival) and is_current(arrival) { <News arrival={arrival}/> }
+
+  // Another tab may have ended that season.
+  if @arrival.value is some(arrival) and arrival.season == state.game.season {
+    <News arrival={arrival}/>
+  }
 }
 
 // A season that has just begun, what the county society gave toward it, and what struck before it.
-data Arrival { games_given_up: Int, season: Season, gift: Int, struck: Threat? }
+data Arrival { season: Season, gift: Int, struck: Threat? }
 
-var arrival: Arrival? = none
-
-// Another tab may have ended that season, or begun another game.
-fn is_current(arrival: Arrival) -> Bool {
-  arrival.games_given_up == state.games_given_up and arrival.season == state.game.season
-}
+live arrival = memory.of_this_game<Arrival>()
 
 fn warning(game: Game) -> Text? {
   warnings = [strike_warning(game), waste_warning(game)].filter_map(one => one)
@@ -120,14 +120,18 @@ action end_season() {
 
   (donated, struck) = (state.game.donated, state.game.striking())
   if not state.play(:end_season, seen) { return }
-  (games_given_up, gift) = (state.games_given_up, state.game.donated - donated)
-  @arrival = season.next().map(next => Arrival { games_given_up, season: next, gift, struck })
+  gift = state.game.donated - donated
+  @arrival.keep(season.next().map(next => Arrival { season: next, gift, struck }))
 }
 
 view News(arrival: Arrival) {
   live jars = state.game.ground.samples().size
 
-  <dialog.Dialog class="news" aria-label="News of {arrival.season.year}" on.close={@arrival = none}>
+  <dialog.Dialog
+    class="news"
+    aria-label="News of {arrival.season.year}"
+    on.close={@arrival.keep(none)}
+  >
     <h2>{arrival.season.year}</h2>
     <p class="lead">{news(arrival.season)}</p>
     if arrival.struck is some(threat) {
@@ -149,6 +153,6 @@ view News(arrival: Arrival) {
         "The county society has collected {pounds(arrival.gift)} to keep you going."
       </p>
     }
-    <button class="primary" autofocus on.click={@arrival = none}>"Begin the season"</button>
+    <button class="primary" autofocus on.click={@arrival.keep(none)}>"Begin the season"</button>
   </dialog.Dialog>
 }

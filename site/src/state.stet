@@ -1,24 +1,9 @@
 // The game that's being played. It's kept in the browser, and is the same in every tab.
 import storage
-import viewport
-import ./rules/surveys { Instrument }
-import ./rules/clues { Clue }
-import ./rules/excavation { Reading }
 import ./rules/game { Move }
-import ./rules/grid { Spot, Square }
 import ./rules/diary { Diary }
 import ./rules/refusal { Refusal }
 import ./rules/site { FieldNumber, field_count }
-
-pub table Leaf | title: Str {
-  trench       | "Trench"
-  store        | "Store"
-  papers       | "Papers"
-  finds        | "Finds"
-}
-
-// What some tests found, and the save that they led to. `jar` is none if all were run at once.
-pub data LabResult { evidence: List<Clue>, jar: Spot?, save: Diary }
 
 // A crash can undo a minute of saves in any other area, which would put dug layers back.
 live saved = storage.slot("diary", Diary { field: 1, has_threats: true }, area: :unsent)
@@ -30,15 +15,6 @@ live saved_earlier = storage.slot("diary", Diary { field: 1 }, area: :local)
 pub live shown = @saved.value
 pub live field = @shown.field
 pub live game = @shown.replay()
-pub var last_dug: Spot? = none
-pub var leaf = Leaf.trench
-pub var selected: Square? = none
-
-// Whether the notebook is under the field, and not beside it. style.css has the same width.
-pub live is_narrow = viewport.width <= 900
-
-// The instrument whose reach is outlined around the selected square.
-pub var previewed: Instrument? = none
 
 // Whether the player has yet to take in that this dig replaced a save which couldn't be read.
 pub var is_save_lost = false
@@ -47,12 +23,8 @@ pub var is_save_lost = false
 var last_shown = @shown
 var was_damaged = false
 
-// How many times this tab has seen its game give way to another, which tells those games apart.
-pub var games_given_up = 0
-
 // Why the player's last choice did nothing.
 pub var refused: Refusal? = none
-pub var lab_result: LabResult? = none
 
 // The field is chosen and saved as the page opens, before any move can be made.
 task choose_first_field {
@@ -73,18 +45,12 @@ task notice_move {
   dismiss_lost_save()
 }
 
-// What a tab remembers of a game goes with that game, whichever tab gave it up. This comes after
-// `notice_move`, since a tab that was frozen may find that the new dig already has moves.
+// This comes after `notice_move`, since a tab that was frozen may find that the new dig already has
+// moves.
 task notice_new_game {
   restart on @shown, @saved.is_unreadable
 
-  if not @shown.continues(@last_shown) {
-    @games_given_up += 1
-    @last_dug = none
-    @lab_result = none
-    if @was_damaged { @is_save_lost = true }
-  }
-
+  if @was_damaged and not @shown.continues(@last_shown) { @is_save_lost = true }
   @last_shown = @shown
   @was_damaged = @saved.is_unreadable
 }
@@ -92,43 +58,23 @@ task notice_new_game {
 pub fn dismiss_lost_save() { @is_save_lost = false }
 pub fn dismiss_refusal() { @refused = none }
 
-// If no field was chosen, one of the others is picked at random.
-pub fn start_new_field(chosen: FieldNumber?, seen: Diary) {
+// If no field was chosen, one of the others is picked at random. Returns false if it's refused.
+pub fn start_new_field(chosen: FieldNumber?, seen: Diary) -> Bool {
   choice = Random.below(field_count - 1)
   @saved.change(diary => match chosen {
     some(number) => diary.start_at(number, seen)
     none => diary.start_over(choice, seen)
   }) catch refusal {
     @refused = refusal
-    return
+    return false
   }
 
   // The player chose to give this game up, so it wasn't lost.
   @was_damaged = false
   @refused = none
   dismiss_lost_save()
-  clear_view()
+  true
 }
-
-pub fn clear_view() {
-  turn_to(:trench)
-  @selected = none
-  @last_dug = none
-}
-
-pub fn select(square: Square) {
-  @selected = square
-  @leaf = :trench
-  if @is_narrow { Window.scroll_into_view("workface") }
-}
-
-pub fn turn_to(chosen: Leaf) {
-  @leaf = chosen
-  @previewed = none
-  @lab_result = none
-}
-
-pub fn preview(instrument: Instrument?) { @previewed = instrument }
 
 // `seen` is what was shown when the move was offered, before any question about it. If the move is
 // refused, this tells the player why, and returns false.
@@ -139,17 +85,5 @@ pub fn play(move: Move, seen: Diary) -> ignorable Bool {
   }
 
   @refused = none
-  if move is :dig(spot, _) { @last_dug = spot }
   true
-}
-
-// Runs some tests, and reports what they added to the evidence.
-pub fn examine(take readings: List<Reading>, jar: Spot?) {
-  missing = Clue.all.filter(clue => not @game.ground.has_found(clue))
-  for reading in readings {
-    if not play(:examine(reading), @shown) { return }
-  }
-
-  evidence = missing.filter(clue => @game.ground.has_found(clue))
-  @lab_result = LabResult { evidence, jar, save: @shown }
 }

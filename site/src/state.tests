@@ -3,6 +3,7 @@
 import json
 import test_tabs { BrowserTab, css, open_tab, wait }
 import ./helpers { accounts, choose, color_in, enter_field, idle, open_game }
+import ./rules/grid { Spot, Square }
 
 with test_tabs
 

@@ -5,6 +5,7 @@ import ./rules/excavation { reopening_year }
 import ./rules/grid { Spot, Square }
 import ./rules/surveys { Instrument, Signal, Survey }
 import ./rules/threats { Threat }
+import ./selection
 import ./state
 
 table purpose(instrument: Instrument) -> Str {
@@ -30,7 +31,10 @@ table title_of(signal: Signal) -> Str {
 pub view Surveys(center: Square) {
   <div class="surveys">
     for instrument in Instrument.all.filter(one => one.year <= state.game.season.year) {
-      <div on.pointerenter={state.preview(instrument)} on.pointerleave={state.preview(none)}>
+      <div
+        on.pointerenter={selection.preview(instrument)}
+        on.pointerleave={selection.preview(none)}
+      >
         <MoveButton
           move={:survey(Survey { instrument, center })}
           label={instrument.title}

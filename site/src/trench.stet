@@ -1,5 +1,7 @@
 // The chosen square, a layer at a time, with the ways to dig the one that's on top.
 import icons { Icon }
+import ./dust
+import ./layout
 import ./move_button { MoveButton }
 import ./protecting { ProtectButton, Standing }
 import ./rules/excavation { Cut, Find, Technique, freezer_year }
@@ -12,12 +14,12 @@ pub view Trench(square: Square) {
   <Strata square={square}>
     view undug(spot) {
       <Prospects spot={spot}/>
-      if state.game.ground.top_layer(square) == spot.layer and not state.is_narrow {
+      if state.game.ground.top_layer(square) == spot.layer and not layout.is_narrow {
         <Techniques spot={spot}/>
       }
     }
   </Strata>
-  if not state.is_narrow { <ProtectButton square={square}/> }
+  if not layout.is_narrow { <ProtectButton square={square}/> }
   <h3>"Survey around {square.label()} " <small>"destroys nothing"</small></h3>
   <Surveys center={square}/>
 }
@@ -101,18 +103,21 @@ view Techniques(spot: Spot) {
       label="Shovel"
       icon={icons.shovel}
       hint="Large finds only. The rest is lost."
+      on.made={dust.raise(spot)}
     />
     <MoveButton
       move={:dig(spot, :trowel)}
       label="Trowel"
       icon={icons.brush}
       hint="Small finds too, and a drawn plan."
+      on.made={dust.raise(spot)}
     />
     <MoveButton
       move={:dig(spot, :sample)}
       label="Trowel and sample"
       icon={icons.milk}
       hint="Also keeps a jar of earth for later."
+      on.made={dust.raise(spot)}
     />
   </div>
 }
