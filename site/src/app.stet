@@ -3,6 +3,7 @@ import ./ending { Ending }
 import ./field { Field }
 import ./guide { Guide }
 import ./layout
+import ./loading
 import ./look_back { LookBack }
 import ./messages { Messages }
 import ./move_button { pounds }
@@ -16,7 +17,7 @@ import ./advice { Advice }
 import ./notebook { Notebook }
 
 // The save is only written by making a move, or by beginning a field.
-claim never uses Storage.set except [state.play, state.start_new_field, state.choose_first_field]
+claim never uses Storage.set except [state.play, state.start_new_field, loading.choose_first_field]
 
 // No dig or finished villa is given up for a new field unless the player has said yes.
 claim before state.start_new_field(_, _) { dialog.confirm returned true }

@@ -3,12 +3,13 @@
 import browser
 import icons { Icon }
 import notices { Notices }
+import ./lost_save
 import ./state
 
 pub view Messages() {
   <div class="messages">
-    if state.is_save_lost {
-      <Warning on.dismiss={state.dismiss_lost_save()}>
+    if lost_save.is_showing {
+      <Warning on.dismiss={lost_save.dismiss()}>
         "Your saved game couldn't be read, so a new dig has begun."
       </Warning>
     }

@@ -1,5 +1,6 @@
 // Giving up this field for another, which always asks first.
 import widgets/dialog
+import ./lost_save
 import ./rules/refusal { Refusal }
 import ./rules/site { FieldNumber, parse_field }
 import ./selection
@@ -32,7 +33,10 @@ pub action start_over(chosen: FieldNumber? = none) {
     )
   }
 
-  if is_sure and state.start_new_field(chosen, seen) { selection.clear() }
+  if is_sure and state.start_new_field(chosen, seen) {
+    lost_save.note_fresh_start()
+    selection.clear()
+  }
 }
 
 pub view ChooseField() {
