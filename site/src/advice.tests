@@ -1,6 +1,6 @@
 import test_tabs { BrowserTab, css }
-import ./helpers { accounts, choose, go_on_to, open_game, refusal_on }
-import ./rules/game { Move }
+import ./helpers { accounts, choose, dig, go_on_to, open_game, refusal_on }
+import ./rules/helpers as rules { idle }
 
 with test_tabs
 
@@ -18,9 +18,8 @@ test "following the advice leads to a first grant" {
 }
 
 test "the advice points to a jar that can be read, and the trench says that its room has one" {
-  tab = open_game(List.filled(2, Move.end_season))
-  choose(tab, "F3")
-  tab.click("Trowel and sample")
+  tab = open_game(idle(1926, 1946))
+  dig(tab, "F3", "Trowel and sample")
   expect advice(tab) == "There's a jar in the store that the laboratory can read."
   choose(tab, "G4")
   expect tab.texts(css(".layer-ruin .stored")) == ["You have a jar of this layer, from F3."]
@@ -30,9 +29,8 @@ test "the advice points to a jar that can be read, and the trench says that its 
 }
 
 test "once there's a freezer, the trench says that an older jar missed it" {
-  tab = open_game(List.filled(7, Move.end_season))
-  choose(tab, "F3")
-  tab.click("Trowel and sample")
+  tab = open_game(idle(1926, 1996))
+  dig(tab, "F3", "Trowel and sample")
   go_on_to(tab, 2006)
   choose(tab, "G4")
   expect tab.texts(css(".stored")) == ["You have a jar of this layer, from F3. It wasn't frozen."]
@@ -50,8 +48,7 @@ test "the advice and the buttons say when the weeks have run out, and then the m
   set_time_limit(120s)
   tab = open_game(has_threats: true)
   for (label, layers) in [("A6", 3), ("B6", 3), ("C6", 3), ("D6", 1)] {
-    choose(tab, label)
-    for _ in 0..layers { tab.click("Shovel") }
+    dig(tab, label, "Shovel", layers: layers)
   }
 
   expect accounts(tab)[..2] == ["£30", "0"]

@@ -1,5 +1,6 @@
 import test_tabs { BrowserTab, css, open_blank_tab, open_tab }
-import ./helpers { accounts, choose, open_game, turn_to }
+import ./helpers { accounts, choose, dig, found, open_game, records, turn_to }
+import ./rules/helpers as rules { idle }
 import ./rules/players { follow_the_surveys }
 import ./rules/saves { surveyed_century }
 
@@ -20,7 +21,7 @@ fn figures(tab: BrowserTab) -> List<Text> { tab.texts(css(".byline span, .accoun
 
 test "every kind of change to the game is saved where a crash can't take it" {
   set_time_limit(120s)
-  tab = open_game(List.filled(2, :end_season))
+  tab = open_game(idle(1926, 1946))
 
   // Only the area :unsent is sure to outlast a crash, so this browser is given nothing else.
   survivor = open_tab("/", browser: "survivor")
@@ -53,8 +54,8 @@ test "a game that an earlier version saved carries on over the same villa" {
   expect tab.is_visible("Field 7") and accounts(tab) == ["£{80 - 5 - 20 + 130}", "10", "3"]
   choose(tab, "E1")
   expect tab.is_visible("E1 · Dining room")
-  expect tab.texts(css(".record")) == ["Shoveled in 1926.", "Sampled in 1926."]
-  expect tab.texts(css(".found li")) == ["Fallen wall painting", "Mosaic floor"]
+  expect records(tab) == ["Shoveled in 1926.", "Sampled in 1926."]
+  expect found(tab) == ["Fallen wall painting", "Mosaic floor"]
 }
 
 test "a whole century that an earlier version saved gets the same report" {
@@ -68,8 +69,7 @@ test "an earlier version's save is carried over once, and never takes the place 
   tab = open_blank_tab()
   tab.store(:local, "diary", unfinished_save)
   tab.visit("/")
-  choose(tab, "E1")
-  tab.click("Shovel")
+  dig(tab, "E1", "Shovel")
   tab.reload()
   expect figures(tab) == ["Field 7", "£179", "9", "3"]
   tab.store(:unsent, "diary", "not JSON")

@@ -1,7 +1,6 @@
 import test_tabs { BrowserTab, becomes_true, css, open_tab }
-import ./helpers { accounts, begin_field, choose, go_on_to, idle, open_game, refusal_on, turn_to }
-import ./rules/game { Move }
-import ./rules/helpers as rules { spot_at }
+import ./helpers { accounts, begin_field, choose, dig, go_on_to, open_game, refusal_on, turn_to }
+import ./rules/helpers as rules { dig_to, idle }
 import ./rules/players { clear_the_site, dig_with_foresight }
 
 with test_tabs
@@ -13,8 +12,7 @@ test "a century is played to its report, which says where and when each answer w
   tab = open_game()
   choose(tab, "G6")
   for step in ["Shovel", "Trowel and sample", "Publish for £90"] { tab.click(step) }
-  choose(tab, "I6")
-  for _ in 0..2 { tab.click("Trowel") }
+  dig(tab, "I6", "Trowel", layers: 2)
   for year in 1936..=2016 by 10 { go_on_to(tab, year) }
   tab.click("See the villa")
   expect tab.is_visible(
@@ -42,17 +40,10 @@ test "a field that's left to its threats isn't said to have gone on the spoil he
   expect summary(tab) == ["The machines got there first.", "0", "15", "25"]
 }
 
-fn shovel_twice(labels: [Text]) -> List<Move> {
-  labels.flat_map(label => [
-    Move.dig(spot_at(label, :ruin), :shovel),
-    Move.dig(spot_at(label, :villa), :shovel),
-  ])
-}
-
 test "the spoil heap keeps the blame when the threats took just half of what was lost" {
-  moves = shovel_twice(["A2", "B1", "D3", "E2", "G6"])
+  moves = ["A2", "B1", "D3", "E2", "G6"].flat_map(label => dig_to(label, :villa))
     + idle(1926, 1936)
-    + shovel_twice(["A4", "F2", "F3", "G2"])
+    + ["A4", "F2", "F3", "G2"].flat_map(label => dig_to(label, :villa))
     + idle(1936, 2026)
   tab = open_game(moves, has_threats: true)
   expect summary(tab) == ["The story went on the spoil heap.", "0", "18", "22"]
@@ -80,15 +71,14 @@ test "a perfect century tells the whole story" {
 }
 
 test "after the report, a new field starts afresh" {
-  tab = open_game(List.filled(10, Move.end_season))
+  tab = open_game(idle(1926, 2026))
   for step in ["New field", "Discard them"] { tab.click(step) }
   expect accounts(tab) == ["£80", "10", "2"] and not tab.is_visible("Field 1")
 }
 
 test "abandoning a dig asks first" {
   tab = open_game()
-  choose(tab, "D3")
-  tab.click("Shovel")
+  dig(tab, "D3", "Shovel")
   tab.click("New field")
   tab.click("Keep working")
   expect accounts(tab) == ["£75", "9", "2"] and tab.is_visible("Field 1")
@@ -102,8 +92,7 @@ test "a question left open in one tab doesn't abandon the field that another has
   first.click("New field")
   second = open_tab("/")
   for step in ["New field", "Abandon it"] { second.click(step) }
-  choose(second, "D3")
-  second.click("Shovel")
+  dig(second, "D3", "Shovel")
   first.click("Abandon it")
   expect accounts(second) == ["£75", "9", "2"]
 }
@@ -111,7 +100,7 @@ test "a question left open in one tab doesn't abandon the field that another has
 test "a finished villa is kept unless the player agrees to lose it" {
   set_time_limit(120s)
   button = each("Dig another", "New field")
-  tab = open_game(List.filled(10, Move.end_season))
+  tab = open_game(idle(1926, 2026))
   save = tab.stored(:unsent, "diary")
   tab.click(button)
   expect tab.stored(:unsent, "diary") == save
@@ -133,13 +122,12 @@ test "a finished villa is kept unless the player agrees to lose it" {
 
 test "agreeing to lose a finished villa doesn't discard the dig that another tab has begun" {
   set_time_limit(120s)
-  first = open_game(List.filled(10, Move.end_season))
+  first = open_game(idle(1926, 2026))
   first.click(each("Dig another", "New field"))
   expect first.is_visible("Field 1")
   second = open_tab("/")
   for step in ["Dig another", "Discard them"] { second.click(step) }
-  choose(second, "D3")
-  second.click("Shovel")
+  dig(second, "D3", "Shovel")
   field = second.texts(css(".byline span"))
   first.click("Discard them")
   expect first.is_visible("The game has moved on in another tab, so nothing was done.")

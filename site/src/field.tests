@@ -1,6 +1,7 @@
 import random
 import test_tabs { BrowserTab, css }
-import ./helpers { choose, color_in, idle, middle_of, open_game }
+import ./helpers { choose, color_in, middle_of, open_game }
+import ./rules/helpers as rules { idle }
 
 with test_tabs
 

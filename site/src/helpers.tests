@@ -14,11 +14,6 @@ pub fn open_game(moves: [Move] = [], has_threats: Bool = false) -> BrowserTab {
   tab
 }
 
-// The moves that only end the seasons from one year until another.
-pub fn idle(from: Int, until: Int) -> List<Move> {
-  List.filled((until - from) / 10, Move.end_season)
-}
-
 // The color at a point of a drawing that's 1000 units wide, whatever size it's shown at.
 pub fn color_in(tab: BrowserTab, canvas: Str, x: F64, y: F64) -> TestColor {
   scale = tab.bounding_box(css(canvas)).width / F64(plan.width)
@@ -38,19 +33,18 @@ pub fn choose(tab: BrowserTab, label: Str) {
   tab.pointer_up()
 }
 
+// Chooses a square, and digs some layers of it with the button that has this label.
+pub fn dig(tab: BrowserTab, label: Str, button: Str, layers: Int = 1) {
+  choose(tab, label)
+  for _ in 0..layers { tab.click(button) }
+}
+
 // The funds, the weeks that are left and the free shelves.
 pub fn accounts(tab: BrowserTab) -> List<Text> { tab.texts(css(".accounts dd")) }
 
-// Ends a season that still has weeks and money in it.
-pub fn go_on_to(tab: BrowserTab, year: Int) {
+// Ends a season that has to be asked about, closes the news, and returns what the question said.
+pub fn go_on_to(tab: BrowserTab, year: Int) -> ignorable Text {
   tab.click("On to {year}")
-  tab.click("End the season")
-  tab.click("Begin the season")
-}
-
-// Ends a season, and returns what the question about it said.
-pub fn end_season(tab: BrowserTab, next_year: Int) -> Text {
-  tab.click("On to {next_year}")
   question = tab.texts(css("dialog")).join("")
   for step in ["End the season", "Begin the season"] { tab.click(step) }
   question
@@ -58,6 +52,9 @@ pub fn end_season(tab: BrowserTab, next_year: Int) -> Text {
 
 // What the chosen square's record says of each layer that's gone.
 pub fn records(tab: BrowserTab) -> List<Text> { tab.texts(css(".record")) }
+
+// What the open leaf lists as found.
+pub fn found(tab: BrowserTab) -> List<Text> { tab.texts(css(".found li")) }
 
 // A tab's name may have a count after it.
 pub fn turn_to(tab: BrowserTab, leaf: Str) { tab.click(css("[role=tab]", showing: leaf)) }

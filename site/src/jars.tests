@@ -1,46 +1,39 @@
 import test_tabs { BrowserTab, css, open_tab }
-import ./helpers { accounts, choose, go_on_to, idle, open_game, turn_to }
-import ./rules/game { Move }
-import ./rules/grid { Spot, Square }
+import ./helpers { accounts, dig, found, go_on_to, open_game, turn_to }
+import ./rules/helpers as rules { dig_to, idle }
 
 with test_tabs
 
 // The shrine's ruin was shoveled away in 1926, and its floor was sampled.
-fn with_a_jar(decades_later: Int) -> BrowserTab {
-  square = Square { column: 5, row: 1 }
-  digs: List<Move> = [
-    :dig(Spot { square, layer: :ruin }, :shovel),
-    :dig(Spot { square, layer: :villa }, :sample),
-  ]
-  tab = open_game(digs + List.filled(decades_later, Move.end_season))
+fn with_a_jar_in(year: Int) -> BrowserTab {
+  tab = open_game(dig_to("F2", :villa, technique: :sample) + idle(1926, year))
   turn_to(tab, "Store")
   tab
 }
 
 test "a layer that was troweled without a sample leaves nothing to read" {
-  tab = open_game(List.filled(2, :end_season))
-  choose(tab, "F3")
-  tab.click("Trowel")
+  tab = open_game(idle(1926, 1946))
+  dig(tab, "F3", "Trowel")
   tab.click("Store")
   expect tab.is_visible("0 of 6 shelves filled") and tab.count(css(".leaf button")) == 0
 }
 
 test "a jar waits for its method, and what it gives up can be published" {
-  tab = with_a_jar(1)
+  tab = with_a_jar_in(1936)
   expect tab.texts(css(".jar h3")) == ["Shrine F2 villa layer, 1926"]
   expect tab.texts(css(".tests > *"))
     == ["pollen in 1946", "radiocarbon in 1956", "seeds in 1976", "soil in 1986", "too old for DNA"]
   tab.click("Publish for £80")
   go_on_to(tab, 1946)
   tab.click("Read pollen in F2 villa layer")
-  expect tab.texts(css(".found li")) == ["Meadowsweet pollen"] and tab.is_visible("✓ pollen")
+  expect found(tab) == ["Meadowsweet pollen"] and tab.is_visible("✓ pollen")
   expect tab.has_text(css(".message"), "New evidence: Meadowsweet pollen.")
   tab.click("Publish for £180")
   expect accounts(tab) == ["£{80 - 5 - 20 + 80 - 8 + 180}", "10", "5"]
 }
 
 test "all the tests can be run at once, for the price on the button" {
-  tab = with_a_jar(9)
+  tab = with_a_jar_in(2016)
   expect tab.texts(css("[role=tab] .badge")) == ["4", "1"]
   tab.double_click("Run 4 tests for £120")
   expect accounts(tab)[0] == "£120" and tab.count(css(".leaf button")) == 0
@@ -48,13 +41,13 @@ test "all the tests can be run at once, for the price on the button" {
 }
 
 test "a test that finds nothing says so" {
-  tab = with_a_jar(3)
+  tab = with_a_jar_in(1956)
   tab.click("Read radiocarbon in F2 villa layer")
   expect tab.has_text(css(".message"), "The laboratory found nothing new.")
 }
 
 test "the catalog lists each find, newest first, under the year that it was recorded" {
-  tab = with_a_jar(2)
+  tab = with_a_jar_in(1946)
   tab.click("Run 1 test for £8")
   tab.click("Finds")
   expect tab.texts(css(".catalog tbody tr")) == [
@@ -66,7 +59,7 @@ test "the catalog lists each find, newest first, under the year that it was reco
 }
 
 test "tests that can't all be afforded can still be run one at a time" {
-  tab = with_a_jar(9)
+  tab = with_a_jar_in(2016)
   tab.click("Buy 2 weeks for £150")
   expect tab.is_disabled("Run 4 tests for £120")
   for method in ["pollen", "seeds", "soil"] { tab.click("Read {method} in F2 villa layer") }
@@ -76,8 +69,7 @@ test "tests that can't all be afforded can still be run one at a time" {
 test "a jar from 2006 is frozen, and gives up its DNA in 2016" {
   set_time_limit(120s)
   tab = open_game(idle(1926, 2006), has_threats: true)
-  choose(tab, "G6")
-  tab.click("Trowel and sample")
+  dig(tab, "G6", "Trowel and sample")
   expect accounts(tab)[..2] == ["£104", "8"]
   turn_to(tab, "Store")
   expect tab.texts(css(".jar h3")) == ["Tomb G6 ruin layer, 2006, frozen"]
@@ -93,8 +85,7 @@ test "a jar from 2006 is frozen, and gives up its DNA in 2016" {
 test "a result shows only in the tab that asked for it, and goes at another tab's move" {
   set_time_limit(120s)
   first = open_game(idle(1926, 1946), has_threats: true)
-  choose(first, "E3")
-  first.click("Trowel and sample")
+  dig(first, "E3", "Trowel and sample")
   turn_to(first, "Store")
   first.click("Read pollen in E3 ruin layer")
   result: List<Text> = ["New evidence: Birch and hazel pollen."]
@@ -102,8 +93,7 @@ test "a result shows only in the tab that asked for it, and goes at another tab'
   second = open_tab("/")
   turn_to(second, "Store")
   expect second.count(css(".message")) == 0 and first.texts(css(".message")) == result
-  choose(second, "A6")
-  second.click("Shovel")
+  dig(second, "A6", "Shovel")
   expect accounts(first)[..2] == ["£32", "7"] and first.count(css(".message")) == 0
   expect first.texts(css(".jar .found li")) == ["Birch and hazel pollen"]
 }

@@ -1,8 +1,7 @@
 import json
 import random
 import test_tabs { BrowserTab, css, open_tab, wait }
-import ./helpers { accounts, begin_field, choose, color_in, go_on_to, open_game }
-import ./rules/diary { Diary }
+import ./helpers { accounts, begin_field, choose, color_in, dig, found, go_on_to, open_game }
 
 with test_tabs
 
@@ -79,8 +78,7 @@ test "the message also goes when it's dismissed, with a new field, or at another
 fn dig_on_field_140() -> BrowserTab {
   tab = open_game(has_threats: true)
   begin_field(tab, 140)
-  choose(tab, "E1")
-  tab.click("Shovel")
+  dig(tab, "E1", "Shovel")
   tab
 }
 
@@ -170,8 +168,7 @@ test "whatever takes a damaged save's place, the tab says so unless that has all
   )
   tab.store(:unsent, "diary", json.encode(newer))
   expect tab.is_visible(lost_save) == is_lost
-  choose(tab, "A6")
-  tab.click("Shovel")
+  dig(tab, "A6", "Shovel")
   expect not tab.is_visible(lost_save)
 }
 
@@ -220,9 +217,8 @@ test "a game that was saved before there were threats has none, and the next dig
   }
 
   tab.reload()
-  choose(tab, "E2")
-  tab.click("Shovel")
-  expect tab.texts(css(".found li")) == ["Fallen wall painting"] and accounts(tab)[0] == "£70"
+  dig(tab, "E2", "Shovel")
+  expect found(tab) == ["Fallen wall painting"] and accounts(tab)[0] == "£70"
 
   for step in ["New field", "Abandon it"] { tab.click(step) }
   tab.reload()

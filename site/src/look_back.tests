@@ -1,23 +1,14 @@
 import test_tabs { BrowserTab, css, open_tab }
-import ./helpers { choose, color_in, open_game, turn_to }
-import ./rules/game { Move }
-import ./rules/grid { Spot, Square }
-import ./rules/surveys { Survey }
+import ./helpers { choose, color_in, open_game, records, turn_to }
+import ./rules/helpers as rules { dig_to, idle, survey_at }
 
 with test_tabs
-
-const dining_room = Square { column: 4, row: 1 }
-
-const two_shovels: List<Move> = [
-  :dig(Spot { square: dining_room, layer: :ruin }, :shovel),
-  :dig(Spot { square: dining_room, layer: :villa }, :shovel),
-]
 
 fn buttons(tab: BrowserTab) -> List<Text> { tab.texts(css("main button:not(.catalog *)")) }
 
 test "the report leads to the field, its records and its finds, and back, with nothing changed" {
   set_time_limit(120s)
-  tab = open_game(two_shovels + List.filled(10, Move.end_season))
+  tab = open_game(dig_to("E2", :villa) + idle(1926, 2026))
   (width, height) = each((1366, 800), (390, 800))
   tab.resize(width, height)
   (report, save) = (tab.screen(), tab.stored(:unsent, "diary"))
@@ -26,7 +17,7 @@ test "the report leads to the field, its records and its finds, and back, with n
   choose(tab, "E2")
   expect color_in(tab, "#works", 500.0, 200.0).a == 255
   expect tab.is_visible("E2 · Dining room")
-  expect tab.texts(css(".record")) == ["Shoveled in 1926.", "Shoveled in 1926.", "Undug."]
+  expect records(tab) == ["Shoveled in 1926.", "Shoveled in 1926.", "Undug."]
   expect buttons(tab) == ["Back to the report", "Trench", "Finds"]
   turn_to(tab, "Finds")
   expect tab.texts(css(".catalog tbody tr"))
@@ -39,8 +30,7 @@ test "the report leads to the field, its records and its finds, and back, with n
 
 test "looking back shows what was surveyed, and nothing else that's in the ground" {
   set_time_limit(120s)
-  probe = Move.survey(Survey { instrument: :probe, center: Square { column: 2, row: 2 } })
-  tab = open_game([probe] + List.filled(10, Move.end_season))
+  tab = open_game([survey_at("C3", :probe)] + idle(1926, 2026))
   tab.click("See the dug field")
 
   // D3 has a strongbox, a ring and pigment in its villa layer. G6, unsurveyed, has a coffin.
@@ -49,7 +39,7 @@ test "looking back shows what was surveyed, and nothing else that's in the groun
     == ["large finds", "small finds?", "rich earth?"]
   choose(tab, "G6")
   expect tab.is_visible("G6 · Unexplored") and tab.count(css(".signals .unknown")) == 9
-  expect tab.texts(css(".record")) == ["Undug.", "Undug.", "Undug."]
+  expect records(tab) == ["Undug.", "Undug.", "Undug."]
   expect tab.count(css(".found li")) == 0 and color_in(tab, "#works", 700.0, 600.0).a == 0
   turn_to(tab, "Finds")
   expect tab.is_visible("0 finds recorded")
@@ -57,7 +47,7 @@ test "looking back shows what was surveyed, and nothing else that's in the groun
 
 test "looking back starts afresh, whatever was open when the century ended" {
   set_time_limit(120s)
-  tab = open_game(two_shovels + List.filled(9, Move.end_season))
+  tab = open_game(dig_to("E2", :villa) + idle(1926, 2016))
   choose(tab, "E2")
   turn_to(tab, "Papers")
   for step in ["See the villa", "End the season", "See the dug field"] { tab.click(step) }
@@ -67,7 +57,7 @@ test "looking back starts afresh, whatever was open when the century ended" {
 
 test "a tab that's looking back follows another to its new field, and then to its report" {
   set_time_limit(120s)
-  first = open_game(List.filled(10, Move.end_season))
+  first = open_game(idle(1926, 2026))
   first.click("See the dug field")
   second = open_tab("/")
   for step in ["Dig another", "Discard them"] { second.click(step) }

@@ -1,9 +1,9 @@
 import json
 import test_tabs { BrowserTab, css }
-import ./helpers { accounts, choose, open_game, turn_to }
+import ./helpers { accounts, choose, dig, open_game, turn_to }
 import ./rules/diary { Diary }
 import ./rules/game { Move }
-import ./rules/grid { Spot, Square }
+import ./rules/helpers as rules { dig_to, idle }
 
 with test_tabs
 
@@ -12,10 +12,9 @@ const any_message = ".message, .toast, [role=alert]"
 
 test "only the newest laboratory result shows, and the field can be clicked at once" {
   set_time_limit(120s)
-  tab = open_game(List.filled(6, Move.end_season))
+  tab = open_game(idle(1926, 1986))
   tab.resize(1366, 800)
-  choose(tab, "E3")
-  tab.click("Trowel and sample")
+  dig(tab, "E3", "Trowel and sample")
   turn_to(tab, "Store")
   for method in ["pollen", "radiocarbon", "seeds"] { tab.click("Read {method} in E3 ruin layer") }
   expect accounts(tab)[0] == "£18"
@@ -35,14 +34,10 @@ fn expect_a_clear_view(tab: BrowserTab, window_height: Int) {
 
 // It's 1976, and the mosaic has paid for the tests.
 fn with_five_jars() -> BrowserTab {
-  mosaic = Spot { square: Square { column: 4, row: 1 }, layer: :villa }
-  var moves: List<Move> = [:dig(Spot { ..mosaic, layer: :ruin }, :shovel), :dig(mosaic, :shovel)]
-  for column in 0..5 {
-    moves.push(:dig(Spot { square: Square { column, row: 0 }, layer: :ruin }, :sample))
-    moves.push(:end_season)
-  }
-
-  open_game(moves + [Move.publish(:mosaic)])
+  seasons = ["A1", "B1", "C1", "D1", "E1"].flat_map(
+    label => dig_to(label, :ruin, technique: :sample) + [Move.end_season]
+  )
+  open_game(dig_to("E2", :villa) + seasons + [Move.publish(:mosaic)])
 }
 
 type Occasion = one_test | all_tests | refusal | refusal_on_the_report | lost_save | full_storage
@@ -52,7 +47,7 @@ test "no kind of message hides a square or a button, on a desktop or a phone" {
   (width, height) = each((1366, 800), (390, 800))
   occasion = each(Occasion.all)
   tab = if occasion == :refusal_on_the_report {
-    open_game(List.filled(10, Move.end_season))
+    open_game(idle(1926, 2026))
   } else {
     with_five_jars()
   }
@@ -72,7 +67,7 @@ test "no kind of message hides a square or a button, on a desktop or a phone" {
       for step in ["On to 1986", "End the season"] { tab.click(step) }
     }
     :refusal_on_the_report => {
-      newer = Diary { field: 2, moves: List.filled(10, Move.end_season) }
+      newer = Diary { field: 2, moves: idle(1926, 2026) }
       tab.store(:unsent, "diary", json.encode(newer), is_heard: false)
       for step in ["Dig another", "Discard them"] { tab.click(step) }
     }
@@ -82,8 +77,7 @@ test "no kind of message hides a square or a button, on a desktop or a phone" {
     }
     :full_storage => {
       tab.set_storage_full(true)
-      choose(tab, "D3")
-      tab.click("Shovel")
+      dig(tab, "D3", "Shovel")
     }
   }
 
@@ -116,7 +110,7 @@ test "a laboratory result goes at the next move, or when another leaf is turned 
 }
 
 test "a browser that can't save still says so on the report" {
-  tab = open_game(List.filled(9, Move.end_season))
+  tab = open_game(idle(1926, 2016))
   tab.set_storage_full(true)
   for step in ["Buy 2 weeks for £150", "See the villa", "End the season"] { tab.click(step) }
   expect tab.has_text(css(".ending [role=alert]"), "couldn't be saved")

@@ -1,7 +1,8 @@
 import test_tabs { BrowserTab, css, open_blank_tab, open_tab }
 import ./helpers {
-  accounts, begin_field, choose, enter_field, go_on_to, idle, open_game, records, turn_to,
+  accounts, begin_field, choose, dig, enter_field, found, go_on_to, open_game, records, turn_to,
 }
+import ./rules/helpers as rules { idle }
 
 with test_tabs
 
@@ -9,16 +10,9 @@ fn figures(tab: BrowserTab) -> List<Text> {
   tab.texts(css(".byline span, [aria-current=step] b")) + accounts(tab)[..2]
 }
 
-// Shovels a square's top layer, and returns what that found.
-fn shovel(tab: BrowserTab, label: Str) -> List<Text> {
-  choose(tab, label)
-  tab.click("Shovel")
-  tab.texts(css(".found li"))
-}
-
 fn with_e2_shoveled() -> BrowserTab {
   tab = open_game(has_threats: true)
-  _ = shovel(tab, "E2")
+  dig(tab, "E2", "Shovel")
   tab
 }
 
@@ -31,11 +25,12 @@ test "a chosen field is named in the question, and begins in 1926 with its own v
   expect tab.is_focused("Keep working")
   tab.click("Abandon it")
   expect figures(tab) == ["Field 140", "1926", "£80", "10"]
-  expect shovel(tab, "E1") == ["Headless goddess"]
+  dig(tab, "E1", "Shovel")
+  expect found(tab) == ["Headless goddess"]
   expect figures(tab) == ["Field 140", "1926", "£75", "9"]
   tab.reload()
   choose(tab, "E1")
-  expect tab.texts(css(".found li")) == ["Headless goddess"]
+  expect found(tab) == ["Headless goddess"]
   expect figures(tab) == ["Field 140", "1926", "£75", "9"]
   for step in ["On to 1936", "End the season"] { tab.click(step) }
   expect tab.has_text(css(".news"), "The plow will destroy the ruin layer in rows 1 to 3,")
@@ -81,7 +76,8 @@ test "an entry that's no field's number gets a reason, and can be put right" {
   tab.click("Dig there")
   expect tab.is_visible("You'll start again in 1926, on field 7.")
   tab.click("Abandon it")
-  expect tab.is_visible("Field 7") and shovel(tab, "E1") == ["Fallen wall painting"]
+  dig(tab, "E1", "Shovel")
+  expect tab.is_visible("Field 7") and found(tab) == ["Fallen wall painting"]
 }
 
 test "a finished villa is kept unless the player agrees to leave it for the chosen field" {
@@ -97,7 +93,8 @@ test "a finished villa is kept unless the player agrees to leave it for the chos
   enter_field(tab, "999")
   tab.click("Discard them")
   expect figures(tab) == ["Field 999", "1926", "£80", "10"]
-  expect shovel(tab, "E1") == ["Fallen wall painting"]
+  dig(tab, "E1", "Shovel")
+  expect found(tab) == ["Fallen wall painting"]
 }
 
 // Only ends the seasons, and returns the report's verdict and its totals.
@@ -113,8 +110,7 @@ test "a field that's chosen from a game without threats has them" {
   tab.store(:local, "diary", `{"field":1,"moves":["end_season"]}`)
   tab.visit("/")
   tab.set_frame_rate(4)
-  enter_field(tab, "140")
-  tab.click("Abandon it")
+  begin_field(tab, 140)
   tab.reload()
   expect wait_for_the_report(tab) == ["The machines got there first.", "0", "11", "29"]
 }
@@ -122,8 +118,7 @@ test "a field that's chosen from a game without threats has them" {
 test "the wheat keeps its secret on a chosen field that the threats mostly miss" {
   set_time_limit(120s)
   tab = open_game(has_threats: true)
-  enter_field(tab, "7")
-  tab.click("Abandon it")
+  begin_field(tab, 7)
   expect wait_for_the_report(tab) == ["The wheat keeps its secret.", "0", "27", "13"]
 }
 
@@ -132,7 +127,7 @@ test "agreeing to a chosen field doesn't abandon digging that another tab did me
   first = open_game(has_threats: true)
   enter_field(first, "140")
   second = open_tab("/")
-  _ = shovel(second, "E2")
+  dig(second, "E2", "Shovel")
   first.click("Abandon it")
   expect first.is_visible("The game has moved on in another tab, so nothing was done.")
   for tab in [first, second] { expect figures(tab) == ["Field 1", "1926", "£75", "9"] }
@@ -152,8 +147,7 @@ test "choosing the field that you're on doesn't put its layers back" {
 test "the field that you're on can be chosen while its ground is untouched" {
   set_time_limit(120s)
   tab = open_game(idle(1926, 1936), has_threats: true)
-  enter_field(tab, "1")
-  tab.click("Abandon it")
+  begin_field(tab, 1)
   expect figures(tab) == ["Field 1", "1926", "£80", "10"]
 }
 

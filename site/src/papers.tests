@@ -1,5 +1,5 @@
 import test_tabs { BrowserTab, css }
-import ./helpers { accounts, choose, open_game, turn_to }
+import ./helpers { accounts, choose, dig, open_game, turn_to }
 import ./rules/players { dig_with_foresight }
 
 with test_tabs
@@ -7,8 +7,7 @@ with test_tabs
 // F2 is the shrine, where a shovel turns up half of a goddess and then the altar.
 fn with_the_altar_found() -> BrowserTab {
   tab = open_game()
-  choose(tab, "F2")
-  for _ in 0..2 { tab.click("Shovel") }
+  dig(tab, "F2", "Shovel", layers: 2)
   tab
 }
 

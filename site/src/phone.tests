@@ -1,8 +1,8 @@
 // What can be read and reached on a phone of 390 × 800.
 import test_tabs { BrowserTab, css }
-import ./helpers { accounts, choose, enter_field, go_on_to, idle, open_game }
+import ./helpers { accounts, begin_field, choose, dig, enter_field, go_on_to, open_game }
 import ./rules/game { Move }
-import ./rules/grid { Spot, Square }
+import ./rules/helpers as rules { dig_to, idle, spot_at }
 
 with test_tabs
 
@@ -19,8 +19,7 @@ fn ink_height(tab: BrowserTab, left: Int, top: Int, width: Int, height: Int) -> 
 test "room names and grid labels are at least 10 pixels high" {
   set_time_limit(240s)
   tab = open_game()
-  choose(tab, "D3")
-  tab.click("Shovel")
+  dig(tab, "D3", "Shovel")
   choose(tab, "I6")
   tab.resize(390, 800)
 
@@ -86,8 +85,7 @@ test "the arrow keys leave the field and the dig buttons in view together" {
 
 test "they're in view under a message, and with a note about a jar" {
   set_time_limit(120s)
-  jar = Spot { square: Square { column: 5, row: 2 }, layer: :ruin }
-  tab = open_game([Move.dig(jar, :sample)] + List.filled(8, Move.end_season))
+  tab = open_game(dig_to("F3", :ruin, technique: :sample) + idle(1926, 2006))
   tab.resize(390, 800)
   tab.set_storage_full(true)
   tab.click("Buy 2 weeks for £130")
@@ -106,7 +104,7 @@ test "a double tap digs one layer" {
 
 test "Protect is in view with them, even under a message and with a note about a jar" {
   set_time_limit(120s)
-  jar = Spot { square: Square { column: 5, row: 2 }, layer: :villa }
+  jar = spot_at("F3", :villa)
   tab = open_game(idle(1926, 1956) + [Move.dig(jar, :sample)] + idle(1956, 1986), has_threats: true)
   tab.resize(390, 800)
   if each(false, true) {
@@ -142,8 +140,7 @@ test "the field, the dig buttons and Protect are in view together on a chosen fi
   set_time_limit(120s)
   tab = open_game(has_threats: true)
   tab.resize(390, 800)
-  enter_field(tab, "140")
-  tab.click("Abandon it")
+  begin_field(tab, 140)
   go_on_to(tab, 1936)
   choose(tab, "E1")
   expect_field_and_buttons_in_view(tab, also: ["Protect"])

@@ -1,12 +1,10 @@
 // On field 1 the plow takes rows 2 to 4, the gas main columns C and D, and the bypass rows 2 and 3.
 import json
 import test_tabs { BrowserTab, css, open_tab }
-import ./helpers {
-  accounts, begin_field, choose, end_season, go_on_to, idle, open_game, refusal_on,
-}
+import ./helpers { accounts, begin_field, choose, found, go_on_to, open_game, refusal_on }
 import ./rules/diary { Diary }
 import ./rules/game { Move }
-import ./rules/helpers as rules { spot_at, square_named }
+import ./rules/helpers as rules { dig_to, idle, square_named }
 
 with test_tabs
 
@@ -20,7 +18,7 @@ test "nothing is threatened, or can be protected, before the plow is announced" 
   tab = open_game(has_threats: true)
   choose(tab, "F2")
   expect standing(tab) == [] and not tab.is_visible("Protect")
-  _ = end_season(tab, 1936)
+  go_on_to(tab, 1936)
   expect standing(tab) == ["Threatened by the plow in 1946: the ruin layer."]
   expect tab.texts(css("[aria-label=Protect] :is(.cost, small)"))
     == ["£18, 0 weeks", "Spared by every threat, but can't be dug before 2006."]
@@ -48,7 +46,7 @@ test "protected squares are paid for at a rising price, are spared, and open aga
   for year in 1936..=1996 by 10 {
     expect standing(tab) == ["Protected from every threat. It can't be dug before 2006."]
     expect not can_dig(tab)
-    questions[year] = end_season(tab, year + 10)
+    questions[year] = go_on_to(tab, year + 10)
   }
 
   for (year, count) in [(1946, 25), (1966, 18), (1996, 28)] {
@@ -57,17 +55,17 @@ test "protected squares are paid for at a rising price, are spared, and open aga
 
   expect standing(tab) == ["Protected from every threat."]
   tab.click("Shovel")
-  expect tab.texts(css(".found li")) == ["Headless goddess"] and accounts(tab)[0] == "£182"
+  expect found(tab) == ["Headless goddess"] and accounts(tab)[0] == "£182"
 }
 
 test "protecting the last of the pollen leaves its question for later" {
   set_time_limit(120s)
-  digs = ["E3", "F3", "G3", "E4", "F4"].map(label => Move.dig(spot_at(label, :ruin), :shovel))
+  digs = ["E3", "F3", "G3", "E4", "F4"].flat_map(label => dig_to(label, :ruin))
   tab = open_game(idle(1926, 1946) + digs, has_threats: true)
   choose(tab, "G4")
   tab.click("Protect")
   expect accounts(tab)[0] == "£{80 - 5 * 8 - 24}"
-  for year in 1956..=2016 by 10 { _ = end_season(tab, year) }
+  for year in 1956..=2016 by 10 { go_on_to(tab, year) }
   for step in ["See the villa", "End the season"] { tab.click(step) }
   expect tab.texts(css(".ending dd")) == ["0", "16", "24"]
   expect tab.count(css(".left"), showing: "What came after?") == 1
@@ -79,7 +77,7 @@ test "protecting the last of the pollen leaves its question for later" {
 test "a protection that was offered for £18 isn't sold for £36" {
   tab = open_game(idle(1926, 1936), has_threats: true)
   choose(tab, "F2")
-  moves: List<Move> = [:end_season, :protect(square_named("G2"))]
+  moves = idle(1926, 1936) + [Move.protect(square_named("G2"))]
   tab.store(
     :unsent,
     "diary",
@@ -100,7 +98,7 @@ test "a question about a strike is asked again if another tab protects a square 
   second.click("Protect")
   first.click("End the season")
   expect first.has_text(css(".message"), "The game has moved on in another tab")
-  expect end_season(first, 1956).contains("The plow will destroy 26 layers.")
+  expect go_on_to(first, 1956).contains("The plow will destroy 26 layers.")
 }
 
 test "the button keeps its height in a notebook that has to scroll" {

@@ -1,8 +1,9 @@
 import json
 import random
 import test_tabs { BrowserTab, css, open_tab }
-import ./helpers { accounts, begin_field, choose, go_on_to, idle, open_game }
+import ./helpers { accounts, begin_field, choose, dig, go_on_to, open_game }
 import ./rules/diary { Diary }
+import ./rules/helpers as rules { idle }
 
 with test_tabs
 
@@ -37,8 +38,7 @@ test "weeks can be bought until the money runs out, and a double click buys them
 
 test "a double click on a spent season moves on one decade, and shows its news" {
   tab = open_game([:extend_season, :extend_season])
-  choose(tab, "C1")
-  tab.click("Shovel")
+  dig(tab, "C1", "Shovel")
   tab.double_click("On to 1936")
   tab.click("Begin the season")
   expect year(tab) == ["1936"]
@@ -90,7 +90,7 @@ test "news that was left open doesn't come back for a game that another tab has 
 test "the news stays open while another tab digs on in the same game" {
   set_time_limit(120s)
   first = leave_the_news_open()
-  dig(open_tab("/"), "E2", "Shovel", 1)
+  dig(open_tab("/"), "E2", "Shovel")
   expect first.is_visible(gift_of_43) and accounts(first)[0] == "£42"
 }
 
@@ -128,17 +128,12 @@ test "whatever another tab does, news shows only in the game and season that thi
 }
 
 // In field 1, the mosaic is in E2's villa layer, and nothing is buried in A6 or B6.
-fn dig(tab: BrowserTab, square: Str, technique: Str, layers: Int) {
-  choose(tab, square)
-  for _ in 0..layers { tab.click(technique) }
-}
-
 test "with no money left, ending a season asks if a ready paper would pay for its weeks" {
   set_time_limit(120s)
   tab = open_game()
-  dig(tab, "E2", "Shovel", 2)
+  dig(tab, "E2", "Shovel", layers: 2)
   tab.click("Buy 2 weeks for £25")
-  dig(tab, "A6", "Trowel", 3)
+  dig(tab, "A6", "Trowel", layers: 3)
   expect accounts(tab) == ["£0", "4", "2"]
   save = tab.stored(:unsent, "diary")
   tab.click("On to 1936")
@@ -162,18 +157,18 @@ test "with no money left, ending a season asks if a ready paper would pay for it
 test "the question adds up the papers that are ready, and leaves out one that's published" {
   set_time_limit(120s)
   tab = open_game()
-  dig(tab, "G6", "Shovel", 2)
+  dig(tab, "G6", "Shovel", layers: 2)
   for step in ["Publish for £90", "On to 1936"] { tab.click(step) }
   expect tab.is_visible("You have 8 weeks left. Money carries over, but weeks don't.")
   tab.click("Keep working")
-  for square in ["E2", "F2"] { dig(tab, square, "Shovel", 2) }
+  for square in ["E2", "F2"] { dig(tab, square, "Shovel", layers: 2) }
   tab.click("On to 1936")
   expect tab.has_text(css("dialog"), "You have 2 papers ready to publish, for £{130 + 80}.")
 }
 
 test "a season with weeks, but no money and no paper, ends without a question" {
   tab = open_game([:extend_season, :extend_season])
-  dig(tab, "A6", "Shovel", 1)
+  dig(tab, "A6", "Shovel")
   expect accounts(tab) == ["£0", "13", "2"]
   for step in ["On to 1936", "Begin the season"] { tab.click(step) }
   expect year(tab) == ["1936"] and accounts(tab)[0] == "£48"
@@ -182,9 +177,9 @@ test "a season with weeks, but no money and no paper, ends without a question" {
 test "a season with money and a paper, but no weeks, ends without a question" {
   set_time_limit(120s)
   tab = open_game()
-  dig(tab, "E2", "Shovel", 2)
-  dig(tab, "A6", "Trowel", 3)
-  dig(tab, "B6", "Trowel", 1)
+  dig(tab, "E2", "Shovel", layers: 2)
+  dig(tab, "A6", "Trowel", layers: 3)
+  dig(tab, "B6", "Trowel")
   expect accounts(tab) == ["£10", "0", "2"] and tab.is_visible("Publish for £130")
   for step in ["On to 1936", "Begin the season"] { tab.click(step) }
   expect year(tab) == ["1936"] and accounts(tab)[0] == "£48"

@@ -2,8 +2,8 @@
 // up, its buttons are those of a game that has moved on.
 import json
 import test_tabs { BrowserTab, css, open_tab, wait }
-import ./helpers { accounts, choose, color_in, enter_field, idle, open_game }
-import ./rules/grid { Spot, Square }
+import ./helpers { accounts, choose, color_in, dig, enter_field, open_game, turn_to }
+import ./rules/helpers as rules { dig_to, idle }
 
 with test_tabs
 
@@ -16,8 +16,8 @@ fn newest_save(tab: BrowserTab) -> Diary {
 }
 
 test "a tab that still shows the last report doesn't throw away the dig that another has begun" {
-  tab = open_game(List.filled(10, Move.end_season))
-  newer = Diary { field: 2, moves: [:end_season] }
+  tab = open_game(idle(1926, 2026))
+  newer = Diary { field: 2, moves: idle(1926, 1936) }
   miss(tab, newer)
   tab.click(each("Dig another", "New field"))
   tab.click("Discard them")
@@ -26,8 +26,7 @@ test "a tab that still shows the last report doesn't throw away the dig that ano
 
 test "a tab that still shows untouched ground doesn't begin again a field that another has dug" {
   tab = open_game(has_threats: true)
-  spot = Spot { square: Square { column: 4, row: 1 }, layer: :ruin }
-  newer = Diary { field: 1, moves: [:dig(spot, :shovel)], has_threats: true }
+  newer = Diary { field: 1, moves: dig_to("E2", :ruin), has_threats: true }
   miss(tab, newer)
   enter_field(tab, each("1", "140"))
   tab.click("Abandon it")
@@ -46,7 +45,7 @@ test "a dig that was chosen at one villa isn't made at another" {
 test "agreeing to end 1926 doesn't end 1936" {
   tab = open_game()
   tab.click("On to 1936")
-  miss(tab, Diary { field: 1, moves: [:end_season] })
+  miss(tab, Diary { field: 1, moves: idle(1926, 1936) })
   tab.click("End the season")
   expect tab.texts(css("[aria-current=step] b")) == ["1936"] and tab.count(css(".news")) == 0
 }
@@ -59,10 +58,8 @@ test "weeks that were offered for £25 aren't sold for £50" {
 }
 
 test "a laboratory that ran no tests doesn't report that it found nothing" {
-  birch = Spot { square: Square { column: 5, row: 2 }, layer: :ruin }
-  moves = List.filled(3, Move.end_season) + [Move.dig(birch, :sample)]
-  tab = open_game(moves)
-  helpers.turn_to(tab, "Store")
+  tab = open_game(idle(1926, 1956) + dig_to("F3", :ruin, technique: :sample))
+  turn_to(tab, "Store")
   miss(tab, Diary { field: 2 })
   tab.click("Run 2 tests for £20")
   expect tab.count(css(".message")) == 1 and not tab.has_text(css(".message"), "found nothing")
@@ -72,8 +69,7 @@ test "an answer doesn't abandon digging that another tab did while the question 
   first = open_game()
   first.click("New field")
   second = open_tab("/")
-  choose(second, "D3")
-  second.click("Shovel")
+  dig(second, "D3", "Shovel")
   first.click("Abandon it")
   expect first.is_visible("Field 1") and accounts(first) == ["£75", "9", "2"]
   expect first.has_text(css(".message"), "The game has moved on in another tab")
@@ -92,10 +88,9 @@ test "a tab that was refused has caught up, and can go on" {
 test "a game that another tab has begun shows no dust or laboratory result from the last one" {
   set_time_limit(120s)
   tab = open_game(idle(1926, 1956))
-  choose(tab, "F3")
-  tab.click("Trowel and sample")
+  dig(tab, "F3", "Trowel and sample")
   expect color_in(tab, "#dust", 600.0, 300.0).a > 0
-  helpers.turn_to(tab, "Store")
+  turn_to(tab, "Store")
   tab.click("Run 2 tests for £20")
   expect tab.count(css(".message")) == 1
   first = newest_save(tab)
@@ -113,8 +108,7 @@ test "a game that another tab has begun shows no dust or laboratory result from 
 
 test "dust that's still rising when another tab begins a field doesn't hang over that field" {
   tab = open_game()
-  choose(tab, "F3")
-  tab.click("Shovel")
+  dig(tab, "F3", "Shovel")
   expect color_in(tab, "#dust", 600.0, 300.0).a > 0
   tab.store(:unsent, "diary", json.encode(Diary { field: 2 }))
   wait(1s)

@@ -1,10 +1,8 @@
 // On field 1 the plow takes rows 2 to 4, the gas main columns C and D, and the bypass rows 2 and 3.
-import test_tabs { BrowserTab, css }
-import ./helpers { accounts, choose, end_season, idle, open_game, records, turn_to }
+import test_tabs { css }
+import ./helpers { accounts, choose, dig, found, go_on_to, open_game, records, turn_to }
 import ./rules/game { Move }
-import ./rules/grid { Layer }
-import ./rules/helpers as rules { spot_at, square_named }
-import ./rules/surveys { Survey }
+import ./rules/helpers as rules { dig_to, idle, survey_at }
 import ./rules/threats { Paths, Threat }
 import ./story
 
@@ -56,13 +54,9 @@ test "an announcement names its own field's path" {
   ]
 }
 
-fn shovel(label: Str, layers: Int) -> List<Move> {
-  Layer.all[..layers].map(layer => Move.dig(spot_at(label, layer), :shovel))
-}
-
 test "a strike is asked about even with no weeks, no money and no paper" {
   set_time_limit(120s)
-  digs = ["A5", "B5", "D5"].flat_map(label => shovel(label, 3)) + shovel("E5", 1)
+  digs = ["A5", "B5", "D5"].flat_map(label => dig_to(label, :farm)) + dig_to("E5", :ruin)
   tab = open_game(idle(1926, 1946) + digs, has_threats: true)
   expect accounts(tab) == ["£0", "0", "6"]
   save = tab.stored(:unsent, "diary")
@@ -83,10 +77,11 @@ test "a strike that would destroy nothing isn't asked about" {
   set_time_limit(120s)
 
   // The mosaic and the strongbox pay for it, and each season skips the digs that it can't make.
-  digs = Paths { field: 1 }.squares(:plow).flat_map(square => shovel(square.label(), 1))
-  grants = shovel("E2", 2) + shovel("D3", 2) + [Move.publish(:mosaic), Move.publish(:treasure)]
+  digs = Paths { field: 1 }.squares(:plow).flat_map(square => dig_to(square.label(), :ruin))
+  grants =
+    dig_to("E2", :villa) + dig_to("D3", :villa) + [Move.publish(:mosaic), Move.publish(:treasure)]
   season = digs + [Move.end_season]
-  tab = open_game(grants + season + season + digs + shovel("A1", 1), has_threats: true)
+  tab = open_game(grants + season + season + digs + dig_to("A1", :ruin), has_threats: true)
   expect accounts(tab)[1] == "0"
   tab.click("On to 1956")
   expect tab.texts(css(".news .threat"))[0] == "The plow destroyed 0 layers in 1946."
@@ -125,31 +120,29 @@ test "a rescued jar is read, and a shovel takes the layer under the plowed one" 
   expect accounts(tab)[0] == "£48" and tab.count(css(".standing")) == 0
   expect tab.is_disabled("Protect")
     and tab.is_visible("No announced threat would take a layer here.")
-  expect end_season(tab, 1956).contains("The plow will destroy 26 layers.")
+  expect go_on_to(tab, 1956).contains("The plow will destroy 26 layers.")
   turn_to(tab, "Store")
   tab.click("Read pollen in E3 ruin layer")
-  expect tab.texts(css(".found li")) == ["Birch and hazel pollen"]
-  choose(tab, "G2")
-  tab.click("Shovel")
+  expect found(tab) == ["Birch and hazel pollen"]
+  dig(tab, "G2", "Shovel")
   expect records(tab) == ["Destroyed by the plow in 1946.", "Shoveled in 1956."]
-  expect tab.texts(css(".found li")) == ["Pillars of a heated floor"]
+  expect found(tab) == ["Pillars of a heated floor"]
   expect accounts(tab)[..2] == ["£60", "9"]
 }
 
 test "a record drops what a survey showed in a layer once that's destroyed" {
   set_time_limit(120s)
-  probe = Move.survey(Survey { instrument: :probe, center: square_named("E2") })
-  tab = open_game([probe] + idle(1926, 1946), has_threats: true)
+  tab = open_game([survey_at("E2", :probe)] + idle(1926, 1946), has_threats: true)
   choose(tab, "E2")
   expect tab.texts(css(".strata li:has(.signal-large) h3 small"))
     == ["after the roof fell", "the Roman floors"]
-  _ = end_season(tab, 1956)
+  go_on_to(tab, 1956)
   expect tab.texts(css(".strata li:has(.signal-large) h3 small")) == ["the Roman floors"]
 }
 
 test "the plow is blamed for the last of the pollen, though the rest was shoveled that season" {
   set_time_limit(120s)
-  digs = ["E3", "F3", "G3", "E4", "F4"].flat_map(label => shovel(label, 1))
+  digs = ["E3", "F3", "G3", "E4", "F4"].flat_map(label => dig_to(label, :ruin))
   tab = open_game(idle(1926, 1946) + digs + idle(1946, 2026), has_threats: true)
   expect tab.texts(css(".lost", showing: "What came after?"))
     == ["What came after? The pollen in G4's ruin layer was destroyed by the plow in 1946."]

@@ -1,5 +1,6 @@
 import test_tabs { BrowserTab, TestColor, css }
 import ./helpers { accounts, choose, color_in, open_game }
+import ./rules/helpers as rules { idle }
 
 with test_tabs
 
@@ -33,7 +34,7 @@ test "the field's card marks the strongbox in its middle band, until it's dug" {
 }
 
 test "later instruments see what a probe can't, and radar reaches two squares" {
-  tab = open_game(List.filled(7, :end_season))
+  tab = open_game(idle(1926, 1996))
   choose(tab, "B1")
   expect tab.texts(css(".surveys b")) == ["Probe", "Auger", "Magnetometer", "Radar"]
   tab.click("Radar")

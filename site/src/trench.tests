@@ -1,9 +1,9 @@
 // In field 1, D3 is in the study. It has coins in its ruin, over a strongbox and a ring.
 import json
 import test_tabs { TestColor, css, open_tab }
-import ./helpers { accounts, choose, color_in, open_game }
+import ./helpers { accounts, choose, color_in, dig, found, open_game, records }
 import ./rules/diary { Diary }
-import ./rules/grid { Spot, Square }
+import ./rules/helpers as rules { dig_to }
 
 with test_tabs
 
@@ -16,14 +16,13 @@ test "digging charges what the button says, and lists what the technique found" 
   tab.click("Trowel and sample")
   expect tab.is_visible("D3 · Study")
   expect accounts(tab) == ["£55", "7", "1"]
-  expect tab.texts(css(".record")) == ["Shoveled in 1926. Nothing was found.", "Sampled in 1926."]
-  expect tab.texts(css(".found li")) == ["Strongbox of silver", "Seal ring marked SENICA"]
+  expect records(tab) == ["Shoveled in 1926. Nothing was found.", "Sampled in 1926."]
+  expect found(tab) == ["Strongbox of silver", "Seal ring marked SENICA"]
 }
 
 test "a square that's dug out offers no more digging, even after a reload" {
   tab = open_game()
-  choose(tab, "D3")
-  for _ in 0..3 { tab.click("Shovel") }
+  dig(tab, "D3", "Shovel", layers: 3)
   tab.reload()
   choose(tab, "D3")
   expect tab.count(css(".record")) == 3 and not tab.is_visible("Shovel")
@@ -32,8 +31,7 @@ test "a square that's dug out offers no more digging, even after a reload" {
 
 test "a dig shows, however many moves the save holds already" {
   tab = open_game(List.filled(1000, :publish(:mosaic)))
-  choose(tab, "D3")
-  tab.click("Shovel")
+  dig(tab, "D3", "Shovel")
   expect tab.count(css(".record")) == 1 and accounts(tab) == ["£75", "9", "2"]
 }
 
@@ -46,8 +44,7 @@ test "a double click digs one layer" {
 
 test "a button that can't be used says why" {
   tab = open_game()
-  choose(tab, "D3")
-  for _ in 0..2 { tab.click("Trowel and sample") }
+  dig(tab, "D3", "Trowel and sample", layers: 2)
   expect tab.is_disabled("Trowel and sample") and tab.is_visible("The store has no free shelf.")
 }
 
@@ -58,8 +55,7 @@ test "two tabs dig the same ground, and neither brings a layer back" {
   choose(second, "D3")
   first.click("Shovel")
   second.click("Trowel")
-  expect first.texts(css(".record"))
-    == ["Shoveled in 1926. Nothing was found.", "Troweled in 1926."]
+  expect records(first) == ["Shoveled in 1926. Nothing was found.", "Troweled in 1926."]
   expect accounts(first) == ["£60", "7", "2"] and accounts(second) == accounts(first)
 }
 
@@ -101,11 +97,10 @@ test "only a pit that was dug with care is pegged out" {
 test "a tab that missed another's dig can't dig that layer again, or save over it" {
   tab = open_game()
   choose(tab, "D3")
-  ruin = Spot { square: Square { column: 3, row: 2 }, layer: :ruin }
-  newer = json.encode(Diary { field: 1, moves: [:dig(ruin, :shovel)] })
+  newer = json.encode(Diary { field: 1, moves: dig_to("D3", :ruin) })
   tab.store(:unsent, "diary", newer, is_heard: false)
   tab.click("Trowel and sample")
   expect tab.has_text(css(".message"), "The game has moved on in another tab, so nothing was done.")
   expect tab.stored(:unsent, "diary") == newer
-  expect tab.texts(css(".record")) == ["Shoveled in 1926. Nothing was found."]
+  expect records(tab) == ["Shoveled in 1926. Nothing was found."]
 }

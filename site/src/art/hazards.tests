@@ -1,11 +1,10 @@
 // On field 1 the plow takes rows 2 to 4, the gas main columns C and D, and the bypass rows 2 and 3.
 import json
-import test_tabs { BrowserTab, TestColor, css }
-import ../helpers { choose, color_in, end_season, idle, middle_of, open_game }
+import test_tabs { BrowserTab, TestColor }
+import ../helpers { choose, color_in, dig, go_on_to, middle_of, open_game }
 import ../rules/diary { Diary }
 import ../rules/game { Move }
-import ../rules/helpers as rules { spot_at, square_named }
-import ../rules/surveys { Survey }
+import ../rules/helpers as rules { dig_to, idle, square_named, survey_at }
 
 with test_tabs
 
@@ -26,7 +25,7 @@ test "a path is drawn, with its sign, only from its announcement until its strik
   set_time_limit(120s)
   tab = open_game(has_threats: true)
   for (year, is_plow_coming) in [(1926, false), (1936, true), (1946, true), (1956, false)] {
-    if year > 1926 { _ = end_season(tab, year) }
+    if year > 1926 { go_on_to(tab, year) }
     expect (near(tab, "H2", 0.0, -50.0) == red) == is_plow_coming
     expect (near(tab, "H4", 0.0, 50.0) == red) == is_plow_coming
     expect has_sign(tab, 963.0, 300.0) == is_plow_coming
@@ -59,8 +58,7 @@ test "a sign by the field's edge stays inside a phone's picture" {
 
 test "a fence takes the place of the hatching, and the cards are drawn over both" {
   ink = TestColor { r: 58, g: 44, b: 30, a: 255 }
-  probe = Move.survey(Survey { instrument: :probe, center: square_named("E2") })
-  tab = open_game([probe, Move.end_season], has_threats: true)
+  tab = open_game([survey_at("E2", :probe)] + idle(1926, 1936), has_threats: true)
   expect near(tab, "F2", -14.0, -10.0) == ink
   choose(tab, "A2")
   expect near(tab, "A2", 0.0, 0.0).a > 0 and near(tab, "A2", -42.0, 8.0) != picket
@@ -71,7 +69,7 @@ test "a fence takes the place of the hatching, and the cards are drawn over both
 test "each threat leaves its own scar, also when looking back, and a fenced square has none" {
   set_time_limit(120s)
   fence = Move.protect(square_named("F2"))
-  tab = open_game([Move.end_season, fence] + idle(1936, 2026), has_threats: true)
+  tab = open_game(idle(1926, 1936) + [fence] + idle(1936, 2026), has_threats: true)
   tab.click("See the dug field")
   (furrow, ridge) = (near(tab, "H4", 0.0, 3.0), near(tab, "H4", 0.0, -7.0))
   expect furrow.a > 150 and 0 < ridge.a < 80
@@ -84,17 +82,14 @@ test "each threat leaves its own scar, also when looking back, and a fenced squa
 
 test "a square shows whichever went deeper, its trench or its scar" {
   set_time_limit(120s)
-  before = Move.dig(spot_at("C6", :ruin), :shovel)
-  tab = open_game([before] + idle(1926, 1976), has_threats: true)
+  tab = open_game(dig_to("C6", :ruin) + idle(1926, 1976), has_threats: true)
   expect near(tab, "C6", 4.0, 0.0) == pipe
-  choose(tab, "C6")
-  tab.click("Shovel")
+  dig(tab, "C6", "Shovel")
   expect near(tab, "C6", 4.0, 0.0).r < 120
 }
 
 test "a plowed square's card loses the ruin's band, and the square keeps its dash" {
-  probe = Move.survey(Survey { instrument: :probe, center: square_named("E2") })
-  tab = open_game([probe] + idle(1926, 1956), has_threats: true)
+  tab = open_game([survey_at("E2", :probe)] + idle(1926, 1956), has_threats: true)
   expect [-10.0, 4.0, 18.0].map(down => near(tab, "E2", -14.0, down).a == 255)
     == [false, true, true]
   expect near(tab, "E2", -14.0, 4.0).r < 100 and near(tab, "E2", -26.0, 34.0).a == 255

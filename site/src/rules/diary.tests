@@ -1,5 +1,4 @@
-import ./grid { Spot, Square }
-import ./helpers { spot_at, square_named }
+import ./helpers { idle, spot_at, square_named }
 import ./players { follow_the_surveys }
 
 test "a whole century reads back as it was played" {
@@ -22,7 +21,7 @@ test "a paper that's written into a save without its evidence earns nothing" {
 }
 
 test "a dig still counts after a thousand moves that are refused" {
-  spot = Spot { square: Square { column: 0, row: 0 }, layer: :ruin }
+  spot = spot_at("A1", :ruin)
   var diary = Diary { field: 1, moves: List.filled(1000, Move.publish(:mosaic)) }
   diary.add(:dig(spot, :shovel), copy diary)
   expect diary.replay().ground.cuts.keys() == [spot]
@@ -52,7 +51,7 @@ test "a field that's chosen by number is the game that it would be by chance" {
 test "a field isn't begun again once a layer has been dug or destroyed, or a square protected" {
   histories: List<List<Move>> = [
     [:dig(spot_at("E2", :ruin), :shovel)],
-    List.filled(3, Move.end_season),
+    idle(1926, 1956),
     [:end_season, :protect(square_named("F2"))],
   ]
   before = Diary { field: 1, moves: each(histories), has_threats: true }
@@ -64,10 +63,9 @@ test "a field isn't begun again once a layer has been dug or destroyed, or a squ
 }
 
 test "a field whose ground is untouched can be begun again" {
-  seasons = each(0, 2)
   var diary = Diary {
     field: 1,
-    moves: List.filled(seasons, Move.end_season),
+    moves: idle(1926, each(1926, 1946)),
     has_threats: each(false, true),
   }
 
@@ -87,6 +85,6 @@ test "a protected square is saved, and counts only in a save that has threats" {
   expect ground.protected.map(square => square.label()) == ["F2"] and ground.destroyed.size == 26
 
   earlier = json.decode<Diary>(`{"field":1,` + moves + "}").replay()
-  expect earlier == Diary { field: 1, moves: List.filled(3, Move.end_season) }.replay()
+  expect earlier == Diary { field: 1, moves: idle(1926, 1956) }.replay()
   expect earlier.ground.protected.is_empty() and earlier.ground.destroyed.is_empty()
 }

@@ -1,24 +1,15 @@
-import ./grid { Square }
-import ./helpers { dig_up, spot_of, wait_until }
+import ./helpers { dig_up, spot_at, spot_of, square_named, survey_at, wait_until }
 import ./surveys { Instrument }
 
 fn new_game() -> Game { Game(site.bury(1)) }
 
-fn topsoil(column: grid.Column, row: grid.Row = 0) -> Spot {
-  Spot { square: Square { column, row }, layer: :ruin }
-}
-
-fn survey_at(instrument: Instrument, column: grid.Column) -> Move {
-  :survey(Survey { instrument, center: Square { column, row: 1 } })
-}
-
 test "care costs more money and more time" {
   var game = new_game()
-  game.play(:dig(topsoil(0), :shovel))
+  game.play(:dig(spot_at("A1", :ruin), :shovel))
   expect (game.funds, game.weeks_left) == (75, 9)
-  game.play(:dig(topsoil(1), :trowel))
+  game.play(:dig(spot_at("B1", :ruin), :trowel))
   expect (game.funds, game.weeks_left) == (60, 7)
-  game.play(:dig(topsoil(2), :sample))
+  game.play(:dig(spot_at("C1", :ruin), :sample))
   expect (game.funds, game.weeks_left, game.free_shelves()) == (40, 5, 1)
 }
 
@@ -28,17 +19,17 @@ test "each season has its year, its shelves and its prices" {
   wages = [5, 6, 8, 10, 12, 15, 18, 22, 26, 30]
   shelves = [2, 4, 6, 8, 10, 13, 16, 19, 22, 25]
   wages_and_weeks: List<(Move, Int, Int)> = [
-    (survey_at(:probe, 1), 2, 1),
-    (survey_at(:auger, 1), 2, 1),
-    (survey_at(:magnetometer, 1), 2, 1),
-    (survey_at(:radar, 1), 4, 1),
-    (:dig(topsoil(0), :shovel), 1, 1),
-    (:dig(topsoil(0), :trowel), 3, 2),
-    (:dig(topsoil(0), :sample), 4, 2),
-    (:examine(Reading { spot: topsoil(0), trace: each(Trace.all) }), 1, 0),
+    (survey_at("B2", :probe), 2, 1),
+    (survey_at("B2", :auger), 2, 1),
+    (survey_at("B2", :magnetometer), 2, 1),
+    (survey_at("B2", :radar), 4, 1),
+    (:dig(spot_at("A1", :ruin), :shovel), 1, 1),
+    (:dig(spot_at("A1", :ruin), :trowel), 3, 2),
+    (:dig(spot_at("A1", :ruin), :sample), 4, 2),
+    (:examine(Reading { spot: spot_at("A1", :ruin), trace: each(Trace.all) }), 1, 0),
     (:publish(:mosaic), 0, 0),
     (:extend_season, 5, 0),
-    (:protect(topsoil(0).square), 3, 0),
+    (:protect(square_named("A1")), 3, 0),
   ]
   var game = new_game()
   for decade in 0..10 {
@@ -59,7 +50,7 @@ test "each instrument has its first year, its reach and its signals" {
     (:radar, 1996, 25, [:large, :small]),
   ]
   (instrument, year, area, signals) = each(instruments)
-  survey = Move.survey(Survey { instrument, center: Square { column: 4, row: 2 } })
+  survey = survey_at("E3", instrument)
   var game = new_game()
   while game.refusal(survey) == :not_invented { game.play(:end_season) }
   expect game.season.year == year
@@ -78,7 +69,7 @@ test "each extension of a season costs more than the last, and the last pound ca
   game.play(:extend_season)
   expect (game.funds, game.weeks_left) == (80 - 25 - 50, 14)
   expect game.play(:extend_season) fails Refusal.no_money
-  game.play(:dig(topsoil(0), :shovel))
+  game.play(:dig(spot_at("A1", :ruin), :shovel))
   expect game.funds == 0
   game.play(:end_season)
   expect game.price(:extend_season) == 30
@@ -91,15 +82,15 @@ test "a season has ten weeks, and those that are left aren't carried over" {
   game.play(:publish(:burial))
   undug = grid.all_squares().filter(square => game.ground.top_layer(square) == :ruin)
   for square in undug[..8] { game.play(:dig(Spot { square, layer: :ruin }, :shovel)) }
-  expect game.play(survey_at(:probe, 1)) fails Refusal.no_time
+  expect game.play(survey_at("B2", :probe)) fails Refusal.no_time
 }
 
 test "the store fills up, and grows with the next season" {
   var game = new_game()
   dig_up(edit game, :strongbox, :sample)
   game.play(:publish(:treasure))
-  game.play(:dig(topsoil(0), :sample))
-  expect game.play(:dig(topsoil(8), :sample)) fails Refusal.store_full
+  game.play(:dig(spot_at("A1", :ruin), :sample))
+  expect game.play(:dig(spot_at("I1", :ruin), :sample)) fails Refusal.store_full
   game.play(:end_season)
   expect game.free_shelves() == 2
 }
@@ -123,13 +114,13 @@ test "a grant is paid once, even if the evidence turns up again decades later" {
 
 test "a survey has to have been invented, and has to show something new" {
   var game = new_game()
-  expect game.play(survey_at(:auger, 1)) fails Refusal.not_invented
-  game.play(survey_at(:probe, 1))
+  expect game.play(survey_at("B2", :auger)) fails Refusal.not_invented
+  game.play(survey_at("B2", :probe))
   expect (game.funds, game.weeks_left) == (70, 9)
-  expect game.play(survey_at(:probe, each(0, 1))) fails Refusal.already_surveyed
-  game.play(survey_at(:probe, 2))
+  expect game.play(survey_at(each("A2", "B2"), :probe)) fails Refusal.already_surveyed
+  game.play(survey_at("C2", :probe))
   game.play(:end_season)
-  game.play(survey_at(:auger, 1))
+  game.play(survey_at("B2", :auger))
   expect game.ground.cuts.size == 0 and game.ground.finds.is_empty()
 }
 
@@ -164,16 +155,20 @@ test "nothing can be done after the tenth season" (move: Move) {
 test "a jar is dated by the season that filled it, and is read by the methods of the season at hand" {
   var game = new_game()
   wait_until(edit game, 1936)
-  game.play(:dig(topsoil(0), :sample))
-  game.play(:dig(topsoil(1), :trowel))
+  game.play(:dig(spot_at("A1", :ruin), :sample))
+  game.play(:dig(spot_at("B1", :ruin), :trowel))
   expect game.ground.cuts.values()
     == [Cut { technique: :sample, year: 1936 }, Cut { technique: :trowel, year: 1936 }]
 
-  pollen = Reading { spot: topsoil(0), trace: :pollen }
+  pollen = Reading { spot: spot_at("A1", :ruin), trace: :pollen }
   expect game.play(:examine(pollen)) fails Refusal.not_invented
   game.play(:end_season)
   expect game.possible_readings() == [pollen]
-  expect game.play(:examine(Reading { ..pollen, spot: topsoil(1) })) fails Refusal.no_sample
+  expect game.play(:examine(Reading {
+    ..pollen,
+    spot: spot_at("B1", :ruin),
+  })) fails Refusal.no_sample
+
   wait_until(edit game, 2016)
   expect game.play(:examine(Reading { ..pollen, trace: :dna })) fails Refusal.not_frozen
 }

@@ -1,8 +1,9 @@
 import ./clues { Clue }
 import ./excavation { Technique }
-import ./game { Game }
+import ./game { Game, Move }
 import ./grid { Layer, Spot, Square }
 import ./site { FieldNumber }
+import ./surveys { Instrument, Survey }
 import ./threats { Paths }
 
 // The first spot that holds the clue.
@@ -39,3 +40,18 @@ pub fn square_named(label: Str) -> Square {
 }
 
 pub fn spot_at(label: Str, layer: Layer) -> Spot { Spot { square: square_named(label), layer } }
+
+// The moves that only end the seasons from one year until another.
+pub fn idle(from: Int, until: Int) -> List<Move> {
+  List.filled((until - from) / 10, Move.end_season)
+}
+
+// The moves that shovel away the layers above this one, and then dig it with the technique.
+pub fn dig_to(label: Str, layer: Layer, technique: Technique = :shovel) -> List<Move> {
+  above = Layer.all[..Int(layer)].map(upper => Move.dig(spot_at(label, upper), :shovel))
+  above + [Move.dig(spot_at(label, layer), technique)]
+}
+
+pub fn survey_at(label: Str, instrument: Instrument) -> Move {
+  :survey(Survey { instrument, center: square_named(label) })
+}

@@ -1,9 +1,8 @@
 // On field 1 the plow takes rows 2 to 4, the gas main columns C and D, and the bypass rows 2 and 3.
 import ./excavation { Reading, Technique }
 import ./game { Game, Move }
-import ./helpers { spot_at, square_named, threatened_game, wait_until }
+import ./helpers { spot_at, square_named, survey_at, threatened_game, wait_until }
 import ./refusal { Refusal }
-import ./surveys { Survey }
 
 fn corners(field: FieldNumber) -> List<Text> {
   Threat.all.map(threat => {
@@ -57,7 +56,7 @@ test "a jar that's rescued can be read, and the layer under a destroyed one is o
 test "no survey shows anything in a destroyed layer, whether it came before or after" {
   var game = threatened_game()
   wait_until(edit game, each(1926, 1956))
-  game.play(:survey(Survey { instrument: :probe, center: square_named("E2") }))
+  game.play(survey_at("E2", :probe))
   wait_until(edit game, 1956)
   expect game.shows(spot_at("E2", :ruin), :large) is none
   expect Layer.all.map(layer => game.signals_at(spot_at("E2", layer)).size) == [0, 1, 0]
@@ -91,7 +90,7 @@ test "a protected square is spared by every threat, and can be surveyed but not 
   var game = threatened_game()
   wait_until(edit game, 1936)
   game.play(:protect(square_named("D3")))
-  game.play(:survey(Survey { instrument: :probe, center: square_named("D3") }))
+  game.play(survey_at("D3", :probe))
   technique = each(Technique.all)
   while game.season.year < 2006 {
     expect game.play(:dig(spot_at("D3", :ruin), technique)) fails Refusal.fenced_off
