@@ -1,5 +1,7 @@
-import test_tabs { BrowserTab, css, open_blank_tab, open_tab }
-import ./helpers { accounts, choose, dig, found, open_game, records, turn_to }
+import test_tabs { css, open_blank_tab, open_tab }
+import ./helpers {
+  accounts, choose, current_field, dig, figures, found, open_game, records, turn_to,
+}
 import ./rules/helpers as rules { idle }
 import ./rules/players { follow_the_surveys }
 import ./rules/saves { surveyed_century }
@@ -10,14 +12,12 @@ const unfinished_save: Str = embed "rules/saves/unfinished.json"
 
 test "the field is fixed as the page opens, and a reload or a second tab gets the same one" {
   tab = open_tab("/")
-  field = tab.texts(css(".byline span"))
+  field = current_field(tab)
   expect tab.stored(:unsent, "diary") is not none
   tab.reload()
-  expect tab.texts(css(".byline span")) == field
-  expect open_tab("/").texts(css(".byline span")) == field
+  expect current_field(tab) == field
+  expect current_field(open_tab("/")) == field
 }
-
-fn figures(tab: BrowserTab) -> List<Text> { tab.texts(css(".byline span, .accounts dd")) }
 
 test "every kind of change to the game is saved where a crash can't take it" {
   set_time_limit(120s)
@@ -71,7 +71,7 @@ test "an earlier version's save is carried over once, and never takes the place 
   tab.visit("/")
   dig(tab, "E1", "Shovel")
   tab.reload()
-  expect figures(tab) == ["Field 7", "£179", "9", "3"]
+  expect figures(tab) == ["Field 7", "1936", "£179", "9", "3"]
   tab.store(:unsent, "diary", "not JSON")
   tab.reload()
   expect accounts(tab) == ["£80", "10", "2"]

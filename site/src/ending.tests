@@ -1,11 +1,12 @@
-import test_tabs { BrowserTab, becomes_true, css, open_tab }
-import ./helpers { accounts, begin_field, choose, dig, go_on_to, open_game, refusal_on, turn_to }
+import test_tabs { becomes_true, css, open_tab }
+import ./helpers {
+  accounts, begin_field, choose, current_field, current_year, dig, go_on_to, open_game, refusal_on,
+  saved_text, summary, turn_to,
+}
 import ./rules/helpers as rules { dig_to, idle }
 import ./rules/players { clear_the_site, dig_with_foresight }
 
 with test_tabs
-
-fn summary(tab: BrowserTab) -> List<Text> { tab.texts(css(".ending h2, .ending dd")) }
 
 test "a century is played to its report, which says where and when each answer was lost" {
   set_time_limit(120s)
@@ -101,9 +102,9 @@ test "a finished villa is kept unless the player agrees to lose it" {
   set_time_limit(120s)
   button = each("Dig another", "New field")
   tab = open_game(idle(1926, 2026))
-  save = tab.stored(:unsent, "diary")
+  save = saved_text(tab)
   tab.click(button)
-  expect tab.stored(:unsent, "diary") == save
+  expect saved_text(tab) == save
   expect tab.has_text(css("dialog"), "This villa and its report will be gone for good.")
   expect tab.is_focused("Keep them")
   tab.click("Keep them")
@@ -113,10 +114,10 @@ test "a finished villa is kept unless the player agrees to lose it" {
   tab.click(button)
   tab.press("escape")
   expect tab.count(css("dialog")) == 0 and tab.is_visible("The final report, 2026")
-  expect tab.stored(:unsent, "diary") == save
+  expect saved_text(tab) == save
 
   for step in [button, "Discard them"] { tab.click(step) }
-  expect not tab.is_visible("Field 1") and tab.texts(css("[aria-current=step] b")) == ["1926"]
+  expect not tab.is_visible("Field 1") and current_year(tab) == "1926"
   expect accounts(tab) == ["£80", "10", "2"]
 }
 
@@ -128,11 +129,11 @@ test "agreeing to lose a finished villa doesn't discard the dig that another tab
   second = open_tab("/")
   for step in ["Dig another", "Discard them"] { second.click(step) }
   dig(second, "D3", "Shovel")
-  field = second.texts(css(".byline span"))
+  field = current_field(second)
   first.click("Discard them")
   expect first.is_visible("The game has moved on in another tab, so nothing was done.")
   for tab in [first, second] {
-    expect tab.texts(css(".byline span")) == field and accounts(tab) == ["£75", "9", "2"]
+    expect current_field(tab) == field and accounts(tab) == ["£75", "9", "2"]
   }
 }
 

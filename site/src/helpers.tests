@@ -14,6 +14,20 @@ pub fn open_game(moves: [Move] = [], has_threats: Bool = false) -> BrowserTab {
   tab
 }
 
+pub fn saved_text(tab: BrowserTab) -> Text {
+  tab.stored(:unsent, "diary") else panic("the game is always saved")
+}
+
+pub fn newest_save(tab: BrowserTab) -> Diary { json.decode<Diary>(saved_text(tab)) }
+
+// Another tab saves a game, and this one hears of it.
+pub fn hear(tab: BrowserTab, newer: Diary) { tab.store(:unsent, "diary", json.encode(newer)) }
+
+// Another tab saves a game while this one is frozen, so that this one is behind.
+pub fn miss(tab: BrowserTab, newer: Diary) {
+  tab.store(:unsent, "diary", json.encode(newer), is_heard: false)
+}
+
 // The color at a point of a drawing that's 1000 units wide, whatever size it's shown at.
 pub fn color_in(tab: BrowserTab, canvas: Str, x: F64, y: F64) -> TestColor {
   scale = tab.bounding_box(css(canvas)).width / F64(plan.width)
@@ -41,6 +55,18 @@ pub fn dig(tab: BrowserTab, label: Str, button: Str, layers: Int = 1) {
 
 // The funds, the weeks that are left and the free shelves.
 pub fn accounts(tab: BrowserTab) -> List<Text> { tab.texts(css(".accounts dd")) }
+
+pub fn current_field(tab: BrowserTab) -> Text { tab.texts(css(".byline span")).join("") }
+
+pub fn current_year(tab: BrowserTab) -> Text { tab.texts(css("[aria-current=step] b")).join("") }
+
+// All that the masthead says of a dig: its field, its year and its accounts.
+pub fn figures(tab: BrowserTab) -> List<Text> {
+  [current_field(tab), current_year(tab)] + accounts(tab)
+}
+
+// The report's verdict and its totals.
+pub fn summary(tab: BrowserTab) -> List<Text> { tab.texts(css(".ending h2, .ending dd")) }
 
 // Ends a season that has to be asked about, closes the news, and returns what the question said.
 pub fn go_on_to(tab: BrowserTab, year: Int) -> ignorable Text {

@@ -1,13 +1,13 @@
-import json
 import random
 import test_tabs { BrowserTab, css, open_tab, wait }
-import ./helpers { accounts, begin_field, choose, color_in, dig, found, go_on_to, open_game }
+import ./helpers {
+  accounts, begin_field, choose, color_in, current_field, dig, figures, found, go_on_to, hear,
+  open_game, saved_text,
+}
 
 with test_tabs
 
 const lost_save = "Your saved game couldn't be read, so a new dig has begun."
-
-fn field(tab: BrowserTab) -> List<Text> { tab.texts(css(".byline span")) }
 
 test "a save that can't be read is announced until a move is made" {
   set_time_limit(120s)
@@ -22,9 +22,9 @@ test "a save that can't be read is announced until a move is made" {
   expect tab.is_visible(lost_save)
   tab.click("Shovel")
   expect not tab.is_visible(lost_save)
-  begun = field(tab)
+  begun = current_field(tab)
   tab.reload()
-  expect field(tab) == begun and accounts(tab)[0] == "£75" and not tab.is_visible(lost_save)
+  expect current_field(tab) == begun and accounts(tab)[0] == "£75" and not tab.is_visible(lost_save)
 }
 
 // The funds are what the page shows if that save is loaded.
@@ -83,26 +83,27 @@ fn dig_on_field_140() -> BrowserTab {
 }
 
 fn cut_the_save_short(tab: BrowserTab) {
-  text = tab.stored(:unsent, "diary") else panic("the game is always saved")
+  text = saved_text(tab)
   tab.store(:unsent, "diary", text.first_bytes(text.size / 2))
 }
 
-// The field, the funds and the weeks that are left, and then any messages.
-fn standing(tab: BrowserTab) -> List<Text> {
-  field(tab) + accounts(tab)[..2] + tab.texts(css(".message p"))
+fn figures_and_messages(tab: BrowserTab) -> List<Text> {
+  figures(tab) + tab.texts(css(".message p"))
 }
 
 test "a tab whose damaged save gives way to another tab's new dig says why, until a move" {
   set_time_limit(180s)
   first = dig_on_field_140()
   cut_the_save_short(first)
-  expect standing(first) == ["Field 140", "£75", "9"]
+  expect figures_and_messages(first) == ["Field 140", "1926", "£75", "9", "2"]
   second = open_tab("/")
-  expect standing(second)[1..] == ["£80", "10", lost_save]
-  expect standing(first) == standing(second)
+  expect figures_and_messages(second)[1..] == ["1926", "£80", "10", "2", lost_save]
+  expect figures_and_messages(first) == figures_and_messages(second)
   mover = if each(true, false) { first } else { second }
   mover.click("Buy 2 weeks for £25")
-  for tab in [first, second] { expect standing(tab)[1..] == ["£55", "12"] }
+  for tab in [first, second] {
+    expect figures_and_messages(tab)[1..] == ["1926", "£55", "12", "2"]
+  }
 }
 
 test "a damaged save that a move has mended is never announced" {
@@ -112,9 +113,14 @@ test "a damaged save that a move has mended is never announced" {
   cut_the_save_short(first)
   first.click("Shovel")
   third = open_tab("/")
-  for tab in [first, second, third] { expect standing(tab) == ["Field 140", "£70", "8"] }
+  for tab in [first, second, third] {
+    expect figures_and_messages(tab) == ["Field 140", "1926", "£70", "8", "2"]
+  }
+
   begin_field(third, 7)
-  for tab in [first, second, third] { expect standing(tab) == ["Field 7", "£80", "10"] }
+  for tab in [first, second, third] {
+    expect figures_and_messages(tab) == ["Field 7", "1926", "£80", "10", "2"]
+  }
 }
 
 type Step = damage | reload | move | new_field | dismiss
@@ -128,7 +134,7 @@ test "whatever two tabs do, each says that a save was lost just when it has lost
   for count in 0..24 {
     actor = rng.below(2)
     tab = tabs[actor]
-    before = standing(tab)[..3].list()
+    before = figures(tab)
     step = if count % 3 == 0 { Step.damage } else { Step.all[rng.below(Step.all.size)] }
     match step {
       :damage => cut_the_save_short(tab)
@@ -139,7 +145,7 @@ test "whatever two tabs do, each says that a save was lost just when it has lost
     }
 
     is_replaced = step == :new_field or (step == :reload and is_damaged)
-    if is_damaged and is_replaced and standing(tab)[..3] != before {
+    if is_damaged and is_replaced and figures(tab) != before {
       is_told[1 - actor] = true
       losses += 1
     }
@@ -166,7 +172,7 @@ test "whatever takes a damaged save's place, the tab says so unless that has all
     (Diary { field: 1, moves: [:end_season, :extend_season], has_threats: true }, true),
     (Diary { field: 2, moves: [:extend_season], has_threats: true }, true),
   )
-  tab.store(:unsent, "diary", json.encode(newer))
+  hear(tab, newer)
   expect tab.is_visible(lost_save) == is_lost
   dig(tab, "A6", "Shovel")
   expect not tab.is_visible(lost_save)
@@ -180,7 +186,7 @@ test "a tab that couldn't save a move keeps its game when another replaces the d
   tab.click("Buy 2 weeks for £25")
   tab.set_storage_full(false)
   expect open_tab("/").is_visible(lost_save)
-  expect standing(tab) == ["Field 1", "£55", "12"]
+  expect figures_and_messages(tab) == ["Field 1", "1926", "£55", "12", "2"]
   expect tab.has_text(css("[role=alert]"), "couldn't be saved")
 }
 

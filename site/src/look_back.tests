@@ -1,5 +1,5 @@
 import test_tabs { BrowserTab, css, open_tab }
-import ./helpers { choose, color_in, open_game, records, turn_to }
+import ./helpers { choose, color_in, hear, newest_save, open_game, records, saved_text, turn_to }
 import ./rules/helpers as rules { dig_to, idle, survey_at }
 
 with test_tabs
@@ -11,7 +11,7 @@ test "the report leads to the field, its records and its finds, and back, with n
   tab = open_game(dig_to("E2", :villa) + idle(1926, 2026))
   (width, height) = each((1366, 800), (390, 800))
   tab.resize(width, height)
-  (report, save) = (tab.screen(), tab.stored(:unsent, "diary"))
+  (report, save) = (tab.screen(), saved_text(tab))
   tab.click("See the dug field")
   expect tab.is_focused(css(".looking-back h2"))
   choose(tab, "E2")
@@ -25,7 +25,7 @@ test "the report leads to the field, its records and its finds, and back, with n
   expect buttons(tab) == ["Back to the report", "Trench", "Finds"]
   expect not tab.overflows_horizontally(css("html, .leaf"))
   tab.click("Back to the report")
-  expect tab.screen() == report and tab.stored(:unsent, "diary") == save
+  expect tab.screen() == report and saved_text(tab) == save
 }
 
 test "looking back shows what was surveyed, and nothing else that's in the ground" {
@@ -58,10 +58,13 @@ test "looking back starts afresh, whatever was open when the century ended" {
 test "a tab that's looking back follows another to its new field, and then to its report" {
   set_time_limit(120s)
   first = open_game(idle(1926, 2026))
+  finished = newest_save(first)
   first.click("See the dug field")
   second = open_tab("/")
   for step in ["Dig another", "Discard them"] { second.click(step) }
   expect first.is_visible("On to 1936")
-  first.store(:unsent, "diary", first.stored(:local, "diary"))
+
+  // This stands for the other tab playing to a report, which would take a century of clicks.
+  hear(first, finished)
   expect first.is_visible("The final report, 2026")
 }

@@ -1,6 +1,5 @@
-import json
 import test_tabs { BrowserTab, css }
-import ./helpers { accounts, choose, dig, open_game, turn_to }
+import ./helpers { accounts, choose, dig, miss, open_game, turn_to }
 import ./rules/diary { Diary }
 import ./rules/game { Move }
 import ./rules/helpers as rules { dig_to, idle }
@@ -63,12 +62,11 @@ test "no kind of message hides a square or a button, on a desktop or a phone" {
       tab.click("Run 15 tests for £225")
     }
     :refusal => {
-      tab.store(:unsent, "diary", `{"field":2}`, is_heard: false)
+      miss(tab, Diary { field: 2 })
       for step in ["On to 1986", "End the season"] { tab.click(step) }
     }
     :refusal_on_the_report => {
-      newer = Diary { field: 2, moves: idle(1926, 2026) }
-      tab.store(:unsent, "diary", json.encode(newer), is_heard: false)
+      miss(tab, Diary { field: 2, moves: idle(1926, 2026) })
       for step in ["Dig another", "Discard them"] { tab.click(step) }
     }
     :lost_save => {
@@ -86,7 +84,7 @@ test "no kind of message hides a square or a button, on a desktop or a phone" {
 
 test "a refusal stays until it's dismissed or a move is made" {
   tab = open_game()
-  tab.store(:unsent, "diary", `{"field":2}`, is_heard: false)
+  miss(tab, Diary { field: 2 })
   tab.click("Buy 2 weeks for £25")
   expect tab.texts(css(any_message))
     == ["The game has moved on in another tab, so nothing was done."]

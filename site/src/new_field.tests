@@ -1,14 +1,11 @@
 import test_tabs { BrowserTab, css, open_blank_tab, open_tab }
 import ./helpers {
-  accounts, begin_field, choose, dig, enter_field, found, go_on_to, open_game, records, turn_to,
+  begin_field, choose, dig, enter_field, figures, found, go_on_to, open_game, records, saved_text,
+  summary, turn_to,
 }
 import ./rules/helpers as rules { idle }
 
 with test_tabs
-
-fn figures(tab: BrowserTab) -> List<Text> {
-  tab.texts(css(".byline span, [aria-current=step] b")) + accounts(tab)[..2]
-}
 
 fn with_e2_shoveled() -> BrowserTab {
   tab = open_game(has_threats: true)
@@ -24,14 +21,14 @@ test "a chosen field is named in the question, and begins in 1926 with its own v
   expect tab.is_visible("You'll start again in 1926, on field 140.")
   expect tab.is_focused("Keep working")
   tab.click("Abandon it")
-  expect figures(tab) == ["Field 140", "1926", "£80", "10"]
+  expect figures(tab) == ["Field 140", "1926", "£80", "10", "2"]
   dig(tab, "E1", "Shovel")
   expect found(tab) == ["Headless goddess"]
-  expect figures(tab) == ["Field 140", "1926", "£75", "9"]
+  expect figures(tab) == ["Field 140", "1926", "£75", "9", "2"]
   tab.reload()
   choose(tab, "E1")
   expect found(tab) == ["Headless goddess"]
-  expect figures(tab) == ["Field 140", "1926", "£75", "9"]
+  expect figures(tab) == ["Field 140", "1926", "£75", "9", "2"]
   for step in ["On to 1936", "End the season"] { tab.click(step) }
   expect tab.has_text(css(".news"), "The plow will destroy the ruin layer in rows 1 to 3,")
 }
@@ -52,7 +49,8 @@ test "declining, or closing the box, keeps the dig" {
   expect tab.count(css("dialog")) == 0 and tab.is_focused("Choose a field")
   for _ in 0..2 {
     choose(tab, "E2")
-    expect figures(tab) == ["Field 1", "1926", "£75", "9"] and records(tab) == ["Shoveled in 1926."]
+    expect figures(tab) == ["Field 1", "1926", "£75", "9", "2"]
+      and records(tab) == ["Shoveled in 1926."]
     tab.reload()
   }
 }
@@ -60,7 +58,7 @@ test "declining, or closing the box, keeps the dig" {
 test "an entry that's no field's number gets a reason, and can be put right" {
   set_time_limit(120s)
   tab = open_game(has_threats: true)
-  save = tab.stored(:unsent, "diary")
+  save = saved_text(tab)
   tab.click("Choose a field")
   entries: List<Text> = ["", "0", "1000", "-5", "+5", "2.5", "1e2", "12a", "1 2", "9".repeat(40)]
   for entry in entries {
@@ -69,7 +67,7 @@ test "an entry that's no field's number gets a reason, and can be put right" {
     tab.press("enter")
     expect tab.texts(css("dialog .message")) == ["Enter a number from 1 to 999, in digits alone."]
     expect tab.count(css("dialog")) == 1 and tab.value(css("input")) == entry
-    expect tab.stored(:unsent, "diary") == save
+    expect saved_text(tab) == save
   }
 
   tab.type(css("input"), " 007 ")
@@ -92,7 +90,7 @@ test "a finished villa is kept unless the player agrees to leave it for the chos
   expect tab.screen() == before
   enter_field(tab, "999")
   tab.click("Discard them")
-  expect figures(tab) == ["Field 999", "1926", "£80", "10"]
+  expect figures(tab) == ["Field 999", "1926", "£80", "10", "2"]
   dig(tab, "E1", "Shovel")
   expect found(tab) == ["Fallen wall painting"]
 }
@@ -101,7 +99,7 @@ test "a finished villa is kept unless the player agrees to leave it for the chos
 fn wait_for_the_report(tab: BrowserTab) -> List<Text> {
   for year in 1936..=2016 by 10 { go_on_to(tab, year) }
   for step in ["See the villa", "End the season"] { tab.click(step) }
-  tab.texts(css(".ending h2, .ending dd"))
+  summary(tab)
 }
 
 test "a field that's chosen from a game without threats has them" {
@@ -130,25 +128,25 @@ test "agreeing to a chosen field doesn't abandon digging that another tab did me
   dig(second, "E2", "Shovel")
   first.click("Abandon it")
   expect first.is_visible("The game has moved on in another tab, so nothing was done.")
-  for tab in [first, second] { expect figures(tab) == ["Field 1", "1926", "£75", "9"] }
+  for tab in [first, second] { expect figures(tab) == ["Field 1", "1926", "£75", "9", "2"] }
 }
 
 test "choosing the field that you're on doesn't put its layers back" {
   set_time_limit(120s)
   is_over = each(false, true)
   tab = if is_over { open_game(idle(1926, 2026), has_threats: true) } else { with_e2_shoveled() }
-  save = tab.stored(:unsent, "diary")
+  save = saved_text(tab)
   enter_field(tab, "001")
   expect tab.texts(css("dialog .message"))
     == ["You're on that field, and what's been done to it can't be undone. Choose another."]
-  expect tab.count(css("dialog")) == 1 and tab.stored(:unsent, "diary") == save
+  expect tab.count(css("dialog")) == 1 and saved_text(tab) == save
 }
 
 test "the field that you're on can be chosen while its ground is untouched" {
   set_time_limit(120s)
   tab = open_game(idle(1926, 1936), has_threats: true)
   begin_field(tab, 1)
-  expect figures(tab) == ["Field 1", "1926", "£80", "10"]
+  expect figures(tab) == ["Field 1", "1926", "£80", "10", "2"]
 }
 
 test "a new field is still picked at random after one was entered" {

@@ -1,7 +1,6 @@
 // On field 1 the plow takes rows 2 to 4, the gas main columns C and D, and the bypass rows 2 and 3.
-import json
 import test_tabs { BrowserTab, css, open_tab }
-import ./helpers { accounts, begin_field, choose, found, go_on_to, open_game, refusal_on }
+import ./helpers { accounts, begin_field, choose, found, go_on_to, miss, open_game, refusal_on }
 import ./rules/diary { Diary }
 import ./rules/game { Move }
 import ./rules/helpers as rules { dig_to, idle, square_named }
@@ -78,12 +77,7 @@ test "a protection that was offered for £18 isn't sold for £36" {
   tab = open_game(idle(1926, 1936), has_threats: true)
   choose(tab, "F2")
   moves = idle(1926, 1936) + [Move.protect(square_named("G2"))]
-  tab.store(
-    :unsent,
-    "diary",
-    json.encode(Diary { field: 1, moves, has_threats: true }),
-    is_heard: false,
-  )
+  miss(tab, Diary { field: 1, moves, has_threats: true })
   tab.click("Protect")
   expect accounts(tab)[0] == "£62"
     and standing(tab) == ["Threatened by the plow in 1946: the ruin layer."]

@@ -1,13 +1,12 @@
-import json
 import random
 import test_tabs { BrowserTab, css, open_tab }
-import ./helpers { accounts, begin_field, choose, dig, go_on_to, open_game }
+import ./helpers {
+  accounts, begin_field, choose, current_year, dig, go_on_to, hear, open_game, saved_text,
+}
 import ./rules/diary { Diary }
 import ./rules/helpers as rules { idle }
 
 with test_tabs
-
-fn year(tab: BrowserTab) -> List<Text> { tab.texts(css("[aria-current=step] b")) }
 
 test "ending a season early asks first, and the news counts what was kept and thrown away" {
   tab = open_game()
@@ -18,14 +17,14 @@ test "ending a season early asks first, and the news counts what was kept and th
     "You have 5 weeks left. Money carries over, but weeks don't. You have 1 paper ready to publish, for £140."
   )
   tab.click("Keep working")
-  expect year(tab) == ["1926"]
+  expect current_year(tab) == "1926"
 
   tab.click("On to 1936")
   tab.click("End the season")
   expect tab.texts(css(".news dd")) == ["1", "2", "£6"]
   expect tab.is_visible("The county society has collected £8 to keep you going.")
   tab.click("Begin the season")
-  expect year(tab) == ["1936"] and accounts(tab) == ["£48", "10", "3"]
+  expect current_year(tab) == "1936" and accounts(tab) == ["£48", "10", "3"]
 }
 
 test "weeks can be bought until the money runs out, and a double click buys them once" {
@@ -41,7 +40,7 @@ test "a double click on a spent season moves on one decade, and shows its news" 
   dig(tab, "C1", "Shovel")
   tab.double_click("On to 1936")
   tab.click("Begin the season")
-  expect year(tab) == ["1936"]
+  expect current_year(tab) == "1936"
 }
 
 test "two tabs that end the same season move on one decade" {
@@ -49,7 +48,7 @@ test "two tabs that end the same season move on one decade" {
   first.click("On to 1936")
   go_on_to(open_tab("/"), 1936)
   first.click("End the season")
-  expect year(first) == ["1936"]
+  expect current_year(first) == "1936"
 }
 
 test "a question left open in one tab doesn't end a season of the field that another has begun" {
@@ -58,7 +57,7 @@ test "a question left open in one tab doesn't end a season of the field that ano
   second = open_tab("/")
   for step in ["New field", "Abandon it"] { second.click(step) }
   first.click("End the season")
-  expect year(second) == ["1926"]
+  expect current_year(second) == "1926"
 }
 
 const gift_of_43 = "The county society has collected £43 to keep you going."
@@ -83,7 +82,7 @@ test "news that was left open doesn't come back for a game that another tab has 
   expect second.is_visible(css(".news")) and second.count(css(".gift")) == 0
   expect first.count(css(".news")) == 0
   expect first.is_visible("Field {field}")
-    and year(first) == ["1936"]
+    and current_year(first) == "1936"
     and accounts(first)[0] == "£80"
 }
 
@@ -113,7 +112,7 @@ test "whatever another tab does, news shows only in the game and season that thi
   tab = open_game()
   for _ in 0..4 {
     var save = Diary { field: 1 }
-    tab.store(:unsent, "diary", json.encode(save))
+    hear(tab, save)
     for step in ["On to 1936", "End the season"] { tab.click(step) }
     take_step(edit save, :end_season)
     var is_current = true
@@ -121,7 +120,7 @@ test "whatever another tab does, news shows only in the game and season that thi
       expect tab.is_visible(css(".news")) == is_current
       step = if count % 3 == 2 { Step.end_season } else { Step.all[rng.below(Step.all.size)] }
       take_step(edit save, step)
-      tab.store(:unsent, "diary", json.encode(save))
+      hear(tab, save)
       is_current = is_current and step == :buy_weeks
     }
   }
@@ -135,21 +134,21 @@ test "with no money left, ending a season asks if a ready paper would pay for it
   tab.click("Buy 2 weeks for £25")
   dig(tab, "A6", "Trowel", layers: 3)
   expect accounts(tab) == ["£0", "4", "2"]
-  save = tab.stored(:unsent, "diary")
+  save = saved_text(tab)
   tab.click("On to 1936")
-  expect year(tab) == ["1926"]
+  expect current_year(tab) == "1926"
   expect tab.is_visible(
     "You have 4 weeks left. Money carries over, but weeks don't. You have 1 paper ready to publish, for £130."
   )
 
   if each("decline", "agree") == "decline" {
     tab.click("Keep working")
-    expect tab.stored(:unsent, "diary") == save
+    expect saved_text(tab) == save
     tab.click("Publish for £130")
-    expect year(tab) == ["1926"] and accounts(tab) == ["£130", "4", "2"]
+    expect current_year(tab) == "1926" and accounts(tab) == ["£130", "4", "2"]
   } else {
     for step in ["End the season", "Begin the season"] { tab.click(step) }
-    expect year(tab) == ["1936"] and accounts(tab) == ["£48", "10", "4"]
+    expect current_year(tab) == "1936" and accounts(tab) == ["£48", "10", "4"]
     expect tab.is_visible("Publish for £130")
   }
 }
@@ -171,7 +170,7 @@ test "a season with weeks, but no money and no paper, ends without a question" {
   dig(tab, "A6", "Shovel")
   expect accounts(tab) == ["£0", "13", "2"]
   for step in ["On to 1936", "Begin the season"] { tab.click(step) }
-  expect year(tab) == ["1936"] and accounts(tab)[0] == "£48"
+  expect current_year(tab) == "1936" and accounts(tab)[0] == "£48"
 }
 
 test "a season with money and a paper, but no weeks, ends without a question" {
@@ -182,7 +181,7 @@ test "a season with money and a paper, but no weeks, ends without a question" {
   dig(tab, "B6", "Trowel")
   expect accounts(tab) == ["£10", "0", "2"] and tab.is_visible("Publish for £130")
   for step in ["On to 1936", "Begin the season"] { tab.click(step) }
-  expect year(tab) == ["1936"] and accounts(tab)[0] == "£48"
+  expect current_year(tab) == "1936" and accounts(tab)[0] == "£48"
 }
 
 test "the timeline names what each decade brings" {
@@ -201,6 +200,6 @@ test "the news tells of each new method, and goes with Escape or a reload" {
   for step in ["On to 1946", "End the season"] { tab.click(step) }
   expect tab.has_text(css(".news"), "Botanists have learned to count the pollen in old earth.")
   tab.reload()
-  expect year(tab) == ["1946"] and accounts(tab)[..2] == ["£80", "10"]
+  expect current_year(tab) == "1946" and accounts(tab)[..2] == ["£80", "10"]
   expect tab.count(css(".news")) == 0
 }

@@ -1,19 +1,13 @@
 // A tab that's frozen, or in the back/forward cache, misses what other tabs save. Until it catches
 // up, its buttons are those of a game that has moved on.
-import json
-import test_tabs { BrowserTab, css, open_tab, wait }
-import ./helpers { accounts, choose, color_in, dig, enter_field, open_game, turn_to }
+import test_tabs { css, open_tab, wait }
+import ./helpers {
+  accounts, choose, color_in, current_year, dig, enter_field, hear, miss, newest_save, open_game,
+  turn_to,
+}
 import ./rules/helpers as rules { dig_to, idle }
 
 with test_tabs
-
-fn miss(tab: BrowserTab, newer: Diary) {
-  tab.store(:unsent, "diary", json.encode(newer), is_heard: false)
-}
-
-fn newest_save(tab: BrowserTab) -> Diary {
-  json.decode<Diary>(tab.stored(:unsent, "diary") else panic("the game is always saved"))
-}
 
 test "a tab that still shows the last report doesn't throw away the dig that another has begun" {
   tab = open_game(idle(1926, 2026))
@@ -47,7 +41,7 @@ test "agreeing to end 1926 doesn't end 1936" {
   tab.click("On to 1936")
   miss(tab, Diary { field: 1, moves: idle(1926, 1936) })
   tab.click("End the season")
-  expect tab.texts(css("[aria-current=step] b")) == ["1936"] and tab.count(css(".news")) == 0
+  expect current_year(tab) == "1936" and tab.count(css(".news")) == 0
 }
 
 test "weeks that were offered for £25 aren't sold for £50" {
@@ -95,13 +89,13 @@ test "a game that another tab has begun shows no dust or laboratory result from 
   expect tab.count(css(".message")) == 1
   first = newest_save(tab)
   for save in [Diary { field: 1, moves: first.moves + idle(1956, 2026) }, Diary { field: 2 }] {
-    tab.store(:unsent, "diary", json.encode(save))
+    hear(tab, save)
   }
 
   if each("dust", "result") == "dust" {
     expect color_in(tab, "#dust", 600.0, 300.0).a == 0
   } else {
-    tab.store(:unsent, "diary", json.encode(first))
+    hear(tab, first)
     expect tab.count(css(".message")) == 0
   }
 }
@@ -110,7 +104,7 @@ test "dust that's still rising when another tab begins a field doesn't hang over
   tab = open_game()
   dig(tab, "F3", "Shovel")
   expect color_in(tab, "#dust", 600.0, 300.0).a > 0
-  tab.store(:unsent, "diary", json.encode(Diary { field: 2 }))
+  hear(tab, Diary { field: 2 })
   wait(1s)
   expect color_in(tab, "#dust", 600.0, 300.0).a == 0
 }

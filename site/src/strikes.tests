@@ -1,6 +1,8 @@
 // On field 1 the plow takes rows 2 to 4, the gas main columns C and D, and the bypass rows 2 and 3.
 import test_tabs { css }
-import ./helpers { accounts, choose, dig, found, go_on_to, open_game, records, turn_to }
+import ./helpers {
+  accounts, choose, current_year, dig, found, go_on_to, open_game, records, saved_text, turn_to,
+}
 import ./rules/game { Move }
 import ./rules/helpers as rules { dig_to, idle, survey_at }
 import ./rules/threats { Paths, Threat }
@@ -59,16 +61,16 @@ test "a strike is asked about even with no weeks, no money and no paper" {
   digs = ["A5", "B5", "D5"].flat_map(label => dig_to(label, :farm)) + dig_to("E5", :ruin)
   tab = open_game(idle(1926, 1946) + digs, has_threats: true)
   expect accounts(tab) == ["£0", "0", "6"]
-  save = tab.stored(:unsent, "diary")
+  save = saved_text(tab)
   tab.click("On to 1956")
   expect tab.is_visible("The plow will destroy 27 layers.")
   tab.click("Keep working")
   choose(tab, "E2")
-  expect tab.stored(:unsent, "diary") == save and records(tab) == []
+  expect saved_text(tab) == save and records(tab) == []
 
   for step in ["On to 1956", "End the season"] { tab.click(step) }
   tab.reload()
-  expect tab.texts(css("[aria-current=step] b")) == ["1956"] and accounts(tab)[0] == "£80"
+  expect current_year(tab) == "1956" and accounts(tab)[0] == "£80"
   choose(tab, "E2")
   expect records(tab) == ["Destroyed by the plow in 1946."]
 }

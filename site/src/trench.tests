@@ -1,7 +1,7 @@
 // In field 1, D3 is in the study. It has coins in its ruin, over a strongbox and a ring.
 import json
 import test_tabs { TestColor, css, open_tab }
-import ./helpers { accounts, choose, color_in, dig, found, open_game, records }
+import ./helpers { accounts, choose, color_in, dig, found, miss, open_game, records, saved_text }
 import ./rules/diary { Diary }
 import ./rules/helpers as rules { dig_to }
 
@@ -97,10 +97,10 @@ test "only a pit that was dug with care is pegged out" {
 test "a tab that missed another's dig can't dig that layer again, or save over it" {
   tab = open_game()
   choose(tab, "D3")
-  newer = json.encode(Diary { field: 1, moves: dig_to("D3", :ruin) })
-  tab.store(:unsent, "diary", newer, is_heard: false)
+  newer = Diary { field: 1, moves: dig_to("D3", :ruin) }
+  miss(tab, newer)
   tab.click("Trowel and sample")
   expect tab.has_text(css(".message"), "The game has moved on in another tab, so nothing was done.")
-  expect tab.stored(:unsent, "diary") == newer
+  expect saved_text(tab) == json.encode(newer)
   expect records(tab) == ["Shoveled in 1926. Nothing was found."]
 }

@@ -1,7 +1,6 @@
 // On field 1 the plow takes rows 2 to 4, the gas main columns C and D, and the bypass rows 2 and 3.
-import json
 import test_tabs { BrowserTab, TestColor }
-import ../helpers { choose, color_in, dig, go_on_to, middle_of, open_game }
+import ../helpers { choose, color_in, dig, go_on_to, hear, middle_of, open_game }
 import ../rules/diary { Diary }
 import ../rules/game { Move }
 import ../rules/helpers as rules { dig_to, idle, square_named, survey_at }
@@ -43,12 +42,7 @@ test "a sign by the field's edge stays inside a phone's picture" {
 
   // On field 6, the gas main takes columns H and I.
   tab = open_game()
-  tab.store(:unsent, "diary", json.encode(Diary {
-    field: 6,
-    moves: idle(1926, 1956),
-    has_threats: true,
-  }))
-
+  hear(tab, Diary { field: 6, moves: idle(1926, 1956), has_threats: true })
   tab.resize(each(390, 360), 800)
 
   // Its lettering ends before the picture does.
