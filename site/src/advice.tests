@@ -1,5 +1,5 @@
 import test_tabs { BrowserTab, css }
-import ./helpers { accounts, choose, dig, go_on_to, open_game, refusal_on }
+import ./helpers { accounts, choose, dig, go_on_to, open_each_game, open_game, refusal_on }
 import ./rules/helpers as rules { idle }
 
 with test_tabs
@@ -7,7 +7,7 @@ with test_tabs
 fn advice(tab: BrowserTab) -> Text { tab.texts(css(".advice p")).join("") }
 
 test "following the advice leads to a first grant" {
-  tab = open_game()
+  tab = open_each_game()
   expect advice(tab) == "Choose a square among the pale walls, and probe around it."
   choose(tab, "E2")
   tab.click("Probe")
@@ -18,7 +18,7 @@ test "following the advice leads to a first grant" {
 }
 
 test "the advice points to a jar that can be read, and the trench says that its room has one" {
-  tab = open_game(idle(1926, 1946))
+  tab = open_each_game(idle(1926, 1946))
   dig(tab, "F3", "Trowel and sample")
   expect advice(tab) == "There's a jar in the store that the laboratory can read."
   choose(tab, "G4")
@@ -29,7 +29,7 @@ test "the advice points to a jar that can be read, and the trench says that its 
 }
 
 test "once there's a freezer, the trench says that an older jar missed it" {
-  tab = open_game(idle(1926, 1996))
+  tab = open_game(idle(1926, 1996), has_threats: false)
   dig(tab, "F3", "Trowel and sample")
   go_on_to(tab, 2006)
   choose(tab, "G4")
@@ -37,7 +37,7 @@ test "once there's a freezer, the trench says that an older jar missed it" {
 }
 
 test "the guide opens and closes" {
-  tab = open_game()
+  tab = open_each_game()
   tab.click("How to dig")
   expect tab.is_visible(css(".guide"))
   tab.click("Back to the field")
@@ -46,7 +46,7 @@ test "the guide opens and closes" {
 
 test "the advice and the buttons say when the weeks have run out, and then the money" {
   set_time_limit(120s)
-  tab = open_game(has_threats: true)
+  tab = open_game()
   for (label, layers) in [("A6", 3), ("B6", 3), ("C6", 3), ("D6", 1)] {
     dig(tab, label, "Shovel", layers: layers)
   }

@@ -1,6 +1,7 @@
-import test_tabs { css, open_blank_tab, open_tab }
+import test_tabs { css, open_tab }
 import ./helpers {
-  accounts, choose, current_field, dig, figures, found, open_game, records, turn_to,
+  accounts, choose, current_field, dig, figures, found, open_each_game, open_earlier_save,
+  open_game, records, turn_to,
 }
 import ./rules/helpers as rules { idle }
 import ./rules/players { follow_the_surveys }
@@ -21,7 +22,7 @@ test "the field is fixed as the page opens, and a reload or a second tab gets th
 
 test "every kind of change to the game is saved where a crash can't take it" {
   set_time_limit(120s)
-  tab = open_game(idle(1926, 1946))
+  tab = open_each_game(idle(1926, 1946))
 
   // Only the area :unsent is sure to outlast a crash, so this browser is given nothing else.
   survivor = open_tab("/", browser: "survivor")
@@ -48,9 +49,7 @@ test "every kind of change to the game is saved where a crash can't take it" {
 }
 
 test "a game that an earlier version saved carries on over the same villa" {
-  tab = open_blank_tab()
-  tab.store(:local, "diary", unfinished_save)
-  tab.visit("/")
+  tab = open_earlier_save(unfinished_save)
   expect tab.is_visible("Field 7") and accounts(tab) == ["£{80 - 5 - 20 + 130}", "10", "3"]
   choose(tab, "E1")
   expect tab.is_visible("E1 · Dining room")
@@ -59,16 +58,12 @@ test "a game that an earlier version saved carries on over the same villa" {
 }
 
 test "a whole century that an earlier version saved gets the same report" {
-  tab = open_blank_tab()
-  tab.store(:local, "diary", surveyed_century)
-  tab.visit("/")
+  tab = open_earlier_save(surveyed_century)
   expect tab.texts(css(".ending dd")) == ["29", "0", "11"]
 }
 
 test "an earlier version's save is carried over once, and never takes the place of a newer one" {
-  tab = open_blank_tab()
-  tab.store(:local, "diary", unfinished_save)
-  tab.visit("/")
+  tab = open_earlier_save(unfinished_save)
   dig(tab, "E1", "Shovel")
   tab.reload()
   expect figures(tab) == ["Field 7", "1936", "£179", "9", "3"]
@@ -85,14 +80,12 @@ test "a damaged save gives a new game" {
 }
 
 test "a damaged save from an earlier version gives a new game" {
-  tab = open_blank_tab()
-  tab.store(:local, "diary", each("not JSON", `{"field":0}`))
-  tab.visit("/")
+  tab = open_earlier_save(each("not JSON", `{"field":0}`))
   expect accounts(tab) == ["£80", "10", "2"]
 }
 
 test "the game goes on when the browser can't save it, and says so" {
-  tab = open_game()
+  tab = open_each_game()
   tab.set_storage_full(true)
   choose(tab, "D3")
   for step in ["Shovel", "Trowel"] { tab.click(step) }

@@ -1,7 +1,7 @@
 import test_tabs { becomes_true, css, open_tab }
 import ./helpers {
-  accounts, begin_field, choose, current_field, current_year, dig, go_on_to, open_game, refusal_on,
-  saved_text, summary, turn_to,
+  accounts, begin_field, choose, current_field, current_year, dig, go_on_to, open_each_game,
+  open_game, refusal_on, saved_text, summary, turn_to,
 }
 import ./rules/helpers as rules { dig_to, idle }
 import ./rules/players { clear_the_site, dig_with_foresight }
@@ -10,7 +10,7 @@ with test_tabs
 
 test "a century is played to its report, which says where and when each answer was lost" {
   set_time_limit(120s)
-  tab = open_game()
+  tab = open_game(has_threats: false)
   choose(tab, "G6")
   for step in ["Shovel", "Trowel and sample", "Publish for £90"] { tab.click(step) }
   dig(tab, "I6", "Trowel", layers: 2)
@@ -32,12 +32,12 @@ test "a century is played to its report, which says where and when each answer w
 }
 
 test "shoveling everything gets the verdict that it deserves" {
-  tab = open_game(clear_the_site(1, [:shovel]).moves)
+  tab = open_game(clear_the_site(1, [:shovel]).moves, has_threats: false)
   expect summary(tab) == ["The story went on the spoil heap.", "13", "0", "27"]
 }
 
 test "a field that's left to its threats isn't said to have gone on the spoil heap" {
-  tab = open_game(idle(1926, 2026), has_threats: true)
+  tab = open_game(idle(1926, 2026))
   expect summary(tab) == ["The machines got there first.", "0", "15", "25"]
 }
 
@@ -46,7 +46,7 @@ test "the spoil heap keeps the blame when the threats took just half of what was
     + idle(1926, 1936)
     + ["A4", "F2", "F3", "G2"].flat_map(label => dig_to(label, :villa))
     + idle(1936, 2026)
-  tab = open_game(moves, has_threats: true)
+  tab = open_game(moves)
   expect summary(tab) == ["The story went on the spoil heap.", "0", "18", "22"]
   expect tab.count(css(".lost small"), showing: "was destroyed by") == 11
 }
@@ -72,13 +72,13 @@ test "a perfect century tells the whole story" {
 }
 
 test "after the report, a new field starts afresh" {
-  tab = open_game(idle(1926, 2026))
+  tab = open_each_game(idle(1926, 2026))
   for step in ["New field", "Discard them"] { tab.click(step) }
   expect accounts(tab) == ["£80", "10", "2"] and not tab.is_visible("Field 1")
 }
 
 test "abandoning a dig asks first" {
-  tab = open_game()
+  tab = open_each_game()
   dig(tab, "D3", "Shovel")
   tab.click("New field")
   tab.click("Keep working")
@@ -89,7 +89,7 @@ test "abandoning a dig asks first" {
 }
 
 test "a question left open in one tab doesn't abandon the field that another has begun" {
-  first = open_game()
+  first = open_each_game()
   first.click("New field")
   second = open_tab("/")
   for step in ["New field", "Abandon it"] { second.click(step) }
@@ -101,7 +101,7 @@ test "a question left open in one tab doesn't abandon the field that another has
 test "a finished villa is kept unless the player agrees to lose it" {
   set_time_limit(120s)
   button = each("Dig another", "New field")
-  tab = open_game(idle(1926, 2026))
+  tab = open_each_game(idle(1926, 2026))
   save = saved_text(tab)
   tab.click(button)
   expect saved_text(tab) == save
@@ -123,7 +123,7 @@ test "a finished villa is kept unless the player agrees to lose it" {
 
 test "agreeing to lose a finished villa doesn't discard the dig that another tab has begun" {
   set_time_limit(120s)
-  first = open_game(idle(1926, 2026))
+  first = open_each_game(idle(1926, 2026))
   first.click(each("Dig another", "New field"))
   expect first.is_visible("Field 1")
   second = open_tab("/")
@@ -139,7 +139,7 @@ test "agreeing to lose a finished villa doesn't discard the dig that another tab
 
 test "a century with one probe in it has nothing to publish, and its picture names its field" {
   set_time_limit(120s)
-  tab = open_game(has_threats: true)
+  tab = open_game()
   begin_field(tab, 140)
   choose(tab, "E2")
   tab.click("Probe")

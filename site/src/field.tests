@@ -1,6 +1,6 @@
 import random
 import test_tabs { BrowserTab, css }
-import ./helpers { choose, color_in, middle_of, open_game }
+import ./helpers { choose, color_in, middle_of, open_each_game, open_game }
 import ./rules/helpers as rules { idle }
 
 with test_tabs
@@ -10,7 +10,7 @@ fn paleness(tab: BrowserTab, x: F64, y: F64) -> Int {
 }
 
 test "the wheat is pale over the dining room's north wall, and not inside it or beside it" {
-  tab = open_game()
+  tab = open_each_game()
   expect paleness(tab, 380.0, 154.0) > 105
   expect paleness(tab, 380.0, 200.0) < 85
   expect paleness(tab, 280.0, 154.0) < 85
@@ -18,7 +18,7 @@ test "the wheat is pale over the dining room's north wall, and not inside it or 
 
 test "a sample goes on the camp's shelf, and any other layer on the spoil heap" {
   is_kept = each(true, false)
-  tab = open_game()
+  tab = open_each_game()
   choose(tab, "D3")
   tab.click(if is_kept { "Trowel and sample" } else { "Trowel" })
   expect (color_in(tab, "#works", 170.0, 692.0).a == 255) == is_kept
@@ -27,7 +27,7 @@ test "a sample goes on the camp's shelf, and any other layer on the spoil heap" 
 }
 
 test "pointing at a survey outlines the squares that it would cover" {
-  tab = open_game()
+  tab = open_each_game()
   choose(tab, "D3")
   tab.hover("Probe")
   expect [200.0, 300.0, 500.0, 600.0].map(x => color_in(tab, "#cursor", x, 400.0).a > 0)
@@ -63,7 +63,7 @@ fn expect_in_view(tab: BrowserTab, label: Str, window_height: Int) {
 test "a short window follows the arrow keys down the field and up again" {
   set_time_limit(120s)
   (width, height) = each((683, 400), (800, 390))
-  tab = open_game(has_threats: true)
+  tab = open_game()
   tab.resize(width, height)
   tab.focus(css(".field"))
   for index, label in ["E3", "E4", "E5", "E6", "E5", "E4", "E3", "E2", "E1"] {
@@ -76,7 +76,7 @@ test "in any window, however it's scrolled, the square that a key chooses is in 
   set_time_limit(300s)
   var rng = random.new(1)
   is_looking_back = each(false, true)
-  tab = open_game(idle(1926, if is_looking_back { 2026 } else { 1936 }), has_threats: true)
+  tab = open_game(idle(1926, if is_looking_back { 2026 } else { 1936 }))
   if is_looking_back { tab.click("See the dug field") }
   for width in [273, 320, 455, 683, 900, 901, 1366] {
     height = 180 + rng.below(250)

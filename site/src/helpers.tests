@@ -4,14 +4,25 @@ import ./art/plan
 import ./rules/diary { Diary }
 import ./rules/game { Move }
 
-// Opens the page on field 1, with these moves already made. They go in as an earlier version's
-// save, since a test can't write to :unsent until the page is open.
-pub fn open_game(moves: [Move] = [], has_threats: Bool = false) -> BrowserTab {
+// Opens the page in a browser that has only this save, where earlier versions kept theirs.
+pub fn open_earlier_save(text: Str) -> BrowserTab {
   tab = open_blank_tab()
-  tab.store(:local, "diary", json.encode(Diary { field: 1, moves: moves.list(), has_threats }))
+  tab.store(:local, "diary", text)
   tab.visit("/")
   tab.set_frame_rate(4)
   tab
+}
+
+// Opens the page on field 1, with these moves already made. The game has threats, as every new one
+// does. It goes in as an earlier version's save, since a test can't write to :unsent until the page
+// is open.
+pub fn open_game(moves: [Move] = [], has_threats: Bool = true) -> BrowserTab {
+  open_earlier_save(json.encode(Diary { field: 1, moves: moves.list(), has_threats }))
+}
+
+// Runs the test twice: in a game with threats, and in one that was saved before there were any.
+pub fn open_each_game(moves: [Move] = []) -> BrowserTab {
+  open_game(moves, has_threats: each(true, false))
 }
 
 pub fn saved_text(tab: BrowserTab) -> Text {

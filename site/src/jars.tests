@@ -1,18 +1,18 @@
 import test_tabs { BrowserTab, css, open_tab }
-import ./helpers { accounts, dig, found, go_on_to, open_game, turn_to }
+import ./helpers { accounts, dig, found, go_on_to, open_each_game, open_game, turn_to }
 import ./rules/helpers as rules { dig_to, idle }
 
 with test_tabs
 
 // The shrine's ruin was shoveled away in 1926, and its floor was sampled.
 fn with_a_jar_in(year: Int) -> BrowserTab {
-  tab = open_game(dig_to("F2", :villa, technique: :sample) + idle(1926, year))
+  tab = open_each_game(dig_to("F2", :villa, technique: :sample) + idle(1926, year))
   turn_to(tab, "Store")
   tab
 }
 
 test "a layer that was troweled without a sample leaves nothing to read" {
-  tab = open_game(idle(1926, 1946))
+  tab = open_each_game(idle(1926, 1946))
   dig(tab, "F3", "Trowel")
   tab.click("Store")
   expect tab.is_visible("0 of 6 shelves filled") and tab.count(css(".leaf button")) == 0
@@ -68,7 +68,7 @@ test "tests that can't all be afforded can still be run one at a time" {
 
 test "a jar from 2006 is frozen, and gives up its DNA in 2016" {
   set_time_limit(120s)
-  tab = open_game(idle(1926, 2006), has_threats: true)
+  tab = open_game(idle(1926, 2006))
   dig(tab, "G6", "Trowel and sample")
   expect accounts(tab)[..2] == ["£104", "8"]
   turn_to(tab, "Store")
@@ -84,7 +84,7 @@ test "a jar from 2006 is frozen, and gives up its DNA in 2016" {
 
 test "a result shows only in the tab that asked for it, and goes at another tab's move" {
   set_time_limit(120s)
-  first = open_game(idle(1926, 1946), has_threats: true)
+  first = open_game(idle(1926, 1946))
   dig(first, "E3", "Trowel and sample")
   turn_to(first, "Store")
   first.click("Read pollen in E3 ruin layer")

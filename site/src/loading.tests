@@ -2,7 +2,7 @@ import random
 import test_tabs { BrowserTab, css, open_tab, wait }
 import ./helpers {
   accounts, begin_field, choose, color_in, current_field, dig, figures, found, go_on_to, hear,
-  open_game, saved_text,
+  open_each_game, open_game, saved_text,
 }
 
 with test_tabs
@@ -40,7 +40,7 @@ test "whatever is saved, the game that counts is loaded, or else the player is t
     some(damaged),
     some(Save { text: `{"field":3,"moves":["extend_season"]}`, funds: "£55" }),
   )
-  tab = open_game()
+  tab = open_game(has_threats: false)
   tab.store(:local, "diary", earlier?.text, is_heard: false)
   tab.store(:unsent, "diary", newer?.text, is_heard: false)
   tab.reload()
@@ -51,7 +51,7 @@ test "whatever is saved, the game that counts is loaded, or else the player is t
 
 test "however a save is damaged, an open page keeps its game, and the next to load is told" {
   set_time_limit(240s)
-  tab = open_game([:extend_season])
+  tab = open_game([:extend_season], has_threats: false)
   text = each("", "null", `{"field":0}`, `{"field":1,"moves":["dance"]}`, `{"field":1,"mo`)
   tab.store(:unsent, "diary", text)
   expect accounts(tab) == ["£55", "12", "2"] and not tab.is_visible(lost_save)
@@ -61,7 +61,7 @@ test "however a save is damaged, an open page keeps its game, and the next to lo
 
 test "the message also goes when it's dismissed, with a new field, or at another tab's move" {
   set_time_limit(120s)
-  tab = open_game()
+  tab = open_each_game()
   tab.store(:unsent, "diary", damaged.text)
   tab.reload()
   for step in ["On to 1936", "Keep working"] { tab.click(step) }
@@ -76,7 +76,7 @@ test "the message also goes when it's dismissed, with a new field, or at another
 }
 
 fn dig_on_field_140() -> BrowserTab {
-  tab = open_game(has_threats: true)
+  tab = open_game()
   begin_field(tab, 140)
   dig(tab, "E1", "Shovel")
   tab
@@ -128,7 +128,7 @@ type Step = damage | reload | move | new_field | dismiss
 test "whatever two tabs do, each says that a save was lost just when it has lost a game that way" {
   set_time_limit(300s)
   var rng = random.new(each(1, 2, 3))
-  tabs = [open_game(), open_tab("/")]
+  tabs = [open_game(has_threats: false), open_tab("/")]
   tabs[1].set_frame_rate(4)
   var year = 1926, is_damaged = false, is_told = [false, false], losses = 0
   for count in 0..24 {
@@ -163,7 +163,7 @@ test "whatever two tabs do, each says that a save was lost just when it has lost
 // A tab that was frozen may hear of a new dig only once it has moves.
 test "whatever takes a damaged save's place, the tab says so unless that has all of its game" {
   set_time_limit(300s)
-  tab = open_game([:extend_season], has_threats: true)
+  tab = open_game([:extend_season])
   cut_the_save_short(tab)
   (newer, is_lost) = each(
     (Diary { field: 1, moves: [:extend_season], has_threats: true }, false),
@@ -180,7 +180,7 @@ test "whatever takes a damaged save's place, the tab says so unless that has all
 
 test "a tab that couldn't save a move keeps its game when another replaces the damaged save" {
   set_time_limit(120s)
-  tab = open_game()
+  tab = open_each_game()
   cut_the_save_short(tab)
   tab.set_storage_full(true)
   tab.click("Buy 2 weeks for £25")
@@ -206,7 +206,7 @@ test "a first dig has threats, and so does one that replaces a damaged save" {
 
 test "a game that was saved before there were threats has none, and the next dig has them" {
   set_time_limit(180s)
-  tab = open_game()
+  tab = open_game(has_threats: false)
   earlier = `{"field":1,"moves":["end_season"]}`
   is_carried_over = each(false, true)
   tab.store(:local, "diary", earlier, is_heard: false)

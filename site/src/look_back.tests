@@ -1,5 +1,7 @@
 import test_tabs { BrowserTab, css, open_tab }
-import ./helpers { choose, color_in, hear, newest_save, open_game, records, saved_text, turn_to }
+import ./helpers {
+  choose, color_in, hear, newest_save, open_each_game, open_game, records, saved_text, turn_to,
+}
 import ./rules/helpers as rules { dig_to, idle, survey_at }
 
 with test_tabs
@@ -8,7 +10,7 @@ fn buttons(tab: BrowserTab) -> List<Text> { tab.texts(css("main button:not(.cata
 
 test "the report leads to the field, its records and its finds, and back, with nothing changed" {
   set_time_limit(120s)
-  tab = open_game(dig_to("E2", :villa) + idle(1926, 2026))
+  tab = open_game(dig_to("E2", :villa) + idle(1926, 2026), has_threats: false)
   (width, height) = each((1366, 800), (390, 800))
   tab.resize(width, height)
   (report, save) = (tab.screen(), saved_text(tab))
@@ -30,7 +32,7 @@ test "the report leads to the field, its records and its finds, and back, with n
 
 test "looking back shows what was surveyed, and nothing else that's in the ground" {
   set_time_limit(120s)
-  tab = open_game([survey_at("C3", :probe)] + idle(1926, 2026))
+  tab = open_game([survey_at("C3", :probe)] + idle(1926, 2026), has_threats: false)
   tab.click("See the dug field")
 
   // D3 has a strongbox, a ring and pigment in its villa layer. G6, unsurveyed, has a coffin.
@@ -47,7 +49,7 @@ test "looking back shows what was surveyed, and nothing else that's in the groun
 
 test "looking back starts afresh, whatever was open when the century ended" {
   set_time_limit(120s)
-  tab = open_game(dig_to("E2", :villa) + idle(1926, 2016))
+  tab = open_each_game(dig_to("E2", :villa) + idle(1926, 2016))
   choose(tab, "E2")
   turn_to(tab, "Papers")
   for step in ["See the villa", "End the season", "See the dug field"] { tab.click(step) }
@@ -57,7 +59,7 @@ test "looking back starts afresh, whatever was open when the century ended" {
 
 test "a tab that's looking back follows another to its new field, and then to its report" {
   set_time_limit(120s)
-  first = open_game(idle(1926, 2026))
+  first = open_each_game(idle(1926, 2026))
   finished = newest_save(first)
   first.click("See the dug field")
   second = open_tab("/")

@@ -1,5 +1,5 @@
 import test_tabs { BrowserTab, css }
-import ./helpers { accounts, choose, dig, miss, open_game, turn_to }
+import ./helpers { accounts, choose, dig, miss, open_each_game, open_game, turn_to }
 import ./rules/diary { Diary }
 import ./rules/game { Move }
 import ./rules/helpers as rules { dig_to, idle }
@@ -11,7 +11,7 @@ const any_message = ".message, .toast, [role=alert]"
 
 test "only the newest laboratory result shows, and the field can be clicked at once" {
   set_time_limit(120s)
-  tab = open_game(idle(1926, 1986))
+  tab = open_game(idle(1926, 1986), has_threats: false)
   tab.resize(1366, 800)
   dig(tab, "E3", "Trowel and sample")
   turn_to(tab, "Store")
@@ -36,7 +36,7 @@ fn with_five_jars() -> BrowserTab {
   seasons = ["A1", "B1", "C1", "D1", "E1"].flat_map(
     label => dig_to(label, :ruin, technique: :sample) + [Move.end_season]
   )
-  open_game(dig_to("E2", :villa) + seasons + [Move.publish(:mosaic)])
+  open_game(dig_to("E2", :villa) + seasons + [Move.publish(:mosaic)], has_threats: false)
 }
 
 type Occasion = one_test | all_tests | refusal | refusal_on_the_report | lost_save | full_storage
@@ -46,7 +46,7 @@ test "no kind of message hides a square or a button, on a desktop or a phone" {
   (width, height) = each((1366, 800), (390, 800))
   occasion = each(Occasion.all)
   tab = if occasion == :refusal_on_the_report {
-    open_game(idle(1926, 2026))
+    open_game(idle(1926, 2026), has_threats: false)
   } else {
     with_five_jars()
   }
@@ -83,7 +83,7 @@ test "no kind of message hides a square or a button, on a desktop or a phone" {
 }
 
 test "a refusal stays until it's dismissed or a move is made" {
-  tab = open_game()
+  tab = open_each_game()
   miss(tab, Diary { field: 2 })
   tab.click("Buy 2 weeks for £25")
   expect tab.texts(css(any_message))
@@ -108,7 +108,7 @@ test "a laboratory result goes at the next move, or when another leaf is turned 
 }
 
 test "a browser that can't save still says so on the report" {
-  tab = open_game(idle(1926, 2016))
+  tab = open_each_game(idle(1926, 2016))
   tab.set_storage_full(true)
   for step in ["Buy 2 weeks for £150", "See the villa", "End the season"] { tab.click(step) }
   expect tab.has_text(css(".ending [role=alert]"), "couldn't be saved")

@@ -1,14 +1,14 @@
-import test_tabs { BrowserTab, css, open_blank_tab, open_tab }
+import test_tabs { BrowserTab, css, open_tab }
 import ./helpers {
-  begin_field, choose, dig, enter_field, figures, found, go_on_to, open_game, records, saved_text,
-  summary, turn_to,
+  begin_field, choose, dig, enter_field, figures, found, go_on_to, open_earlier_save, open_game,
+  records, saved_text, summary, turn_to,
 }
 import ./rules/helpers as rules { idle }
 
 with test_tabs
 
 fn with_e2_shoveled() -> BrowserTab {
-  tab = open_game(has_threats: true)
+  tab = open_game()
   dig(tab, "E2", "Shovel")
   tab
 }
@@ -57,7 +57,7 @@ test "declining, or closing the box, keeps the dig" {
 
 test "an entry that's no field's number gets a reason, and can be put right" {
   set_time_limit(120s)
-  tab = open_game(has_threats: true)
+  tab = open_game()
   save = saved_text(tab)
   tab.click("Choose a field")
   entries: List<Text> = ["", "0", "1000", "-5", "+5", "2.5", "1e2", "12a", "1 2", "9".repeat(40)]
@@ -80,7 +80,7 @@ test "an entry that's no field's number gets a reason, and can be put right" {
 
 test "a finished villa is kept unless the player agrees to leave it for the chosen field" {
   set_time_limit(120s)
-  tab = open_game(idle(1926, 2026), has_threats: true)
+  tab = open_game(idle(1926, 2026))
   if each(false, true) { tab.click("See the dug field") }
   before = tab.screen()
   enter_field(tab, "999")
@@ -104,10 +104,7 @@ fn wait_for_the_report(tab: BrowserTab) -> List<Text> {
 
 test "a field that's chosen from a game without threats has them" {
   set_time_limit(120s)
-  tab = open_blank_tab()
-  tab.store(:local, "diary", `{"field":1,"moves":["end_season"]}`)
-  tab.visit("/")
-  tab.set_frame_rate(4)
+  tab = open_earlier_save(`{"field":1,"moves":["end_season"]}`)
   begin_field(tab, 140)
   tab.reload()
   expect wait_for_the_report(tab) == ["The machines got there first.", "0", "11", "29"]
@@ -115,14 +112,14 @@ test "a field that's chosen from a game without threats has them" {
 
 test "the wheat keeps its secret on a chosen field that the threats mostly miss" {
   set_time_limit(120s)
-  tab = open_game(has_threats: true)
+  tab = open_game()
   begin_field(tab, 7)
   expect wait_for_the_report(tab) == ["The wheat keeps its secret.", "0", "27", "13"]
 }
 
 test "agreeing to a chosen field doesn't abandon digging that another tab did meanwhile" {
   set_time_limit(120s)
-  first = open_game(has_threats: true)
+  first = open_game()
   enter_field(first, "140")
   second = open_tab("/")
   dig(second, "E2", "Shovel")
@@ -134,7 +131,7 @@ test "agreeing to a chosen field doesn't abandon digging that another tab did me
 test "choosing the field that you're on doesn't put its layers back" {
   set_time_limit(120s)
   is_over = each(false, true)
-  tab = if is_over { open_game(idle(1926, 2026), has_threats: true) } else { with_e2_shoveled() }
+  tab = if is_over { open_game(idle(1926, 2026)) } else { with_e2_shoveled() }
   save = saved_text(tab)
   enter_field(tab, "001")
   expect tab.texts(css("dialog .message"))
@@ -144,14 +141,14 @@ test "choosing the field that you're on doesn't put its layers back" {
 
 test "the field that you're on can be chosen while its ground is untouched" {
   set_time_limit(120s)
-  tab = open_game(idle(1926, 1936), has_threats: true)
+  tab = open_game(idle(1926, 1936))
   begin_field(tab, 1)
   expect figures(tab) == ["Field 1", "1926", "£80", "10", "2"]
 }
 
 test "a new field is still picked at random after one was entered" {
   set_time_limit(120s)
-  tab = open_game(has_threats: true)
+  tab = open_game()
   enter_field(tab, "140")
   for step in ["Keep working", "New field"] { tab.click(step) }
   expect tab.is_visible("You'll start again in 1926, over a different villa.")
@@ -161,7 +158,7 @@ test "a new field is still picked at random after one was entered" {
 
 test "beginning a field clears the square and the leaf in that tab, and not in another" {
   set_time_limit(120s)
-  (first, second) = (open_game(has_threats: true), open_tab("/"))
+  (first, second) = (open_game(), open_tab("/"))
   for tab in [first, second] {
     choose(tab, "E2")
     turn_to(tab, "Papers")

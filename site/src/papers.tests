@@ -1,18 +1,18 @@
 import test_tabs { BrowserTab, css }
-import ./helpers { accounts, choose, dig, open_game, turn_to }
+import ./helpers { accounts, choose, dig, open_each_game, open_game, turn_to }
 import ./rules/players { dig_with_foresight }
 
 with test_tabs
 
 // F2 is the shrine, where a shovel turns up half of a goddess and then the altar.
 fn with_the_altar_found() -> BrowserTab {
-  tab = open_game()
+  tab = open_each_game()
   dig(tab, "F2", "Shovel", layers: 2)
   tab
 }
 
 test "there's nothing to publish before anything is found" {
-  tab = open_game()
+  tab = open_each_game()
   turn_to(tab, "Papers")
   expect tab.is_visible("0 of 40 conclusions published")
   expect tab.count(css(".questions li")) == 40
@@ -48,7 +48,7 @@ test "half of the evidence gives a lead to the other half, or says how that was 
 }
 
 test "a lead that's safe in a jar says when it can be read" {
-  tab = open_game()
+  tab = open_each_game()
   choose(tab, "F2")
   for step in ["Shovel", "Trowel and sample"] { tab.click(step) }
   turn_to(tab, "Papers")
@@ -75,7 +75,7 @@ test "the open questions are grouped under the report's chapters, in its order" 
 test "a chapter with no open question is left out" {
   moves = dig_with_foresight(1).moves
   last = moves.find_last_where(move => move == :publish(:wildwood)) else panic("it's published")
-  tab = open_game(moves[..last + 1])
+  tab = open_game(moves[..last + 1], has_threats: false)
   turn_to(tab, "Papers")
 
   // Only the first chapter has no question that waits for DNA.

@@ -1,6 +1,8 @@
 // What can be read and reached on a phone of 390 × 800.
 import test_tabs { BrowserTab, css }
-import ./helpers { accounts, begin_field, choose, dig, enter_field, go_on_to, open_game }
+import ./helpers {
+  accounts, begin_field, choose, dig, enter_field, go_on_to, open_each_game, open_game,
+}
 import ./rules/game { Move }
 import ./rules/helpers as rules { dig_to, idle, spot_at }
 
@@ -18,7 +20,7 @@ fn ink_height(tab: BrowserTab, left: Int, top: Int, width: Int, height: Int) -> 
 
 test "room names and grid labels are at least 10 pixels high" {
   set_time_limit(240s)
-  tab = open_game()
+  tab = open_game(has_threats: false)
   dig(tab, "D3", "Shovel")
   choose(tab, "I6")
   tab.resize(390, 800)
@@ -41,7 +43,7 @@ fn expect_field_and_buttons_in_view(tab: BrowserTab, also: [Text] = []) {
 
 test "the whole field and the dig buttons are in view together, whichever layer is on top" {
   set_time_limit(120s)
-  tab = open_game()
+  tab = open_each_game()
   tab.resize(390, 800)
   choose(tab, "E2")
   expect_field_and_buttons_in_view(tab)
@@ -62,7 +64,7 @@ test "the whole field and the dig buttons are in view together, whichever layer 
 
 test "choosing a square brings back a field that was partly scrolled away" {
   set_time_limit(120s)
-  tab = open_game()
+  tab = open_each_game()
   tab.resize(390, 800)
   if each(true, false) { choose(tab, "E6") }
   tab.scroll_by(css(".legend"), 0.0, 250.0)
@@ -73,7 +75,7 @@ test "choosing a square brings back a field that was partly scrolled away" {
 
 test "the arrow keys leave the field and the dig buttons in view together" {
   set_time_limit(120s)
-  tab = open_game(has_threats: true)
+  tab = open_game()
   tab.resize(390, 800)
   tab.focus(css(".field"))
   tab.scroll_by(css(".legend"), 0.0, each(0.0, 250.0))
@@ -85,7 +87,7 @@ test "the arrow keys leave the field and the dig buttons in view together" {
 
 test "they're in view under a message, and with a note about a jar" {
   set_time_limit(120s)
-  tab = open_game(dig_to("F3", :ruin, technique: :sample) + idle(1926, 2006))
+  tab = open_game(dig_to("F3", :ruin, technique: :sample) + idle(1926, 2006), has_threats: false)
   tab.resize(390, 800)
   tab.set_storage_full(true)
   tab.click("Buy 2 weeks for £130")
@@ -95,7 +97,7 @@ test "they're in view under a message, and with a note about a jar" {
 }
 
 test "a double tap digs one layer" {
-  tab = open_game()
+  tab = open_each_game()
   tab.resize(390, 800)
   choose(tab, "C1")
   tab.double_click(each("Shovel", "Trowel and sample"))
@@ -105,7 +107,7 @@ test "a double tap digs one layer" {
 test "Protect is in view with them, even under a message and with a note about a jar" {
   set_time_limit(120s)
   jar = spot_at("F3", :villa)
-  tab = open_game(idle(1926, 1956) + [Move.dig(jar, :sample)] + idle(1956, 1986), has_threats: true)
+  tab = open_game(idle(1926, 1956) + [Move.dig(jar, :sample)] + idle(1956, 1986))
   tab.resize(390, 800)
   if each(false, true) {
     tab.set_storage_full(true)
@@ -125,7 +127,7 @@ test "Protect is in view with them, even under a message and with a note about a
 
 test "the box for a field's number fits, even with its longest reason" {
   set_time_limit(120s)
-  tab = open_game(idle(1926, 1956), has_threats: true)
+  tab = open_game(idle(1926, 1956))
   tab.resize(390, 800)
   enter_field(tab, "1")
   expect tab.is_visible(css("dialog .message"))
@@ -138,7 +140,7 @@ test "the box for a field's number fits, even with its longest reason" {
 
 test "the field, the dig buttons and Protect are in view together on a chosen field" {
   set_time_limit(120s)
-  tab = open_game(has_threats: true)
+  tab = open_game()
   tab.resize(390, 800)
   begin_field(tab, 140)
   go_on_to(tab, 1936)
@@ -147,7 +149,7 @@ test "the field, the dig buttons and Protect are in view together on a chosen fi
 }
 
 test "a double tap protects a square, and does nothing else" {
-  tab = open_game(idle(1926, 1936), has_threats: true)
+  tab = open_game(idle(1926, 1936))
   tab.resize(390, 800)
   choose(tab, "F2")
   tab.double_click("Protect")
@@ -156,7 +158,7 @@ test "a double tap protects a square, and does nothing else" {
 
 test "the column letters are clear of the hedge" {
   set_time_limit(240s)
-  tab = open_game()
+  tab = open_game(has_threats: false)
   tab.resize(390, 800)
 
   // The letters' ink begins 5 pixels down. Wheat is redder than it's green, and a hedge isn't.

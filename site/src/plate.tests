@@ -10,7 +10,7 @@ const bare_paper = TestColor { r: 255, g: 253, b: 248, a: 255 }
 
 // The moves end in the season of this year.
 fn finish(moves: List<Move>, year: Int = 1926) -> BrowserTab {
-  tab = open_game(moves + idle(year, 2026))
+  tab = open_game(moves + idle(year, 2026), has_threats: false)
   wait(3s)
   tab
 }
@@ -85,7 +85,7 @@ test "a floor that a threat took is blank, and is named only if its room was rec
   set_time_limit(120s)
   is_surveyed = each(false, true)
   surveys: List<Move> = if is_surveyed { [survey_at("E2", :probe)] } else { [] }
-  tab = open_game(surveys + idle(1926, 2026), has_threats: true)
+  tab = open_game(surveys + idle(1926, 2026))
   wait(3s)
   expect floor_color(tab, "E2") == bare_paper and has_note(tab, "E2") == is_surveyed
   expect tab.texts(css(".key li"))[2..]
@@ -99,7 +99,7 @@ test "one troweled square draws its room, though the bypass took the rest" {
     :dig(spot_at("D2", :ruin), :trowel),
     :dig(spot_at("D2", :villa), :trowel),
   ]
-  tab = open_game(moves + idle(1926, 2026), has_threats: true)
+  tab = open_game(moves + idle(1926, 2026))
   wait(3s)
   sepia = TestColor { r: 230, g: 214, b: 182, a: 255 }
   expect floor_color(tab, "D2") == sepia and floor_color(tab, "E2") == sepia

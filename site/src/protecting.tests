@@ -14,7 +14,7 @@ fn can_dig(tab: BrowserTab) -> Bool {
 }
 
 test "nothing is threatened, or can be protected, before the plow is announced" {
-  tab = open_game(has_threats: true)
+  tab = open_game()
   choose(tab, "F2")
   expect standing(tab) == [] and not tab.is_visible("Protect")
   go_on_to(tab, 1936)
@@ -25,7 +25,7 @@ test "nothing is threatened, or can be protected, before the plow is announced" 
 
 test "protected squares are paid for at a rising price, are spared, and open again in 2006" {
   set_time_limit(180s)
-  tab = open_game(idle(1926, 1936), has_threats: true)
+  tab = open_game(idle(1926, 1936))
   choose(tab, "E6")
   expect standing(tab) == [] and not tab.is_visible("Protect")
   for (label, funds) in [("F2", "£62"), ("G2", "£26")] {
@@ -60,7 +60,7 @@ test "protected squares are paid for at a rising price, are spared, and open aga
 test "protecting the last of the pollen leaves its question for later" {
   set_time_limit(120s)
   digs = ["E3", "F3", "G3", "E4", "F4"].flat_map(label => dig_to(label, :ruin))
-  tab = open_game(idle(1926, 1946) + digs, has_threats: true)
+  tab = open_game(idle(1926, 1946) + digs)
   choose(tab, "G4")
   tab.click("Protect")
   expect accounts(tab)[0] == "£{80 - 5 * 8 - 24}"
@@ -74,7 +74,7 @@ test "protecting the last of the pollen leaves its question for later" {
 }
 
 test "a protection that was offered for £18 isn't sold for £36" {
-  tab = open_game(idle(1926, 1936), has_threats: true)
+  tab = open_game(idle(1926, 1936))
   choose(tab, "F2")
   moves = idle(1926, 1936) + [Move.protect(square_named("G2"))]
   miss(tab, Diary { field: 1, moves, has_threats: true })
@@ -85,7 +85,7 @@ test "a protection that was offered for £18 isn't sold for £36" {
 
 test "a question about a strike is asked again if another tab protects a square meanwhile" {
   set_time_limit(120s)
-  first = open_game(idle(1926, 1946), has_threats: true)
+  first = open_game(idle(1926, 1946))
   first.click("On to 1956")
   second = open_tab("/")
   choose(second, "F2")
@@ -96,7 +96,7 @@ test "a question about a strike is asked again if another tab protects a square 
 }
 
 test "the button keeps its height in a notebook that has to scroll" {
-  tab = open_game(idle(1926, 1996), has_threats: true)
+  tab = open_game(idle(1926, 1996))
   tab.resize(1366, 800)
   choose(tab, "E3")
   expect tab.bounding_box("Protect").height == tab.bounding_box("Shovel").height
@@ -105,7 +105,7 @@ test "the button keeps its height in a notebook that has to scroll" {
 // On field 4 the plow takes rows 1 to 3, the gas main columns F and G, and the bypass rows 5 and 6.
 test "a square says which of its layers the bypass would take, and a fenced one can't be dug" {
   set_time_limit(120s)
-  tab = open_game(has_threats: true)
+  tab = open_game()
   begin_field(tab, 4)
   for year in 1936..=1986 by 10 { go_on_to(tab, year) }
   expect accounts(tab)[0] == "£144"

@@ -1,7 +1,8 @@
 import random
 import test_tabs { BrowserTab, css, open_tab }
 import ./helpers {
-  accounts, begin_field, choose, current_year, dig, go_on_to, hear, open_game, saved_text,
+  accounts, begin_field, choose, current_year, dig, go_on_to, hear, open_each_game, open_game,
+  saved_text,
 }
 import ./rules/diary { Diary }
 import ./rules/helpers as rules { idle }
@@ -9,7 +10,7 @@ import ./rules/helpers as rules { idle }
 with test_tabs
 
 test "ending a season early asks first, and the news counts what was kept and thrown away" {
-  tab = open_game()
+  tab = open_each_game()
   choose(tab, "D3")
   for technique in ["Shovel", "Trowel and sample", "Trowel"] { tab.click(technique) }
   tab.click("On to 1936")
@@ -28,7 +29,7 @@ test "ending a season early asks first, and the news counts what was kept and th
 }
 
 test "weeks can be bought until the money runs out, and a double click buys them once" {
-  tab = open_game()
+  tab = open_each_game()
   tab.double_click("Buy 2 weeks for £25")
   expect accounts(tab) == ["£55", "12", "2"]
   tab.click("Buy 2 weeks for £50")
@@ -36,7 +37,7 @@ test "weeks can be bought until the money runs out, and a double click buys them
 }
 
 test "a double click on a spent season moves on one decade, and shows its news" {
-  tab = open_game([:extend_season, :extend_season])
+  tab = open_each_game([:extend_season, :extend_season])
   dig(tab, "C1", "Shovel")
   tab.double_click("On to 1936")
   tab.click("Begin the season")
@@ -44,7 +45,7 @@ test "a double click on a spent season moves on one decade, and shows its news" 
 }
 
 test "two tabs that end the same season move on one decade" {
-  first = open_game()
+  first = open_each_game()
   first.click("On to 1936")
   go_on_to(open_tab("/"), 1936)
   first.click("End the season")
@@ -52,7 +53,7 @@ test "two tabs that end the same season move on one decade" {
 }
 
 test "a question left open in one tab doesn't end a season of the field that another has begun" {
-  first = open_game()
+  first = open_each_game()
   first.click("On to 1936")
   second = open_tab("/")
   for step in ["New field", "Abandon it"] { second.click(step) }
@@ -63,7 +64,7 @@ test "a question left open in one tab doesn't end a season of the field that ano
 const gift_of_43 = "The county society has collected £43 to keep you going."
 
 fn leave_the_news_open() -> BrowserTab {
-  tab = open_game(has_threats: true)
+  tab = open_game()
   for step in ["Buy 2 weeks for £25", "Buy 2 weeks for £50", "On to 1936", "End the season"] {
     tab.click(step)
   }
@@ -109,7 +110,7 @@ fn take_step(edit save: Diary, step: Step) {
 test "whatever another tab does, news shows only in the game and season that this tab went on to" {
   set_time_limit(300s)
   var rng = random.new(each(1, 2))
-  tab = open_game()
+  tab = open_game(has_threats: false)
   for _ in 0..4 {
     var save = Diary { field: 1 }
     hear(tab, save)
@@ -129,7 +130,7 @@ test "whatever another tab does, news shows only in the game and season that thi
 // In field 1, the mosaic is in E2's villa layer, and nothing is buried in A6 or B6.
 test "with no money left, ending a season asks if a ready paper would pay for its weeks" {
   set_time_limit(120s)
-  tab = open_game()
+  tab = open_each_game()
   dig(tab, "E2", "Shovel", layers: 2)
   tab.click("Buy 2 weeks for £25")
   dig(tab, "A6", "Trowel", layers: 3)
@@ -155,7 +156,7 @@ test "with no money left, ending a season asks if a ready paper would pay for it
 
 test "the question adds up the papers that are ready, and leaves out one that's published" {
   set_time_limit(120s)
-  tab = open_game()
+  tab = open_each_game()
   dig(tab, "G6", "Shovel", layers: 2)
   for step in ["Publish for £90", "On to 1936"] { tab.click(step) }
   expect tab.is_visible("You have 8 weeks left. Money carries over, but weeks don't.")
@@ -166,7 +167,7 @@ test "the question adds up the papers that are ready, and leaves out one that's 
 }
 
 test "a season with weeks, but no money and no paper, ends without a question" {
-  tab = open_game([:extend_season, :extend_season])
+  tab = open_each_game([:extend_season, :extend_season])
   dig(tab, "A6", "Shovel")
   expect accounts(tab) == ["£0", "13", "2"]
   for step in ["On to 1936", "Begin the season"] { tab.click(step) }
@@ -175,7 +176,7 @@ test "a season with weeks, but no money and no paper, ends without a question" {
 
 test "a season with money and a paper, but no weeks, ends without a question" {
   set_time_limit(120s)
-  tab = open_game()
+  tab = open_each_game()
   dig(tab, "E2", "Shovel", layers: 2)
   dig(tab, "A6", "Trowel", layers: 3)
   dig(tab, "B6", "Trowel")
@@ -185,14 +186,14 @@ test "a season with money and a paper, but no weeks, ends without a question" {
 }
 
 test "the timeline names what each decade brings" {
-  tab = open_game(has_threats: true)
+  tab = open_game()
   expect tab.texts(css(".timeline span"))
     == ["Probe", "Auger", "Pollen", "Carbon", "Magnet", "Seeds", "Soil", "Radar", "Freezer", "DNA"]
 }
 
 test "the news tells of each new method, and goes with Escape or a reload" {
   set_time_limit(120s)
-  tab = open_game(has_threats: true)
+  tab = open_game()
   for step in ["On to 1936", "End the season"] { tab.click(step) }
   expect tab.has_text(css(".news"), "A geologist lends you an auger.")
   tab.press("escape")

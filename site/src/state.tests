@@ -2,15 +2,15 @@
 // up, its buttons are those of a game that has moved on.
 import test_tabs { css, open_tab, wait }
 import ./helpers {
-  accounts, choose, color_in, current_year, dig, enter_field, hear, miss, newest_save, open_game,
-  turn_to,
+  accounts, choose, color_in, current_year, dig, enter_field, hear, miss, newest_save,
+  open_each_game, open_game, turn_to,
 }
 import ./rules/helpers as rules { dig_to, idle }
 
 with test_tabs
 
 test "a tab that still shows the last report doesn't throw away the dig that another has begun" {
-  tab = open_game(idle(1926, 2026))
+  tab = open_each_game(idle(1926, 2026))
   newer = Diary { field: 2, moves: idle(1926, 1936) }
   miss(tab, newer)
   tab.click(each("Dig another", "New field"))
@@ -19,7 +19,7 @@ test "a tab that still shows the last report doesn't throw away the dig that ano
 }
 
 test "a tab that still shows untouched ground doesn't begin again a field that another has dug" {
-  tab = open_game(has_threats: true)
+  tab = open_game()
   newer = Diary { field: 1, moves: dig_to("E2", :ruin), has_threats: true }
   miss(tab, newer)
   enter_field(tab, each("1", "140"))
@@ -29,7 +29,7 @@ test "a tab that still shows untouched ground doesn't begin again a field that a
 }
 
 test "a dig that was chosen at one villa isn't made at another" {
-  tab = open_game()
+  tab = open_each_game()
   choose(tab, "D3")
   miss(tab, Diary { field: 2 })
   tab.click("Shovel")
@@ -37,7 +37,7 @@ test "a dig that was chosen at one villa isn't made at another" {
 }
 
 test "agreeing to end 1926 doesn't end 1936" {
-  tab = open_game()
+  tab = open_game(has_threats: false)
   tab.click("On to 1936")
   miss(tab, Diary { field: 1, moves: idle(1926, 1936) })
   tab.click("End the season")
@@ -45,14 +45,14 @@ test "agreeing to end 1926 doesn't end 1936" {
 }
 
 test "weeks that were offered for £25 aren't sold for £50" {
-  tab = open_game()
+  tab = open_game(has_threats: false)
   miss(tab, Diary { field: 1, moves: [:extend_season] })
   tab.click("Buy 2 weeks for £25")
   expect accounts(tab) == ["£55", "12", "2"]
 }
 
 test "a laboratory that ran no tests doesn't report that it found nothing" {
-  tab = open_game(idle(1926, 1956) + dig_to("F3", :ruin, technique: :sample))
+  tab = open_game(idle(1926, 1956) + dig_to("F3", :ruin, technique: :sample), has_threats: false)
   turn_to(tab, "Store")
   miss(tab, Diary { field: 2 })
   tab.click("Run 2 tests for £20")
@@ -60,7 +60,7 @@ test "a laboratory that ran no tests doesn't report that it found nothing" {
 }
 
 test "an answer doesn't abandon digging that another tab did while the question was open" {
-  first = open_game()
+  first = open_each_game()
   first.click("New field")
   second = open_tab("/")
   dig(second, "D3", "Shovel")
@@ -70,7 +70,7 @@ test "an answer doesn't abandon digging that another tab did while the question 
 }
 
 test "a tab that was refused has caught up, and can go on" {
-  tab = open_game()
+  tab = open_game(has_threats: false)
   choose(tab, "D3")
   miss(tab, Diary { field: 1, moves: [:extend_season] })
   tab.click("Shovel")
@@ -81,7 +81,7 @@ test "a tab that was refused has caught up, and can go on" {
 
 test "a game that another tab has begun shows no dust or laboratory result from the last one" {
   set_time_limit(120s)
-  tab = open_game(idle(1926, 1956))
+  tab = open_game(idle(1926, 1956), has_threats: false)
   dig(tab, "F3", "Trowel and sample")
   expect color_in(tab, "#dust", 600.0, 300.0).a > 0
   turn_to(tab, "Store")
@@ -101,7 +101,7 @@ test "a game that another tab has begun shows no dust or laboratory result from 
 }
 
 test "dust that's still rising when another tab begins a field doesn't hang over that field" {
-  tab = open_game()
+  tab = open_each_game()
   dig(tab, "F3", "Shovel")
   expect color_in(tab, "#dust", 600.0, 300.0).a > 0
   hear(tab, Diary { field: 2 })

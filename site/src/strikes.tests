@@ -37,7 +37,7 @@ test "the news announces each threat, the question counts its layers, and so doe
     (2006, "The bypass will destroy 32 layers. ", ["The bypass destroyed 32 layers in 1996."]),
     (2016, "", []),
   ]
-  tab = open_game(has_threats: true)
+  tab = open_game()
   for (year, question, news) in seasons {
     tab.click("On to {year}")
     expect tab.is_visible(question + ten_weeks)
@@ -59,7 +59,7 @@ test "an announcement names its own field's path" {
 test "a strike is asked about even with no weeks, no money and no paper" {
   set_time_limit(120s)
   digs = ["A5", "B5", "D5"].flat_map(label => dig_to(label, :farm)) + dig_to("E5", :ruin)
-  tab = open_game(idle(1926, 1946) + digs, has_threats: true)
+  tab = open_game(idle(1926, 1946) + digs)
   expect accounts(tab) == ["£0", "0", "6"]
   save = saved_text(tab)
   tab.click("On to 1956")
@@ -83,7 +83,7 @@ test "a strike that would destroy nothing isn't asked about" {
   grants =
     dig_to("E2", :villa) + dig_to("D3", :villa) + [Move.publish(:mosaic), Move.publish(:treasure)]
   season = digs + [Move.end_season]
-  tab = open_game(grants + season + season + digs + dig_to("A1", :ruin), has_threats: true)
+  tab = open_game(grants + season + season + digs + dig_to("A1", :ruin))
   expect accounts(tab)[1] == "0"
   tab.click("On to 1956")
   expect tab.texts(css(".news .threat"))[0] == "The plow destroyed 0 layers in 1946."
@@ -91,7 +91,7 @@ test "a strike that would destroy nothing isn't asked about" {
 
 test "the report blames the strike that took the last of a clue" {
   set_time_limit(120s)
-  tab = open_game(idle(1926, 2026), has_threats: true)
+  tab = open_game(idle(1926, 2026))
   expect tab.texts(css(".ending dd")) == ["0", "15", "25"]
   expect tab.texts(css(".lost", showing: "How grand was the dining room?")) == [
     "How grand was the dining room? The large find in E2's villa layer was destroyed by the bypass in 1996.",
@@ -100,7 +100,7 @@ test "the report blames the strike that took the last of a clue" {
 
 test "looking back, a square that only threats have touched is unexplored" {
   set_time_limit(120s)
-  tab = open_game(idle(1926, 2026), has_threats: true)
+  tab = open_game(idle(1926, 2026))
   tab.click("See the dug field")
   choose(tab, "E2")
   expect tab.is_visible("E2 · Unexplored") and tab.count(css(".signals")) == 0
@@ -115,7 +115,7 @@ test "looking back, a square that only threats have touched is unexplored" {
 
 test "a rescued jar is read, and a shovel takes the layer under the plowed one" {
   set_time_limit(120s)
-  tab = open_game(idle(1926, 1946), has_threats: true)
+  tab = open_game(idle(1926, 1946))
   choose(tab, "E3")
   expect not tab.is_disabled("Protect")
   tab.click("Trowel and sample")
@@ -134,7 +134,7 @@ test "a rescued jar is read, and a shovel takes the layer under the plowed one" 
 
 test "a record drops what a survey showed in a layer once that's destroyed" {
   set_time_limit(120s)
-  tab = open_game([survey_at("E2", :probe)] + idle(1926, 1946), has_threats: true)
+  tab = open_game([survey_at("E2", :probe)] + idle(1926, 1946))
   choose(tab, "E2")
   expect tab.texts(css(".strata li:has(.signal-large) h3 small"))
     == ["after the roof fell", "the Roman floors"]
@@ -145,7 +145,7 @@ test "a record drops what a survey showed in a layer once that's destroyed" {
 test "the plow is blamed for the last of the pollen, though the rest was shoveled that season" {
   set_time_limit(120s)
   digs = ["E3", "F3", "G3", "E4", "F4"].flat_map(label => dig_to(label, :ruin))
-  tab = open_game(idle(1926, 1946) + digs + idle(1946, 2026), has_threats: true)
+  tab = open_game(idle(1926, 1946) + digs + idle(1946, 2026))
   expect tab.texts(css(".lost", showing: "What came after?"))
     == ["What came after? The pollen in G4's ruin layer was destroyed by the plow in 1946."]
 }

@@ -1,11 +1,11 @@
 import test_tabs { BrowserTab, TestColor, css }
-import ./helpers { accounts, choose, color_in, open_game }
+import ./helpers { accounts, choose, color_in, open_each_game, open_game }
 import ./rules/helpers as rules { idle }
 
 with test_tabs
 
 test "a probe names the rooms around it, and says which layers hold large finds" {
-  tab = open_game()
+  tab = open_each_game()
   choose(tab, "C3")
   expect tab.texts(css(".surveys b")) == ["Probe"]
   tab.click("Probe")
@@ -22,7 +22,7 @@ test "a probe names the rooms around it, and says which layers hold large finds"
 
 test "the field's card marks the strongbox in its middle band, until it's dug" {
   ink = TestColor { r: 58, g: 44, b: 30, a: 255 }
-  tab = open_game()
+  tab = open_each_game()
   choose(tab, "D3")
   tab.click("Probe")
   expect [290.0, 304.0, 318.0].map(y => color_in(tab, "#works", 386.0, y) == ink)
@@ -34,7 +34,7 @@ test "the field's card marks the strongbox in its middle band, until it's dug" {
 }
 
 test "later instruments see what a probe can't, and radar reaches two squares" {
-  tab = open_game(idle(1926, 1996))
+  tab = open_game(idle(1926, 1996), has_threats: false)
   choose(tab, "B1")
   expect tab.texts(css(".surveys b")) == ["Probe", "Auger", "Magnetometer", "Radar"]
   tab.click("Radar")
@@ -46,7 +46,7 @@ test "later instruments see what a probe can't, and radar reaches two squares" {
 }
 
 test "a card's bands run from the top layer down" {
-  tab = open_game()
+  tab = open_each_game()
   choose(tab, "E2")
   tab.click("Probe")
   expect [190.0, 204.0, 218.0].map(y => color_in(tab, "#works", 486.0, y).r < 100)
@@ -56,7 +56,7 @@ test "a card's bands run from the top layer down" {
 fn is_solid(tab: BrowserTab, x: F64, y: F64) -> Bool { color_in(tab, "#works", x, y).a > 200 }
 
 test "a square where a survey found nothing has a thin dash for what it looked for, and no card" {
-  tab = open_game()
+  tab = open_each_game()
   choose(tab, "B2")
   tab.click("Probe")
   expect [267.0, 274.0, 281.0].all(x => is_solid(tab, x, 234.0))
@@ -68,7 +68,7 @@ test "a square where a survey found nothing has a thin dash for what it looked f
 }
 
 test "the legend tells what was found from what was looked for" {
-  tab = open_game()
+  tab = open_game(has_threats: false)
   expect tab.texts(css(".legend p")) == [
     "Found here: large finds small finds rich earth Survey cards have a band for each layer, from the top down.",
     "Looked for here: large finds small finds rich earth",

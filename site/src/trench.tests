@@ -1,14 +1,16 @@
 // In field 1, D3 is in the study. It has coins in its ruin, over a strongbox and a ring.
 import json
 import test_tabs { TestColor, css, open_tab }
-import ./helpers { accounts, choose, color_in, dig, found, miss, open_game, records, saved_text }
+import ./helpers {
+  accounts, choose, color_in, dig, found, miss, open_each_game, open_game, records, saved_text,
+}
 import ./rules/diary { Diary }
 import ./rules/helpers as rules { dig_to }
 
 with test_tabs
 
 test "digging charges what the button says, and lists what the technique found" {
-  tab = open_game()
+  tab = open_each_game()
   choose(tab, "D3")
   expect tab.is_visible("D3 · Unexplored")
   expect tab.texts(css(".techniques .cost")) == ["£5, 1 week", "£15, 2 weeks", "£20, 2 weeks"]
@@ -21,7 +23,7 @@ test "digging charges what the button says, and lists what the technique found" 
 }
 
 test "a square that's dug out offers no more digging, even after a reload" {
-  tab = open_game()
+  tab = open_each_game()
   dig(tab, "D3", "Shovel", layers: 3)
   tab.reload()
   choose(tab, "D3")
@@ -30,26 +32,26 @@ test "a square that's dug out offers no more digging, even after a reload" {
 }
 
 test "a dig shows, however many moves the save holds already" {
-  tab = open_game(List.filled(1000, :publish(:mosaic)))
+  tab = open_each_game(List.filled(1000, :publish(:mosaic)))
   dig(tab, "D3", "Shovel")
   expect tab.count(css(".record")) == 1 and accounts(tab) == ["£75", "9", "2"]
 }
 
 test "a double click digs one layer" {
-  tab = open_game()
+  tab = open_each_game()
   choose(tab, "C1")
   tab.double_click(each("Trowel", "Trowel and sample"))
   expect tab.count(css(".record")) == 1
 }
 
 test "a button that can't be used says why" {
-  tab = open_game()
+  tab = open_each_game()
   dig(tab, "D3", "Trowel and sample", layers: 2)
   expect tab.is_disabled("Trowel and sample") and tab.is_visible("The store has no free shelf.")
 }
 
 test "two tabs dig the same ground, and neither brings a layer back" {
-  first = open_game()
+  first = open_each_game()
   second = open_tab("/")
   choose(first, "D3")
   choose(second, "D3")
@@ -60,7 +62,7 @@ test "two tabs dig the same ground, and neither brings a layer back" {
 }
 
 test "a pit is drawn in the square that was dug, and darkens as it deepens" {
-  tab = open_game()
+  tab = open_each_game()
   choose(tab, "C1")
   expect color_in(tab, "#works", 300.0, 100.0).a == 0
   tab.click("Shovel")
@@ -72,7 +74,7 @@ test "a pit is drawn in the square that was dug, and darkens as it deepens" {
 
 test "the mosaic shows in its pit, and is gone once the layer below it has been dug" {
   petal = TestColor { r: 233, g: 180, b: 76, a: 255 }
-  tab = open_game()
+  tab = open_each_game()
   choose(tab, "E2")
   for shows_mosaic in [false, true, false] {
     tab.click("Shovel")
@@ -81,21 +83,21 @@ test "the mosaic shows in its pit, and is gone once the layer below it has been 
 }
 
 test "the arrow keys choose a square, and stop at the hedge" {
-  tab = open_game()
+  tab = open_each_game()
   for key in ["up", "left", "up", "up", "up"] { tab.press_in(css(".field"), key) }
   expect tab.is_visible("D1 · Unexplored")
 }
 
 test "only a pit that was dug with care is pegged out" {
   technique = each("Shovel", "Trowel")
-  tab = open_game()
+  tab = open_each_game()
   choose(tab, "C1")
   tab.click(technique)
   expect (color_in(tab, "#works", 253.0, 53.0).r > 170) == (technique == "Trowel")
 }
 
 test "a tab that missed another's dig can't dig that layer again, or save over it" {
-  tab = open_game()
+  tab = open_game(has_threats: false)
   choose(tab, "D3")
   newer = Diary { field: 1, moves: dig_to("D3", :ruin) }
   miss(tab, newer)

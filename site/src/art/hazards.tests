@@ -22,7 +22,7 @@ fn has_sign(tab: BrowserTab, x: F64, y: F64) -> Bool { color_in(tab, "#cursor", 
 
 test "a path is drawn, with its sign, only from its announcement until its strike" {
   set_time_limit(120s)
-  tab = open_game(has_threats: true)
+  tab = open_game()
   for (year, is_plow_coming) in [(1926, false), (1936, true), (1946, true), (1956, false)] {
     if year > 1926 { go_on_to(tab, year) }
     expect (near(tab, "H2", 0.0, -50.0) == red) == is_plow_coming
@@ -41,7 +41,7 @@ test "a sign by the field's edge stays inside a phone's picture" {
   set_time_limit(120s)
 
   // On field 6, the gas main takes columns H and I.
-  tab = open_game()
+  tab = open_game(has_threats: false)
   hear(tab, Diary { field: 6, moves: idle(1926, 1956), has_threats: true })
   tab.resize(each(390, 360), 800)
 
@@ -52,7 +52,7 @@ test "a sign by the field's edge stays inside a phone's picture" {
 
 test "a fence takes the place of the hatching, and the cards are drawn over both" {
   ink = TestColor { r: 58, g: 44, b: 30, a: 255 }
-  tab = open_game([survey_at("E2", :probe)] + idle(1926, 1936), has_threats: true)
+  tab = open_game([survey_at("E2", :probe)] + idle(1926, 1936))
   expect near(tab, "F2", -14.0, -10.0) == ink
   choose(tab, "A2")
   expect near(tab, "A2", 0.0, 0.0).a > 0 and near(tab, "A2", -42.0, 8.0) != picket
@@ -63,7 +63,7 @@ test "a fence takes the place of the hatching, and the cards are drawn over both
 test "each threat leaves its own scar, also when looking back, and a fenced square has none" {
   set_time_limit(120s)
   fence = Move.protect(square_named("F2"))
-  tab = open_game(idle(1926, 1936) + [fence] + idle(1936, 2026), has_threats: true)
+  tab = open_game(idle(1926, 1936) + [fence] + idle(1936, 2026))
   tab.click("See the dug field")
   (furrow, ridge) = (near(tab, "H4", 0.0, 3.0), near(tab, "H4", 0.0, -7.0))
   expect furrow.a > 150 and 0 < ridge.a < 80
@@ -76,14 +76,14 @@ test "each threat leaves its own scar, also when looking back, and a fenced squa
 
 test "a square shows whichever went deeper, its trench or its scar" {
   set_time_limit(120s)
-  tab = open_game(dig_to("C6", :ruin) + idle(1926, 1976), has_threats: true)
+  tab = open_game(dig_to("C6", :ruin) + idle(1926, 1976))
   expect near(tab, "C6", 4.0, 0.0) == pipe
   dig(tab, "C6", "Shovel")
   expect near(tab, "C6", 4.0, 0.0).r < 120
 }
 
 test "a plowed square's card loses the ruin's band, and the square keeps its dash" {
-  tab = open_game([survey_at("E2", :probe)] + idle(1926, 1956), has_threats: true)
+  tab = open_game([survey_at("E2", :probe)] + idle(1926, 1956))
   expect [-10.0, 4.0, 18.0].map(down => near(tab, "E2", -14.0, down).a == 255)
     == [false, true, true]
   expect near(tab, "E2", -14.0, 4.0).r < 100 and near(tab, "E2", -26.0, 34.0).a == 255
