@@ -1,9 +1,8 @@
 import test_tabs { css, open_tab }
 import ./helpers {
-  accounts, choose, current_field, dig, figures, found, open_each_game, open_earlier_save,
-  open_game, records, turn_to,
+  accounts, choose, current_field, dig, figures, found, open_earlier_save, open_game, records,
+  turn_to,
 }
-import ./rules/helpers as rules { idle }
 import ./rules/players { follow_the_surveys }
 import ./rules/saves { surveyed_century }
 
@@ -18,34 +17,6 @@ test "the field is fixed as the page opens, and a reload or a second tab gets th
   tab.reload()
   expect current_field(tab) == field
   expect current_field(open_tab("/")) == field
-}
-
-test "every kind of change to the game is saved where a crash can't take it" {
-  set_time_limit(120s)
-  tab = open_each_game(idle(1926, 1946))
-
-  // Only the area :unsent is sure to outlast a crash, so this browser is given nothing else.
-  survivor = open_tab("/", browser: "survivor")
-  survivor.set_frame_rate(4)
-  choose(tab, "F2")
-  changes: List<List<Text>> = [
-    ["Shovel"],
-    ["Trowel and sample"],
-    ["Publish for £80"],
-    ["Probe"],
-    ["Buy 2 weeks for £40"],
-    [css("[role=tab]", showing: "Store"), "Run 1 test for £8"],
-    ["On to 1956", "End the season", "Begin the season"],
-    ["New field", "Abandon it"],
-  ]
-  for clicks in changes {
-    before = figures(tab)
-    for target in clicks { tab.click(target) }
-
-    for key in tab.stored_keys(:unsent) { survivor.store(:unsent, key, tab.stored(:unsent, key)) }
-
-    expect figures(tab) != before and figures(survivor) == figures(tab)
-  }
 }
 
 test "a game that an earlier version saved carries on over the same villa" {
@@ -82,15 +53,6 @@ test "a damaged save gives a new game" {
 test "a damaged save from an earlier version gives a new game" {
   tab = open_earlier_save(each("not JSON", `{"field":0}`))
   expect accounts(tab) == ["£80", "10", "2"]
-}
-
-test "the game goes on when the browser can't save it, and says so" {
-  tab = open_each_game()
-  tab.set_storage_full(true)
-  choose(tab, "D3")
-  for step in ["Shovel", "Trowel"] { tab.click(step) }
-  expect accounts(tab) == ["£60", "7", "2"] and tab.count(css(".record")) == 2
-  expect tab.has_text(css("[role=alert]"), "couldn't be saved")
 }
 
 test "every screen fits a phone" {

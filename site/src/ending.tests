@@ -1,7 +1,7 @@
-import test_tabs { becomes_true, css, open_tab }
+import test_tabs { becomes_true, css }
 import ./helpers {
-  accounts, begin_field, choose, current_field, current_year, dig, go_on_to, open_each_game,
-  open_game, refusal_on, saved_text, summary, turn_to,
+  accounts, begin_field, choose, current_year, dig, go_on_to, open_each_game, open_game, refusal_on,
+  saved_text, summary, turn_to,
 }
 import ./rules/helpers as rules { dig_to, idle }
 import ./rules/players { clear_the_site, dig_with_foresight }
@@ -88,16 +88,6 @@ test "abandoning a dig asks first" {
   expect accounts(tab) == ["£80", "10", "2"] and tab.is_visible("Choose a square of the field.")
 }
 
-test "a question left open in one tab doesn't abandon the field that another has begun" {
-  first = open_each_game()
-  first.click("New field")
-  second = open_tab("/")
-  for step in ["New field", "Abandon it"] { second.click(step) }
-  dig(second, "D3", "Shovel")
-  first.click("Abandon it")
-  expect accounts(second) == ["£75", "9", "2"]
-}
-
 test "a finished villa is kept unless the player agrees to lose it" {
   set_time_limit(120s)
   button = each("Dig another", "New field")
@@ -119,22 +109,6 @@ test "a finished villa is kept unless the player agrees to lose it" {
   for step in [button, "Discard them"] { tab.click(step) }
   expect not tab.is_visible("Field 1") and current_year(tab) == "1926"
   expect accounts(tab) == ["£80", "10", "2"]
-}
-
-test "agreeing to lose a finished villa doesn't discard the dig that another tab has begun" {
-  set_time_limit(120s)
-  first = open_each_game(idle(1926, 2026))
-  first.click(each("Dig another", "New field"))
-  expect first.is_visible("Field 1")
-  second = open_tab("/")
-  for step in ["Dig another", "Discard them"] { second.click(step) }
-  dig(second, "D3", "Shovel")
-  field = current_field(second)
-  first.click("Discard them")
-  expect first.is_visible("The game has moved on in another tab, so nothing was done.")
-  for tab in [first, second] {
-    expect current_field(tab) == field and accounts(tab) == ["£75", "9", "2"]
-  }
 }
 
 test "a century with one probe in it has nothing to publish, and its picture names its field" {

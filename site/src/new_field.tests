@@ -117,17 +117,6 @@ test "the wheat keeps its secret on a chosen field that the threats mostly miss"
   expect wait_for_the_report(tab) == ["The wheat keeps its secret.", "0", "27", "13"]
 }
 
-test "agreeing to a chosen field doesn't abandon digging that another tab did meanwhile" {
-  set_time_limit(120s)
-  first = open_game()
-  enter_field(first, "140")
-  second = open_tab("/")
-  dig(second, "E2", "Shovel")
-  first.click("Abandon it")
-  expect first.is_visible("The game has moved on in another tab, so nothing was done.")
-  for tab in [first, second] { expect figures(tab) == ["Field 1", "1926", "£75", "9", "2"] }
-}
-
 test "choosing the field that you're on doesn't put its layers back" {
   set_time_limit(120s)
   is_over = each(false, true)

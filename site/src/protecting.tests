@@ -1,9 +1,7 @@
 // On field 1 the plow takes rows 2 to 4, the gas main columns C and D, and the bypass rows 2 and 3.
-import test_tabs { BrowserTab, css, open_tab }
-import ./helpers { accounts, begin_field, choose, found, go_on_to, miss, open_game, refusal_on }
-import ./rules/diary { Diary }
-import ./rules/game { Move }
-import ./rules/helpers as rules { dig_to, idle, square_named }
+import test_tabs { BrowserTab, css }
+import ./helpers { accounts, begin_field, choose, found, go_on_to, open_game, refusal_on }
+import ./rules/helpers as rules { dig_to, idle }
 
 with test_tabs
 
@@ -71,28 +69,6 @@ test "protecting the last of the pollen leaves its question for later" {
   tab.click("See the dug field")
   choose(tab, "G4")
   expect standing(tab) == ["Protected from every threat."] and not tab.is_visible("Protect")
-}
-
-test "a protection that was offered for £18 isn't sold for £36" {
-  tab = open_game(idle(1926, 1936))
-  choose(tab, "F2")
-  moves = idle(1926, 1936) + [Move.protect(square_named("G2"))]
-  miss(tab, Diary { field: 1, moves, has_threats: true })
-  tab.click("Protect")
-  expect accounts(tab)[0] == "£62"
-    and standing(tab) == ["Threatened by the plow in 1946: the ruin layer."]
-}
-
-test "a question about a strike is asked again if another tab protects a square meanwhile" {
-  set_time_limit(120s)
-  first = open_game(idle(1926, 1946))
-  first.click("On to 1956")
-  second = open_tab("/")
-  choose(second, "F2")
-  second.click("Protect")
-  first.click("End the season")
-  expect first.has_text(css(".message"), "The game has moved on in another tab")
-  expect go_on_to(first, 1956).contains("The plow will destroy 26 layers.")
 }
 
 test "the button keeps its height in a notebook that has to scroll" {

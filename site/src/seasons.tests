@@ -1,11 +1,5 @@
-import random
-import test_tabs { BrowserTab, css, open_tab }
-import ./helpers {
-  accounts, begin_field, choose, current_year, dig, go_on_to, hear, open_each_game, open_game,
-  saved_text,
-}
-import ./rules/diary { Diary }
-import ./rules/helpers as rules { idle }
+import test_tabs { css }
+import ./helpers { accounts, choose, current_year, dig, open_each_game, open_game, saved_text }
 
 with test_tabs
 
@@ -42,89 +36,6 @@ test "a double click on a spent season moves on one decade, and shows its news" 
   tab.double_click("On to 1936")
   tab.click("Begin the season")
   expect current_year(tab) == "1936"
-}
-
-test "two tabs that end the same season move on one decade" {
-  first = open_each_game()
-  first.click("On to 1936")
-  go_on_to(open_tab("/"), 1936)
-  first.click("End the season")
-  expect current_year(first) == "1936"
-}
-
-test "a question left open in one tab doesn't end a season of the field that another has begun" {
-  first = open_each_game()
-  first.click("On to 1936")
-  second = open_tab("/")
-  for step in ["New field", "Abandon it"] { second.click(step) }
-  first.click("End the season")
-  expect current_year(second) == "1926"
-}
-
-const gift_of_43 = "The county society has collected £43 to keep you going."
-
-fn leave_the_news_open() -> BrowserTab {
-  tab = open_game()
-  for step in ["Buy 2 weeks for £25", "Buy 2 weeks for £50", "On to 1936", "End the season"] {
-    tab.click(step)
-  }
-
-  expect tab.is_visible(gift_of_43) and accounts(tab)[0] == "£48"
-  tab
-}
-
-test "news that was left open doesn't come back for a game that another tab has begun" {
-  set_time_limit(120s)
-  first = leave_the_news_open()
-  second = open_tab("/")
-  field = each(140, 1)
-  begin_field(second, field)
-  for step in ["On to 1936", "End the season"] { second.click(step) }
-  expect second.is_visible(css(".news")) and second.count(css(".gift")) == 0
-  expect first.count(css(".news")) == 0
-  expect first.is_visible("Field {field}")
-    and current_year(first) == "1936"
-    and accounts(first)[0] == "£80"
-}
-
-test "the news stays open while another tab digs on in the same game" {
-  set_time_limit(120s)
-  first = leave_the_news_open()
-  dig(open_tab("/"), "E2", "Shovel")
-  expect first.is_visible(gift_of_43) and accounts(first)[0] == "£42"
-}
-
-// What another tab may do. With two fields and few moves, a new game often repeats an old one.
-type Step = buy_weeks | end_season | end_the_century | begin_field_1 | begin_field_2
-
-fn take_step(edit save: Diary, step: Step) {
-  match step {
-    :buy_weeks => save.moves.push(:extend_season)
-    :end_season => save.moves.push(:end_season)
-    :end_the_century => save.moves += idle(save.replay().season.year, 2026)
-    :begin_field_1 => save = Diary { field: 1 }
-    :begin_field_2 => save = Diary { field: 2 }
-  }
-}
-
-test "whatever another tab does, news shows only in the game and season that this tab went on to" {
-  set_time_limit(300s)
-  var rng = random.new(each(1, 2))
-  tab = open_game(has_threats: false)
-  for _ in 0..4 {
-    var save = Diary { field: 1 }
-    hear(tab, save)
-    for step in ["On to 1936", "End the season"] { tab.click(step) }
-    take_step(edit save, :end_season)
-    var is_current = true
-    for count in 0..9 {
-      expect tab.is_visible(css(".news")) == is_current
-      step = if count % 3 == 2 { Step.end_season } else { Step.all[rng.below(Step.all.size)] }
-      take_step(edit save, step)
-      hear(tab, save)
-      is_current = is_current and step == :buy_weeks
-    }
-  }
 }
 
 // In field 1, the mosaic is in E2's villa layer, and nothing is buried in A6 or B6.

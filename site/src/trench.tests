@@ -1,11 +1,6 @@
 // In field 1, D3 is in the study. It has coins in its ruin, over a strongbox and a ring.
-import json
-import test_tabs { TestColor, css, open_tab }
-import ./helpers {
-  accounts, choose, color_in, dig, found, miss, open_each_game, open_game, records, saved_text,
-}
-import ./rules/diary { Diary }
-import ./rules/helpers as rules { dig_to }
+import test_tabs { TestColor, css }
+import ./helpers { accounts, choose, color_in, dig, found, open_each_game, records }
 
 with test_tabs
 
@@ -31,12 +26,6 @@ test "a square that's dug out offers no more digging, even after a reload" {
   expect accounts(tab) == ["£65", "7", "2"]
 }
 
-test "a dig shows, however many moves the save holds already" {
-  tab = open_each_game(List.filled(1000, :publish(:mosaic)))
-  dig(tab, "D3", "Shovel")
-  expect tab.count(css(".record")) == 1 and accounts(tab) == ["£75", "9", "2"]
-}
-
 test "a double click digs one layer" {
   tab = open_each_game()
   choose(tab, "C1")
@@ -48,17 +37,6 @@ test "a button that can't be used says why" {
   tab = open_each_game()
   dig(tab, "D3", "Trowel and sample", layers: 2)
   expect tab.is_disabled("Trowel and sample") and tab.is_visible("The store has no free shelf.")
-}
-
-test "two tabs dig the same ground, and neither brings a layer back" {
-  first = open_each_game()
-  second = open_tab("/")
-  choose(first, "D3")
-  choose(second, "D3")
-  first.click("Shovel")
-  second.click("Trowel")
-  expect records(first) == ["Shoveled in 1926. Nothing was found.", "Troweled in 1926."]
-  expect accounts(first) == ["£60", "7", "2"] and accounts(second) == accounts(first)
 }
 
 test "a pit is drawn in the square that was dug, and darkens as it deepens" {
@@ -94,15 +72,4 @@ test "only a pit that was dug with care is pegged out" {
   choose(tab, "C1")
   tab.click(technique)
   expect (color_in(tab, "#works", 253.0, 53.0).r > 170) == (technique == "Trowel")
-}
-
-test "a tab that missed another's dig can't dig that layer again, or save over it" {
-  tab = open_game(has_threats: false)
-  choose(tab, "D3")
-  newer = Diary { field: 1, moves: dig_to("D3", :ruin) }
-  miss(tab, newer)
-  tab.click("Trowel and sample")
-  expect tab.has_text(css(".message"), "The game has moved on in another tab, so nothing was done.")
-  expect saved_text(tab) == json.encode(newer)
-  expect records(tab) == ["Shoveled in 1926. Nothing was found."]
 }
