@@ -113,3 +113,5 @@ pub fn begin_field(tab: BrowserTab, number: Int) {
 pub fn refusal_on(tab: BrowserTab, label: Str) -> Text {
   tab.texts(css("[aria-label='{label}']:disabled small")).join("")
 }
+
+pub const lost_save_message = "Your saved game couldn't be read, so a new dig has begun."

@@ -1,10 +1,11 @@
-// What can be read and reached on a phone of 390 × 800.
+// What can be read and reached on a phone. It's 390 × 800, unless a test says otherwise.
 import test_tabs { BrowserTab, css }
 import ./helpers {
-  accounts, begin_field, choose, dig, enter_field, go_on_to, open_each_game, open_game,
+  accounts, begin_field, choose, dig, enter_field, go_on_to, open_each_game, open_game, turn_to,
 }
 import ./rules/game { Move }
 import ./rules/helpers as rules { dig_to, idle, spot_at }
+import ./rules/players { follow_the_surveys }
 
 with test_tabs
 
@@ -169,4 +170,21 @@ test "the column letters are clear of the hedge" {
       expect color.r > color.g
     }
   }
+}
+
+test "every screen fits a phone" {
+  set_time_limit(120s)
+  has_threats = each(false, true)
+  moves = follow_the_surveys(1, has_threats: has_threats).moves
+  tab = open_game(moves[..moves.size - 1], has_threats: has_threats)
+  tab.resize(360, 740)
+  choose(tab, "I1")
+  expect tab.is_visible("I1 · Open field")
+  for leaf in ["Trench", "Store", "Papers", "Finds"] {
+    turn_to(tab, leaf)
+    expect not tab.overflows_horizontally(css("html, .leaf"))
+  }
+
+  for step in ["See the villa", "End the season"] { tab.click(step) }
+  expect tab.is_visible(css(".plate")) and not tab.overflows_horizontally(css("html"))
 }
