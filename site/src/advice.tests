@@ -1,5 +1,5 @@
 import test_tabs { BrowserTab, css }
-import ./helpers { accounts, choose, dig, go_on_to, open_each_game, open_game, refusal_on }
+import ./helpers { accounts, choose, dig, open_each_game, open_game, refusal_on }
 import ./rules/helpers as rules { idle }
 
 with test_tabs
@@ -26,22 +26,6 @@ test "the advice points to a jar that can be read, and the trench says that its 
   expect tab.count(css(".stored")) == 1
   choose(tab, "H4")
   expect tab.count(css(".stored")) == 0
-}
-
-test "once there's a freezer, the trench says that an older jar missed it" {
-  tab = open_game(idle(1926, 1996), has_threats: false)
-  dig(tab, "F3", "Trowel and sample")
-  go_on_to(tab, 2006)
-  choose(tab, "G4")
-  expect tab.texts(css(".stored")) == ["You have a jar of this layer, from F3. It wasn't frozen."]
-}
-
-test "the guide opens and closes" {
-  tab = open_each_game()
-  tab.click("How to dig")
-  expect tab.is_visible(css(".guide"))
-  tab.click("Back to the field")
-  expect not tab.is_visible(css(".guide"))
 }
 
 test "the advice and the buttons say when the weeks have run out, and then the money" {

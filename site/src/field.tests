@@ -89,3 +89,9 @@ test "in any window, however it's scrolled, the square that a key chooses is in 
     }
   }
 }
+
+test "the arrow keys choose a square, and stop at the hedge" {
+  tab = open_each_game()
+  for key in ["up", "left", "up", "up", "up"] { tab.press_in(css(".field"), key) }
+  expect tab.is_visible("D1 · Unexplored")
+}

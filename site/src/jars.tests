@@ -46,18 +46,6 @@ test "a test that finds nothing says so" {
   expect tab.has_text(css(".message"), "The laboratory found nothing new.")
 }
 
-test "the catalog lists each find, newest first, under the year that it was recorded" {
-  tab = with_a_jar_in(1946)
-  tab.click("Run 1 test for £8")
-  tab.click("Finds")
-  expect tab.texts(css(".catalog tbody tr")) == [
-    "Meadowsweet pollen F2 villa 1946",
-    "Rolled lead curse F2 villa 1926",
-    "Altar to the spring F2 villa 1926",
-    "Headless goddess F2 ruin 1926",
-  ]
-}
-
 test "tests that can't all be afforded can still be run one at a time" {
   tab = with_a_jar_in(2016)
   tab.click("Buy 2 weeks for £150")

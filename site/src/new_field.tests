@@ -1,7 +1,7 @@
 import test_tabs { BrowserTab, css, open_tab }
 import ./helpers {
-  begin_field, choose, dig, enter_field, figures, found, go_on_to, open_earlier_save, open_game,
-  records, saved_text, summary, turn_to,
+  accounts, begin_field, choose, current_year, dig, enter_field, figures, found, go_on_to,
+  open_each_game, open_earlier_save, open_game, records, saved_text, summary, turn_to,
 }
 import ./rules/helpers as rules { idle }
 
@@ -159,4 +159,44 @@ test "beginning a field clears the square and the leaf in that tab, and not in a
   expect first.is_visible("Field 140") and first.is_visible("0 of 40 conclusions published")
   turn_to(first, "Trench")
   expect first.is_visible("E2 · Unexplored")
+}
+
+test "abandoning a dig asks first" {
+  tab = open_each_game()
+  dig(tab, "D3", "Shovel")
+  tab.click("New field")
+  tab.click("Keep working")
+  expect accounts(tab) == ["£75", "9", "2"] and tab.is_visible("Field 1")
+  tab.click("New field")
+  tab.click("Abandon it")
+  expect accounts(tab) == ["£80", "10", "2"] and tab.is_visible("Choose a square of the field.")
+}
+
+test "after the report, a new field starts afresh" {
+  tab = open_each_game(idle(1926, 2026))
+  for step in ["New field", "Discard them"] { tab.click(step) }
+  expect accounts(tab) == ["£80", "10", "2"] and not tab.is_visible("Field 1")
+}
+
+test "a finished villa is kept unless the player agrees to lose it" {
+  set_time_limit(120s)
+  button = each("Dig another", "New field")
+  tab = open_each_game(idle(1926, 2026))
+  save = saved_text(tab)
+  tab.click(button)
+  expect saved_text(tab) == save
+  expect tab.has_text(css("dialog"), "This villa and its report will be gone for good.")
+  expect tab.is_focused("Keep them")
+  tab.click("Keep them")
+  tab.reload()
+  expect tab.is_visible("Field 1") and tab.is_visible("The final report, 2026")
+
+  tab.click(button)
+  tab.press("escape")
+  expect tab.count(css("dialog")) == 0 and tab.is_visible("The final report, 2026")
+  expect saved_text(tab) == save
+
+  for step in [button, "Discard them"] { tab.click(step) }
+  expect not tab.is_visible("Field 1") and current_year(tab) == "1926"
+  expect accounts(tab) == ["£80", "10", "2"]
 }

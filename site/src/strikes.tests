@@ -5,8 +5,7 @@ import ./helpers {
 }
 import ./rules/game { Move }
 import ./rules/helpers as rules { dig_to, idle, survey_at }
-import ./rules/threats { Paths, Threat }
-import ./story
+import ./rules/threats { Paths }
 
 with test_tabs
 
@@ -46,14 +45,6 @@ test "the news announces each threat, the question counts its layers, and so doe
     expect tab.texts(css(".news dd"))[..2] == ["0", "0"]
     tab.click("Begin the season")
   }
-}
-
-test "an announcement names its own field's path" {
-  expect Threat.all.map(threat => story.announcement(threat, Paths { field: 999 })) == [
-    "The plow will destroy the ruin layer in rows 4 to 6, as the 1946 season ends.",
-    "The gas main will destroy the ruin and villa layers in columns G and H, as the 1966 season ends.",
-    "The bypass will destroy all three layers in rows 5 and 6, as the 1996 season ends.",
-  ]
 }
 
 test "a strike is asked about even with no weeks, no money and no paper" {

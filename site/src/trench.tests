@@ -1,6 +1,9 @@
 // In field 1, D3 is in the study. It has coins in its ruin, over a strongbox and a ring.
 import test_tabs { TestColor, css }
-import ./helpers { accounts, choose, color_in, dig, found, open_each_game, records }
+import ./helpers {
+  accounts, choose, color_in, dig, found, go_on_to, open_each_game, open_game, records,
+}
+import ./rules/helpers as rules { idle }
 
 with test_tabs
 
@@ -60,16 +63,18 @@ test "the mosaic shows in its pit, and is gone once the layer below it has been 
   }
 }
 
-test "the arrow keys choose a square, and stop at the hedge" {
-  tab = open_each_game()
-  for key in ["up", "left", "up", "up", "up"] { tab.press_in(css(".field"), key) }
-  expect tab.is_visible("D1 · Unexplored")
-}
-
 test "only a pit that was dug with care is pegged out" {
   technique = each("Shovel", "Trowel")
   tab = open_each_game()
   choose(tab, "C1")
   tab.click(technique)
   expect (color_in(tab, "#works", 253.0, 53.0).r > 170) == (technique == "Trowel")
+}
+
+test "once there's a freezer, the trench says that an older jar missed it" {
+  tab = open_game(idle(1926, 1996), has_threats: false)
+  dig(tab, "F3", "Trowel and sample")
+  go_on_to(tab, 2006)
+  choose(tab, "G4")
+  expect tab.texts(css(".stored")) == ["You have a jar of this layer, from F3. It wasn't frozen."]
 }
