@@ -62,7 +62,7 @@ dialog { background: var(--sheet); color: var(--ink); }
 .guide > * { margin: 0; outline: none; }
 .number-box { width: 24rem; font-size: 0.95rem; }
 .number-box .message { margin-bottom: 0; }
-.news { display: grid; gap: 18px; text-align: center; }
+.news { display: grid; gap: 18px; font-size: 0.9rem; text-align: center; }
 .news > * { margin: 0; }
 dialog.news h2 { color: var(--clay); font-size: 3.6rem; line-height: 1; }
 .lead { font: 1.2rem/1.4 var(--font-heading); }

@@ -6,12 +6,13 @@ import ./layout
 import ./loading
 import ./look_back { LookBack }
 import ./messages { Messages }
-import ./move_button { pounds }
+import ./money { pounds }
 import ./new_field { ChooseField }
-import ./seasons { Timeline }
+import ./news { News }
 import ./selection
 import ./state
 import ./surveying { Legend }
+import ./timeline { Timeline }
 import ./trench { DigPanel }
 import ./advice { Advice }
 import ./notebook { Notebook }
@@ -56,6 +57,7 @@ view Dig() {
       <Advice/>
     </div>
     <Notebook/>
+    <News/>
   </main>
 }
 

@@ -1,7 +1,7 @@
 // The stored samples, and the tests that each one is waiting for.
 import icons { Icon }
 import ./laboratory { LabMessage, examine }
-import ./move_button { pounds }
+import ./money { pounds }
 import ./rules/clues { Trace }
 import ./rules/excavation { Reading, freezer_year }
 import ./rules/game { Move }

@@ -1,9 +1,8 @@
 // A button for a move, which shows what it costs, or why it can't be made.
 import icons { Drawing, Icon }
+import ./money { pounds }
 import ./rules/game { Move }
 import ./state
-
-pub fn pounds(amount: Int) -> Text { "£{amount.with_commas()}" }
 
 pub view MoveButton(move: Move, label: Str, icon: Drawing, hint: Str, on.made) {
   live refusal = state.game.refusal(move)

@@ -3,7 +3,7 @@ import widgets/tabs
 import ./catalog { Catalog }
 import ./jars { Jars }
 import ./papers { Papers }
-import ./seasons { SeasonButtons }
+import ./season_buttons { SeasonButtons }
 import ./selection { Leaf }
 import ./state
 import ./trench { Trench }

@@ -1,5 +1,5 @@
 // The questions about the villa: those that can be answered now, later, or have been already.
-import ./move_button { pounds }
+import ./money { pounds }
 import ./rules/clues { Clue }
 import ./rules/conclusions { Chapter, Conclusion }
 import ./rules/outcome { loss_of }
