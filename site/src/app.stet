@@ -1,21 +1,21 @@
 import widgets/dialog
+import ./advice { Advice }
 import ./ending { Ending }
 import ./field { Field }
 import ./guide { Guide }
 import ./layout
+import ./legend { Legend }
 import ./loading
 import ./look_back { LookBack }
 import ./messages { Messages }
 import ./money { pounds }
 import ./new_field { ChooseField }
 import ./news { News }
+import ./notebook { Notebook }
 import ./selection
 import ./state
-import ./surveying { Legend }
 import ./timeline { Timeline }
 import ./trench { DigPanel }
-import ./advice { Advice }
-import ./notebook { Notebook }
 
 // The save is only written by making a move, or by beginning a field.
 claim never uses Storage.set except [state.play, state.start_new_field, loading.choose_first_field]

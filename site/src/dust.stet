@@ -1,9 +1,9 @@
 // The cloud that rises from a layer as it's dug in this tab.
 import browser
 import ./animation { animate }
+import ./art/cloud
 import ./art/pen { density, fresh_pen }
 import ./art/plan
-import ./art/works
 import ./memory
 import ./rules/grid { Spot }
 import ./state
@@ -26,7 +26,7 @@ pub view Dust() {
     spot = @last_dug.value else return
     await animate(
       600.0,
-      progress => works.paint_dust(fresh_pen(canvas) else return, spot.square, progress),
+      progress => cloud.paint(fresh_pen(canvas) else return, spot.square, progress),
     )
   }
 

@@ -2,6 +2,8 @@
 // what it shows has changed, or when the browser has restarted its graphics, which wipes it.
 import browser
 import viewport
+import ./art/cursor
+import ./art/lettering
 import ./art/pen { at, density, fresh_pen }
 import ./art/plan
 import ./art/wheat
@@ -21,9 +23,8 @@ fn square_under(event: PointerEvent) -> Square? {
 }
 
 fn move_selection(right: Int, down: Int) {
-  selection.choose(
-    selection.square.map(square => square.moved(right, down) else square) else middle
-  )
+  next = selection.square.map(square => square.moved(right, down) else square)
+  selection.choose(next else middle)
   Window.scroll_into_view("chosen-square")
 }
 
@@ -45,7 +46,8 @@ pub view Field() {
     works.paint(fresh_pen(document.element("canvas#works")) else return, state.game)
   }
 
-  task paint_cursor {
+  // The top canvas has the cursor, and the lettering over that.
+  task paint_overlay {
     restart on state.game,
       selection.square,
       selection.previewed,
@@ -54,14 +56,14 @@ pub view Field() {
       viewport.height
 
     await next_draw()
-    canvas = document.element("canvas#cursor")
+    canvas = document.element("canvas#overlay")
     pen = fresh_pen(canvas) else return
     if selection.square is some(center) and selection.previewed is some(instrument) {
-      works.paint_reach(pen, Survey { instrument, center })
+      cursor.paint_reach(pen, Survey { instrument, center })
     }
 
-    works.paint_cursor(pen, selection.square, @hovered)
-    works.paint_names(pen, state.game, F64(plan.width) / F64(canvas.client_width))
+    cursor.paint(pen, selection.square, @hovered)
+    lettering.paint(pen, state.game, F64(plan.width) / F64(canvas.client_width))
   }
 
   <div
@@ -88,11 +90,11 @@ pub view Field() {
     ></canvas>
     <Dust/>
     <canvas
-      id="cursor"
+      id="overlay"
       width={plan.width * density}
       height={plan.height * density}
       role="presentation"
-      on.mount={element.on_contextrestored(_ => paint_cursor.restart())}
+      on.mount={element.on_contextrestored(_ => paint_overlay.restart())}
       on.click={if square_under(event) is some(square) { selection.choose(square) }}
       on.pointermove={@hovered = square_under(event)}
       on.pointerleave={@hovered = none}

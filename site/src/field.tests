@@ -30,10 +30,10 @@ test "pointing at a survey outlines the squares that it would cover" {
   tab = open_each_game()
   choose(tab, "D3")
   tab.hover("Probe")
-  expect [200.0, 300.0, 500.0, 600.0].map(x => color_in(tab, "#cursor", x, 400.0).a > 0)
+  expect [200.0, 300.0, 500.0, 600.0].map(x => color_in(tab, "#overlay", x, 400.0).a > 0)
     == [false, true, true, false]
   tab.hover("Shovel")
-  expect color_in(tab, "#cursor", 300.0, 400.0).a == 0
+  expect color_in(tab, "#overlay", 300.0, 400.0).a == 0
 }
 
 // Presses a key on the field, and returns the square that's then chosen, such as "E3".

@@ -3,10 +3,11 @@ import icons { Icon }
 import widgets/tabs
 import ./catalog { Catalog }
 import ./field { Field }
+import ./legend { Legend }
 import ./messages { Messages }
 import ./selection { Leaf }
 import ./state
-import ./surveying { Legend, Signals }
+import ./surveying { Signals }
 import ./trench { Strata }
 
 pub view LookBack(on.close) {

@@ -14,7 +14,7 @@ fn ink_height(tab: BrowserTab, left: Int, top: Int, width: Int, height: Int) -> 
   rows = List.filled_by(height, row => F64(top + row) + 0.5)
   columns = List.filled_by(width, column => F64(left + column) + 0.5)
   rows.count(y => columns.any(x => {
-    color = tab.color_at(css("#cursor"), x, y)
+    color = tab.color_at(css("#overlay"), x, y)
     color.a > 200 and color.r < 130
   }))
 }

@@ -1,10 +1,8 @@
 // The surveys that can be made around the chosen square, and what they say about a layer.
 import icons { Drawing }
 import ./move_button { MoveButton }
-import ./rules/excavation { reopening_year }
 import ./rules/grid { Spot, Square }
 import ./rules/surveys { Instrument, Signal, Survey }
-import ./rules/threats { Threat }
 import ./selection
 import ./state
 
@@ -22,7 +20,7 @@ table icon_of(instrument: Instrument) -> Drawing {
   :radar        => icons.radar
 }
 
-table title_of(signal: Signal) -> Str {
+pub table title_of(signal: Signal) -> Str {
   :large   => "large finds"
   :small   => "small finds"
   :organic => "rich earth"
@@ -56,31 +54,4 @@ pub view Signals(spot: Spot) {
       }
     }
   </ul>
-}
-
-pub view Legend() {
-  <div class="legend">
-    <p>
-      "Found here:"
-      for signal in Signal.all {
-        <span class="signal-{signal.name}">{title_of(signal)}</span>
-      }
-      "Survey cards have a band for each layer, from the top down."
-    </p>
-    <p>
-      "Looked for here:"
-      for signal in Signal.all {
-        <span class="signal-{signal.name} looked-for">{title_of(signal)}</span>
-      }
-    </p>
-    if state.shown.has_threats {
-      <p class="threat-marks">
-        "Threats:"
-        <span class="mark-path">"threatened"</span>
-        <span class="mark-fence">"protected, no digging before {reopening_year}"</span>
-        "Scars:"
-        for threat in Threat.all { <span class="mark-{threat.name}">{threat.title}</span> }
-      </p>
-    }
-  </div>
 }

@@ -18,7 +18,7 @@ fn near(tab: BrowserTab, label: Str, right: F64, down: F64) -> TestColor {
   color_in(tab, "#works", x + right, y + down)
 }
 
-fn has_sign(tab: BrowserTab, x: F64, y: F64) -> Bool { color_in(tab, "#cursor", x, y).a == 255 }
+fn has_sign(tab: BrowserTab, x: F64, y: F64) -> Bool { color_in(tab, "#overlay", x, y).a == 255 }
 
 test "a path is drawn, with its sign, only from its announcement until its strike" {
   set_time_limit(120s)
@@ -46,7 +46,7 @@ test "a sign by the field's edge stays inside a phone's picture" {
   tab.resize(each(390, 360), 800)
 
   // Its lettering ends before the picture does.
-  for y in 656..=686 by 3 { expect color_in(tab, "#cursor", 996.0, F64(y)) == red }
+  for y in 656..=686 by 3 { expect color_in(tab, "#overlay", 996.0, F64(y)) == red }
   expect has_sign(tab, 720.0, 670.0)
 }
 
