@@ -1,4 +1,5 @@
-// A century of excavation: the moves, and what each one costs in money and time.
+// A century of excavation: the moves, and what each one costs in money and time. The parts in game/
+// answer questions about a game, and change nothing.
 import ./calendar { Season, season_weeks }
 import ./clues { Trace }
 import ./conclusions { Conclusion }
@@ -9,6 +10,8 @@ import ./refusal { Refusal }
 import ./site { Plot, Site }
 import ./surveys { Signal, Survey }
 import ./threats { Paths, Threat }
+
+part game/places, game/surveyed, game/threatened, game/waiting
 
 pub const first_grant = 80
 pub const extension_weeks = 2
@@ -261,144 +264,4 @@ spec fn Game.would_take(self, threat: Threat, spot: Spot) -> Bool {
     and not @ground.cuts.has(spot)
     and not @ground.destroyed.has(spot)
     and not @ground.protected.has(spot.square)
-}
-
-// The threat that has been announced, and hasn't struck yet.
-pub fn Game.coming(self) -> Threat? {
-  claim every threat: Threat {
-    (result == threat)
-      == (@paths is not none and threat.announced <= @season.year <= threat.strikes)
-  }
-
-  if @paths is none { none } else { threats.coming_in(@season.year) }
-}
-
-// The threat that strikes as this season ends.
-pub fn Game.striking(self) -> Threat? {
-  threat = try @coming()
-  if threat.strikes == @season.year { threat } else { none }
-}
-
-// The squares that the coming threat will cross, if there is one.
-pub fn Game.coming_path(self) -> List<Square> {
-  // Nothing is threatened outside the path that's shown, and no path is shown before it's
-  // announced.
-  claim every spot: Spot {
-    if @is_threatened(spot) { result.has(spot.square) }
-  }
-
-  claim every square in result {
-    @coming() is some(threat) and @paths is some(paths) and paths.crosses(threat, square)
-  }
-
-  (some(paths), some(threat)) = (@paths, @coming()) else return []
-  paths.squares(threat)
-}
-
-// Whether the coming threat would take this layer, if it struck now.
-pub fn Game.is_threatened(self, spot: Spot) -> Bool {
-  claim result == any threat: Threat { @would_take(threat, spot) }
-
-  (some(paths), some(threat)) = (@paths, @coming()) else return false
-  paths.reaches(threat, spot) and @ground.is_left(spot) and not @ground.protected.has(spot.square)
-}
-
-pub fn Game.threatened_layers(self, square: Square) -> List<Layer> {
-  claim every layer: Layer { result.has(layer) == @is_threatened(Spot { square, layer }) }
-
-  Layer.all.filter(layer => @is_threatened(Spot { square, layer }))
-}
-
-pub fn Game.threatened_spots(self) -> List<Spot> {
-  claim every spot: Spot { result.has(spot) == @is_threatened(spot) }
-
-  grid.all_spots().filter(spot => @is_threatened(spot))
-}
-
-pub fn Game.publishable(self) -> List<Conclusion> {
-  claim every paper: Conclusion { result.has(paper) == @deserves_grant(paper) }
-
-  Conclusion.all.filter(paper => @refusal(:publish(paper)) is none)
-}
-
-// Whether ending the season now would waste weeks, so that the player should be asked first.
-pub fn Game.has_usable_weeks(self) -> Bool {
-  spec has_a_paper = any paper: Conclusion { @deserves_grant(paper) }
-  claim result == (@weeks_left > 0 and (@funds >= @season.wage or has_a_paper))
-
-  // Weeks are only written off when there's nothing left to do but end the season.
-  claim if @weeks_left > 0 and not result {
-    every move: Move {
-      if @refusal(move) returns none { move == :end_season }
-    }
-  }
-
-  @weeks_left > 0 and (@funds >= @season.wage or not @publishable().is_empty())
-}
-
-// Whether the surveys show the signal at a spot, or none if no survey has looked for it there, or
-// the layer has been destroyed.
-pub fn Game.shows(self, spot: Spot, signal: Signal) -> Bool? {
-  spec was_checked = any survey in @surveys {
-    survey.covers(spot.square) and surveys.detects(survey.instrument, signal)
-  }
-
-  claim (result is not none) == (was_checked and not @ground.destroyed.has(spot))
-
-  claim if result is some(is_there) {
-    is_there == any deposit in @ground.site.deposits {
-      deposit.spot == spot and surveys.signal_of(deposit.clue.kind) == signal
-    }
-  }
-
-  if @ground.destroyed.has(spot) { return none }
-  if not surveys.have_checked(@surveys, spot.square, signal) { return none }
-  @ground.site.deposits.any(
-    deposit => deposit.spot == spot and surveys.signal_of(deposit.clue.kind) == signal
-  )
-}
-
-// What the surveys say is still in the ground at a spot.
-pub fn Game.signals_at(self, spot: Spot) -> List<Signal> {
-  claim every signal: Signal {
-    result.has(signal) == (not @ground.cuts.has(spot) and @shows(spot, signal) == true)
-  }
-
-  Signal.all.filter(signal => not @ground.cuts.has(spot) and @shows(spot, signal) == true)
-}
-
-// A room is recognized once any square of it has been surveyed or opened. A strike does neither.
-pub fn Game.recognizes(self, plot: Plot) -> Bool {
-  plot.squares.any(square => @has_explored(square))
-}
-
-fn Game.has_explored(self, square: Square) -> Bool {
-  @ground.is_opened(square) or @surveys.any(survey => survey.covers(square))
-}
-
-pub fn Game.place_name(self, square: Square) -> Str {
-  if @ground.site.plot_at(square) is some(plot) and @recognizes(plot) { return plot.room.title }
-  if @has_explored(square) { "Open field" } else { "Unexplored" }
-}
-
-// The readings that the stored samples allow by now, whether or not they can be afforded.
-pub fn Game.possible_readings(self) -> List<Reading> {
-  claim every reading: Reading {
-    result.has(reading) == @ground.allows_reading(reading, @season.year)
-  }
-
-  candidates = readings_of(@ground.samples())
-  prove every reading: Reading {
-    if @ground.cuts.get(reading.spot)?.technique == :sample { candidates.has(reading) }
-  }
-
-  candidates.filter(reading => @ground.reading_refusal(reading, @season.year) is none)
-}
-
-fn readings_of(jars: [Spot]) -> List<Reading> {
-  claim every spot in jars {
-    every trace: Trace { result.has(Reading { spot, trace }) }
-  }
-
-  jars.flat_map(spot => Trace.all.map(trace => Reading { spot, trace }))
 }
