@@ -30,7 +30,7 @@ pub fn start_new_field(chosen: FieldNumber?, seen: Diary) -> Bool {
   choice = Random.below(field_count - 1)
   @saved.change(diary => match chosen {
     some(number) => diary.start_at(number, seen)
-    none => diary.start_over(choice, seen)
+    none => diary.start_at_random(choice, seen)
   }) catch refusal {
     @refused = refusal
     return false

@@ -1,5 +1,6 @@
 // Checks that the prices make the game's choice a real one.
 import ./game { Game }
+import ./helpers { grants_of }
 import ./outcome { tally }
 import ./players { Player, clear_the_site, dig_with_foresight, follow_the_surveys }
 import ./site { FieldNumber }
@@ -10,7 +11,7 @@ fn grants_of_first_two_seasons(field: FieldNumber, player: Player) -> Int {
     if game.season.year < 1946 { game.play(move) }
   }
 
-  game.journal.grants()
+  grants_of(game.journal)
 }
 
 test "shoveling pays better than troweling at first, and destroys most of the story" {

@@ -92,7 +92,7 @@ pub fn Diary.start_at(edit self, field: FieldNumber, seen: Diary) {
 }
 
 // Starts afresh on one of the other fields, which `choice` picks.
-pub fn Diary.start_over(edit self, choice: Int, seen: Diary) {
+pub fn Diary.start_at_random(edit self, choice: Int, seen: Diary) {
   require 0 <= choice < field_count - 1
 
   // It never throws away a dig that the player hasn't seen.
@@ -134,7 +134,7 @@ proof fn no_papers_before_digging(game: Game) {
 }
 
 spec fn undoes_nothing(earlier: Game, later: Game) -> Bool {
-  excavation.continues(earlier.ground, later.ground)
+  excavation.keeps_the_record(earlier.ground, later.ground)
     and excavation.spares_protected(earlier.ground, later.ground)
     and later.journal.papers.starts_with(earlier.journal.papers)
 }

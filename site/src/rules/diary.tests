@@ -28,12 +28,12 @@ test "a dig still counts after a thousand moves that are refused" {
   expect diary.add(:dig(spot, :sample), copy diary) fails Refusal.already_dug
 }
 
-test "starting over can lead to any other field" {
+test "starting at random can lead to any other field" {
   field = each(1, 500, 999)
   var reached = Set<Int>()
   for choice in 0..998 {
     var diary = Diary { field, moves: [:end_season] }
-    diary.start_over(choice, copy diary)
+    diary.start_at_random(choice, copy diary)
     reached.add(diary.field)
   }
 
@@ -43,7 +43,7 @@ test "starting over can lead to any other field" {
 test "a field that's chosen by number is the game that it would be by chance" {
   before = Diary { field: 1, moves: [:end_season], has_threats: each(false, true) }
   var by_chance = copy before, by_number = copy before
-  by_chance.start_over(138, before)
+  by_chance.start_at_random(138, before)
   by_number.start_at(140, before)
   expect by_number == Diary { field: 140, has_threats: true } and by_number == by_chance
 }

@@ -34,7 +34,7 @@ pub type Excavation {
   pub readonly protected: List<Square> = [],
 }
   // The site never changes, and a layer that's been dug or destroyed stays so, just as it was.
-  claim every method { continues(old self, self) }
+  claim every method { keeps_the_record(old self, self) }
   claim every method { spares_protected(old self, self) }
   // No layer has been dug from under another.
   claim every spot, _ in @cuts { is_exposed(spot, @cuts, @destroyed) }
@@ -53,7 +53,8 @@ pub type Excavation {
   }
   claim every find in @finds { was_earned(find, @cuts, @readings) }
 
-pub spec fn continues(before: Excavation, after: Excavation) -> Bool {
+// The site is the same, and every dig, strike, reading and find is still recorded as it was.
+pub spec fn keeps_the_record(before: Excavation, after: Excavation) -> Bool {
   identical(after.site, before.site)
     and (every spot, cut in before.cuts { after.cuts.get(spot) == cut })
     and (every spot, threat in before.destroyed { after.destroyed.get(spot) == threat })

@@ -42,7 +42,7 @@ pub type Game {
   pub readonly donated: Int = 0,
   pub readonly spent: Int = 0,
 }
-  claim every method { excavation.continues(old @ground, @ground) }
+  claim every method { excavation.keeps_the_record(old @ground, @ground) }
   claim every method { excavation.spares_protected(old @ground, @ground) }
   claim every method { @journal.papers.starts_with(old @journal.papers) }
   // Time never runs backward, and nothing is dug, read, found or surveyed ahead of its year.

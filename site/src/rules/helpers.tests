@@ -2,6 +2,7 @@ import ./clues { Clue }
 import ./excavation { Technique }
 import ./game { Game, Move }
 import ./grid { Layer, Spot, Square }
+import ./journal { Journal }
 import ./site { FieldNumber }
 import ./surveys { Instrument, Survey }
 import ./threats { Paths }
@@ -55,3 +56,5 @@ pub fn dig_to(label: Str, layer: Layer, technique: Technique = :shovel) -> List<
 pub fn survey_at(label: Str, instrument: Instrument) -> Move {
   :survey(Survey { instrument, center: square_named(label) })
 }
+
+pub fn grants_of(journal: Journal) -> Int { journal.papers.sum(paper => paper.grant) }

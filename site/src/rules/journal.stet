@@ -34,5 +34,3 @@ pub fn Journal.publish(edit self, conclusion: Conclusion, finds: [Find]) {
   if @refusal(conclusion, finds) is some(refusal) { fail refusal }
   @papers.push(conclusion)
 }
-
-pub fn Journal.grants(self) -> Int { @papers.sum(paper => paper.grant) }

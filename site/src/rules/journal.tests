@@ -1,5 +1,6 @@
 import ./clues { Clue }
 import ./grid { Spot, Square }
+import ./helpers { grants_of }
 
 fn finds_of(clues: [Clue]) -> List<Find> {
   square = Square { column: 0, row: 0 }
@@ -11,7 +12,7 @@ test "a paper needs all of its evidence, and one piece found twice won't do" {
   expect journal.publish(:wine, []) fails Refusal.unsupported
   expect journal.publish(:wine, finds_of([:pips, :pips])) fails Refusal.unsupported
   journal.publish(:wine, finds_of([:pips, :oven, :press]))
-  expect journal.grants() == 320
+  expect grants_of(journal) == 320
 }
 
 test "a find can support two conclusions, but each is paid once" {
@@ -20,5 +21,5 @@ test "a find can support two conclusions, but each is paid once" {
   journal.publish(:bread, finds)
   journal.publish(:menu, finds)
   expect journal.publish(:bread, finds) fails Refusal.already_published
-  expect journal.grants() == 40 + 300
+  expect grants_of(journal) == 40 + 300
 }

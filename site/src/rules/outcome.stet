@@ -108,7 +108,7 @@ spec fn outlasted(ground: Excavation, spot: Spot, cause: Cause) -> Bool {
 
 // What the player is told is lost hasn't been found, and no later move can find it.
 pub proof fn lost_for_good(now: Excavation, later: Excavation, clue: Clue) {
-  require excavation.continues(now, later)
+  require excavation.keeps_the_record(now, later)
   claim if loss_of(now, clue) returns some(_) { not later.has_found(clue) }
 }
 
@@ -119,11 +119,12 @@ fn destruction(ground: Excavation, deposit: Deposit) -> Loss? {
   }
 
   cut = try ground.cuts.get(spot)
-  if saves(cut, clue) { return none }
+  if finds_or_keeps(cut, clue) { return none }
   Loss { clue, spot, cause: :dug(cut) }
 }
 
-pub fn saves(cut: Cut, clue: Clue) -> Bool {
+// Whether a cut sees the clue, or keeps it in a jar where it will last.
+pub fn finds_or_keeps(cut: Cut, clue: Clue) -> Bool {
   match clue.kind {
     :trace(trace) => cut.technique == :sample and excavation.survives(trace, cut)
     :large | :small => excavation.notices(cut.technique, clue.kind)

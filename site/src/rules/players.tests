@@ -133,7 +133,7 @@ fn is_safe(game: Game, clue: Clue) -> Bool {
   game.ground.site.deposits.any(
     deposit => deposit.clue == clue
       and game.ground.cuts.get(deposit.spot) is some(cut)
-      and outcome.saves(cut, clue)
+      and outcome.finds_or_keeps(cut, clue)
   )
 }
 
@@ -142,7 +142,7 @@ fn is_harmless(game: Game, spot: Spot, technique: Technique, wanted: Clue) -> Bo
   deposits = game.ground.site.deposits
   deposits.filter(deposit => deposit.spot == spot).all(deposit => {
     left = spots_with(game, deposit.clue).size
-    outcome.saves(cut, deposit.clue)
+    outcome.finds_or_keeps(cut, deposit.clue)
       or is_safe(game, deposit.clue)
       or (left > 1 and deposit.clue != wanted)
   })
