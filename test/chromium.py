@@ -1,4 +1,4 @@
-"""Serves the built site, and drives a Chromium on it over its DevTools pipe."""
+"""Serves the built site, and drives a Chromium over its DevTools pipe. The scripts share it."""
 import contextlib
 import fcntl
 import functools
@@ -11,11 +11,14 @@ import sys
 import threading
 import time
 
+# Chromium would otherwise give up the GPU at the third crash, and quit at the sixth.
+KEEP_RESTARTING = "--disable-gpu-process-crash-limit"
+
 
 class Browser:
-    """A Chromium with one tab, which is open on the game."""
+    """A Chromium with one tab, which is open on an address."""
 
-    def __init__(self, profile, flags):
+    def __init__(self, profile, address, flags):
         (its_input, self.requests), (self.replies, its_output) = os.pipe(), os.pipe()
 
         def connect():
@@ -44,7 +47,7 @@ class Browser:
         self.unread, self.last_id, self.tab = b"", 0, {}
         target = self.call("Target.createTarget", url="about:blank")
         self.tab = self.call("Target.attachToTarget", flatten=True, **target)
-        self.call("Page.navigate", url="http://%s:%d" % server.server_address)
+        self.call("Page.navigate", url=address)
 
     def call(self, method, **params):
         self.last_id += 1
@@ -62,21 +65,14 @@ class Browser:
         reply = self.call("Runtime.evaluate", expression=code, returnByValue=True)
         return reply.get("result", {}).get("value")
 
-    def shown(self):
-        """The field's number, the funds, the weeks that are left and the free shelves."""
-        return self.evaluate(
-            "[...document.querySelectorAll('.byline span, .accounts dd')].map(it => it.innerText)"
+    def crash_graphics(self):
+        """Crashes the graphics process, and waits until the page has lost a canvas."""
+        self.evaluate(
+            """window.wasLost = false
+            addEventListener('contextlost', () => wasLost = true, { capture: true, once: true })"""
         )
-
-    def use(self, tool):
-        """Surveys or digs the chosen square, or the middle one if none has been chosen."""
-        button = f"document.querySelector('[aria-label={tool}]')"
-        choose = """document.querySelector('.field').dispatchEvent(
-            new KeyboardEvent('keydown', { key: 'ArrowUp', bubbles: true, cancelable: true }))"""
-        assert becomes_true(lambda: self.evaluate(f"!!{button} || ({choose}, false)"))
-        before = self.shown()
-        self.evaluate(f"{button}.click()")
-        assert becomes_true(lambda: self.shown() != before), f"{tool} did nothing"
+        self.call("Browser.crashGpuProcess")
+        assert becomes_true(lambda: self.evaluate("wasLost")), "no canvas was lost"
 
     def kill(self):
         os.killpg(self.process.pid, signal.SIGKILL)
@@ -94,9 +90,23 @@ def becomes_true(condition, seconds=20):
     return True
 
 
+def at_rest(look):
+    """What `look` gives, once the page's animations have ended."""
+    pictures = []
+
+    def is_still():
+        time.sleep(0.2)
+        pictures.append(look())
+        return pictures[-3:].count(pictures[-1]) == 3
+
+    # A software GPU takes about ten seconds over its first picture.
+    assert becomes_true(is_still, seconds=90), "the page never came to rest"
+    return pictures[-1]
+
+
 @contextlib.contextmanager
-def doomed_browser(profile, flags=()):
-    browser = Browser(profile, flags)
+def doomed_browser(profile, address, flags=()):
+    browser = Browser(profile, address, flags)
     try:
         yield browser
     finally:
@@ -108,6 +118,13 @@ class QuietHandler(http.server.SimpleHTTPRequestHandler):
         pass
 
 
-handler = functools.partial(QuietHandler, directory=os.environ["SITE"])
-server = http.server.ThreadingHTTPServer(("127.0.0.1", 0), handler)
-threading.Thread(target=server.serve_forever, daemon=True).start()
+@contextlib.contextmanager
+def served_site():
+    """Serves the site that $SITE names, and gives its address."""
+    handler = functools.partial(QuietHandler, directory=os.environ["SITE"])
+    with http.server.ThreadingHTTPServer(("127.0.0.1", 0), handler) as server:
+        threading.Thread(target=server.serve_forever, daemon=True).start()
+        try:
+            yield "http://%s:%d" % server.server_address
+        finally:
+            server.shutdown()

@@ -10,8 +10,8 @@ import random
 import sys
 import tempfile
 
-from chromium import becomes_true, doomed_browser
-from graphics import KEEP_RESTARTING, at_rest, click, crash, open_game, press
+from chromium import KEEP_RESTARTING, at_rest, becomes_true, doomed_browser, served_site
+from game_page import button_for, click, open_game, press
 
 SAVE = pathlib.Path(__file__).parent.parent / "site/src/rules/saves/field-7.json"
 century = json.loads(SAVE.read_text())["moves"]
@@ -29,13 +29,13 @@ def canvases(browser):
 
 def take(browser, step):
     if step == "crash":
-        crash(browser)
+        browser.crash_graphics()
     elif step == "See the dug field":
         click(browser, step)
     elif step.startswith("Arrow"):
         press(browser, step)
     else:
-        browser.evaluate(f"document.querySelector('[aria-label={step}]')?.click()")
+        browser.evaluate(f"{button_for(step)}?.click()")
 
 
 def play(browser, moves, steps):
@@ -62,7 +62,7 @@ def is_unchanged_by_crashes(browser, screen, width):
     steps.insert(rng.randint(0, len(steps)), "crash")
     play(browser, moves, steps)
     is_kept = becomes_true(lambda: canvases(browser) == expected)
-    crash(browser)
+    browser.crash_graphics()
     is_kept = is_kept and becomes_true(lambda: canvases(browser) == expected)
     verdict = "the same" if is_kept else "changed"
     print(f"{screen}, {width} wide, after {len(moves)} moves and {steps}: {verdict}")
@@ -70,8 +70,8 @@ def is_unchanged_by_crashes(browser, screen, width):
 
 
 # Without a GPU, a crash loses the canvases just the same, and they're far quicker to paint.
-with tempfile.TemporaryDirectory(ignore_cleanup_errors=True) as profile:
-    with doomed_browser(profile, [KEEP_RESTARTING]) as browser:
+with served_site() as site, tempfile.TemporaryDirectory(ignore_cleanup_errors=True) as profile:
+    with doomed_browser(profile, site, [KEEP_RESTARTING]) as browser:
         screens = [("dig", 1366), ("dig", 390), ("report", 1366), ("look back", 390)]
         results = [is_unchanged_by_crashes(browser, *screen) for screen in screens]
 
