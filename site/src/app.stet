@@ -1,3 +1,4 @@
+// The page: its masthead, and under that the dig, the report or the look back at the field.
 import widgets/dialog
 import ./advice { Advice }
 import ./ending { Ending }
